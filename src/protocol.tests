@@ -1,0 +1,38 @@
+const one_am = "2026-03-02T01:00:00Z"
+
+fn parsed(line: Str) -> Report { parse_report(line, parse_time("2026-03-02T02:00:00Z")) }
+
+test "a report's time may be in any zone, and keeps its microseconds" {
+  run = RunId { started: parse_time(one_am), job: "GL#POST" }
+  expect parsed("START GL#POST {one_am}")
+    == Report { run, step: 0, at: run.started, action: :start }
+  expect parsed("RENAME GL#POST {one_am} 7 2026-03-01T20:00:00.000002-05:00 A.TMP /u/a")
+    == Report { run, step: 7, at: run.started + 2us, action: :rename("A.TMP", "/u/a") }
+}
+
+test "a malformed report is rejected" {
+  line = each(
+    "START A/B {one_am}",
+    "START {"J".repeat(65)} {one_am}",
+    "START A 2026-03-02",
+    "START A 1900-01-01T00:00:00Z",
+    "READ A {one_am} 0 {one_am} F",
+    "READ A {one_am} -1 {one_am} F",
+    "READ A {one_am} 1000000001 {one_am} F",
+    "READ A {one_am} 99999999999999999999 {one_am} F",
+    "READ A {one_am} 1 2026-03-02T00:59:59Z F",
+    "WRITE A {one_am} 1 {one_am} F*",
+    "WRITE A {one_am} 1 {one_am} {"F".repeat(1_024)}",
+    "RENAME A {one_am} 1 {one_am} F F",
+  )
+  expect parsed(line) fails :bad
+}
+
+expect parsed("END A {one_am} 1") fails :args
+expect parsed("") fails :unknown
+
+test "a reporter's clock may be five minutes ahead, and no more" {
+  expect parsed("END A {one_am} 1 2026-03-02T02:05:00Z").action == :end
+  expect parsed("END A {one_am} 1 2026-03-02T02:05:01Z") fails :future
+  expect parsed("START A 9999-01-01T00:00:00Z") fails :future
+}

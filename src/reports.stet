@@ -1,0 +1,24 @@
+// What a job reports, and the names and times in a report. Each range is part of a type, so it's
+// checked once, where a request or the disk is read.
+
+// These limits are generous for a mainframe, whose longest path has 1,023 bytes.
+pub type Job = Text where 1 <= it.size <= 64 and it.bytes.all(c => is_job_byte(c))
+pub type File = Text where 1 <= it.size <= 1_023 and it.bytes.all(c => is_file_byte(c))
+
+// A run numbers its reports. Its start is step 0, and its end has the last number.
+pub type Step = Int where 0 <= it <= 1_000_000_000
+
+fn is_job_byte(c: u8) -> Bool {
+  c is 'A'..='Z' | 'a'..='z' | '0'..='9' | '@' | '#' | '$' | '.' | '_' | '-'
+}
+
+// A star is left out, so that it can stand for the rest of a name.
+fn is_file_byte(c: u8) -> Bool { c is '!'..='~' and c != '*' }
+
+// One run of a job. Runs sort by when they started.
+pub data RunId { started: Moment, job: Job }
+pub RunId is Ordered
+
+pub type Action = start | read(file: File) | write(file: File) | rename(from: File, to: File) | end
+
+pub data Report { run: RunId, step: Step, at: Moment, action: Action }
