@@ -22,3 +22,17 @@ pub RunId is Ordered
 pub type Action = start | read(file: File) | write(file: File) | rename(from: File, to: File) | end
 
 pub data Report { run: RunId, step: Step, at: Moment, action: Action }
+  where not (action is :rename(from, to) and from == to)
+
+// A report's place in the history, which never depends on when it arrived. Of two reports with the
+// same time, the one whose run started first comes first, so a job that starts at the moment when
+// another ends sees what that one wrote. Within a run, the step decides.
+pub data Stamp { at: Moment, run: RunId, step: Step }
+pub Stamp is Ordered
+
+pub fn Report.stamp(self) -> Stamp { Stamp { at: @at, run: @run, step: @step } }
+
+// Returns a stamp that follows every report up to `moment`, and precedes every later use of a file.
+pub fn Stamp.just_after(moment: Moment) -> Stamp {
+  Stamp { at: moment + 1us, run: RunId { started: Moment.epoch(), job: "#" }, step: 0 }
+}

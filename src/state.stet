@@ -3,12 +3,18 @@
 import server/saved_state
 import server/store
 import ./rejection { Rejection }
-import ./reports { Action, Report, RunId, Step }
+import ./reports { Action, File, Report, RunId, Stamp, Step }
 
 pub data Event { at: Moment, action: Action }
 
+// What happened to a file's name. A rename changes two names.
+pub type Change = written | renamed_from(File) | renamed_to(File)
+
 pub type State {
   pub readonly events: store.Table<(RunId, Step), Event, store.OnDisk> = store.Table(),
+
+  // The writes and renames among those events, in each file's order.
+  pub readonly changes: store.Table<(File, Stamp), Change, store.OnDisk> = store.Table(),
 }
 
 pub State is store.Tables
@@ -21,6 +27,7 @@ pub State is saved_state.Stored {
   // This runs after every change, and nothing is saved if a rule is broken.
   fn rules(before: State, after: State, edit tx: saved_state.Tx) {
     reports_are_fixed = after.events.all_old_rows(before.events, _ => false)
+      and after.changes.all_old_rows(before.changes, _ => false)
     tx.guard_rule("a report is never changed or removed", reports_are_fixed)
   }
 }
@@ -34,4 +41,13 @@ pub fn State.record(edit self, report: Report) {
   }
 
   @events.insert((report.run, report.step), event)
+  stamp = report.stamp()
+  match report.action {
+    :write(file) => @changes.insert((file, stamp), :written)
+    :rename(from, to) => {
+      @changes.insert((from, stamp), :renamed_to(to))
+      @changes.insert((to, stamp), :renamed_from(from))
+    }
+    :start | :read(_) | :end => {}
+  }
 }

@@ -1,0 +1,79 @@
+// Small generated histories, and a plain model that replays one from start to finish. The model
+// calls none of the code that it checks.
+import random
+import ./reports { Action, File, Job, Report, RunId, Step }
+import ./state { State }
+
+// There are few names and times, so that runs often meet at one file and at one moment.
+pub type JobName = a | b | c | d
+pub type FileName = x | xx | y | z
+pub type Hour = Int where 0 <= it <= 5
+pub type Pause = Int where 0 <= it <= 2
+pub type Verb = read(FileName) | write(FileName) | rename(FileName, FileName)
+pub data Plan { job: JobName, start: Hour, steps: List<(Pause, Verb)>, last_pause: Pause }
+
+pub fn hour(number: Int) -> Moment { Moment.epoch() + 1h * number }
+
+// Returns every report of these runs.
+pub fn reports_of(plans: [Plan]) -> List<Report> {
+  var all = List<Report>()
+  for plan in plans {
+    run = RunId { started: hour(plan.start), job: plan.job.name }
+    if all.any(report => report.run == run) { continue }
+
+    var at = run.started, step: Step = 0
+    all.push(Report { run, step, at, action: :start })
+    for (pause, verb) in plan.steps {
+      action: Action = match verb {
+        :read(file) => :read(file.name)
+        :write(file) => :write(file.name)
+        :rename(from, to) => :rename(from.name, if from == to { "old" } else { to.name })
+      }
+
+      at += 1h * pause
+      step += 1
+      all.push(Report { run, step, at, action })
+    }
+
+    all.push(Report { run, step: step + 1, at: at + 1h * plan.last_pause, action: :end })
+  }
+
+  all
+}
+
+// Records the reports in a random order, and some of them twice.
+pub fn shuffled_state(all: [Report], seed: u64) -> State {
+  var rng = random.new(seed), arrivals = copy all, state = State.new()
+  arrivals.extend(all.filter(_ => rng.below(4) == 0))
+  rng.shuffle(edit arrivals)
+  for report in arrivals { state.record(report) }
+
+  state
+}
+
+pub fn in_time_order(all: [Report]) -> List<Report> {
+  all.sorted_by(report => (report.at, report.run.started, report.run.job[..], report.step))
+}
+
+// What a file holds in the model.
+pub data Contents { first_name: Text, write: Report?, renames: List<Report> }
+
+// Replays the reports on a model disk, and returns what `file` holds at the end.
+pub fn contents_after(ordered: [Report], file: Str) -> Contents {
+  var disk = Map<Text, Contents>()
+  for report in ordered {
+    match report.action {
+      :write(name) => disk[name] = Contents { first_name: name, write: report, renames: [] }
+      :rename(from, to) => {
+        var moved = disk.swap_remove(from) else from_outside(from)
+        moved.renames.insert(0, report)
+        disk[to] = moved
+      }
+      :start | :read(_) | :end => {}
+    }
+  }
+
+  disk.swap_remove(file) else from_outside(file)
+}
+
+fn from_outside(name: Str) -> Contents { Contents { first_name: name, write: none, renames: [] } }

@@ -1,0 +1,34 @@
+import ./model { Contents, FileName, Hour, Plan, hour }
+
+fn as_version(contents: Contents) -> Version {
+  Version {
+    first_name: contents.first_name,
+    write: contents.write.map(report => report.stamp()),
+    renames: contents.renames.map(report => report.stamp()),
+  }
+}
+
+test "a read gets the version that a replay gives it, in any order of arrival" (
+  plans: List<Plan>,
+  seed: u64,
+) {
+  ordered = model.in_time_order(model.reports_of(plans))
+  state = model.shuffled_state(ordered, seed)
+  for done, report in ordered {
+    :read(file) = report.action else continue
+    expect version_before(state, file, report.stamp())
+      == as_version(model.contents_after(ordered[..done], file))
+  }
+}
+
+test "a file at a given time includes the changes at that very time" (
+  plans: List<Plan>,
+  file: FileName,
+  when: Hour,
+) {
+  ordered = model.in_time_order(model.reports_of(plans))
+  state = model.shuffled_state(ordered, 0)
+  so_far = ordered.filter(report => report.at <= hour(when))
+  expect version_before(state, file.name, Stamp.just_after(hour(when)))
+    == as_version(model.contents_after(so_far, file.name))
+}
