@@ -1,15 +1,30 @@
 // Parses a line into a request. README.md lists the commands.
 import time
 import ./rejection { Rejection }
-import ./reports { Action, File, Job, Report, RunId, Step }
+import ./reports { Action, File, Job, Report, RunId, Stamp, Step }
 
 // How far a reporter's clock may be ahead of the server's.
 const max_clock_lead = 5m
 
+pub type Request = report(Report) | query(Query)
+
+pub type Query = versions(file: File, as_of: Stamp) | run(run: RunId, first_step: Step)
+
+pub fn parse(line: [u8], now: Moment) -> Request {
+  words = (line.utf8() else fail Rejection.unknown).words().list()
+  match words.first() else fail Rejection.unknown {
+    "START" | "READ" | "WRITE" | "RENAME" | "END" => :report(parse_report(words, now))
+    "VERSIONS" | "RUN" => :query(parse_query(words, now))
+    else => fail Rejection.unknown
+  }
+}
+
+// ## Reports
+
 // A report can't be taken back, so one from the future is rejected. It would pass for time in which
 // jobs had been watched.
-pub fn parse_report(line: [u8], now: Moment) -> Report {
-  report = match words_of(line)[..] {
+fn parse_report(words: [Str], now: Moment) -> Report {
+  report = match words {
     ["START", job, started] => {
       run = parse_run(job, started)
       Report { run, step: 0, at: run.started, action: :start }
@@ -23,31 +38,42 @@ pub fn parse_report(line: [u8], now: Moment) -> Report {
       later_report(parse_run(job, started), step, at, :rename(parse_file(from), parse_file(to)))
     }
     ["END", job, started, step, at] => later_report(parse_run(job, started), step, at, :end)
-    [word, ..] if is_report_word(word) => fail Rejection.args
-    else => fail Rejection.unknown
+    else => fail Rejection.args
   }
 
   if report.at > now + max_clock_lead { fail Rejection.future }
   report
 }
 
-fn is_report_word(word: Str) -> Bool { word is "START" | "READ" | "WRITE" | "RENAME" | "END" }
-
 // Builds any report but a start.
 fn later_report(run: RunId, step_word: Str, time_word: Str, action: Action) -> Report {
-  step = Step.of(parse_number(step_word)) else fail Rejection.bad
+  step = parse_step(step_word)
   at = parse_time(time_word)
   if step == 0 or at < run.started { fail Rejection.bad }
   Report { run, step, at, action }
 }
 
-fn words_of(line: [u8]) -> List<Str> { (line.utf8() else fail Rejection.unknown).words().list() }
+// ## Queries
+
+fn parse_query(words: [Str], now: Moment) -> Query {
+  latest = Stamp.just_after(now + max_clock_lead)
+  match words {
+    ["VERSIONS", file] => :versions(parse_file(file), latest)
+    ["VERSIONS", file, at] => :versions(parse_file(file), Stamp.just_after(parse_time(at)))
+    ["RUN", job, started] => :run(parse_run(job, started), 0)
+    ["RUN", job, started, step] => :run(parse_run(job, started), parse_step(step))
+    else => fail Rejection.args
+  }
+}
+
+// ## Arguments
 
 fn parse_run(job: Str, started: Str) -> RunId {
   RunId { started: parse_time(started), job: Job.of(job) else fail Rejection.bad }
 }
 
 fn parse_file(word: Str) -> File { File.of(word) else fail Rejection.bad }
+fn parse_step(word: Str) -> Step { Step.of(parse_number(word)) else fail Rejection.bad }
 fn parse_number(word: Str) -> Int { word.parse_digits(10) else fail Rejection.bad }
 
 fn parse_time(word: Str) -> Moment {

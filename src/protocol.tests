@@ -1,6 +1,9 @@
 const one_am = "2026-03-02T01:00:00Z"
 
-fn parsed(line: Str) -> Report { parse_report(line, parse_time("2026-03-02T02:00:00Z")) }
+fn parsed(line: Str) -> Report {
+  :report(report) = parse(line, parse_time("2026-03-02T02:00:00Z")) else panic("not a report")
+  report
+}
 
 test "a report's time may be in any zone, and keeps its microseconds" {
   run = RunId { started: parse_time(one_am), job: "GL#POST" }

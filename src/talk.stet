@@ -3,7 +3,9 @@ import error
 import net
 import server/listener
 import server/rules
+import server/store
 import ./protocol
+import ./queries
 import ./rejection { Rejection }
 import ./state { database }
 
@@ -20,7 +22,7 @@ pub fn handle_connection(edit connection: listener.Connection) {
   loop {
     connection.mark_idle()  // A shutdown doesn't wait for a connection that is between requests.
     line = connection.read_line(max_line_size)
-    reply = save_report(line) catch e {
+    reply = respond(line) catch e {
       match e {
         // The client may be speaking another protocol, so its later lines mustn't run as commands.
         Rejection(:unknown) => return connection.send("ERR unknown\n")
@@ -36,10 +38,15 @@ pub fn handle_connection(edit connection: listener.Connection) {
   }
 }
 
-fn save_report(line: [u8]) -> Text {
-  report = protocol.parse_report(line, Clock.now())
-  database.change(rules.no_caller(), (state, _) => state.record(report))
-  "OK"
+fn respond(line: [u8]) -> Text {
+  match protocol.parse(line, Clock.now()) {
+    :report(report) => {
+      database.change(rules.no_caller(), (state, _) => state.record(report))
+      "OK"
+    }
+    :query(query) =>
+      store.read_state(database.state(), state => queries.answer(state, query).text())
+  }
 }
 
 pub fn send_goodbye(socket: net.Conn, reason: listener.EndReason) {

@@ -1,0 +1,46 @@
+// Helpers for tests that are written in the protocol's own words, on a plain State.
+import ./protocol
+import ./queries
+import ./state { State }
+
+const now = Moment.from_seconds(2_000_000_000)
+
+// To keep the tests short, "2T01:05" stands for 2026-03-02T01:05:00Z in requests and replies.
+fn with_full_times(line: Str) -> Text {
+  line.words()
+    .map(word => {
+      (day, clock) = word.cut('T')
+      if day.to_int() is some(number) and clock is some(time) {
+        "2026-03-{number.zero_pad(2)}T{time}:00Z"
+      } else {
+        "{word}"
+      }
+    })
+    .join(" ")
+}
+
+fn with_short_times(reply: Str) -> Text {
+  reply.replace("2026-03-0", "").replace("2026-03-", "").replace(":00Z", "")
+}
+
+// Carries out each line, and returns the last one's reply.
+pub fn send(edit state: State, lines: Str) -> Text {
+  var reply: Text = ""
+  for line in lines.lines() {
+    reply = match protocol.parse(with_full_times(line), now) {
+      :report(report) => {
+        state.record(report)
+        "OK"
+      }
+      :query(query) => with_short_times(queries.answer(state, query).text())
+    }
+  }
+
+  reply
+}
+
+pub fn state_after(lines: Str) -> State {
+  var state = State.new()
+  _ = send(edit state, lines)
+  state
+}

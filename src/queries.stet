@@ -1,0 +1,52 @@
+// Answers the office's questions. Nothing here changes the State.
+import ./protocol { Query }
+import ./rejection { Rejection }
+import ./reports { File, RunId, Stamp, Step }
+import ./state { State }
+import ./versions
+import ./wording { Listing, run_text, time_text, version_text }
+
+pub fn answer(state: State, query: Query) -> Listing {
+  match query {
+    :versions(file, as_of) => list_versions(state, file, as_of)
+    :run(run, first_step) => list_run(state, run, first_step)
+  }
+}
+
+fn list_versions(state: State, file: File, as_of: Stamp) -> Listing {
+  var listing = Listing {}
+  for row in state.changes.all().under(file).before((file, as_of)).reversed() {
+    stamp = row.key().1
+    change = row.value()
+    outcome = match change {
+      :renamed_to(name) => "renamed_to={name} by={run_text(stamp.run)}"
+      :written | :renamed_from(_) =>
+        version_text(file, versions.version_after(state, file, (stamp, change)))
+    }
+
+    if not listing.add("{time_text(stamp.at)} {outcome}") { break }
+  }
+
+  listing
+}
+
+fn list_run(state: State, run: RunId, first_step: Step) -> Listing {
+  if state.events.count_under(run) == 0 { fail Rejection.missing }
+
+  var listing = Listing {}
+  for row in state.events.all().under(run).from((run, first_step)) {
+    event = row.value()
+    stamp = Stamp { at: event.at, run, step: row.key().1 }
+    action: Text = match event.action {
+      :start => "start"
+      :read(file) => "read {file} {version_text(file, versions.version_before(state, file, stamp))}"
+      :write(file) => "write {file}"
+      :rename(from, to) => "rename {from} {to}"
+      :end => "end"
+    }
+
+    if not listing.add("{stamp.step} {time_text(stamp.at)} {action}") { break }
+  }
+
+  listing
+}
