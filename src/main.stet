@@ -1,6 +1,7 @@
 // nightly --listen HOST:PORT [--data DIR]
 //
 // Collects batch jobs' file activity over a line-based protocol. README.md lists the commands.
+// REPORTER_TOKENS and OFFICE_TOKENS say who may sign in.
 import cli
 import net
 import system
@@ -8,6 +9,7 @@ import tasks
 import server/listener
 import server/saved_state
 import server/saved_state_disk
+import ./access
 import ./state { database }
 import ./talk
 
@@ -16,13 +18,13 @@ data Options is cli.Cli {
   data: cli.File?,      // the folder that holds the reports (data by default)
 }
 
-fn run_listener(address: net.Address) {
+fn run_listener(address: net.Address, tokens: access.Tokens) {
   has_listened = listener.serve(
     address.host,
     address.port,
     talk.options,
     port => Console.line("listening on {address.line_with_port(port)}"),
-    connection => talk.handle_connection(edit connection),
+    connection => talk.handle_connection(edit connection, tokens),
     talk.send_goodbye,
   )
   if not has_listened { tasks.quit(1) }
@@ -33,8 +35,9 @@ fn run_listener(address: net.Address) {
 fn main() {
   system.private_file_modes()  // so that this machine's other users can't read what it saves
   options = cli.read<Options>("nightly")
+  tokens = access.tokens_from_env()
   data: Path = options.data?.path() else "data"
   with saved_state.Store = saved_state_disk.open_in(database, data) {
-    database.upkeep().run(() => run_listener(options.listen))
+    database.upkeep().run(() => run_listener(options.listen, tokens))
   }
 }

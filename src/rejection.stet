@@ -1,8 +1,9 @@
 // Why a request was rejected. The client gets "ERR" and the case's name.
 pub type Rejection =
-  | unknown   // There's no such command.
-  | args      // It has the wrong number of arguments.
-  | bad       // An argument is malformed or out of range.
-  | future    // The report's time hasn't come yet.
-  | conflict  // That step of that run was already reported, and differently.
-  | missing   // Nothing has been reported about that.
+  | unknown    // There's no such command.
+  | args       // It has the wrong number of arguments.
+  | bad        // An argument is malformed or out of range.
+  | future     // The report's time hasn't come yet.
+  | conflict   // That step of that run was already reported, and differently.
+  | missing    // Nothing has been reported about that.
+  | forbidden  // The command is for the other role.

@@ -4,6 +4,7 @@ import net
 import server/listener
 import server/rules
 import server/store
+import ./access
 import ./protocol
 import ./queries
 import ./rejection { Rejection }
@@ -18,11 +19,13 @@ pub const options: listener.Options = listener.Options {
   files_per_connection: 0,
 }
 
-pub fn handle_connection(edit connection: listener.Connection) {
+pub fn handle_connection(edit connection: listener.Connection, tokens: access.Tokens) {
+  connection.mark_idle()  // A shutdown doesn't wait for a connection that is between requests.
+  role = access.sign_in(edit connection, tokens) else return
   loop {
-    connection.mark_idle()  // A shutdown doesn't wait for a connection that is between requests.
+    connection.mark_idle()
     line = connection.read_line(max_line_size)
-    reply = respond(line) catch e {
+    reply = respond(role, line) catch e {
       match e {
         // The client may be speaking another protocol, so its later lines mustn't run as commands.
         Rejection(:unknown) => return connection.send("ERR unknown\n")
@@ -38,14 +41,15 @@ pub fn handle_connection(edit connection: listener.Connection) {
   }
 }
 
-fn respond(line: [u8]) -> Text {
+fn respond(role: access.Role, line: [u8]) -> Text {
   match protocol.parse(line, Clock.now()) {
-    :report(report) => {
+    :report(report) if role is :reporter => {
       database.change(rules.no_caller(), (state, _) => state.record(report))
       "OK"
     }
-    :query(query) =>
+    :query(query) if role is :office =>
       store.read_state(database.state(), state => queries.answer(state, query).text())
+    else => fail Rejection.forbidden
   }
 }
 
