@@ -1,5 +1,6 @@
 // These tests run the real main on a simulated network, disk and clock.
-import server/scenarios { power_loss, start, write_bytes }
+import tasks
+import server/scenarios { power_loss, set_disk_fault, start, write_bytes }
 
 with scenarios
 
@@ -87,5 +88,69 @@ test "a reporter only reports, and the office never does" {
     expect send("job", "VERSIONS LEDGER") == "ERR forbidden"
     expect send("office", "WRITE {post} 1 {soon} LEDGER") == "ERR forbidden"
     expect send("office", "VERSIONS LEDGER") == "OK 0"
+  })
+}
+
+test "reports that arrive together are answered in order, each by itself" {
+  with_server(() => {
+    sign_in_reporter("job")
+    replies = send(
+      "job",
+      """
+        WRITE {post} 1 {soon} LEDGER
+        WRITE {post} 1 {soon} OTHER
+        WRITE {post} 2 {soon}
+        END {post} 2 {soon}
+        {"W".repeat(5_000)}
+        """,
+    )
+    expect replies == "OK\nERR conflict\nERR args\nOK\nERR long"
+  })
+}
+
+test "of two reporters that contradict each other at once, one is refused and leaves no trace" {
+  with_server(() => {
+    files: List<Text> = ["A", "B"]
+    for file in files { sign_in_reporter(file) }
+    replies = simulate(only: [], () => {
+      tasks.map(files, file => send(file, "WRITE {post} 1 {soon} {file}"))
+    })
+
+    expect replies.sorted() == ["ERR conflict", "OK"]
+
+    sign_in_office("office")
+    for i, file in files {
+      expect (send("office", "VERSIONS {file}") == "OK 0") == (replies[i] != "OK")
+    }
+  })
+}
+
+test "a report that can't be saved isn't confirmed, and can be sent again" {
+  with_server(() => {
+    for name in ["first", "second"] { sign_in_reporter(name) }
+    sign_in_office("office")
+    set_disk_fault(:full)
+    expect send("first", "WRITE {post} 1 {soon} LEDGER") == "ERR down"
+    expect send("office", "VERSIONS LEDGER") == "OK 0"
+
+    set_disk_fault(:ok)
+    expect send("second", "WRITE {post} 1 {soon} LEDGER") == "OK"
+  })
+}
+
+// This runs many times, each with a different fault inside `simulate`: a crash, a power loss, a
+// full disk or a failed sync, at each write and sync in turn.
+test "whatever fails, a rename is saved whole or not at all, and a confirmed one is kept" {
+  with_server(() => {
+    sign_in_reporter("job")
+    reply = simulate(() => send("job", "RENAME {post} 1 {soon} TMP LEDGER"))
+
+    sign_in_office("office")
+    headings = ["RUN {post}", "VERSIONS TMP", "VERSIONS LEDGER"].map(
+      query => "{send("office", query).lines()[0]}"
+    )
+    was_saved = headings == ["OK 1", "OK 1", "OK 1"]
+    was_dropped = headings == ["ERR missing", "OK 0", "OK 0"]
+    expect was_saved or (was_dropped and reply != "OK")
   })
 }

@@ -8,50 +8,98 @@ import ./access
 import ./protocol
 import ./queries
 import ./rejection { Rejection }
-import ./state { database }
+import ./state { database, State }
+import ./wording { Listing }
 
 const max_line_size = 4_096
+const max_batch_size = 1_000
 
 pub const options: listener.Options = listener.Options {
   idle_timeout: 10m,
   request_read_timeout: 30s,
   shutdown_timeout: 4s,
   files_per_connection: 0,
+  memory_per_connection: 256 << 10,
 }
+
+type Reply = done | listing(Listing) | rejected(Rejection)
 
 pub fn handle_connection(edit connection: listener.Connection, tokens: access.Tokens) {
   connection.mark_idle()  // A shutdown doesn't wait for a connection that is between requests.
   role = access.sign_in(edit connection, tokens) else return
   loop {
     connection.mark_idle()
-    line = connection.read_line(max_line_size)
-    reply = respond(role, line) catch e {
-      match e {
+    replies = read_and_respond(edit connection, role) catch error.Error(failure) {
+      Log.line("can't use the store: {failure}")
+      return connection.send("ERR down\n")
+    }
+
+    for reply in replies {
+      match reply {
+        :done => connection.send("OK\n")
+        :listing(listing) => connection.send("{listing.text()}\n")
         // The client may be speaking another protocol, so its later lines mustn't run as commands.
-        Rejection(:unknown) => return connection.send("ERR unknown\n")
-        Rejection(reason) => "ERR {reason.name}"
-        error.Error(failure) => {
-          Log.line("can't use the store: {failure}")
-          return connection.send("ERR down\n")
-        }
+        :rejected(:unknown) => return connection.send("ERR unknown\n")
+        :rejected(reason) => connection.send("ERR {reason.name}\n")
       }
     }
-
-    connection.send("{reply}\n")
   }
 }
 
-fn respond(role: access.Role, line: [u8]) -> Text {
-  match protocol.parse(line, Clock.now()) {
-    :report(report) if role is :reporter => {
-      database.change(rules.no_caller(), (state, _) => state.record(report))
-      "OK"
+fn read_and_respond(edit connection: listener.Connection, role: access.Role) -> List<Reply> {
+  match role {
+    :reporter => save_reports(read_batch(edit connection))
+    :office => [serve_office(connection.read_line(max_line_size))]
+  }
+}
+
+// ## Reporters
+
+// Waits for a line, and returns it with any that have already arrived after it.
+fn read_batch(edit connection: listener.Connection) -> List<List<u8>> {
+  var lines: List<List<u8>> = [connection.read_line(max_line_size)]
+  while lines.size < max_batch_size and connection.buffered().first_items(max_line_size).has('\n') {
+    lines.push(connection.read_line(max_line_size))
+  }
+
+  lines
+}
+
+// The lines share one change, and so one wait for the disk. Each is accepted or rejected by itself.
+fn save_reports(lines: [List<u8>]) -> List<Reply> {
+  database.change(rules.no_caller(), (state, tx) => {
+    var replies = List<Reply>()
+    for line in lines {
+      reply = save_report(edit state, line, tx.now) catch reason { Reply.rejected(reason) }
+      replies.push(reply)
+      if reply is :rejected(:unknown) { break }
     }
-    :query(query) if role is :office =>
-      store.read_state(database.state(), state => queries.answer(state, query).text())
-    else => fail Rejection.forbidden
+
+    replies
+  })
+}
+
+fn save_report(edit state: State, line: [u8], now: Moment) -> Reply {
+  :report(report) = protocol.parse(line, now) else fail Rejection.forbidden
+  state.record(report)
+  :done
+}
+
+// ## The office
+
+fn serve_office(line: [u8]) -> Reply {
+  carry_out(line) catch Rejection(reason) { :rejected(reason) }
+}
+
+fn carry_out(line: [u8]) -> Reply {
+  match protocol.parse(line, Clock.now()) {
+    :query(query) =>
+      :listing(store.read_state(database.state(), state => queries.answer(state, query)))
+    :report(_) => fail Rejection.forbidden
   }
 }
+
+// ## Ending
 
 pub fn send_goodbye(socket: net.Conn, reason: listener.EndReason) {
   match reason {
