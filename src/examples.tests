@@ -1,4 +1,5 @@
 // Helpers for tests that are written in the protocol's own words, on a plain State.
+import ./commands
 import ./protocol
 import ./queries
 import ./state { State }
@@ -30,6 +31,10 @@ pub fn send(edit state: State, lines: Str) -> Text {
     reply = match protocol.parse(with_full_times(line), now) {
       :report(report) => {
         state.record(report)
+        "OK"
+      }
+      :command(command) => {
+        commands.run(edit state, command)
         "OK"
       }
       :query(query) => with_short_times(queries.answer(state, query).text())

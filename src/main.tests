@@ -86,6 +86,7 @@ test "a reporter only reports, and the office never does" {
     sign_in_reporter("job")
     sign_in_office("office")
     expect send("job", "VERSIONS LEDGER") == "ERR forbidden"
+    expect send("job", "WAIVE {post}") == "ERR forbidden"
     expect send("office", "WRITE {post} 1 {soon} LEDGER") == "ERR forbidden"
     expect send("office", "VERSIONS LEDGER") == "OK 0"
   })

@@ -6,15 +6,18 @@ import ./reports { Action, File, Job, Report, RunId, Stamp, Step }
 // How far a reporter's clock may be ahead of the server's.
 const max_clock_lead = 5m
 
-pub type Request = report(Report) | query(Query)
+pub type Request = report(Report) | query(Query) | command(Command)
 
-pub type Query = versions(file: File, as_of: Stamp) | run(run: RunId, first_step: Step)
+pub type Query = versions(file: File, as_of: Stamp) | run(run: RunId, first_step: Step) | gaps
+
+pub type Command = waive(RunId)
 
 pub fn parse(line: [u8], now: Moment) -> Request {
   words = (line.utf8() else fail Rejection.unknown).words().list()
   match words.first() else fail Rejection.unknown {
     "START" | "READ" | "WRITE" | "RENAME" | "END" => :report(parse_report(words, now))
-    "VERSIONS" | "RUN" => :query(parse_query(words, now))
+    "VERSIONS" | "RUN" | "GAPS" => :query(parse_query(words, now))
+    "WAIVE" => :command(parse_command(words))
     else => fail Rejection.unknown
   }
 }
@@ -53,7 +56,7 @@ fn later_report(run: RunId, step_word: Str, time_word: Str, action: Action) -> R
   Report { run, step, at, action }
 }
 
-// ## Queries
+// ## The office's requests
 
 fn parse_query(words: [Str], now: Moment) -> Query {
   latest = Stamp.just_after(now + max_clock_lead)
@@ -62,6 +65,14 @@ fn parse_query(words: [Str], now: Moment) -> Query {
     ["VERSIONS", file, at] => :versions(parse_file(file), Stamp.just_after(parse_time(at)))
     ["RUN", job, started] => :run(parse_run(job, started), 0)
     ["RUN", job, started, step] => :run(parse_run(job, started), parse_step(step))
+    ["GAPS"] => :gaps
+    else => fail Rejection.args
+  }
+}
+
+fn parse_command(words: [Str]) -> Command {
+  match words {
+    ["WAIVE", job, started] => :waive(parse_run(job, started))
     else => fail Rejection.args
   }
 }

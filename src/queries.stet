@@ -10,6 +10,7 @@ pub fn answer(state: State, query: Query) -> Listing {
   match query {
     :versions(file, as_of) => list_versions(state, file, as_of)
     :run(run, first_step) => list_run(state, run, first_step)
+    :gaps => list_gaps(state)
   }
 }
 
@@ -31,7 +32,7 @@ fn list_versions(state: State, file: File, as_of: Stamp) -> Listing {
 }
 
 fn list_run(state: State, run: RunId, first_step: Step) -> Listing {
-  if state.events.count_under(run) == 0 { fail Rejection.missing }
+  if not state.runs.has(run) { fail Rejection.missing }
 
   var listing = Listing {}
   for row in state.events.all().under(run).from((run, first_step)) {
@@ -46,6 +47,20 @@ fn list_run(state: State, run: RunId, first_step: Step) -> Listing {
     }
 
     if not listing.add("{stamp.step} {time_text(stamp.at)} {action}") { break }
+  }
+
+  listing
+}
+
+fn list_gaps(state: State) -> Listing {
+  var listing = Listing {}
+  for row in state.runs.all() {
+    run = row.value()
+    if not run.has_gap() { continue }
+    progress = if run.has_ended { "ended" } else { "last_seen" }
+    line =
+      "{run_text(row.key())} skipped={run.skipped_steps()} {progress}={time_text(run.last_seen)}"
+    if not listing.add(line) { break }
   }
 
   listing

@@ -53,3 +53,21 @@ test "at one moment, a job sees the write of the job before it, and not its own 
     2 2T02:00 write LEDGER
     """
 }
+
+test "a run is a gap until all of its reports are in, or it's waived" {
+  var state = state_after("""
+    END POST 2T01:00 2 2T01:30
+    START PRINT 2T03:00
+    READ PRINT 2T03:00 1 2T03:01 LEDGER
+    """)
+  expect send(edit state, "GAPS") == """
+    OK 2
+    POST/2T01:00 skipped=2 ended=2T01:30
+    PRINT/2T03:00 skipped=0 last_seen=2T03:01
+    """
+
+  _ = send(edit state, "START POST 2T01:00\nSTART POST 2T01:00\nWAIVE PRINT 2T03:00")
+  expect send(edit state, "GAPS") == "OK 1\nPOST/2T01:00 skipped=1 ended=2T01:30"
+  expect send(edit state, "WRITE POST 2T01:00 1 2T01:10 LEDGER\nGAPS") == "OK 0"
+  expect send(edit state, "WAIVE PRINT 3T03:00") fails Rejection.missing
+}

@@ -4,6 +4,7 @@ import server/saved_state
 import server/store
 import ./rejection { Rejection }
 import ./reports { Action, File, Report, RunId, Stamp, Step }
+import ./runs { Run }
 
 pub data Event { at: Moment, action: Action }
 
@@ -15,6 +16,7 @@ pub type State {
 
   // The writes and renames among those events, in each file's order.
   pub readonly changes: store.Table<(File, Stamp), Change, store.OnDisk> = store.Table(),
+  pub readonly runs: store.Table<RunId, Run, store.OnDisk> = store.Table(),
 }
 
 pub State is store.Tables
@@ -41,6 +43,10 @@ pub fn State.record(edit self, report: Report) {
   }
 
   @events.insert((report.run, report.step), event)
+  var run = @runs.get(report.run) else Run()
+  run.add(report)
+  @runs.put(report.run, run)
+
   stamp = report.stamp()
   match report.action {
     :write(file) => @changes.insert((file, stamp), :written)
@@ -50,4 +56,8 @@ pub fn State.record(edit self, report: Report) {
     }
     :start | :read(_) | :end => {}
   }
+}
+
+pub fn State.waive(edit self, id: RunId) {
+  if not @runs.update(id, run => run.waive()) { fail Rejection.missing }
 }

@@ -5,6 +5,7 @@ import server/listener
 import server/rules
 import server/store
 import ./access
+import ./commands
 import ./protocol
 import ./queries
 import ./rejection { Rejection }
@@ -95,6 +96,10 @@ fn carry_out(line: [u8]) -> Reply {
   match protocol.parse(line, Clock.now()) {
     :query(query) =>
       :listing(store.read_state(database.state(), state => queries.answer(state, query)))
+    :command(command) => {
+      database.change(rules.no_caller(), (state, _) => commands.run(edit state, command))
+      :done
+    }
     :report(_) => fail Rejection.forbidden
   }
 }
