@@ -8,7 +8,11 @@ const max_clock_lead = 5m
 
 pub type Request = report(Report) | query(Query) | command(Command)
 
-pub type Query = versions(file: File, as_of: Stamp) | run(run: RunId, first_step: Step) | gaps
+pub type Query =
+  | versions(file: File, as_of: Stamp)
+  | ancestry(file: File, as_of: Stamp, max_depth: Int?)
+  | run(run: RunId, first_step: Step)
+  | gaps
 
 pub type Command = waive(RunId)
 
@@ -16,7 +20,7 @@ pub fn parse(line: [u8], now: Moment) -> Request {
   words = (line.utf8() else fail Rejection.unknown).words().list()
   match words.first() else fail Rejection.unknown {
     "START" | "READ" | "WRITE" | "RENAME" | "END" => :report(parse_report(words, now))
-    "VERSIONS" | "RUN" | "GAPS" => :query(parse_query(words, now))
+    "VERSIONS" | "ANCESTRY" | "RUN" | "GAPS" => :query(parse_query(words, now))
     "WAIVE" => :command(parse_command(words))
     else => fail Rejection.unknown
   }
@@ -59,13 +63,23 @@ fn later_report(run: RunId, step_word: Str, time_word: Str, action: Action) -> R
 // ## The office's requests
 
 fn parse_query(words: [Str], now: Moment) -> Query {
-  latest = Stamp.just_after(now + max_clock_lead)
   match words {
-    ["VERSIONS", file] => :versions(parse_file(file), latest)
-    ["VERSIONS", file, at] => :versions(parse_file(file), Stamp.just_after(parse_time(at)))
+    ["VERSIONS", file, ..] => :versions(parse_file(file), parse_as_of(words[2..], now))
+    ["ANCESTRY", file, .., "DEPTH", depth] =>
+      :ancestry(parse_file(file), parse_as_of(words[2..words.size - 2], now), parse_number(depth))
+    ["ANCESTRY", file, ..] => :ancestry(parse_file(file), parse_as_of(words[2..], now), none)
     ["RUN", job, started] => :run(parse_run(job, started), 0)
     ["RUN", job, started, step] => :run(parse_run(job, started), parse_step(step))
     ["GAPS"] => :gaps
+    else => fail Rejection.args
+  }
+}
+
+// Without a time, a query covers every report that could have been accepted.
+fn parse_as_of(words: [Str], now: Moment) -> Stamp {
+  match words {
+    [] => Stamp.just_after(now + max_clock_lead)
+    ["AT", moment] => Stamp.just_after(parse_time(moment))
     else => fail Rejection.args
   }
 }

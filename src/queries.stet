@@ -1,14 +1,16 @@
 // Answers the office's questions. Nothing here changes the State.
+import ./ancestry
 import ./protocol { Query }
 import ./rejection { Rejection }
 import ./reports { File, RunId, Stamp, Step }
 import ./state { State }
-import ./versions
+import ./versions { Version }
 import ./wording { Listing, run_text, time_text, version_text }
 
 pub fn answer(state: State, query: Query) -> Listing {
   match query {
     :versions(file, as_of) => list_versions(state, file, as_of)
+    :ancestry(file, as_of, max_depth) => list_ancestry(state, file, as_of, max_depth)
     :run(run, first_step) => list_run(state, run, first_step)
     :gaps => list_gaps(state)
   }
@@ -29,6 +31,35 @@ fn list_versions(state: State, file: File, as_of: Stamp) -> Listing {
   }
 
   listing
+}
+
+fn list_ancestry(state: State, file: File, as_of: Stamp, max_depth: Int?) -> Listing {
+  version = versions.version_before(state, file, as_of)
+  if version.write is none and version.renames.is_empty() { fail Rejection.missing }
+
+  var listing = Listing { lines: ["0 {file} {ancestor_text(state, file, version)}"] }
+  ancestry.each_input(state, version, input => {
+    if max_depth is some(limit) and input.depth > limit {
+      listing.has_more = true
+      return false
+    }
+
+    read = "reader={run_text(input.read.run)} read={time_text(input.read.at)}"
+    source = ancestor_text(state, input.file, input.version)
+    listing.add("{input.depth} {input.file} {read} {source}")
+  })
+
+  listing
+}
+
+// A writer with missing reports may have had more inputs than are listed, so it's marked.
+fn ancestor_text(state: State, file: File, version: Version) -> Text {
+  text = version_text(file, version)
+  if version.write is some(write) and not state.run_of(write).is_complete() {
+    return "{text} incomplete"
+  }
+
+  text
 }
 
 fn list_run(state: State, run: RunId, first_step: Step) -> Listing {

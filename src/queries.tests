@@ -35,7 +35,7 @@ test "a version follows its file through a rename, and leaves the old name" {
     2T02:01 writer=POST/2T01:00 written=2T01:10 as=TMP renamed_by=SWAP
     2T02:01 renamed_to=OLD by=SWAP/2T02:00
     """
-  expect send(edit state, "VERSIONS TMP 2T01:10")
+  expect send(edit state, "VERSIONS TMP AT 2T01:10")
     == "OK 1\n2T01:10 writer=POST/2T01:00 written=2T01:10"
   expect send(edit state, "RUN SWAP 2T02:00 2") == "OK 1\n2 2T02:01 rename TMP LEDGER"
   expect send(edit state, "RUN SWAP 3T02:00") fails Rejection.missing
@@ -70,4 +70,33 @@ test "a run is a gap until all of its reports are in, or it's waived" {
   expect send(edit state, "GAPS") == "OK 1\nPOST/2T01:00 skipped=1 ended=2T01:30"
   expect send(edit state, "WRITE POST 2T01:00 1 2T01:10 LEDGER\nGAPS") == "OK 0"
   expect send(edit state, "WAIVE PRINT 3T03:00") fails Rejection.missing
+}
+
+test "an ancestry leads back through earlier nights to the files that came from outside" {
+  var state = state_after("""
+    START POST 1T01:00
+    READ POST 1T01:00 1 1T01:01 CARDS
+    WRITE POST 1T01:00 2 1T01:10 LEDGER
+    END POST 1T01:00 3 1T01:10
+    READ POST 2T01:00 1 2T01:01 LEDGER
+    WRITE POST 2T01:00 2 2T01:10 LEDGER
+    START PRINT 2T03:00
+    READ PRINT 2T03:00 1 2T03:01 LEDGER
+    WRITE PRINT 2T03:00 2 2T03:02 REPORT
+    READ PRINT 2T03:00 3 2T03:03 UNRELATED
+    END PRINT 2T03:00 4 2T03:04
+    """)
+  expect send(edit state, "ANCESTRY REPORT") == """
+    OK 4
+    0 REPORT writer=PRINT/2T03:00 written=2T03:02
+    1 LEDGER reader=PRINT/2T03:00 read=2T03:01 writer=POST/2T01:00 written=2T01:10 incomplete
+    2 LEDGER reader=POST/2T01:00 read=2T01:01 writer=POST/1T01:00 written=1T01:10
+    3 CARDS reader=POST/1T01:00 read=1T01:01 writer=outside
+    """
+  expect send(edit state, "ANCESTRY REPORT DEPTH 2").starts_with("OK 3 more\n")
+  expect send(edit state, "ANCESTRY REPORT DEPTH 3").starts_with("OK 4\n")
+  expect send(edit state, "ANCESTRY LEDGER AT 1T23:00 DEPTH 0")
+    == "OK 1 more\n0 LEDGER writer=POST/1T01:00 written=1T01:10"
+  expect send(edit state, "ANCESTRY REPORT AT 2T03:01") fails Rejection.missing
+  expect send(edit state, "ANCESTRY REPORT 2T03:01") fails Rejection.args
 }

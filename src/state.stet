@@ -58,6 +58,11 @@ pub fn State.record(edit self, report: Report) {
   }
 }
 
+// Returns the run that made a stored report.
+pub fn State.run_of(self, stamp: Stamp) -> Run {
+  @runs.get(stamp.run) else panic("a report is saved together with its run")
+}
+
 pub fn State.waive(edit self, id: RunId) {
   if not @runs.update(id, run => run.waive()) { fail Rejection.missing }
 }

@@ -1,0 +1,42 @@
+import ./model { FileName, Plan, hour }
+import ./reports { Report }
+
+// Returns the reads that went into a write, each with its least depth.
+fn model_inputs(ordered: [Report], write: Report?) -> List<(Stamp, Int)> {
+  var found = List<(Stamp, Int)>(), writes = [write].filter_map(it => it), depth = 1
+  while not writes.is_empty() {
+    var earlier_writes = List<Report>()
+    for done, report in ordered {
+      :read(file) = report.action else continue
+      if found.any(((stamp, _)) => stamp == report.stamp()) { continue }
+      if not writes.any(it => it.run == report.run and report.step < it.step) { continue }
+      found.push((report.stamp(), depth))
+      if model.contents_after(ordered[..done], file).write is some(it) { earlier_writes.push(it) }
+    }
+
+    writes = earlier_writes
+    depth += 1
+  }
+
+  found
+}
+
+test "an ancestry has each read that went into a file once, nearest first" (
+  plans: List<Plan>,
+  file: FileName,
+  seed: u64,
+) {
+  ordered = model.in_time_order(model.reports_of(plans))
+  state = model.shuffled_state(ordered, seed)
+  version = versions.version_before(state, file.name, Stamp.just_after(hour(10_000)))
+
+  var found = List<(Stamp, Int)>()
+  each_input(state, version, input => {
+    found.push((input.read, input.depth))
+    true
+  })
+
+  expect found.map(((_, depth)) => depth).is_sorted()
+  expect found.sorted()
+    == model_inputs(ordered, model.contents_after(ordered, file.name).write).sorted()
+}
