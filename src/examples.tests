@@ -4,7 +4,7 @@ import ./protocol
 import ./queries
 import ./state { State }
 
-const now = Moment.from_seconds(2_000_000_000)
+const now = Moment.from_seconds(1_774_915_200)  // 2026-03-31
 
 // To keep the tests short, "2T01:05" stands for 2026-03-02T01:05:00Z in requests and replies.
 fn with_full_times(line: Str) -> Text {
@@ -34,7 +34,7 @@ pub fn send(edit state: State, lines: Str) -> Text {
         "OK"
       }
       :command(command) => {
-        commands.run(edit state, command)
+        commands.run(edit state, command, now)
         "OK"
       }
       :query(query) => with_short_times(queries.answer(state, query).text())

@@ -86,7 +86,10 @@ test "a reporter only reports, and the office never does" {
     sign_in_reporter("job")
     sign_in_office("office")
     expect send("job", "VERSIONS LEDGER") == "ERR forbidden"
-    expect send("job", "WAIVE {post}") == "ERR forbidden"
+    for command in ["WAIVE {post}", "FINAL LEDGER", "UNFINAL LEDGER"] {
+      expect send("job", command) == "ERR forbidden"
+    }
+
     expect send("office", "WRITE {post} 1 {soon} LEDGER") == "ERR forbidden"
     expect send("office", "VERSIONS LEDGER") == "OK 0"
   })

@@ -1,7 +1,7 @@
 // Parses a line into a request. README.md lists the commands.
 import time
 import ./rejection { Rejection }
-import ./reports { Action, File, Job, Report, RunId, Stamp, Step }
+import ./reports { Action, File, Job, Pattern, Report, RunId, Stamp, Step }
 
 // How far a reporter's clock may be ahead of the server's.
 const max_clock_lead = 5m
@@ -13,15 +13,16 @@ pub type Query =
   | ancestry(file: File, as_of: Stamp, max_depth: Int?)
   | run(run: RunId, first_step: Step)
   | gaps
+  | finals
 
-pub type Command = waive(RunId)
+pub type Command = declare_final(Pattern) | withdraw_final(Pattern) | waive(RunId)
 
 pub fn parse(line: [u8], now: Moment) -> Request {
   words = (line.utf8() else fail Rejection.unknown).words().list()
   match words.first() else fail Rejection.unknown {
     "START" | "READ" | "WRITE" | "RENAME" | "END" => :report(parse_report(words, now))
-    "VERSIONS" | "ANCESTRY" | "RUN" | "GAPS" => :query(parse_query(words, now))
-    "WAIVE" => :command(parse_command(words))
+    "VERSIONS" | "ANCESTRY" | "RUN" | "GAPS" | "FINALS" => :query(parse_query(words, now))
+    "FINAL" | "UNFINAL" | "WAIVE" => :command(parse_command(words))
     else => fail Rejection.unknown
   }
 }
@@ -71,6 +72,7 @@ fn parse_query(words: [Str], now: Moment) -> Query {
     ["RUN", job, started] => :run(parse_run(job, started), 0)
     ["RUN", job, started, step] => :run(parse_run(job, started), parse_step(step))
     ["GAPS"] => :gaps
+    ["FINALS"] => :finals
     else => fail Rejection.args
   }
 }
@@ -86,6 +88,8 @@ fn parse_as_of(words: [Str], now: Moment) -> Stamp {
 
 fn parse_command(words: [Str]) -> Command {
   match words {
+    ["FINAL", pattern] => :declare_final(parse_pattern(pattern))
+    ["UNFINAL", pattern] => :withdraw_final(parse_pattern(pattern))
     ["WAIVE", job, started] => :waive(parse_run(job, started))
     else => fail Rejection.args
   }
@@ -98,6 +102,7 @@ fn parse_run(job: Str, started: Str) -> RunId {
 }
 
 fn parse_file(word: Str) -> File { File.of(word) else fail Rejection.bad }
+fn parse_pattern(word: Str) -> Pattern { Pattern.of(word) else fail Rejection.bad }
 fn parse_step(word: Str) -> Step { Step.of(parse_number(word)) else fail Rejection.bad }
 fn parse_number(word: Str) -> Int { word.parse_digits(10) else fail Rejection.bad }
 

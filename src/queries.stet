@@ -1,5 +1,6 @@
 // Answers the office's questions. Nothing here changes the State.
 import ./ancestry
+import ./finals
 import ./protocol { Query }
 import ./rejection { Rejection }
 import ./reports { File, RunId, Stamp, Step }
@@ -13,6 +14,7 @@ pub fn answer(state: State, query: Query) -> Listing {
     :ancestry(file, as_of, max_depth) => list_ancestry(state, file, as_of, max_depth)
     :run(run, first_step) => list_run(state, run, first_step)
     :gaps => list_gaps(state)
+    :finals => list_finals(state)
   }
 }
 
@@ -95,4 +97,14 @@ fn list_gaps(state: State) -> Listing {
   }
 
   listing
+}
+
+// A mistyped name protects no job, so one that nothing was ever delivered to is marked.
+fn list_finals(state: State) -> Listing {
+  lines = state.finals.all().to_list().map(((pattern, final)) => {
+    mark = if finals.has_delivery(state, pattern) { "" } else { " unseen" }
+    "{pattern} declared={time_text(final.declared)}{mark}"
+  })
+
+  Listing { lines }
 }

@@ -5,5 +5,5 @@ pub type Rejection =
   | bad        // An argument is malformed or out of range.
   | future     // The report's time hasn't come yet.
   | conflict   // That step of that run was already reported, and differently.
-  | missing    // Nothing has been reported about that.
+  | missing    // There's no such run, version or final output.
   | forbidden  // The command is for the other role.

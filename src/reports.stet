@@ -3,7 +3,10 @@
 
 // These limits are generous for a mainframe, whose longest path has 1,023 bytes.
 pub type Job = Text where 1 <= it.size <= 64 and it.bytes.all(c => is_job_byte(c))
-pub type File = Text where 1 <= it.size <= 1_023 and it.bytes.all(c => is_file_byte(c))
+pub type File = Text where is_file_name(it)
+
+// A file's name, or the start of one followed by a star, which suits names with a date in them.
+pub type Pattern = Text where is_file_name(it.trim_suffix("*"))
 
 // A run numbers its reports. Its start is step 0, and its end has the last number.
 pub type Step = Int where 0 <= it <= 1_000_000_000
@@ -12,8 +15,9 @@ fn is_job_byte(c: u8) -> Bool {
   c is 'A'..='Z' | 'a'..='z' | '0'..='9' | '@' | '#' | '$' | '.' | '_' | '-'
 }
 
-// A star is left out, so that it can stand for the rest of a name.
-fn is_file_byte(c: u8) -> Bool { c is '!'..='~' and c != '*' }
+fn is_file_name(text: Str) -> Bool {
+  1 <= text.size <= 1_023 and text.bytes.all(c => c is '!'..='~' and c != '*')
+}
 
 // One run of a job. Runs sort by when they started.
 pub data RunId { started: Moment, job: Job }

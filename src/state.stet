@@ -3,7 +3,7 @@
 import server/saved_state
 import server/store
 import ./rejection { Rejection }
-import ./reports { Action, File, Report, RunId, Stamp, Step }
+import ./reports { Action, File, Pattern, Report, RunId, Stamp, Step }
 import ./runs { Run }
 
 pub data Event { at: Moment, action: Action }
@@ -11,12 +11,17 @@ pub data Event { at: Moment, action: Action }
 // What happened to a file's name. A rename changes two names.
 pub type Change = written | renamed_from(File) | renamed_to(File)
 
+pub fn Change.fills_name(self) -> Bool { self is :written | :renamed_from(_) }
+
+pub data Final { declared: Moment }
+
 pub type State {
   pub readonly events: store.Table<(RunId, Step), Event, store.OnDisk> = store.Table(),
 
   // The writes and renames among those events, in each file's order.
   pub readonly changes: store.Table<(File, Stamp), Change, store.OnDisk> = store.Table(),
   pub readonly runs: store.Table<RunId, Run, store.OnDisk> = store.Table(),
+  pub readonly finals: store.Table<Pattern, Final> = store.Table(),
 }
 
 pub State is store.Tables
@@ -65,4 +70,13 @@ pub fn State.run_of(self, stamp: Stamp) -> Run {
 
 pub fn State.waive(edit self, id: RunId) {
   if not @runs.update(id, run => run.waive()) { fail Rejection.missing }
+}
+
+pub fn State.declare_final(edit self, pattern: Pattern, now: Moment) {
+  if not @finals.has(pattern) { @finals.insert(pattern, Final { declared: now }) }
+}
+
+pub fn State.withdraw_final(edit self, pattern: Pattern) {
+  if not @finals.has(pattern) { fail Rejection.missing }
+  @finals.remove(pattern)
 }

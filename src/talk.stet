@@ -97,7 +97,7 @@ fn carry_out(line: [u8]) -> Reply {
     :query(query) =>
       :listing(store.read_state(database.state(), state => queries.answer(state, query)))
     :command(command) => {
-      database.change(rules.no_caller(), (state, _) => commands.run(edit state, command))
+      database.change(rules.no_caller(), (state, tx) => commands.run(edit state, command, tx.now))
       :done
     }
     :report(_) => fail Rejection.forbidden
