@@ -13,13 +13,18 @@ pub type Change = written | renamed_from(File) | renamed_to(File)
 
 pub fn Change.fills_name(self) -> Bool { self is :written | :renamed_from(_) }
 
+// A rename takes whichever version is there, as a read does, but doesn't use its contents.
+pub type ReadKind = contents | rename
+
 pub data Final { declared: Moment }
 
 pub type State {
   pub readonly events: store.Table<(RunId, Step), Event, store.OnDisk> = store.Table(),
 
-  // The writes and renames among those events, in each file's order.
+  // The same events again, in each file's order. A rename is in both tables.
   pub readonly changes: store.Table<(File, Stamp), Change, store.OnDisk> = store.Table(),
+  pub readonly reads: store.Table<(File, Stamp), ReadKind, store.OnDisk> = store.Table(),
+
   pub readonly runs: store.Table<RunId, Run, store.OnDisk> = store.Table(),
   pub readonly finals: store.Table<Pattern, Final> = store.Table(),
 }
@@ -35,6 +40,7 @@ pub State is saved_state.Stored {
   fn rules(before: State, after: State, edit tx: saved_state.Tx) {
     reports_are_fixed = after.events.all_old_rows(before.events, _ => false)
       and after.changes.all_old_rows(before.changes, _ => false)
+      and after.reads.all_old_rows(before.reads, _ => false)
     tx.guard_rule("a report is never changed or removed", reports_are_fixed)
   }
 }
@@ -54,12 +60,14 @@ pub fn State.record(edit self, report: Report) {
 
   stamp = report.stamp()
   match report.action {
+    :read(file) => @reads.insert((file, stamp), :contents)
     :write(file) => @changes.insert((file, stamp), :written)
     :rename(from, to) => {
+      @reads.insert((from, stamp), :rename)
       @changes.insert((from, stamp), :renamed_to(to))
       @changes.insert((to, stamp), :renamed_from(from))
     }
-    :start | :read(_) | :end => {}
+    :start | :end => {}
   }
 }
 

@@ -1,0 +1,47 @@
+// Goes through every read in the history, with the changes on either side of it. It walks the reads
+// and the changes side by side, which is many times faster than looking each read up.
+import ./reports { File, Stamp }
+import ./state { Change, ReadKind, State }
+
+pub data Link {
+  file: File,
+  read: Stamp,
+  kind: ReadKind,
+  last_change: (Stamp, Change)?,  // The change that left what was read.
+  displaced: Stamp?,              // The latest change before that one by a different run.
+  next_change: Stamp?,
+}
+
+// Calls `visit` on each read, by file and then by time.
+pub fn each_link(state: State, visit: fn(Link)) {
+  var changes = state.changes.all()
+  var upcoming = changes.next().map(row => (row.key(), row.value()))
+  var current_file: File? = none, last_change: (Stamp, Change)? = none, displaced: Stamp? = none
+  for row in state.reads.all() {
+    key = row.key()
+    (file, read) = key
+    if current_file != file {
+      current_file = file
+      last_change = none
+      displaced = none
+    }
+
+    while upcoming is some((change_key, change)) and change_key < key {
+      (changed_file, stamp) = change_key
+      if changed_file == file {
+        if last_change is some((earlier, _)) and earlier.run != stamp.run { displaced = earlier }
+        last_change = (stamp, change)
+      }
+
+      upcoming = changes.next().map(next => (next.key(), next.value()))
+    }
+
+    next_change: Stamp? = if upcoming is some(((next_file, stamp), _)) and next_file == file {
+      stamp
+    } else {
+      none
+    }
+
+    visit(Link { file, read, kind: row.value(), last_change, displaced, next_change })
+  }
+}

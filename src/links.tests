@@ -1,0 +1,29 @@
+import ./model { Plan }
+import ./reports { Report }
+
+fn changes_file(report: Report, file: Str) -> Bool {
+  match report.action {
+    :write(name) => name == file
+    :rename(from, to) => from == file or to == file
+    :start | :read(_) | :end => false
+  }
+}
+
+test "each read is visited once, between the right changes" (plans: List<Plan>, seed: u64) {
+  ordered = model.in_time_order(model.reports_of(plans))
+  var links = List<Link>()
+  each_link(model.shuffled_state(ordered, seed), link => links.push(link))
+  expect links.size == ordered.count(report => report.action is :read(_) | :rename(_, _))
+
+  for done, report in ordered {
+    :read(file) | :rename(file, _) = report.action else continue
+    link = links.first_where(it => it.read == report.stamp()) else panic("a read was left out")
+    expect link.file == file and (link.kind is :rename) == (report.action is :rename(_, _))
+
+    earlier = ordered[..done].filter(it => changes_file(it, file)).map(it => it.stamp())
+    later = ordered[done..].filter(it => changes_file(it, file)).map(it => it.stamp())
+    expect link.last_change.map(((stamp, _)) => stamp) == earlier.last()
+    expect link.displaced == earlier.last_where(it => earlier.last()?.run != it.run)
+    expect link.next_change == later.first()
+  }
+}
