@@ -14,6 +14,7 @@ pub type Query =
   | run(run: RunId, first_step: Step)
   | gaps
   | finals
+  | lucky(since: Moment)
 
 pub type Command = declare_final(Pattern) | withdraw_final(Pattern) | waive(RunId)
 
@@ -21,7 +22,7 @@ pub fn parse(line: [u8], now: Moment) -> Request {
   words = (line.utf8() else fail Rejection.unknown).words().list()
   match words.first() else fail Rejection.unknown {
     "START" | "READ" | "WRITE" | "RENAME" | "END" => :report(parse_report(words, now))
-    "VERSIONS" | "ANCESTRY" | "RUN" | "GAPS" | "FINALS" => :query(parse_query(words, now))
+    "VERSIONS" | "ANCESTRY" | "RUN" | "GAPS" | "FINALS" | "LUCKY" => :query(parse_query(words, now))
     "FINAL" | "UNFINAL" | "WAIVE" => :command(parse_command(words))
     else => fail Rejection.unknown
   }
@@ -73,6 +74,8 @@ fn parse_query(words: [Str], now: Moment) -> Query {
     ["RUN", job, started, step] => :run(parse_run(job, started), parse_step(step))
     ["GAPS"] => :gaps
     ["FINALS"] => :finals
+    ["LUCKY"] => :lucky(Moment.epoch())
+    ["LUCKY", "SINCE", moment] => :lucky(parse_time(moment))
     else => fail Rejection.args
   }
 }

@@ -1,6 +1,7 @@
 // Answers the office's questions. Nothing here changes the State.
 import ./ancestry
 import ./finals
+import ./luck
 import ./protocol { Query }
 import ./rejection { Rejection }
 import ./reports { File, RunId, Stamp, Step }
@@ -15,6 +16,7 @@ pub fn answer(state: State, query: Query) -> Listing {
     :run(run, first_step) => list_run(state, run, first_step)
     :gaps => list_gaps(state)
     :finals => list_finals(state)
+    :lucky(since) => Listing { lines: luck.lucky_reads(state, since).map(it => finding_text(it)) }
   }
 }
 
@@ -107,4 +109,11 @@ fn list_finals(state: State) -> Listing {
   })
 
   Listing { lines }
+}
+
+fn finding_text(found: luck.Finding) -> Text {
+  race = "{found.kind.name} first={found.first} then={found.then}"
+  closest =
+    "margin={found.margin.float_seconds()}s file={found.file} read={time_text(found.read_at)}"
+  "{found.reader} {race} count={found.count} {closest}"
 }

@@ -1,0 +1,85 @@
+// Finds the reads that only got their version through lucky timing. A scheduler holds a job back
+// until its predecessors have ended, so if two runs overlapped, nothing put them in order.
+import ./links { Link }
+import ./reports { File, Job, Stamp }
+import ./state { State }
+
+pub type Kind =
+  | early        // The reader started before the run that supplied it had ended.
+  | overwritten  // The run that next changed the file started before the reader had ended.
+  | contested    // The supplier started before the run whose change it replaced had ended.
+
+// Two uses of a file. If they had come in the other order, a read would have got another version.
+data Race { kind: Kind, first: Stamp, then: Stamp }
+
+fn Race.margin(self) -> Duration { @then.at - @first.at }
+
+// A reader's lucky reads that depended on the same two jobs, and the closest call among them.
+pub data Finding {
+  reader: Job,
+  kind: Kind,
+  first: Job,
+  then: Job,
+  count: Int,
+  margin: Duration,
+  file: File,
+  read_at: Moment,
+}
+
+// Returns the findings about reads from `since` on, with the closest call first.
+pub fn lucky_reads(state: State, since: Moment) -> List<Finding> {
+  var findings = Map<(Job, Kind, Job, Job), Finding>()
+  links.each_link(state, link => {
+    if link.read.at < since { return }
+    for race in races_of(link) {
+      if not is_left_to_chance(state, race) { continue }
+      found = finding_of(link, race)
+      key = (found.reader, found.kind, found.first, found.then)
+      findings[key] = if findings.get(key) is some(earlier) {
+        merged(earlier, found)
+      } else {
+        found
+      }
+    }
+  })
+
+  findings.values()
+    .sorted_by(it => (it.margin, it.reader[..], it.kind.name, it.first[..], it.then[..]))
+}
+
+fn races_of(link: Link) -> List<Race> {
+  var races = List<Race>()
+  if link.last_change is some((supply, change)) and change.fills_name() {
+    races.push(Race { kind: :early, first: supply, then: link.read })
+    if link.displaced is some(first) { races.push(Race { kind: :contested, first, then: supply }) }
+  }
+
+  if link.next_change is some(then) {
+    races.push(Race { kind: :overwritten, first: link.read, then })
+  }
+
+  races
+}
+
+// A run that starts at the very moment when another ends may well have waited for it.
+fn is_left_to_chance(state: State, race: Race) -> Bool {
+  race.first.run != race.then.run and race.then.run.started < state.run_of(race.first).last_seen
+}
+
+fn finding_of(link: Link, race: Race) -> Finding {
+  Finding {
+    reader: link.read.run.job,
+    kind: race.kind,
+    first: race.first.run.job,
+    then: race.then.run.job,
+    count: 1,
+    margin: race.margin(),
+    file: link.file,
+    read_at: link.read.at,
+  }
+}
+
+fn merged(a: Finding, b: Finding) -> Finding {
+  closest = if b.margin < a.margin { b } else { a }
+  Finding { ..closest, count: a.count + b.count }
+}

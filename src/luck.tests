@@ -1,0 +1,73 @@
+import ./examples { send, state_after }
+import ./model { Plan }
+
+test "a reader that didn't wait for its supplier is lucky, and one that waited isn't" {
+  var state = state_after("""
+    WRITE POST 1T01:00 1 1T01:30 LEDGER
+    READ PRINT 1T01:20 1 1T01:32 LEDGER
+    WRITE POST 2T01:00 1 2T01:10 LEDGER
+    END POST 2T01:00 2 2T01:25
+    READ PRINT 2T01:20 1 2T01:32 LEDGER
+    READ AUDIT 2T01:25 1 2T01:25 LEDGER
+    """)
+  expect send(edit state, "LUCKY")
+    == "OK 1\nPRINT early first=POST then=PRINT count=2 margin=120s file=LEDGER read=1T01:32"
+  expect send(edit state, "LUCKY SINCE 2T01:32")
+    == "OK 1\nPRINT early first=POST then=PRINT count=1 margin=1320s file=LEDGER read=2T01:32"
+}
+
+test "a reader is lucky if the next writer didn't wait for it" {
+  var state = state_after("""
+    READ PRINT 1T01:00 1 1T01:10 LEDGER
+    END PRINT 1T01:00 2 1T01:20
+    WRITE POST 1T01:15 1 1T01:30 LEDGER
+    """)
+  expect send(edit state, "LUCKY")
+    == "OK 1\nPRINT overwritten first=PRINT then=POST count=1 margin=1200s file=LEDGER read=1T01:10"
+}
+
+test "a reader is lucky if two writers raced, however long afterward it reads" {
+  var state = state_after("""
+    WRITE DRAFT 1T01:00 1 1T01:10 RATES
+    WRITE LIVE 1T01:05 1 1T01:11 RATES
+    WRITE LIVE 1T01:05 2 1T01:12 RATES
+    """)
+  expect send(edit state, "LUCKY") == "OK 0"
+  expect send(edit state, "READ PRICE 5T01:00 1 5T01:01 RATES\nLUCKY")
+    == "OK 1\nPRICE contested first=DRAFT then=LIVE count=1 margin=120s file=RATES read=5T01:01"
+}
+
+test "a rename can be lucky too, and the closest call comes first" {
+  var state = state_after("""
+    WRITE POST 1T01:00 1 1T01:10 TMP
+    RENAME SWAP 1T01:05 1 1T01:11 TMP LEDGER
+    READ PRINT 1T01:09 1 1T01:15 LEDGER
+    """)
+  expect send(edit state, "LUCKY") == """
+    OK 2
+    SWAP early first=POST then=SWAP count=1 margin=60s file=TMP read=1T01:11
+    PRINT early first=SWAP then=PRINT count=1 margin=240s file=LEDGER read=1T01:15
+    """
+}
+
+test "runs that follow one another are never lucky" (plans: List<Plan>, seed: u64) {
+  var one_by_one = List<reports.Report>(), free_at = Moment.epoch()
+  for plan in plans {
+    own = model.reports_of([Plan { ..plan, start: 0, last_pause: 1 }])
+    delay = free_at - Moment.epoch()
+    for report in own {
+      run = reports.RunId { ..report.run, started: free_at }
+      one_by_one.push(reports.Report { ..report, run, at: report.at + delay })
+    }
+
+    free_at = own[own.size - 1].at + delay
+  }
+
+  expect lucky_reads(model.shuffled_state(one_by_one, seed), Moment.epoch()) == []
+}
+
+test "the findings don't depend on the order of arrival" (plans: List<Plan>, seed: u64) {
+  all = model.reports_of(plans)
+  expect lucky_reads(model.shuffled_state(all, seed), Moment.epoch())
+    == lucky_reads(model.shuffled_state(all, 0), Moment.epoch())
+}
