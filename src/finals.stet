@@ -2,6 +2,17 @@
 import server/store
 import ./reports { File, Pattern, Stamp }
 import ./state { Change, State }
+import ./versions { Version }
+
+// Calls `visit` on each version that was ever put under a matching name. A declaration covers the
+// whole history, so it doesn't matter when it was made.
+pub fn each_delivery(state: State, pattern: Pattern, visit: fn(Version)) {
+  for row in matching_changes(state, pattern) {
+    (file, stamp) = row.key()
+    change = row.value()
+    if change.fills_name() { visit(versions.version_after(state, file, (stamp, change))) }
+  }
+}
 
 pub fn has_delivery(state: State, pattern: Pattern) -> Bool {
   for row in matching_changes(state, pattern) {

@@ -7,3 +7,4 @@ pub type Rejection =
   | conflict   // That step of that run was already reported, and differently.
   | missing    // There's no such run, version or final output.
   | forbidden  // The command is for the other role.
+  | no_finals  // No job has delivered a declared final output, so none can be judged.

@@ -1,0 +1,85 @@
+// Gathers what the whole history says about each job, and judges it. A job is taken as a whole,
+// since it's kept or retired as one: if any of its output is needed, so is all that it reads.
+import ./finals
+import ./links
+import ./rejection { Rejection }
+import ./reports { Job }
+import ./state { State }
+import ./verdicts { Facts, Verdict }
+import ./versions { Version }
+import ./watch { Policy, Watch }
+
+// The jobs are in the order of their first runs.
+pub data Survey { jobs: List<Facts>, verdicts: List<Verdict> }
+
+pub fn survey(state: State, policy: Policy) -> Survey {
+  var jobs = list_jobs(state, Watch.of(state, policy.max_quiet))
+  var positions = Map<Job, Size>()
+  for i, facts in jobs { positions[facts.job] = i }
+
+  for pattern in state.finals.all().keys() {
+    finals.each_delivery(state, pattern, version => {
+      for maker in makers_of(version, positions) { jobs[maker].delivers = true }
+    })
+  }
+
+  // Every job would be called unused, just because the office hasn't said yet what matters.
+  if not jobs.any(it => it.delivers) { fail Rejection.no_finals }
+
+  for (reader, supplier) in supply_pairs(state, positions) { jobs[reader].suppliers.push(supplier) }
+
+  Survey { verdicts: verdicts.judge(jobs, policy.cycle), jobs }
+}
+
+fn list_jobs(state: State, watch: Watch) -> List<Facts> {
+  var jobs = Map<Job, Facts>()
+  for row in state.runs.all() {
+    run = row.key()
+    edit facts = jobs.get_or_insert_by(run.job, () => Facts {
+      job: run.job,
+      first_run: run.started,
+      last_run: run.started,
+      watched: watch.longest_since(run.started),
+    })
+
+    facts.last_run = run.started
+  }
+
+  jobs.values()
+}
+
+// Returns each pair of a reader and another job that has supplied it.
+fn supply_pairs(state: State, positions: Map<Job, Size>) -> Set<(Size, Size)> {
+  var pairs = Set<(Size, Size)>()
+  links.each_link(state, link => {
+    if link.kind is :rename { return }
+    reader = position_of(link.read.run.job, positions)
+    version = versions.version_after(state, link.file, link.last_change)
+    for supplier in makers_of(version, positions) {
+      if supplier != reader { pairs.add((reader, supplier)) }
+    }
+  })
+
+  pairs
+}
+
+// A version needs its writer, and every job that moved it to where it was found.
+fn makers_of(version: Version, positions: Map<Job, Size>) -> List<Size> {
+  var makers = version.renames.map(rename => position_of(rename.run.job, positions))
+  if version.write is some(write) { makers.push(position_of(write.run.job, positions)) }
+  makers
+}
+
+fn position_of(job: Job, positions: Map<Job, Size>) -> Size {
+  positions.get(job) else panic("a report is saved together with its run")
+}
+
+// Returns, for each job, the names of the other jobs that have read its output.
+pub fn Survey.readers(self) -> List<List<Job>> {
+  var readers = List.filled(@jobs.size, List<Job>())
+  for facts in @jobs {
+    for supplier in facts.suppliers { readers[supplier].push(facts.job) }
+  }
+
+  readers
+}
