@@ -3,8 +3,10 @@ import ./commands
 import ./protocol
 import ./queries
 import ./state { State }
+import ./watch { Policy }
 
 const now = Moment.from_seconds(1_774_915_200)  // 2026-03-31
+const policy = Policy { cycle: 7 * 24h, max_quiet: 48h }
 
 // To keep the tests short, "2T01:05" stands for 2026-03-02T01:05:00Z in requests and replies.
 fn with_full_times(line: Str) -> Text {
@@ -37,7 +39,7 @@ pub fn send(edit state: State, lines: Str) -> Text {
         commands.run(edit state, command, now)
         "OK"
       }
-      :query(query) => with_short_times(queries.answer(state, query).text())
+      :query(query) => with_short_times(queries.answer(state, policy, query).text())
     }
   }
 

@@ -13,6 +13,8 @@ fn with_server(scenario: fn()) {
     settings: [
       "--listen",
       "127.0.0.1:8090",
+      "--cycle-days",
+      "2",
       "REPORTER_TOKENS=mainframe:{reporter_token}",
       "OFFICE_TOKENS=ann:{office_token}",
     ],
@@ -156,5 +158,31 @@ test "whatever fails, a rename is saved whole or not at all, and a confirmed one
     was_saved = headings == ["OK 1", "OK 1", "OK 1"]
     was_dropped = headings == ["ERR missing", "OK 0", "OK 0"]
     expect was_saved or (was_dropped and reply != "OK")
+  })
+}
+
+test "a final output outlasts a power failure, and the cycle is the one that was set" {
+  with_server(() => {
+    sign_in_reporter("job")
+    sign_in_office("before")
+    for started in ["2020-03-01T01:00:00Z", "2020-03-03T01:00:00Z"] {
+      for job in ["PRINT", "TELEX"] {
+        expect send(
+          "job",
+          """
+            START {job} {started}
+            WRITE {job} {started} 1 {started} {job}.OUT
+            END {job} {started} 2 {started}
+            """,
+        ) == "OK\nOK\nOK"
+      }
+    }
+
+    expect send("before", "UNUSED\nFINAL PRINT.OUT") == "ERR no_finals\nOK"
+
+    power_loss()
+    start([])
+    sign_in_office("after")
+    expect send("after", "UNUSED") == "OK 1\n1 TELEX watched=2d last_run=2020-03-03T01:00:00Z"
   })
 }

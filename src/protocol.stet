@@ -15,6 +15,8 @@ pub type Query =
   | gaps
   | finals
   | lucky(since: Moment)
+  | jobs
+  | unused
 
 pub type Command = declare_final(Pattern) | withdraw_final(Pattern) | waive(RunId)
 
@@ -22,7 +24,8 @@ pub fn parse(line: [u8], now: Moment) -> Request {
   words = (line.utf8() else fail Rejection.unknown).words().list()
   match words.first() else fail Rejection.unknown {
     "START" | "READ" | "WRITE" | "RENAME" | "END" => :report(parse_report(words, now))
-    "VERSIONS" | "ANCESTRY" | "RUN" | "GAPS" | "FINALS" | "LUCKY" => :query(parse_query(words, now))
+    "VERSIONS" | "ANCESTRY" | "RUN" | "GAPS" | "FINALS" | "LUCKY" | "JOBS" | "UNUSED" =>
+      :query(parse_query(words, now))
     "FINAL" | "UNFINAL" | "WAIVE" => :command(parse_command(words))
     else => fail Rejection.unknown
   }
@@ -74,6 +77,8 @@ fn parse_query(words: [Str], now: Moment) -> Query {
     ["RUN", job, started, step] => :run(parse_run(job, started), parse_step(step))
     ["GAPS"] => :gaps
     ["FINALS"] => :finals
+    ["JOBS"] => :jobs
+    ["UNUSED"] => :unused
     ["LUCKY"] => :lucky(Moment.epoch())
     ["LUCKY", "SINCE", moment] => :lucky(parse_time(moment))
     else => fail Rejection.args

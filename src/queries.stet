@@ -1,21 +1,27 @@
 // Answers the office's questions. Nothing here changes the State.
 import ./ancestry
+import ./chains
 import ./finals
 import ./luck
 import ./protocol { Query }
 import ./rejection { Rejection }
-import ./reports { File, RunId, Stamp, Step }
+import ./reports { File, Job, RunId, Stamp, Step }
 import ./state { State }
+import ./survey { Survey }
+import ./verdicts { Facts }
 import ./versions { Version }
+import ./watch { Policy }
 import ./wording { Listing, run_text, time_text, version_text }
 
-pub fn answer(state: State, query: Query) -> Listing {
+pub fn answer(state: State, policy: Policy, query: Query) -> Listing {
   match query {
     :versions(file, as_of) => list_versions(state, file, as_of)
     :ancestry(file, as_of, max_depth) => list_ancestry(state, file, as_of, max_depth)
     :run(run, first_step) => list_run(state, run, first_step)
     :gaps => list_gaps(state)
     :finals => list_finals(state)
+    :jobs => list_jobs(survey.survey(state, policy))
+    :unused => list_unused(survey.survey(state, policy))
     :lucky(since) => Listing { lines: luck.lucky_reads(state, since).map(it => finding_text(it)) }
   }
 }
@@ -109,6 +115,35 @@ fn list_finals(state: State) -> Listing {
   })
 
   Listing { lines }
+}
+
+fn list_jobs(found: Survey) -> Listing {
+  readers = found.readers()
+  var lines = List<Text>()
+  for i, facts in found.jobs {
+    lines.push("{facts.job} {found.verdicts[i].name} {facts_text(facts, readers[i])}")
+  }
+
+  Listing { lines }
+}
+
+fn list_unused(found: Survey) -> Listing {
+  readers = found.readers()
+  var lines = List<Text>()
+  for number, chain in chains.dead_chains(found) {
+    for i in chain {
+      lines.push("{number + 1} {found.jobs[i].job} {facts_text(found.jobs[i], readers[i])}")
+    }
+  }
+
+  Listing { lines }
+}
+
+fn facts_text(facts: Facts, readers: [Job]) -> Text {
+  var text = "watched={facts.watched.seconds() / 86_400}d last_run={time_text(facts.last_run)}"
+  if not readers.is_empty() { text.add(" feeds={readers.join(",")}") }
+  if facts.delivers { text.add(" delivers") }
+  text
 }
 
 fn finding_text(found: luck.Finding) -> Text {

@@ -10,6 +10,7 @@ import ./protocol
 import ./queries
 import ./rejection { Rejection }
 import ./state { database, State }
+import ./watch { Policy }
 import ./wording { Listing }
 
 const max_line_size = 4_096
@@ -25,12 +26,16 @@ pub const options: listener.Options = listener.Options {
 
 type Reply = done | listing(Listing) | rejected(Rejection)
 
-pub fn handle_connection(edit connection: listener.Connection, tokens: access.Tokens) {
+pub fn handle_connection(
+  edit connection: listener.Connection,
+  tokens: access.Tokens,
+  policy: Policy,
+) {
   connection.mark_idle()  // A shutdown doesn't wait for a connection that is between requests.
   role = access.sign_in(edit connection, tokens) else return
   loop {
     connection.mark_idle()
-    replies = read_and_respond(edit connection, role) catch error.Error(failure) {
+    replies = read_and_respond(edit connection, role, policy) catch error.Error(failure) {
       Log.line("can't use the store: {failure}")
       return connection.send("ERR down\n")
     }
@@ -47,10 +52,14 @@ pub fn handle_connection(edit connection: listener.Connection, tokens: access.To
   }
 }
 
-fn read_and_respond(edit connection: listener.Connection, role: access.Role) -> List<Reply> {
+fn read_and_respond(
+  edit connection: listener.Connection,
+  role: access.Role,
+  policy: Policy,
+) -> List<Reply> {
   match role {
     :reporter => save_reports(read_batch(edit connection))
-    :office => [serve_office(connection.read_line(max_line_size))]
+    :office => [serve_office(connection.read_line(max_line_size), policy)]
   }
 }
 
@@ -88,14 +97,14 @@ fn save_report(edit state: State, line: [u8], now: Moment) -> Reply {
 
 // ## The office
 
-fn serve_office(line: [u8]) -> Reply {
-  carry_out(line) catch Rejection(reason) { :rejected(reason) }
+fn serve_office(line: [u8], policy: Policy) -> Reply {
+  carry_out(line, policy) catch Rejection(reason) { :rejected(reason) }
 }
 
-fn carry_out(line: [u8]) -> Reply {
+fn carry_out(line: [u8], policy: Policy) -> Reply {
   match protocol.parse(line, Clock.now()) {
     :query(query) =>
-      :listing(store.read_state(database.state(), state => queries.answer(state, query)))
+      :listing(store.read_state(database.state(), state => queries.answer(state, policy, query)))
     :command(command) => {
       database.change(rules.no_caller(), (state, tx) => commands.run(edit state, command, tx.now))
       :done

@@ -1,0 +1,73 @@
+import ./examples { send, state_after }
+import ./rejection { Rejection }
+import ./state { State }
+
+// Reports a whole run, in which each use is like "READ LEDGER".
+fn run_job(edit state: State, job: Str, started: Str, actions: [Str]) {
+  _ = send(edit state, "START {job} {started}\nEND {job} {started} {actions.size + 1} {started}")
+  for i, action in actions {
+    (verb, files) = action.cut(' ')
+    _ = send(edit state, "{verb} {job} {started} {i + 1} {started} {files else ""}")
+  }
+}
+
+fn run_night(edit state: State, day: Int) {
+  run_job(edit state, "POST", "{day}T01:00", ["READ CARDS", "WRITE LEDGER"])
+  run_job(edit state, "PRINT", "{day}T02:00", ["READ LEDGER", "WRITE REPORT.{day}"])
+  run_job(edit state, "EXTRACT", "{day}T03:00", ["READ LEDGER", "WRITE Y2K"])
+  run_job(edit state, "FICHE", "{day}T04:00", ["READ Y2K", "WRITE FILM"])
+  run_job(edit state, "TELEX", "{day}T05:00", ["READ WIRE", "WRITE WIRE"])
+}
+
+// The cycle in these tests is a week.
+fn state_after_nights(last_day: Int) -> State {
+  var state = state_after("FINAL REPORT.*")
+  for day in 1..=last_day { run_night(edit state, day) }
+
+  state
+}
+
+test "work that leads nowhere is listed in chains once it has been watched for a cycle" {
+  var state = state_after_nights(7)
+  expect send(edit state, "UNUSED") == "OK 0"
+
+  run_night(edit state, 8)
+  expect send(edit state, "UNUSED") == """
+    OK 3
+    1 EXTRACT watched=7d last_run=8T03:00 feeds=FICHE
+    1 FICHE watched=7d last_run=8T04:00
+    2 TELEX watched=7d last_run=8T05:00
+    """
+}
+
+test "a new reader holds back its whole chain, and a final output saves it" {
+  var state = state_after_nights(8)
+  run_job(edit state, "AUDIT", "8T06:00", ["READ FILM", "WRITE TMP", "RENAME TMP AUDITED"])
+  expect send(edit state, "JOBS") == """
+    OK 6
+    POST needed watched=7d last_run=8T01:00 feeds=PRINT,EXTRACT
+    PRINT needed watched=7d last_run=8T02:00 delivers
+    EXTRACT feeds_unwatched watched=7d last_run=8T03:00 feeds=FICHE
+    FICHE feeds_unwatched watched=7d last_run=8T04:00 feeds=AUDIT
+    TELEX unused watched=7d last_run=8T05:00
+    AUDIT unwatched watched=0d last_run=8T06:00
+    """
+  expect send(edit state, "FINAL AUDITED\nJOBS").contains("\nEXTRACT needed ")
+}
+
+test "nothing is called unused while a report that might need it is missing" {
+  var state = state_after_nights(8)
+  _ = send(edit state, """
+    START PRINT 4T12:00
+    WRITE PRINT 4T12:00 2 4T12:02 REPORT.WEEK
+    END PRINT 4T12:00 3 4T12:03
+    """)
+  expect send(edit state, "UNUSED") == "OK 0"
+  expect send(edit state, "READ PRINT 4T12:00 1 4T12:01 FILM\nUNUSED")
+    == "OK 1\n1 TELEX watched=7d last_run=8T05:00"
+}
+
+test "no job is judged until a final output has been delivered" {
+  var state = state_after_nights(8)
+  expect send(edit state, "UNFINAL REPORT.*\nFINAL report.*\nUNUSED") fails Rejection.no_finals
+}
