@@ -1,0 +1,164 @@
+#!/usr/bin/env python3
+"""Runs the built server on a made-up bank: bank.py [CHAINS NIGHTS], with PROGRAM and PORT set.
+
+Each chain has four jobs. Every tenth chain leads nowhere, and every seventh has a race.
+"""
+import os
+import random
+import socket
+import subprocess
+import sys
+import time
+from concurrent.futures import ThreadPoolExecutor
+
+CHAINS, NIGHTS = map(int, sys.argv[1:] or [50, 40])
+PORT = int(os.environ["PORT"])
+TOKENS = {"reporter": "reporter-0123456789abcdef", "office": "office-0123456789abcdef"}
+FIRST_NIGHT = 1_577_840_400  # 2020-01-01T01:00:00Z
+DAY = 86_400
+
+
+def start_server():
+    server = subprocess.Popen(
+        [os.environ["PROGRAM"], "--listen", f"127.0.0.1:{PORT}", "--cycle-days", str(NIGHTS - 1)],
+        env=os.environ
+        | {"REPORTER_TOKENS": f"z:{TOKENS['reporter']}", "OFFICE_TOKENS": f"o:{TOKENS['office']}"},
+        stdout=subprocess.PIPE,
+    )
+    assert server.stdout.readline().startswith(b"listening"), "the server didn't start"
+    return server
+
+
+class Client:
+    def __init__(self, role):
+        self.socket = socket.create_connection(("127.0.0.1", PORT), timeout=600)
+        self.replies = self.socket.makefile()
+        self.command(f"AUTH {role} {TOKENS[role]}")
+
+    def command(self, *lines):
+        self.socket.sendall("".join(f"{line}\n" for line in lines).encode())
+        for line in lines:
+            reply = self.replies.readline()
+            assert reply == "OK\n", f"{line} gave {reply!r}"
+
+    def query(self, line):
+        began = time.monotonic()
+        self.socket.sendall(f"{line}\n".encode())
+        heading = self.replies.readline().strip()
+        assert heading.startswith("OK "), f"{line} gave {heading!r}"
+        rows = [self.replies.readline().split() for _ in range(int(heading.split()[1]))]
+        print(f"{line[:40]}: {heading} in {time.monotonic() - began:.2f} s")
+        return heading, rows
+
+
+def timestamp(seconds):
+    return time.strftime("%Y-%m-%dT%H:%M:%SZ", time.gmtime(seconds))
+
+
+def run(job, started, actions):
+    """Returns the reports of a run that takes a second for each step."""
+    lines = [f"START {job} {timestamp(started)}"]
+    for step, (verb, *files) in enumerate(actions + [("END",)], 1):
+        at = timestamp(started + step)
+        lines.append(" ".join([verb, job, timestamp(started), str(step), at, *files]))
+    return lines
+
+
+def night_of(c, night):
+    t = FIRST_NIGHT + night * DAY
+    report = f"{'FICHE' if c % 10 == 0 else 'REPORT'}.{c}.N{night}"
+    update = [("READ", f"IN.{c}"), ("READ", f"MASTER.{c}"), ("WRITE", f"TMP.{c}")]
+    sort = [("READ", "PARMS"), ("READ", f"MASTER.{c}"), ("WRITE", f"SORTED.{c}")]
+    render = [("READ", "PARMS"), ("READ", "FORMS"), ("READ", f"SORTED.{c}"), ("WRITE", report)]
+    return (
+        run(f"POST{c}", t, update)
+        + run(f"SWAP{c}", t + 60, [("RENAME", f"TMP.{c}", f"MASTER.{c}")])
+        + run(f"SORT{c}", t + 120, sort)
+        + run(f"PRINT{c}", t + (121 if c % 7 == 0 else 180), render)
+    )
+
+
+def send_reports(lines, connections=4):
+    """Sends the lines in a random order, over several connections at once."""
+    random.Random(1).shuffle(lines)
+
+    def send(share):
+        client = Client("reporter")
+        for at in range(0, len(share), 1000):
+            client.command(*share[at : at + 1000])
+
+    with ThreadPoolExecutor(connections) as pool:
+        list(pool.map(send, [lines[i::connections] for i in range(connections)]))
+
+
+def load_bank():
+    began, count = time.monotonic(), 0
+    for first in reversed(range(0, NIGHTS, 20)):
+        nights = range(first, min(first + 20, NIGHTS))
+        lines = [line for night in nights for c in range(CHAINS) for line in night_of(c, night)]
+        send_reports(lines)
+        count += len(lines)
+    print(f"{count} reports in {time.monotonic() - began:.1f} s")
+
+
+def check_findings(office):
+    _, rows = office.query("UNUSED")
+    dead = [f"{kind}{c}" for c in range(0, CHAINS, 10) for kind in ["POST", "SWAP", "SORT", "PRINT"]]
+    assert sorted(row[1] for row in rows) == sorted(dead)
+    assert len({row[0] for row in rows}) == len(dead) // 4
+
+    _, rows = office.query("LUCKY")
+    racing = [(f"PRINT{c}", "early", f"count={NIGHTS}") for c in range(0, CHAINS, 7)]
+    assert sorted((row[0], row[1], row[4]) for row in rows) == sorted(racing)
+
+    assert office.query("JOBS")[0] == f"OK {4 * CHAINS}"
+    assert office.query("GAPS")[0] == "OK 0"
+    assert office.query(f"ANCESTRY REPORT.1.N{NIGHTS - 1}")[0] == f"OK {6 + 2 * NIGHTS}"
+
+
+def check_reports_go_on_during_a_survey(office):
+    reporter, slowest = Client("reporter"), 0
+    with ThreadPoolExecutor(1) as pool:
+        survey = pool.submit(office.query, "LUCKY")
+        while not survey.done():
+            began = time.monotonic()
+            reporter.command(night_of(0, 0)[0])
+            slowest = max(slowest, time.monotonic() - began)
+            time.sleep(0.05)
+        survey.result()
+    print(f"the slowest report during it took {slowest:.2f} s")
+
+
+def check_extremes(office):
+    t = FIRST_NIGHT - 10 * DAY
+    job, file = "J" * 64, "F" * 1023
+    send_reports(run(job, t, [("WRITE", file), ("RENAME", file, "G" * 1023)]))
+    assert office.query(f"VERSIONS {file}")[0] == "OK 2"
+
+    # One more line than a reply may have.
+    send_reports(run("WIDE", t, [("READ", "PARMS")] * 100_000 + [("WRITE", "WIDE.OUT")]))
+    assert office.query("ANCESTRY WIDE.OUT")[0] == "OK 100000 more"
+    assert office.query(f"RUN WIDE {timestamp(t)}")[0] == "OK 100000 more"
+    assert office.query(f"RUN WIDE {timestamp(t)} 100000")[0] == "OK 3"
+
+
+def main():
+    server = start_server()
+    try:
+        load_bank()
+        Client("office").command("FINAL REPORT.*")
+        server.kill()
+        server.wait()
+
+        server = start_server()
+        office = Client("office")
+        check_findings(office)
+        check_reports_go_on_during_a_survey(office)
+        check_extremes(office)
+        server.terminate()
+        assert server.wait(30) == 0, "the server didn't stop cleanly"
+    finally:
+        server.kill()
+
+
+main()
