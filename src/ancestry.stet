@@ -2,14 +2,14 @@
 // then, and on nothing that it read later.
 import ./reports { File, RunId, Stamp }
 import ./state { State }
-import ./versions { Version }
+import ./versions { Tracer, Version }
 
 // A read that went into the version being traced. The writer's own reads have a depth of 1.
 pub data Input { depth: Int, file: File, read: Stamp, version: Version }
 
 // Calls `visit` once for each input, nearest first, until it returns false.
 pub fn each_input(state: State, version: Version, visit: fn(Input) -> Bool) {
-  var writes = Deque<(Stamp, Int)>()
+  var writes = Deque<(Stamp, Int)>(), tracer = Tracer()
   if version.write is some(write) { writes.push_back((write, 1)) }
 
   // For each run, the steps below this one have been visited.
@@ -23,7 +23,7 @@ pub fn each_input(state: State, version: Version, visit: fn(Input) -> Bool) {
       event = row.value()
       :read(file) = event.action else continue
       read = Stamp { at: event.at, run: write.run, step: row.key().1 }
-      source = versions.version_before(state, file, read)
+      source = tracer.version_before(state, file, read)
       if source.write is some(earlier) { writes.push_back((earlier, depth + 1)) }
       if not visit(Input { depth, file, read, version: source }) { return }
     }

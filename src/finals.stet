@@ -2,15 +2,16 @@
 import server/store
 import ./reports { File, Pattern, Stamp }
 import ./state { Change, State }
-import ./versions { Version }
+import ./versions { Tracer, Version }
 
 // Calls `visit` on each version that was ever put under a matching name. A declaration covers the
 // whole history, so it doesn't matter when it was made.
 pub fn each_delivery(state: State, pattern: Pattern, visit: fn(Version)) {
+  var tracer = Tracer()
   for row in matching_changes(state, pattern) {
     (file, stamp) = row.key()
     change = row.value()
-    if change.fills_name() { visit(versions.version_after(state, file, (stamp, change))) }
+    if change.fills_name() { visit(tracer.version_after(state, file, (stamp, change))) }
   }
 }
 

@@ -6,7 +6,7 @@ import ./rejection { Rejection }
 import ./reports { Job }
 import ./state { State }
 import ./verdicts { Facts, Verdict }
-import ./versions { Version }
+import ./versions { Tracer, Version }
 import ./watch { Policy, Watch }
 
 // The jobs are in the order of their first runs.
@@ -50,11 +50,11 @@ fn list_jobs(state: State, watch: Watch) -> List<Facts> {
 
 // Returns each pair of a reader and another job that has supplied it.
 fn supply_pairs(state: State, positions: Map<Job, Size>) -> Set<(Size, Size)> {
-  var pairs = Set<(Size, Size)>()
+  var pairs = Set<(Size, Size)>(), tracer = Tracer()
   links.each_link(state, link => {
     if link.kind is :rename { return }
     reader = position_of(link.read.run.job, positions)
-    version = versions.version_after(state, link.file, link.last_change)
+    version = tracer.version_after(state, link.file, link.last_change)
     for supplier in makers_of(version, positions) {
       if supplier != reader { pairs.add((reader, supplier)) }
     }
@@ -65,7 +65,7 @@ fn supply_pairs(state: State, positions: Map<Job, Size>) -> Set<(Size, Size)> {
 
 // A version needs its writer, and every job that moved it to where it was found.
 fn makers_of(version: Version, positions: Map<Job, Size>) -> List<Size> {
-  var makers = version.renames.map(rename => position_of(rename.run.job, positions))
+  var makers = version.renamed_by.map(job => position_of(job, positions))
   if version.write is some(write) { makers.push(position_of(write.run.job, positions)) }
   makers
 }

@@ -34,10 +34,7 @@ pub fn version_text(file: File, version: Version) -> Text {
   }
 
   if version.first_name != file { text.add(" as={version.first_name}") }
-  if not version.renames.is_empty() {
-    jobs = Set.of(version.renames.reversed().map(rename => rename.run.job))
-    text.add(" renamed_by={jobs.keys().join(",")}")
-  }
+  if not version.renamed_by.is_empty() { text.add(" renamed_by={version.renamed_by.join(",")}") }
 
   text
 }

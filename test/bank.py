@@ -141,6 +141,14 @@ def check_extremes(office):
     assert office.query(f"RUN WIDE {timestamp(t)}")[0] == "OK 100000 more"
     assert office.query(f"RUN WIDE {timestamp(t)} 100000")[0] == "OK 3"
 
+    # A version that's moved aside and back again and again, and read each time.
+    shuttle = [("RENAME", "TAPE", "WORK"), ("READ", "WORK"), ("RENAME", "WORK", "TAPE")]
+    send_reports(run("CUT", t, [("WRITE", "TAPE")]) + run("SHUTTLE", t + 60, shuttle * 20_000))
+    _, rows = office.query("VERSIONS WORK")
+    assert len(rows) == 40_000 and rows[1][1] == f"writer=CUT/{timestamp(t)}"
+    _, rows = office.query("JOBS")
+    assert [row[-1] for row in rows if row[0] == "CUT"] == ["feeds=SHUTTLE"]
+
 
 def main():
     server = start_server()
