@@ -45,11 +45,34 @@ pub State is saved_state.Stored {
   }
 }
 
+// What a report says happened to `file` at `stamp`.
+spec fn change_made(report: Report, file: File, stamp: Stamp) -> Change? {
+  if stamp.at != report.at or stamp.run != report.run or stamp.step != report.step { return none }
+  match report.action {
+    :write(name) if name == file => :written
+    :rename(from, to) if from == file => :renamed_to(to)
+    :rename(from, to) if to == file => :renamed_from(from)
+    else => none
+  }
+}
+
 // A repeat changes nothing, so a reporter that gets no reply can send its report again.
 pub fn State.record(edit self, report: Report) {
+  spec earlier = old @events.row((report.run, report.step))
+  spec reported = Event { at: report.at, action: report.action }
+  claim fails == (earlier is not none and earlier != reported)
+  claim if earlier is not none { identical(self, old self) }
+  claim if succeeds { @events.row((report.run, report.step)) == reported }
+  claim if earlier is none {
+    every file: File, stamp: Stamp {
+      @changes.row((file, stamp))
+        == (change_made(report, file, stamp) else old @changes.row((file, stamp)))
+    }
+  }
+
   event = Event { at: report.at, action: report.action }
-  if @events.get((report.run, report.step)) is some(earlier) {
-    if earlier != event { fail Rejection.conflict }
+  if @events.get((report.run, report.step)) is some(saved) {
+    if saved != event { fail Rejection.conflict }
     return
   }
 

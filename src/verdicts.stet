@@ -16,7 +16,31 @@ pub type Verdict =
   | feeds_unwatched  // It feeds a job that hasn't, and that may yet turn out to be needed.
   | unused
 
+spec fn suppliers_exist(jobs: [Facts]) -> Bool {
+  every i in 0..jobs.size {
+    every supplier in jobs[i].suppliers { supplier < jobs.size }
+  }
+}
+
 pub fn judge(jobs: [Facts], cycle: Duration) -> List<Verdict> {
+  require jobs.all(facts => facts.suppliers.all(supplier => supplier < jobs.size))
+  claim result.size == jobs.size
+  claim every i in 0..jobs.size {
+    if jobs[i].delivers { result[i] is :needed }
+  }
+
+  claim every i in 0..jobs.size {
+    if result[i] is :unused { jobs[i].watched >= cycle }
+  }
+
+  // What supplies a needed job is needed, and only unused jobs read an unused job's output.
+  claim every i in 0..jobs.size {
+    every supplier in jobs[i].suppliers {
+      (result[i] is not :needed or result[supplier] is :needed)
+        and (result[supplier] is not :unused or result[i] is :unused)
+    }
+  }
+
   is_needed = with_suppliers(jobs, jobs.map(it => it.delivers))
   is_in_doubt = with_suppliers(jobs, jobs.map(it => it.watched < cycle))
   List.filled_by(jobs.size, i => {
@@ -34,13 +58,53 @@ pub fn judge(jobs: [Facts], cycle: Duration) -> List<Verdict> {
 
 // Marks the chosen jobs, and every job that feeds one of them.
 fn with_suppliers(jobs: [Facts], is_chosen: [Bool]) -> List<Bool> {
+  proved require is_chosen.size == jobs.size and suppliers_exist(jobs)
+  claim result.size == jobs.size
+  claim every i in 0..jobs.size {
+    if is_chosen[i] { result[i] }
+  }
+
+  claim every i in 0..jobs.size {
+    if result[i] {
+      every supplier in jobs[i].suppliers { result[supplier] }
+    }
+  }
+
   var is_marked = copy is_chosen, pending = List<Size>()
   for i, chosen in is_chosen {
+    invariant every waiting in pending { waiting < jobs.size }
+    invariant every j in 0..i {
+      if is_chosen[j] { pending.has(j) }
+    }
+
     if chosen { pending.push(i) }
   }
 
   while pending.pop() is some(reader) {
-    for supplier in jobs[reader].suppliers {
+    invariant is_marked.size == jobs.size and every waiting in pending { waiting < jobs.size }
+    invariant every i in 0..jobs.size {
+      if is_chosen[i] { is_marked[i] }
+    }
+
+    invariant every i in 0..jobs.size {
+      if is_marked[i] and not pending.has(i) {
+        every s in jobs[i].suppliers { is_marked[s] }
+      }
+    }
+
+    for done, supplier in jobs[reader].suppliers {
+      invariant is_marked.size == jobs.size and every waiting in pending { waiting < jobs.size }
+      invariant every i in 0..jobs.size {
+        if is_chosen[i] { is_marked[i] }
+      }
+
+      invariant every k in 0..done { is_marked[jobs[reader].suppliers[k]] }
+      invariant every i in 0..jobs.size {
+        if is_marked[i] and i != reader and not pending.has(i) {
+          every s in jobs[i].suppliers { is_marked[s] }
+        }
+      }
+
       if is_marked[supplier] { continue }
       is_marked[supplier] = true
       pending.push(supplier)
@@ -48,4 +112,21 @@ fn with_suppliers(jobs: [Facts], is_chosen: [Bool]) -> List<Bool> {
   }
 
   is_marked
+}
+
+// Whether each job on the path supplies the next.
+spec fn is_path(jobs: [Facts], path: [Size]) -> Bool {
+  path.size > 0
+    and (every job in path { job < jobs.size })
+    and every k in 1..path.size { jobs[path[k]].suppliers.has(path[k - 1]) }
+}
+
+// However long the path, a job that feeds a final output or an unwatched job isn't called unused.
+pub proof fn no_feeder_is_unused(jobs: [Facts], cycle: Duration, path: [Size]) {
+  require suppliers_exist(jobs), is_path(jobs, path)
+
+  spec last = jobs[path[path.size - 1]]
+  claim if last.delivers or last.watched < cycle { judge(jobs, cycle)[path[0]] is not :unused }
+
+  if path.size > 1 { no_feeder_is_unused(jobs, cycle, path[1..]) }
 }

@@ -67,6 +67,16 @@ fn Tracer.trace_back(
 }
 
 fn change_before(state: State, file: File, stamp: Stamp) -> (Stamp, Change)? {
+  tested claim if result is some((found, change)) {
+    found < stamp and state.changes.row((file, found)) == change
+  }
+
+  tested claim every other: Stamp {
+    if other < stamp and state.changes.row((file, other)) is not none {
+      result is some((found, _)) and other <= found
+    }
+  }
+
   var earlier = state.changes.all().under(file).before((file, stamp)).reversed()
   latest = try earlier.next()
   (latest.key().1, latest.value())

@@ -42,6 +42,10 @@ pub fn Watch.of(state: State, max_quiet: Duration) -> Watch {
 // Returns the longest unbroken watch since `moment`. Shorter ones don't add up, since they might
 // all have missed the month's end.
 pub fn Watch.longest_since(self, moment: Moment) -> Duration {
+  claim result == 0s or any it in @stretches {
+    result <= it.through - it.from and result <= it.through - moment
+  }
+
   var longest = 0s
   for stretch in @stretches {
     longest = max(longest, stretch.through - max(stretch.from, moment))
