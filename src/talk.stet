@@ -31,6 +31,11 @@ pub fn handle_connection(
   tokens: access.Tokens,
   policy: Policy,
 ) {
+  // Every path to the stored data goes through a sign-in with the right role.
+  claim before queries.answer(_, _, _) { access.sign_in returned some(:office) }
+  claim before commands.run(_, _, _) { access.sign_in returned some(:office) }
+  claim before State.record(_, _) { access.sign_in returned some(:reporter) }
+
   connection.mark_idle()  // A shutdown doesn't wait for a connection that is between requests.
   role = access.sign_in(edit connection, tokens) else return
   loop {
