@@ -5,10 +5,10 @@ import ./survey { Survey }
 // Returns each chain's jobs, by their positions in the survey. No job outside a chain reads its
 // output, so a chain can be retired as a whole.
 pub fn dead_chains(survey: Survey) -> List<List<Int>> {
-  supplies = graph.Graph.filled_by(survey.jobs.size, (edges, reader) => {
-    if survey.verdicts[reader] is not :unused { return }
-    for supplier in survey.jobs[reader].suppliers {
-      if survey.verdicts[supplier] is :unused { edges.add(supplier) }
+  supplies = graph.Graph.filled_by(survey.jobs.size, (edges, job) => {
+    if survey.verdicts[job] is not :unused { return }
+    for source in survey.jobs[job].sources() {
+      if survey.verdicts[source] is :unused { edges.add(source) }
     }
   })
 

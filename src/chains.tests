@@ -55,6 +55,24 @@ test "a new reader holds back its whole chain, and a final output saves it" {
   expect send(edit state, "FINAL AUDITED\nJOBS").contains("\nEXTRACT needed ")
 }
 
+test "a job that only renames an output joins its chain, or holds it back while it's new" {
+  var state = state_after_nights(8)
+  run_job(edit state, "SHELVE", "8T06:00", ["RENAME WIRE WIRE.OLD"])
+  expect not send(edit state, "UNUSED").contains("TELEX")
+
+  run_job(edit state, "SHELVE", "1T00:30", [])
+  expect send(edit state, "UNUSED").starts_with("""
+    OK 4
+    1 SHELVE watched=7d last_run=8T06:00
+    1 TELEX watched=7d last_run=8T05:00 moved_by=SHELVE
+    """)
+
+  // Moving a final output as well makes it needed, but nobody reads what it took from TELEX.
+  run_job(edit state, "SHELVE", "8T07:00", ["RENAME REPORT.8 REPORT.LAST"])
+  expect send(edit state, "UNUSED")
+    .ends_with("\n2 TELEX watched=7d last_run=8T05:00 moved_by=SHELVE")
+}
+
 test "nothing is called unused while a report that might need it is missing" {
   var state = state_after_nights(8)
   _ = send(edit state, """

@@ -5,7 +5,7 @@ import ./finals
 import ./luck
 import ./protocol { Query }
 import ./rejection { Rejection }
-import ./reports { File, Job, RunId, Stamp, Step }
+import ./reports { File, RunId, Stamp, Step }
 import ./state { State }
 import ./survey { Survey }
 import ./verdicts { Facts }
@@ -118,30 +118,31 @@ fn list_finals(state: State) -> Listing {
 }
 
 fn list_jobs(found: Survey) -> Listing {
-  readers = found.readers()
+  users = found.users()
   var lines = List<Text>()
   for i, facts in found.jobs {
-    lines.push("{facts.job} {found.verdicts[i].name} {facts_text(facts, readers[i])}")
+    lines.push("{facts.job} {found.verdicts[i].name} {facts_text(facts, users[i])}")
   }
 
   Listing { lines }
 }
 
 fn list_unused(found: Survey) -> Listing {
-  readers = found.readers()
+  users = found.users()
   var lines = List<Text>()
   for number, chain in chains.dead_chains(found) {
     for i in chain {
-      lines.push("{number + 1} {found.jobs[i].job} {facts_text(found.jobs[i], readers[i])}")
+      lines.push("{number + 1} {found.jobs[i].job} {facts_text(found.jobs[i], users[i])}")
     }
   }
 
   Listing { lines }
 }
 
-fn facts_text(facts: Facts, readers: [Job]) -> Text {
+fn facts_text(facts: Facts, users: survey.Users) -> Text {
   var text = "watched={facts.watched.seconds() / 86_400}d last_run={time_text(facts.last_run)}"
-  if not readers.is_empty() { text.add(" feeds={readers.join(",")}") }
+  if not users.readers.is_empty() { text.add(" feeds={users.readers.join(",")}") }
+  if not users.movers.is_empty() { text.add(" moved_by={users.movers.join(",")}") }
   if facts.delivers { text.add(" delivers") }
   text
 }

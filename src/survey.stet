@@ -4,7 +4,7 @@ import ./finals
 import ./links
 import ./rejection { Rejection }
 import ./reports { Job }
-import ./state { State }
+import ./state { ReadKind, State }
 import ./verdicts { Facts, Verdict }
 import ./versions { Tracer, Version }
 import ./watch { Policy, Watch }
@@ -26,7 +26,12 @@ pub fn survey(state: State, policy: Policy) -> Survey {
   // Every job would be called unused, just because the office hasn't said yet what matters.
   if not jobs.any(it => it.delivers) { fail Rejection.no_finals }
 
-  for (reader, supplier) in supply_pairs(state, positions) { jobs[reader].suppliers.push(supplier) }
+  for Supply { maker, user, kind } in supplies(state, positions) {
+    match kind {
+      :contents => jobs[user].suppliers.push(maker)
+      :rename => jobs[user].moves_for.push(maker)
+    }
+  }
 
   Survey { verdicts: verdicts.judge(jobs, policy.cycle), jobs }
 }
@@ -48,19 +53,20 @@ fn list_jobs(state: State, watch: Watch) -> List<Facts> {
   jobs.values()
 }
 
-// Returns each pair of a reader and another job that has supplied it.
-fn supply_pairs(state: State, positions: Map<Job, Size>) -> Set<(Size, Size)> {
-  var pairs = Set<(Size, Size)>(), tracer = Tracer()
+// One job has read or renamed another's output.
+data Supply { maker: Size, user: Size, kind: ReadKind }
+
+fn supplies(state: State, positions: Map<Job, Size>) -> Set<Supply> {
+  var found = Set<Supply>(), tracer = Tracer()
   links.each_link(state, link => {
-    if link.kind is :rename { return }
-    reader = position_of(link.read.run.job, positions)
+    user = position_of(link.read.run.job, positions)
     version = tracer.version_after(state, link.file, link.last_change)
-    for supplier in makers_of(version, positions) {
-      if supplier != reader { pairs.add((reader, supplier)) }
+    for maker in makers_of(version, positions) {
+      if maker != user { found.add(Supply { maker, user, kind: link.kind }) }
     }
   })
 
-  pairs
+  found
 }
 
 // A version needs its writer, and every job that moved it to where it was found.
@@ -74,12 +80,15 @@ fn position_of(job: Job, positions: Map<Job, Size>) -> Size {
   positions.get(job) else panic("a report is saved together with its run")
 }
 
-// Returns, for each job, the names of the other jobs that have read its output.
-pub fn Survey.readers(self) -> List<List<Job>> {
-  var readers = List.filled(@jobs.size, List<Job>())
+// The other jobs that have used one job's output.
+pub data Users { readers: List<Job> = [], movers: List<Job> = [] }
+
+pub fn Survey.users(self) -> List<Users> {
+  var users = List.filled(@jobs.size, Users {})
   for facts in @jobs {
-    for supplier in facts.suppliers { readers[supplier].push(facts.job) }
+    for maker in facts.suppliers { users[maker].readers.push(facts.job) }
+    for maker in facts.moves_for { users[maker].movers.push(facts.job) }
   }
 
-  readers
+  users
 }

@@ -6,10 +6,11 @@ fn model_makers(contents: Contents) -> List<Text> {
 }
 
 // Adds the jobs that feed these, until there are no more.
-fn with_feeders(ordered: [Report], take jobs: Set<Text>) -> Set<Text> {
+fn with_feeders(ordered: [Report], take jobs: Set<Text>, counts_renames: Bool) -> Set<Text> {
   for _ in model.JobName.all {
     for done, report in ordered {
-      if report.action is :read(file) and jobs.has(report.run.job) {
+      :read(file) | :rename(file, _) = report.action else continue
+      if jobs.has(report.run.job) and (counts_renames or report.action is :read(_)) {
         jobs.extend(model_makers(model.contents_after(ordered[..done], file)))
       }
     }
@@ -49,8 +50,8 @@ test "each verdict agrees with a replay of the history" (
   names = Set.of(starts.map(it => "{it.run.job}"))
   cutoff = starts[starts.size - 1].at - policy.cycle
   unwatched = names.filter(job => not starts.any(it => it.run.job == job and it.at <= cutoff))
-  needed = with_feeders(ordered, deliverers)
-  in_doubt = with_feeders(ordered, unwatched)
+  needed = with_feeders(ordered, deliverers, counts_renames: false)
+  in_doubt = with_feeders(ordered, unwatched, counts_renames: true)
 
   found = survey(state, policy)
   expect found.jobs.map(it => "{it.job}") == names.keys()

@@ -8,7 +8,11 @@ pub data Facts {
   watched: Duration,
   delivers: Bool = false,      // It has written or renamed a version that became a final output.
   suppliers: List<Size> = [],  // The other jobs whose output it has read.
+  moves_for: List<Size> = [],  // The other jobs whose output it has renamed.
 }
+
+// The jobs whose output it has read or renamed.
+pub fn Facts.sources(self) -> List<Size> { @suppliers + @moves_for }
 
 pub type Verdict =
   | needed           // It feeds a final output.
@@ -16,14 +20,9 @@ pub type Verdict =
   | feeds_unwatched  // It feeds a job that hasn't, and that may yet turn out to be needed.
   | unused
 
-spec fn suppliers_exist(jobs: [Facts]) -> Bool {
-  every i in 0..jobs.size {
-    every supplier in jobs[i].suppliers { supplier < jobs.size }
-  }
-}
-
 pub fn judge(jobs: [Facts], cycle: Duration) -> List<Verdict> {
-  require jobs.all(facts => facts.suppliers.all(supplier => supplier < jobs.size))
+  require jobs.all(facts => facts.suppliers.all(it => it < jobs.size))
+  require jobs.all(facts => facts.moves_for.all(it => it < jobs.size))
   claim result.size == jobs.size
   claim every i in 0..jobs.size {
     if jobs[i].delivers { result[i] is :needed }
@@ -41,8 +40,10 @@ pub fn judge(jobs: [Facts], cycle: Duration) -> List<Verdict> {
     }
   }
 
-  is_needed = with_suppliers(jobs, jobs.map(it => it.delivers))
-  is_in_doubt = with_suppliers(jobs, jobs.map(it => it.watched < cycle))
+  // One job may rename many files, so its being needed doesn't make them all needed. But a new job
+  // may be moving a file to where a reader will look for it at the month's end.
+  is_needed = with_sources(jobs.map(it => it.suppliers), jobs.map(it => it.delivers))
+  is_in_doubt = with_sources(jobs.map(it => it.sources()), jobs.map(it => it.watched < cycle))
   List.filled_by(jobs.size, i => {
     if is_needed[i] {
       Verdict.needed
@@ -56,23 +57,27 @@ pub fn judge(jobs: [Facts], cycle: Duration) -> List<Verdict> {
   })
 }
 
-// Marks the chosen jobs, and every job that feeds one of them.
-fn with_suppliers(jobs: [Facts], is_chosen: [Bool]) -> List<Bool> {
-  proved require is_chosen.size == jobs.size and suppliers_exist(jobs)
-  claim result.size == jobs.size
-  claim every i in 0..jobs.size {
+// Marks the chosen jobs, their sources, the sources of those, and so on.
+fn with_sources(sources: [List<Size>], is_chosen: [Bool]) -> List<Bool> {
+  proved require is_chosen.size == sources.size
+  proved require every i in 0..sources.size {
+    every source in sources[i] { source < sources.size }
+  }
+
+  claim result.size == sources.size
+  claim every i in 0..sources.size {
     if is_chosen[i] { result[i] }
   }
 
-  claim every i in 0..jobs.size {
+  claim every i in 0..sources.size {
     if result[i] {
-      every supplier in jobs[i].suppliers { result[supplier] }
+      every source in sources[i] { result[source] }
     }
   }
 
   var is_marked = copy is_chosen, pending = List<Size>()
   for i, chosen in is_chosen {
-    invariant every waiting in pending { waiting < jobs.size }
+    invariant every waiting in pending { waiting < sources.size }
     invariant every j in 0..i {
       if is_chosen[j] { pending.has(j) }
     }
@@ -80,34 +85,35 @@ fn with_suppliers(jobs: [Facts], is_chosen: [Bool]) -> List<Bool> {
     if chosen { pending.push(i) }
   }
 
-  while pending.pop() is some(reader) {
-    invariant is_marked.size == jobs.size and every waiting in pending { waiting < jobs.size }
-    invariant every i in 0..jobs.size {
+  while pending.pop() is some(job) {
+    invariant is_marked.size == sources.size and every waiting in pending { waiting < sources.size }
+    invariant every i in 0..sources.size {
       if is_chosen[i] { is_marked[i] }
     }
 
-    invariant every i in 0..jobs.size {
+    invariant every i in 0..sources.size {
       if is_marked[i] and not pending.has(i) {
-        every s in jobs[i].suppliers { is_marked[s] }
+        every it in sources[i] { is_marked[it] }
       }
     }
 
-    for done, supplier in jobs[reader].suppliers {
-      invariant is_marked.size == jobs.size and every waiting in pending { waiting < jobs.size }
-      invariant every i in 0..jobs.size {
+    for done, source in sources[job] {
+      invariant is_marked.size == sources.size
+        and every waiting in pending { waiting < sources.size }
+      invariant every i in 0..sources.size {
         if is_chosen[i] { is_marked[i] }
       }
 
-      invariant every k in 0..done { is_marked[jobs[reader].suppliers[k]] }
-      invariant every i in 0..jobs.size {
-        if is_marked[i] and i != reader and not pending.has(i) {
-          every s in jobs[i].suppliers { is_marked[s] }
+      invariant every k in 0..done { is_marked[sources[job][k]] }
+      invariant every i in 0..sources.size {
+        if is_marked[i] and i != job and not pending.has(i) {
+          every it in sources[i] { is_marked[it] }
         }
       }
 
-      if is_marked[supplier] { continue }
-      is_marked[supplier] = true
-      pending.push(supplier)
+      if is_marked[source] { continue }
+      is_marked[source] = true
+      pending.push(source)
     }
   }
 
@@ -123,7 +129,14 @@ spec fn is_path(jobs: [Facts], path: [Size]) -> Bool {
 
 // However long the path, a job that feeds a final output or an unwatched job isn't called unused.
 pub proof fn no_feeder_is_unused(jobs: [Facts], cycle: Duration, path: [Size]) {
-  require suppliers_exist(jobs), is_path(jobs, path)
+  require is_path(jobs, path)
+  require every facts in jobs {
+    every it in facts.suppliers { it < jobs.size }
+  }
+
+  require every facts in jobs {
+    every it in facts.moves_for { it < jobs.size }
+  }
 
   spec last = jobs[path[path.size - 1]]
   claim if last.delivers or last.watched < cycle { judge(jobs, cycle)[path[0]] is not :unused }

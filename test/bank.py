@@ -147,7 +147,7 @@ def check_extremes(office):
     _, rows = office.query("VERSIONS WORK")
     assert len(rows) == 40_000 and rows[1][1] == f"writer=CUT/{timestamp(t)}"
     _, rows = office.query("JOBS")
-    assert [row[-1] for row in rows if row[0] == "CUT"] == ["feeds=SHUTTLE"]
+    assert [row[4:] for row in rows if row[0] == "CUT"] == [["feeds=SHUTTLE", "moved_by=SHUTTLE"]]
 
 
 def main():
