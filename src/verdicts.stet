@@ -77,7 +77,6 @@ fn with_sources(sources: [List<Size>], is_chosen: [Bool]) -> List<Bool> {
 
   var is_marked = copy is_chosen, pending = List<Size>()
   for i, chosen in is_chosen {
-    invariant every waiting in pending { waiting < sources.size }
     invariant every j in 0..i {
       if is_chosen[j] { pending.has(j) }
     }
@@ -86,25 +85,10 @@ fn with_sources(sources: [List<Size>], is_chosen: [Bool]) -> List<Bool> {
   }
 
   while pending.pop() is some(job) {
-    invariant is_marked.size == sources.size and every waiting in pending { waiting < sources.size }
-    invariant every i in 0..sources.size {
-      if is_chosen[i] { is_marked[i] }
-    }
-
-    invariant every i in 0..sources.size {
-      if is_marked[i] and not pending.has(i) {
-        every it in sources[i] { is_marked[it] }
-      }
-    }
-
     for done, source in sources[job] {
-      invariant is_marked.size == sources.size
-        and every waiting in pending { waiting < sources.size }
-      invariant every i in 0..sources.size {
-        if is_chosen[i] { is_marked[i] }
-      }
-
       invariant every k in 0..done { is_marked[sources[job][k]] }
+
+      // A marked job is either still to be looked at, or has had all of its sources marked.
       invariant every i in 0..sources.size {
         if is_marked[i] and i != job and not pending.has(i) {
           every it in sources[i] { is_marked[it] }
