@@ -8,6 +8,10 @@
 - **What is lucky timing, when nobody reports the scheduler's dependencies?** Here it's a read whose
   version depended on two runs that overlapped, since neither can have been waiting for the other.
   Two jobs that are only kept apart by the clock aren't found until a night when they overlap.
+- **Can a job matter without writing a file?** One that only updates a database or sends a
+  transmission looks unused. Report that as a write to a name of its own, and declare it final.
+- **Does every system report?** The server can't notice a run that sent nothing at all, or a system
+  that was never connected. A silence of up to four days is taken for a holiday.
 
 ## Rules that must always hold
 1. A read is linked to the version that existed when it happened, whatever order the reports arrive
@@ -18,3 +22,26 @@
 4. A report that got `OK` is never lost or changed.
 5. An ancestry leaves out none of a file's reported sources without saying so.
 6. Only the office can read the findings, or change what counts as a final output.
+
+## Other rules
+- Reports are ordered by their own times. In a tie, the run that started first comes first, then the
+  job whose name sorts first, then the lower step.
+- A report is refused if it's dated before 1970 or before its run's start, or more than five minutes
+  ahead of the server's clock. Of two different reports for one step, the first to arrive stands.
+- Names are case-sensitive. A job's has up to 64 letters, digits and `@#$._-`. A file's has up to
+  1,023 printable ASCII characters, with no space or star.
+- A read of a name that nothing was written to, or that was renamed away, got a version from
+  `outside`.
+- In an ancestry, a write depends on what its run read at earlier steps.
+- A verdict takes a job as a whole. If any of its output is needed, so are the writer and renamers
+  of everything that it has ever read. What it only renames isn't needed for that reason, but isn't
+  called unused while the renamer is unwatched, or feeds a job that is.
+- A final output covers every version that was ever under its name, even before it was declared.
+  JOBS and UNUSED are refused until some job has delivered one.
+- A job has been watched for a cycle once one unbroken stretch after its first start is that long,
+  by the reports' times. A long silence breaks a stretch, and so does any job's run with missing
+  reports, until they arrive or it's waived. Nothing counts after the start of a run with no END.
+- A later gap doesn't undo a cycle that was fully watched, but a late report can change any answer.
+- A run that starts at the very moment when another ends counts as having waited for it. A read is
+  only compared with the nearest changes to its file.
+- A connection that's silent for ten minutes is closed.
