@@ -42,6 +42,8 @@
   by the reports' times. A long silence breaks a stretch, and so does any job's run with missing
   reports, until they arrive or it's waived. Nothing counts after the start of a run with no END.
 - A later gap doesn't undo a cycle that was fully watched, but a late report can change any answer.
+- JOBS, UNUSED and LUCKY take in every report that was confirmed before they were asked, and perhaps
+  some that arrive while they run. A job that turns up meanwhile is listed with no `last_run`.
 - A run that starts at the very moment when another ends counts as having waited for it. A read is
   only compared with the nearest changes to its file.
 - A connection that's silent for ten minutes is closed.

@@ -60,7 +60,7 @@ Reports may come in any order, on any connection, without waiting for replies. `
 
 In LUCKY, the read got its version only because job `first` touched the file before job `then`, though their runs overlapped. In `early` those are the supplier and the reader, in `overwritten` the reader and the next writer, and in `contested` two writers. A rename counts as a read of its old name.
 
-src/rejection.stet explains the errors. The server also closes the connection after `denied` (no valid sign-in), `long` (a line over 4,096 bytes), `busy`, `down` (the disk failed or is full) and `unknown`.
+src/rejection.stet explains the errors. The server also closes the connection after `denied` (no valid sign-in), `long` (a line over 4,096 bytes), `busy`, `down` (the disk failed, is full or was too slow) and `unknown`.
 
 ## What's proved
 - Given who supplied whom and how long each job was watched, a job isn't called unused if it was watched for less than a cycle, or if it feeds a final output or such a job, by a chain of any length. Gathering those facts from the reports, and printing the verdicts, is only tested. So is that every other job does get called unused.
@@ -73,11 +73,11 @@ That no saved report is changed or removed is checked on every write.
 The rest is only tested. Links, ancestries and verdicts are compared with a plain replay, on generated histories that arrive shuffled and repeated. Lucky timing has examples, and a test that runs which never overlap are never lucky. Simulations try crashes, power failures, a full disk and racing reporters. test/bank.py runs the built server through a kill and at the largest sizes.
 
 ## Size
-Reports are kept on disk forever. slow/year.sh loads a year of 2,000 nightly jobs, which is 3.5 million reports. On four cores that took about 150 s, and an ancestry took 30 ms. UNUSED, JOBS and LUCKY read the whole history, and took about 10 s, while reports went on being saved.
+Reports are kept on disk forever. slow/year.sh loads a year of 2,000 nightly jobs, which is 3.5 million reports. On four cores that took about 160 s, with 300 MB of disk and 130 MB of memory, and an ancestry took 60 ms. UNUSED, JOBS and LUCKY read the whole history, which took about 15 s. Reports go on being saved meanwhile.
 
 ## The code
 - **main**, **access**, **talk** and **protocol** start the server, sign clients in and read their lines.
 - **reports**, **runs** and **state** are what's saved, and **commands** makes the office's changes.
 - **versions** finds what one read got, and **ancestry** follows that back. **links** walks all the reads, for **luck** and **survey**.
 - **survey** gathers each job's facts with **finals** and **watch**, **verdicts** judges them, and **chains** groups the unused.
-- **queries** and **wording** write the replies.
+- **history** reads the store in batches, and **queries** and **wording** write the replies.

@@ -1,5 +1,6 @@
 // Helpers for tests that are written in the protocol's own words, on a plain State.
 import ./commands
+import ./model
 import ./protocol
 import ./queries
 import ./state { State }
@@ -39,7 +40,8 @@ pub fn send(edit state: State, lines: Str) -> Text {
         commands.run(edit state, command, now)
         "OK"
       }
-      :query(query) => with_short_times(queries.answer(state, policy, query).text())
+      :query(query) =>
+        with_short_times(queries.answer(model.fixed(copy state), policy, query).text())
     }
   }
 

@@ -1,18 +1,27 @@
 // Finds what has been delivered to the declared final outputs.
 import server/store
-import ./reports { File, Pattern, Stamp }
-import ./state { Change, State }
+import ./reports { File, Pattern }
+import ./state { Change, FileKey, State }
 import ./versions { Tracer, Version }
 
-// Calls `visit` on each version that was ever put under a matching name. A declaration covers the
-// whole history, so it doesn't matter when it was made.
-pub fn each_delivery(state: State, pattern: Pattern, visit: fn(Version)) {
-  var tracer = Tracer()
-  for row in matching_changes(state, pattern) {
+// Calls `visit` on each version that was put under a matching name, in up to `limit` changes that
+// follow `after`. Returns the last one's key. It doesn't matter when the pattern was declared.
+pub fn each_delivery(
+  state: State,
+  pattern: Pattern,
+  after: FileKey?,
+  limit: Int,
+  visit: fn(Version),
+) -> FileKey? {
+  var tracer = Tracer(), last_key: FileKey? = none
+  for row in matching_changes(state, pattern).after(after).limit(limit) {
     (file, stamp) = row.key()
     change = row.value()
     if change.fills_name() { visit(tracer.version_after(state, file, (stamp, change))) }
+    last_key = (file, stamp)
   }
+
+  last_key
 }
 
 pub fn has_delivery(state: State, pattern: Pattern) -> Bool {
@@ -23,10 +32,7 @@ pub fn has_delivery(state: State, pattern: Pattern) -> Bool {
   false
 }
 
-fn matching_changes(
-  state: State,
-  pattern: Pattern,
-) -> store.Iter<(File, Stamp), Change, store.OnDisk> {
+fn matching_changes(state: State, pattern: Pattern) -> store.Iter<FileKey, Change, store.OnDisk> {
   (name, after_star) = pattern.cut('*')
   file = File.of(name) else panic("a pattern begins with a file's name")
   if after_star is none {

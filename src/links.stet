@@ -1,7 +1,7 @@
-// Goes through every read in the history, with the changes on either side of it. It walks the reads
+// Goes through the reads in the history, with the changes on either side of it. It walks the reads
 // and the changes side by side, which is many times faster than looking each read up.
 import ./reports { File, Stamp }
-import ./state { Change, ReadKind, State }
+import ./state { Change, FileKey, ReadKind, State }
 
 pub data Link {
   file: File,
@@ -12,12 +12,15 @@ pub data Link {
   next_change: Stamp?,
 }
 
-// Calls `visit` on each read, by file and then by time.
-pub fn each_link(state: State, visit: fn(Link)) {
+// Calls `visit` on up to `limit` reads that follow `after`, by file and then by time. Returns the
+// last one's key.
+pub fn each_link(state: State, after: FileKey?, limit: Int, visit: fn(Link)) -> FileKey? {
+  var last_key: FileKey? = none
   var changes = state.changes.all()
+  if after is some((first_file, _)) { changes = changes.from(first_file) }
   var upcoming = changes.next().map(row => (row.key(), row.value()))
   var current_file: File? = none, last_change: (Stamp, Change)? = none, displaced: Stamp? = none
-  for row in state.reads.all() {
+  for row in state.reads.all().after(after).limit(limit) {
     key = row.key()
     (file, read) = key
     if current_file != file {
@@ -43,5 +46,8 @@ pub fn each_link(state: State, visit: fn(Link)) {
     }
 
     visit(Link { file, read, kind: row.value(), last_change, displaced, next_change })
+    last_key = key
   }
+
+  last_key
 }

@@ -9,10 +9,16 @@ fn changes_file(report: Report, file: Str) -> Bool {
   }
 }
 
-test "each read is visited once, between the right changes" (plans: List<Plan>, seed: u64) {
+test "each read is visited once, between the right changes" (
+  plans: List<Plan>,
+  seed: u64,
+  limit: model.BatchSize,
+) {
   ordered = model.in_time_order(model.reports_of(plans))
-  var links = List<Link>()
-  each_link(model.shuffled_state(ordered, seed), link => links.push(link))
+  state = model.shuffled_state(ordered, seed)
+  var links = List<Link>(), after: FileKey? = none
+  while each_link(state, after, limit, link => links.push(link)) is some(key) { after = key }
+
   expect links.size == ordered.count(report => report.action is :read(_) | :rename(_, _))
 
   for done, report in ordered {

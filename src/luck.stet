@@ -1,8 +1,9 @@
 // Finds the reads that only got their version through lucky timing. A scheduler holds a job back
 // until its predecessors have ended, so if two runs overlapped, nothing put them in order.
+import ./history { Batch, History }
 import ./links { Link }
 import ./reports { File, Job, Stamp }
-import ./state { State }
+import ./state { FileKey, State }
 
 pub type Kind =
   | early        // The reader started before the run that supplied it had ended.
@@ -27,24 +28,42 @@ pub data Finding {
 }
 
 // Returns the findings about reads from `since` on, with the closest call first.
-pub fn lucky_reads(state: State, since: Moment) -> List<Finding> {
+pub fn lucky_reads(source: any History, since: Moment) -> List<Finding> {
   var findings = Map<(Job, Kind, Job, Job), Finding>()
-  links.each_link(state, link => {
-    if link.read.at < since { return }
-    for race in races_of(link) {
-      if not is_left_to_chance(state, race) { continue }
-      found = finding_of(link, race)
-      key = (found.reader, found.kind, found.first, found.then)
-      findings[key] = if findings.get(key) is some(earlier) {
-        merged(earlier, found)
-      } else {
-        found
+  history.in_batches<List<Finding>, FileKey>(
+    source,
+    (state, after, limit) => lucky_batch(state, after, limit, since),
+    batch => {
+      for found in batch {
+        key = (found.reader, found.kind, found.first, found.then)
+        findings[key] = if findings.get(key) is some(earlier) {
+          merged(earlier, found)
+        } else {
+          found
+        }
       }
-    }
-  })
+    },
+  )
 
   findings.values()
     .sorted_by(it => (it.margin, it.reader[..], it.kind.name, it.first[..], it.then[..]))
+}
+
+fn lucky_batch(
+  state: State,
+  after: FileKey?,
+  limit: Int,
+  since: Moment,
+) -> Batch<List<Finding>, FileKey> {
+  var found = List<Finding>()
+  last_key = links.each_link(state, after, limit, link => {
+    if link.read.at < since { return }
+    for race in races_of(link) {
+      if is_left_to_chance(state, race) { found.push(finding_of(link, race)) }
+    }
+  })
+
+  Batch { found, last_key }
 }
 
 fn races_of(link: Link) -> List<Race> {

@@ -63,11 +63,11 @@ test "runs that follow one another are never lucky" (plans: List<Plan>, seed: u6
     free_at = own[own.size - 1].at + delay
   }
 
-  expect lucky_reads(model.shuffled_state(one_by_one, seed), Moment.epoch()) == []
+  expect lucky_reads(model.fixed(model.shuffled_state(one_by_one, seed)), Moment.epoch()) == []
 }
 
 test "the findings don't depend on the order of arrival" (plans: List<Plan>, seed: u64) {
   all = model.reports_of(plans)
-  expect lucky_reads(model.shuffled_state(all, seed), Moment.epoch())
-    == lucky_reads(model.shuffled_state(all, 0), Moment.epoch())
+  expect lucky_reads(model.fixed(model.shuffled_state(all, seed)), Moment.epoch())
+    == lucky_reads(model.fixed(model.shuffled_state(all, 0), 50), Moment.epoch())
 }

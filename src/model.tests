@@ -1,6 +1,7 @@
 // Small generated histories, and a plain model that replays one from start to finish. The model
 // calls none of the code that it checks.
 import random
+import ./history { History }
 import ./reports { Action, File, Job, Report, RunId, Step }
 import ./state { State }
 
@@ -49,6 +50,20 @@ pub fn shuffled_state(all: [Report], seed: u64) -> State {
   for report in arrivals { state.record(report) }
 
   state
+}
+
+pub type BatchSize = Int where 1 <= it <= 50
+
+// A history that nothing is added to.
+pub data Fixed { state: Frozen<State>, size: BatchSize }
+
+pub Fixed is History {
+  fn latest(self) -> Frozen<State> { @state }
+  fn batch_size(self) -> Int { @size }
+}
+
+pub fn fixed(take state: State, size: BatchSize = 7) -> Fixed {
+  Fixed { state: Frozen.of(state), size }
 }
 
 pub fn in_time_order(all: [Report]) -> List<Report> {

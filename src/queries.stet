@@ -1,7 +1,9 @@
 // Answers the office's questions. Nothing here changes the State.
+import server/store
 import ./ancestry
 import ./chains
 import ./finals
+import ./history { History }
 import ./luck
 import ./protocol { Query }
 import ./rejection { Rejection }
@@ -13,16 +15,18 @@ import ./versions { Tracer, Version }
 import ./watch { Policy }
 import ./wording { Listing, run_text, time_text, version_text }
 
-pub fn answer(state: State, policy: Policy, query: Query) -> Listing {
+pub fn answer(source: any History, policy: Policy, query: Query) -> Listing {
   match query {
-    :versions(file, as_of) => list_versions(state, file, as_of)
-    :ancestry(file, as_of, max_depth) => list_ancestry(state, file, as_of, max_depth)
-    :run(run, first_step) => list_run(state, run, first_step)
-    :gaps => list_gaps(state)
-    :finals => list_finals(state)
-    :jobs => list_jobs(survey.survey(state, policy))
-    :unused => list_unused(survey.survey(state, policy))
-    :lucky(since) => Listing { lines: luck.lucky_reads(state, since).map(it => finding_text(it)) }
+    :versions(file, as_of) =>
+      store.read_state(source.latest(), it => list_versions(it, file, as_of))
+    :ancestry(file, as_of, max_depth) =>
+      store.read_state(source.latest(), it => list_ancestry(it, file, as_of, max_depth))
+    :run(run, first_step) => store.read_state(source.latest(), it => list_run(it, run, first_step))
+    :gaps => store.read_state(source.latest(), it => list_gaps(it))
+    :finals => store.read_state(source.latest(), it => list_finals(it))
+    :jobs => list_jobs(survey.survey(source, policy))
+    :unused => list_unused(survey.survey(source, policy))
+    :lucky(since) => Listing { lines: luck.lucky_reads(source, since).map(it => finding_text(it)) }
   }
 }
 
@@ -140,7 +144,8 @@ fn list_unused(found: Survey) -> Listing {
 }
 
 fn facts_text(facts: Facts, users: survey.Users) -> Text {
-  var text = "watched={facts.watched.seconds() / 86_400}d last_run={time_text(facts.last_run)}"
+  var text = "watched={facts.watched.seconds() / 86_400}d"
+  if facts.last_run is some(started) { text.add(" last_run={time_text(started)}") }
   if not users.readers.is_empty() { text.add(" feeds={users.readers.join(",")}") }
   if not users.movers.is_empty() { text.add(" moved_by={users.movers.join(",")}") }
   if facts.delivers { text.add(" delivers") }

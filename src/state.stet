@@ -16,14 +16,16 @@ pub fn Change.fills_name(self) -> Bool { self is :written | :renamed_from(_) }
 // A rename takes whichever version is there, as a read does, but doesn't use its contents.
 pub type ReadKind = contents | rename
 
+pub type FileKey = (File, Stamp)
+
 pub data Final { declared: Moment }
 
 pub type State {
   pub readonly events: store.Table<(RunId, Step), Event, store.OnDisk> = store.Table(),
 
   // The same events again, in each file's order. A rename is in both tables.
-  pub readonly changes: store.Table<(File, Stamp), Change, store.OnDisk> = store.Table(),
-  pub readonly reads: store.Table<(File, Stamp), ReadKind, store.OnDisk> = store.Table(),
+  pub readonly changes: store.Table<FileKey, Change, store.OnDisk> = store.Table(),
+  pub readonly reads: store.Table<FileKey, ReadKind, store.OnDisk> = store.Table(),
 
   pub readonly runs: store.Table<RunId, Run, store.OnDisk> = store.Table(),
   pub readonly finals: store.Table<Pattern, Final> = store.Table(),

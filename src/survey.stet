@@ -1,83 +1,121 @@
 // Gathers what the whole history says about each job, and judges it. A job is taken as a whole,
 // since it's kept or retired as one: if any of its output is needed, so is all that it reads.
 import ./finals
+import ./history { Batch, History }
 import ./links
 import ./rejection { Rejection }
-import ./reports { Job }
-import ./state { ReadKind, State }
+import ./reports { Job, RunId }
+import ./runs { Run }
+import ./state { FileKey, ReadKind }
 import ./verdicts { Facts, Verdict }
-import ./versions { Tracer, Version }
+import ./versions { Tracer }
 import ./watch { Policy, Watch }
 
 // The jobs are in the order of their first runs.
 pub data Survey { jobs: List<Facts>, verdicts: List<Verdict> }
 
-pub fn survey(state: State, policy: Policy) -> Survey {
-  var jobs = list_jobs(state, Watch.of(state, policy.max_quiet))
-  var positions = Map<Job, Size>()
-  for i, facts in jobs { positions[facts.job] = i }
+pub fn survey(source: any History, policy: Policy) -> Survey {
+  // Reports keep arriving. The runs are read first, so that all that happened in the time that's
+  // counted as watched is there for the later walks to find.
+  var roster = Roster {}
+  for facts in watched_jobs(source, policy.max_quiet) { _ = roster.add(facts) }
 
-  for pattern in state.finals.all().keys() {
-    finals.each_delivery(state, pattern, version => {
-      for maker in makers_of(version, positions) { jobs[maker].delivers = true }
-    })
-  }
+  deliverers = deliverers_of_finals(source)
 
   // Every job would be called unused, just because the office hasn't said yet what matters.
-  if not jobs.any(it => it.delivers) { fail Rejection.no_finals }
+  if deliverers.is_empty() { fail Rejection.no_finals }
+  for job in deliverers {
+    position = roster.position_of(job)
+    roster.jobs[position].delivers = true
+  }
 
-  for Supply { maker, user, kind } in supplies(state, positions) {
-    match kind {
-      :contents => jobs[user].suppliers.push(maker)
-      :rename => jobs[user].moves_for.push(maker)
+  for supply in supplies(source) {
+    maker = roster.position_of(supply.maker)
+    user = roster.position_of(supply.user)
+    match supply.kind {
+      :contents => roster.jobs[user].suppliers.push(maker)
+      :rename => roster.jobs[user].moves_for.push(maker)
     }
   }
 
-  Survey { verdicts: verdicts.judge(jobs, policy.cycle), jobs }
+  Survey { verdicts: verdicts.judge(roster.jobs, policy.cycle), jobs: roster.jobs }
 }
 
-fn list_jobs(state: State, watch: Watch) -> List<Facts> {
-  var jobs = Map<Job, Facts>()
-  for row in state.runs.all() {
-    run = row.key()
-    edit facts = jobs.get_or_insert_by(run.job, () => Facts {
-      job: run.job,
-      first_run: run.started,
-      last_run: run.started,
-      watched: watch.longest_since(run.started),
-    })
+data Roster { jobs: List<Facts> = [], positions: Map<Job, Size> = Map() }
 
-    facts.last_run = run.started
+fn Roster.add(edit self, take facts: Facts) -> Size {
+  position = @jobs.size
+  @positions[facts.job] = position
+  @jobs.push(facts)
+  position
+}
+
+// A job that has turned up since the runs were read hasn't been watched at all.
+fn Roster.position_of(edit self, job: Job) -> Size {
+  @positions.get(job) else @add(Facts { job, last_run: none, watched: 0s })
+}
+
+data Starts { first: Moment, last: Moment }
+
+fn watched_jobs(source: any History, max_quiet: Duration) -> List<Facts> {
+  var watch = Watch(max_quiet), starts = Map<Job, Starts>()
+  history.in_batches<List<(RunId, Run)>, RunId>(
+    source,
+    (state, after, limit) => {
+      found = state.runs.all().after(after).limit(limit).to_list()
+      Batch { last_key: found.last().map(((id, _)) => id), found }
+    },
+    batch => {
+      for (id, run) in batch {
+        watch.add(id.started, run)
+        starts.get_or_insert(id.job, Starts { first: id.started, last: id.started }).last =
+          id.started
+      }
+    },
+  )
+
+  starts.map((job, it) => Facts { job, last_run: it.last, watched: watch.longest_since(it.first) })
+}
+
+fn deliverers_of_finals(source: any History) -> Set<Job> {
+  var deliverers = Set<Job>()
+  for pattern in source.latest().finals.all().keys() {
+    history.in_batches<Set<Job>, FileKey>(
+      source,
+      (state, after, limit) => {
+        var found = Set<Job>()
+        last_key =
+          finals.each_delivery(state, pattern, after, limit, it => found.extend(it.makers()))
+        Batch { found, last_key }
+      },
+      found => deliverers.add_all(found),
+    )
   }
 
-  jobs.values()
+  deliverers
 }
 
 // One job has read or renamed another's output.
-data Supply { maker: Size, user: Size, kind: ReadKind }
+data Supply { maker: Job, user: Job, kind: ReadKind }
 
-fn supplies(state: State, positions: Map<Job, Size>) -> Set<Supply> {
-  var found = Set<Supply>(), tracer = Tracer()
-  links.each_link(state, link => {
-    user = position_of(link.read.run.job, positions)
-    version = tracer.version_after(state, link.file, link.last_change)
-    for maker in makers_of(version, positions) {
-      if maker != user { found.add(Supply { maker, user, kind: link.kind }) }
-    }
-  })
+fn supplies(source: any History) -> Set<Supply> {
+  var all = Set<Supply>()
+  history.in_batches<Set<Supply>, FileKey>(
+    source,
+    (state, after, limit) => {
+      var found = Set<Supply>(), tracer = Tracer()
+      last_key = links.each_link(state, after, limit, link => {
+        user = link.read.run.job
+        for maker in tracer.version_after(state, link.file, link.last_change).makers() {
+          if maker != user { found.add(Supply { maker, user, kind: link.kind }) }
+        }
+      })
 
-  found
-}
-
-// A version needs its writer, and every job that moved it to where it was found.
-fn makers_of(version: Version, positions: Map<Job, Size>) -> List<Size> {
-  var makers = version.renamed_by.map(job => position_of(job, positions))
-  if version.write is some(write) { makers.push(position_of(write.run.job, positions)) }
-  makers
-}
-
-fn position_of(job: Job, positions: Map<Job, Size>) -> Size {
-  positions.get(job) else panic("a report is saved together with its run")
+      Batch { found, last_key }
+    },
+    found => all.add_all(found),
+  )
+  all
 }
 
 // The other jobs that have used one job's output.

@@ -3,9 +3,9 @@ import error
 import net
 import server/listener
 import server/rules
-import server/store
 import ./access
 import ./commands
+import ./history
 import ./protocol
 import ./queries
 import ./rejection { Rejection }
@@ -108,8 +108,7 @@ fn serve_office(line: [u8], policy: Policy) -> Reply {
 
 fn carry_out(line: [u8], policy: Policy) -> Reply {
   match protocol.parse(line, Clock.now()) {
-    :query(query) =>
-      :listing(store.read_state(database.state(), state => queries.answer(state, policy, query)))
+    :query(query) => :listing(queries.answer(history.Saved {}, policy, query))
     :command(command) => {
       database.change(rules.no_caller(), (state, tx) => commands.run(edit state, command, tx.now))
       :done

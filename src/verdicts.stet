@@ -3,8 +3,7 @@ import ./reports { Job }
 
 pub data Facts {
   job: Job,
-  first_run: Moment,
-  last_run: Moment,
+  last_run: Moment?,  // None if its first report came in during the survey.
   watched: Duration,
   delivers: Bool = false,      // It has written or renamed a version that became a final output.
   suppliers: List<Size> = [],  // The other jobs whose output it has read.

@@ -10,7 +10,12 @@ pub data Version {
   renamed_by: List<Job> = [],  // Each job that has moved it, once, earliest first.
 }
 
-// Looks up versions in one State, for one query. It remembers where chains of renames lead, because
+// A version needs its writer, and every job that moved it to where it was found.
+pub fn Version.makers(self) -> List<Job> {
+  if @write is some(write) { @renamed_by + [write.run.job] } else { @renamed_by }
+}
+
+// Looks up versions in one State. It remembers where chains of renames lead, because
 // a file that's moved aside and back every night would otherwise be traced through its whole past
 // for each read.
 pub type Tracer { after_rename: Map<Stamp, Version> = Map() }

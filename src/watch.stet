@@ -1,7 +1,7 @@
 // Works out how long the jobs have really been watched. Time only counts while reports were coming
 // in and none is known to be missing, because a missing one could be the read that makes any job
 // needed. The server's own clock plays no part, so old logs can be loaded.
-import ./state { State }
+import ./runs { Run }
 
 pub data Policy {
   cycle: Duration,      // How long a job has to be watched before it can be called unused.
@@ -11,32 +11,32 @@ pub data Policy {
 // A time of unbroken watching, from one run's start to another's.
 data Stretch { from: Moment, through: Moment }
 
-pub type Watch { stretches: List<Stretch> }
+pub type Watch {
+  max_quiet: Duration,
+  stretches: List<Stretch> = [],
+  is_broken: Bool = true,
+  blind_until: Moment? = Moment.epoch(),  // None after a run that may be going on still.
+}
 
-pub fn Watch.of(state: State, max_quiet: Duration) -> Watch {
-  var stretches = List<Stretch>(), is_broken = true, blind_until = Moment.epoch()
-  for row in state.runs.all() {
-    started = row.key().started
-    run = row.value()
-    if run.has_gap() {
-      // Without its end, there's no telling how long it went on.
-      if not run.has_ended { break }
-      blind_until = max(blind_until, run.last_seen)
-      is_broken = true
-    } else if started >= blind_until {
-      if not is_broken
-          and edit stretches.last() is some(last)
-          and started - last.through <= max_quiet {
-        last.through = started
-      } else {
-        stretches.push(Stretch { from: started, through: started })
-      }
+pub fn Watch.new(max_quiet: Duration) -> Watch { Watch { max_quiet } }
 
-      is_broken = false
+// Call this for each run, in the order that they started.
+pub fn Watch.add(edit self, started: Moment, run: Run) {
+  blind_until = @blind_until else return
+  if run.has_gap() {
+    @blind_until = if run.has_ended { max(blind_until, run.last_seen) } else { none }
+    @is_broken = true
+  } else if started >= blind_until {
+    if not @is_broken
+        and edit @stretches.last() is some(last)
+        and started - last.through <= @max_quiet {
+      last.through = started
+    } else {
+      @stretches.push(Stretch { from: started, through: started })
     }
-  }
 
-  Watch { stretches }
+    @is_broken = false
+  }
 }
 
 // Returns the longest unbroken watch since `moment`. Shorter ones don't add up, since they might

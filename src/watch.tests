@@ -1,12 +1,13 @@
 import ./model { hour }
 import ./reports { Report, RunId }
+import ./state { State }
 
 type Fate = complete | lost_step | lost_end | waived
 type Start = Int where 0 <= it <= 20
 type Length = Int where 0 <= it <= 4
 data Night { start: Start, length: Length, fate: Fate }
 
-fn state_of(nights: [Night]) -> State {
+fn watch_of(nights: [Night]) -> Watch {
   var state = State.new()
   for i, night in nights {
     run = RunId { started: hour(night.start), job: "J{i}" }
@@ -20,12 +21,13 @@ fn state_of(nights: [Night]) -> State {
     }
   }
 
-  state
+  var watch = Watch(3h)
+  for (id, run) in state.runs.all().to_list() { watch.add(id.started, run) }
+
+  watch
 }
 
-fn watched(nights: [Night], since: Int) -> Duration {
-  Watch.of(state_of(nights), 3h).longest_since(hour(since))
-}
+fn watched(nights: [Night], since: Int) -> Duration { watch_of(nights).longest_since(hour(since)) }
 
 fn complete_at(starts: [Start]) -> List<Night> {
   starts.map(start => Night { start, length: 1, fate: :complete })
@@ -47,7 +49,7 @@ test "a missing report breaks the watch until it's waived" {
 test "no stretch includes a long silence, or a time that a report may be missing from" (
   nights: List<Night>,
 ) {
-  for stretch in Watch.of(state_of(nights), 3h).stretches {
+  for stretch in watch_of(nights).stretches {
     for now in 0..20 {
       if not (stretch.from <= hour(now) < stretch.through) { continue }
       expect nights.any(it => now < it.start <= now + 3)

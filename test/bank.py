@@ -116,17 +116,19 @@ def check_findings(office):
     assert office.query(f"ANCESTRY REPORT.1.N{NIGHTS - 1}")[0] == f"OK {6 + 2 * NIGHTS}"
 
 
-def check_reports_go_on_during_a_survey(office):
-    reporter, slowest = Client("reporter"), 0
+def check_survey_while_reports_arrive(office):
+    """At a large size, this outlasts the store's compactions."""
+    reporter, night, slowest = Client("reporter"), NIGHTS, 0
     with ThreadPoolExecutor(1) as pool:
-        survey = pool.submit(office.query, "LUCKY")
-        while not survey.done():
-            began = time.monotonic()
-            reporter.command(night_of(0, 0)[0])
-            slowest = max(slowest, time.monotonic() - began)
-            time.sleep(0.05)
-        survey.result()
-    print(f"the slowest report during it took {slowest:.2f} s")
+        survey = pool.submit(office.query, "UNUSED")
+        while not survey.done() and night < 2 * NIGHTS:
+            for c in range(CHAINS):
+                began = time.monotonic()
+                reporter.command(*night_of(c, night))
+                slowest = max(slowest, time.monotonic() - began)
+            night += 1
+        assert survey.result()[0] == f"OK {4 * len(range(0, CHAINS, 10))}"
+    print(f"{night - NIGHTS} nights were reported meanwhile, with no wait over {slowest:.2f} s")
 
 
 def check_extremes(office):
@@ -161,7 +163,7 @@ def main():
         server = start_server()
         office = Client("office")
         check_findings(office)
-        check_reports_go_on_during_a_survey(office)
+        check_survey_while_reports_arrive(office)
         check_extremes(office)
         server.terminate()
         assert server.wait(30) == 0, "the server didn't stop cleanly"

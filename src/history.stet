@@ -1,0 +1,39 @@
+// Reads the stored history. The store ends a read of one State after a minute, or after ten seconds
+// if it's compacting, so a walk over the whole history takes a fresh State for each batch of rows.
+// Reports are only ever added, so the walk still sees every one that was saved before it began.
+import error
+import server/marks
+import server/store
+import ./state { database, State }
+
+pub trait History {
+  latest(self) -> Frozen<State>
+  batch_size(self) -> Int
+}
+
+pub data Saved {}
+
+pub Saved is History {
+  fn latest(self) -> Frozen<State> { database.state() }
+  fn batch_size(self) -> Int { 20_000 }
+}
+
+// What was found in a batch, and the key of its last row, which is none if it had no rows.
+pub data Batch<T, Key> { found: T, last_key: Key? }
+
+// Calls `read` with the key to go on after and the most rows to take, until there are no more rows.
+// Passes what each call found to `gather`.
+pub fn in_batches<T: Copy + Owned, Key: Copy + Owned>(
+  history: any History,
+  read: pure fn(State, Key?, Int) -> Batch<T, Key> fails error.Error allowing marks.Rows,
+  gather: fn(T),
+) {
+  size = history.batch_size()
+  var after: Key? = none
+  loop {
+    batch = store.read_state(history.latest(), state => read(state, after, size))
+    if batch.last_key is none { return }
+    gather(batch.found)
+    after = batch.last_key
+  }
+}
