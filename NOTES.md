@@ -32,7 +32,8 @@
   1,023 printable ASCII characters, with no space or star.
 - A read of a name that nothing was written to, or that was renamed away, got a version from
   `outside`.
-- In an ancestry, a write depends on what its run read at earlier steps.
+- A run's times needn't rise with its steps. In an ancestry, a write depends on what its run read at
+  an earlier time or at an earlier step.
 - A verdict takes a job as a whole. If any of its output is needed, so are the writer and renamers
   of everything that it has ever read. What it only renames isn't needed for that reason, but isn't
   called unused while the renamer is unwatched, or feeds a job that is.

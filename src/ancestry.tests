@@ -9,7 +9,8 @@ fn model_inputs(ordered: [Report], write: Report?) -> List<(Stamp, Int)> {
     for done, report in ordered {
       :read(file) = report.action else continue
       if found.any(((stamp, _)) => stamp == report.stamp()) { continue }
-      if not writes.any(it => it.run == report.run and report.step < it.step) { continue }
+      own_writes = writes.filter(it => it.run == report.run)
+      if not own_writes.any(it => report.at < it.at or report.step < it.step) { continue }
       found.push((report.stamp(), depth))
       if model.contents_after(ordered[..done], file).write is some(it) { earlier_writes.push(it) }
     }

@@ -56,11 +56,10 @@ test "runs that follow one another are never lucky" (plans: List<Plan>, seed: u6
     own = model.reports_of([Plan { ..plan, start: 0, last_pause: 1 }])
     delay = free_at - Moment.epoch()
     for report in own {
-      run = reports.RunId { ..report.run, started: free_at }
+      run = reports.RunId { ..report.run, started: report.run.started + delay }
       one_by_one.push(reports.Report { ..report, run, at: report.at + delay })
+      free_at = max(free_at, report.at + delay)
     }
-
-    free_at = own[own.size - 1].at + delay
   }
 
   expect lucky_reads(model.fixed(model.shuffled_state(one_by_one, seed)), Moment.epoch()) == []

@@ -9,7 +9,7 @@ import ./state { State }
 pub type JobName = a | b | c | d
 pub type FileName = x | xx | y | z
 pub type Hour = Int where 0 <= it <= 5
-pub type Pause = Int where 0 <= it <= 2
+pub type Pause = Int where -2 <= it <= 2  // A run's times needn't rise with its steps.
 pub type Verb = read(FileName) | write(FileName) | rename(FileName, FileName)
 pub data Plan { job: JobName, start: Hour, steps: List<(Pause, Verb)>, last_pause: Pause }
 
@@ -31,12 +31,13 @@ pub fn reports_of(plans: [Plan]) -> List<Report> {
         :rename(from, to) => :rename(from.name, if from == to { "old" } else { to.name })
       }
 
-      at += 1h * pause
+      at = max(at + 1h * pause, run.started)
       step += 1
       all.push(Report { run, step, at, action })
     }
 
-    all.push(Report { run, step: step + 1, at: at + 1h * plan.last_pause, action: :end })
+    at = max(at + 1h * plan.last_pause, run.started)
+    all.push(Report { run, step: step + 1, at, action: :end })
   }
 
   all

@@ -101,6 +101,33 @@ test "an ancestry leads back through earlier nights to the files that came from 
   expect send(edit state, "ANCESTRY REPORT 2T03:01") fails Rejection.args
 }
 
+test "an ancestry has a file that was opened before the write, though it was numbered after it" {
+  var state = state_after("""
+    START P 2T01:00
+    WRITE P 2T01:00 1 2T01:30 REPORT
+    READ P 2T01:00 2 2T01:31 UNRELATED
+    READ P 2T01:00 3 2T01:01 LEDGER
+    END P 2T01:00 4 2T01:40
+    """)
+  expect send(edit state, "ANCESTRY REPORT") == """
+    OK 2
+    0 REPORT writer=P/2T01:00 written=2T01:30
+    1 LEDGER reader=P/2T01:00 read=2T01:01 writer=outside
+    """
+}
+
+test "an ancestry ends even if a run's clock went back, so that a write seems to feed itself" {
+  var state = state_after("""
+    READ P 2T01:00 1 2T01:20 LEDGER
+    WRITE P 2T01:00 2 2T01:10 LEDGER
+    """)
+  expect send(edit state, "ANCESTRY LEDGER") == """
+    OK 2
+    0 LEDGER writer=P/2T01:00 written=2T01:10 incomplete
+    1 LEDGER reader=P/2T01:00 read=2T01:20 writer=P/2T01:00 written=2T01:10 incomplete
+    """
+}
+
 test "a final output is a whole name or the start of one, and is marked until it's delivered" {
   var state = state_after("""
     WRITE PRINT 2T03:00 1 2T03:02 REPORT.D0302

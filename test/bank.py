@@ -143,6 +143,14 @@ def check_extremes(office):
     assert office.query(f"RUN WIDE {timestamp(t)}")[0] == "OK 100000 more"
     assert office.query(f"RUN WIDE {timestamp(t)} 100000")[0] == "OK 3"
 
+    # One run makes many parts, and numbers its reads after all of its writes.
+    parts, split = [f"PART.{i}" for i in range(30_000)], []
+    for i, part in enumerate(parts):
+        split.append(f"READ SPLIT {timestamp(t)} {60_000 - i} {timestamp(t + 2 * i)} RAW")
+        split.append(f"WRITE SPLIT {timestamp(t)} {1 + i} {timestamp(t + 2 * i + 1)} {part}")
+    send_reports(split + run("JOIN", t + DAY, [("READ", p) for p in parts] + [("WRITE", "JOINED")]))
+    assert office.query("ANCESTRY JOINED")[0] == "OK 60001"
+
     # A version that's moved aside and back again and again, and read each time.
     shuttle = [("RENAME", "TAPE", "WORK"), ("READ", "WORK"), ("RENAME", "WORK", "TAPE")]
     send_reports(run("CUT", t, [("WRITE", "TAPE")]) + run("SHUTTLE", t + 60, shuttle * 20_000))
