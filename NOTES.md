@@ -45,6 +45,7 @@
 - A later gap doesn't undo a cycle that was fully watched, but a late report can change any answer.
 - JOBS, UNUSED and LUCKY take in every report that was confirmed before they were asked, and perhaps
   some that arrive while they run. A job that turns up meanwhile is listed with no `last_run`.
-- A run that starts at the very moment when another ends counts as having waited for it. A read is
-  only compared with the nearest changes to its file.
+- A run that starts at the very moment when another ends counts as having waited for it. For
+  LUCKY, a run ends at its latest report. A read is only compared with the nearest changes to its
+  file, and a rename with those on either side of its own.
 - A connection that's silent for ten minutes is closed.

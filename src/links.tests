@@ -1,13 +1,4 @@
 import ./model { Plan }
-import ./reports { Report }
-
-fn changes_file(report: Report, file: Str) -> Bool {
-  match report.action {
-    :write(name) => name == file
-    :rename(from, to) => from == file or to == file
-    :start | :read(_) | :end => false
-  }
-}
 
 test "each read is visited once, between the right changes" (
   plans: List<Plan>,
@@ -26,8 +17,8 @@ test "each read is visited once, between the right changes" (
     link = links.first_where(it => it.read == report.stamp()) else panic("a read was left out")
     expect link.file == file and (link.kind is :rename) == (report.action is :rename(_, _))
 
-    earlier = ordered[..done].filter(it => changes_file(it, file)).map(it => it.stamp())
-    later = ordered[done..].filter(it => changes_file(it, file)).map(it => it.stamp())
+    earlier = ordered[..done].filter(it => model.changes_file(it, file)).map(it => it.stamp())
+    later = ordered[done + 1..].filter(it => model.changes_file(it, file)).map(it => it.stamp())
     expect link.last_change.map(((stamp, _)) => stamp) == earlier.last()
     expect link.displaced == earlier.last_where(it => earlier.last()?.run != it.run)
     expect link.next_change == later.first()

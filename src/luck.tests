@@ -1,5 +1,6 @@
 import ./examples { send, state_after }
-import ./model { Plan }
+import ./model { Hour, Plan }
+import ./reports { Report }
 
 test "a reader that didn't wait for its supplier is lucky, and one that waited isn't" {
   var state = state_after("""
@@ -50,14 +51,89 @@ test "a rename can be lucky too, and the closest call comes first" {
     """
 }
 
+test "a rename is lucky if the next writer of its old name didn't wait for it" {
+  var state = state_after("""
+    WRITE POST 1T01:00 1 1T01:10 TMP
+    RENAME SWAP 1T02:00 1 1T02:10 TMP LEDGER
+    WRITE SORT 1T02:05 1 1T02:11 TMP
+    """)
+  expect send(edit state, "LUCKY")
+    == "OK 1\nSWAP overwritten first=SWAP then=SORT count=1 margin=60s file=TMP read=1T02:10"
+}
+
+// Whether the second report's run started before the last that was heard from the first's.
+fn model_overlap(ordered: [Report], first: Report, then: Report) -> Bool {
+  first.run != then.run and ordered.any(it => it.run == first.run and it.at > then.run.started)
+}
+
+// Returns a finding for each race that a read from `since` on has won.
+fn model_races(ordered: [Report], since: Moment) -> List<Finding> {
+  var found = List<Finding>()
+  for done, read in ordered {
+    :read(file) | :rename(file, _) = read.action else continue
+    earlier = ordered[..done].filter(it => model.changes_file(it, file))
+    var pairs = List<(Kind, Report, Report)>()
+    if earlier.last() is some(supply) and not (supply.action is :rename(from, _) and from == file) {
+      pairs.push((:early, supply, read))
+      if earlier.last_where(it => it.run != supply.run) is some(rival) {
+        pairs.push((:contested, rival, supply))
+      }
+    }
+
+    if ordered[done + 1..].first_where(it => model.changes_file(it, file)) is some(next) {
+      pairs.push((:overwritten, read, next))
+    }
+
+    for (kind, first, then) in pairs {
+      if read.at < since or not model_overlap(ordered, first, then) { continue }
+      found.push(Finding {
+        reader: read.run.job,
+        kind,
+        first: first.run.job,
+        then: then.run.job,
+        count: 1,
+        margin: then.at - first.at,
+        file,
+        read_at: read.at,
+      })
+    }
+  }
+
+  found
+}
+
+fn heading(found: Finding) -> Text { "{found.reader} {found.kind} {found.first} {found.then}" }
+
+test "the findings are the races in a replay, each counted, with its closest call" (
+  plans: List<Plan>,
+  lost: model.Losses,
+  since: Hour,
+  seed: u64,
+  batch_size: model.BatchSize,
+) {
+  ordered = model.in_time_order(model.without(model.reports_of(plans), lost))
+  races = model_races(ordered, model.hour(since))
+  source = model.fixed(model.shuffled_state(ordered, seed), batch_size)
+  findings = lucky_reads(source, model.hour(since))
+
+  expect findings.map(heading).sorted() == Set.of(races.map(heading)).keys().sorted()
+  expect findings.map(it => it.margin).is_sorted()
+  for found in findings {
+    alike = races.filter(it => heading(it) == heading(found))
+    expect found.count == alike.size
+    expect alike.has(Finding { ..found, count: 1 })
+    expect alike.all(it => found.margin <= it.margin)
+  }
+}
+
 test "runs that follow one another are never lucky" (plans: List<Plan>, seed: u64) {
-  var one_by_one = List<reports.Report>(), free_at = Moment.epoch()
+  var one_by_one = List<Report>(), free_at = Moment.epoch()
   for plan in plans {
     own = model.reports_of([Plan { ..plan, start: 0, last_pause: 1 }])
     delay = free_at - Moment.epoch()
     for report in own {
       run = reports.RunId { ..report.run, started: report.run.started + delay }
-      one_by_one.push(reports.Report { ..report, run, at: report.at + delay })
+      one_by_one.push(Report { ..report, run, at: report.at + delay })
       free_at = max(free_at, report.at + delay)
     }
   }

@@ -43,6 +43,18 @@ pub fn reports_of(plans: [Plan]) -> List<Report> {
   all
 }
 
+// The positions of a few reports that never arrive. They wrap around, so that each is in range.
+pub type Losses = List<u8> where it.size <= 3
+
+pub fn without(all: [Report], lost: Losses) -> List<Report> {
+  var arrived = copy all
+  for position in lost {
+    if not arrived.is_empty() { _ = arrived.remove(Int(position) % arrived.size) }
+  }
+
+  arrived
+}
+
 // Records the reports in a random order, and some of them twice.
 pub fn shuffled_state(all: [Report], seed: u64) -> State {
   var rng = random.new(seed), arrivals = copy all, state = State.new()
@@ -69,6 +81,14 @@ pub fn fixed(take state: State, size: BatchSize = 7) -> Fixed {
 
 pub fn in_time_order(all: [Report]) -> List<Report> {
   all.sorted_by(report => (report.at, report.run.started, report.run.job[..], report.step))
+}
+
+pub fn changes_file(report: Report, file: Str) -> Bool {
+  match report.action {
+    :write(name) => name == file
+    :rename(from, to) => from == file or to == file
+    :start | :read(_) | :end => false
+  }
 }
 
 // What a file holds in the model.
