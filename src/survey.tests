@@ -1,4 +1,5 @@
 import tasks
+import ./chains
 import ./model { Contents, FileName, Hour, Plan }
 import ./reports { Report }
 import ./state { State }
@@ -7,61 +8,156 @@ fn model_makers(contents: Contents) -> List<Text> {
   (contents.renames + [contents.write].filter_map(it => it)).map(it => "{it.run.job}")
 }
 
-// Adds the jobs that feed these, until there are no more.
-fn with_feeders(ordered: [Report], take jobs: Set<Text>, counts_renames: Bool) -> Set<Text> {
-  for _ in model.JobName.all {
-    for done, report in ordered {
-      :read(file) | :rename(file, _) = report.action else continue
-      if jobs.has(report.run.job) and (counts_renames or report.action is :read(_)) {
-        jobs.extend(model_makers(model.contents_after(ordered[..done], file)))
+// Returns a tie for each maker of what each read or rename got, if that's another job.
+fn model_ties(ordered: [Report]) -> List<Supply> {
+  var ties = List<Supply>()
+  for done, report in ordered {
+    :read(file) | :rename(file, _) = report.action else continue
+    kind: ReadKind = if report.action is :read(_) { :contents } else { :rename }
+    for maker in model_makers(model.contents_after(ordered[..done], file)) {
+      if maker != report.run.job {
+        ties.push_unique(Supply { maker, user: report.run.job, kind })
       }
+    }
+  }
+
+  ties
+}
+
+fn ties_in(found: Survey) -> List<Supply> {
+  var ties = List<Supply>()
+  for i, users in found.users() {
+    maker = found.jobs[i].job
+    for user in users.readers { ties.push(Supply { maker, user, kind: :contents }) }
+    for user in users.movers { ties.push(Supply { maker, user, kind: :rename }) }
+  }
+
+  ties
+}
+
+// Adds the jobs that feed these, until there are no more.
+fn with_feeders(ties: [Supply], take jobs: Set<Text>) -> Set<Text> {
+  for _ in model.JobName.all {
+    for tie in ties {
+      if jobs.has(tie.user) { jobs.add(tie.maker) }
     }
   }
 
   jobs
 }
 
-test "each verdict agrees with a replay of the history" (
-  plans: List<Plan>,
-  final: FileName,
-  has_star: Bool,
-  cycle: Hour,
-  seed: u64,
-  batch_size: model.BatchSize,
-) {
-  ordered = model.in_time_order(model.reports_of(plans))
-  var state = model.shuffled_state(ordered, seed)
-  state.declare_final(if has_star { "{final.name}*" } else { final.name }, Moment.epoch())
-  policy = Policy { cycle: 1h * cycle, max_quiet: 24h }
+// A run as the replay sees it. Unlike the server, it knows what was sent and not just what arrived.
+data Seen { id: RunId, has_gap: Bool, until: Moment? }
 
-  var deliverers = Set<Text>()
-  for done in 0..=ordered.size {
-    for file in FileName.all {
-      if file == final or (has_star and file.name.starts_with(final.name)) {
-        deliverers.extend(model_makers(model.contents_after(ordered[..done], file.name)))
-      }
+// Returns the runs that anything arrived from, in the order that they started.
+fn model_runs(sent: [Report], arrived: [Report], waived: [RunId]) -> List<Seen> {
+  Set.of(arrived.map(it => it.run)).keys().sorted().map(id => {
+    own = arrived.filter(it => it.run == id)
+    Seen {
+      id,
+      has_gap: own.size < sent.count(it => it.run == id) and not waived.has(id),
+      until: if own.any(it => it.action is :end) { own.map(it => it.at).max() } else { none },
+    }
+  })
+}
+
+// Tries every run as the start of a stretch, and follows it until something breaks it.
+fn model_watched(runs: [Seen], since: Moment, max_quiet: Duration) -> Duration {
+  var longest = 0s
+  for i, first in runs {
+    from = first.id.started
+    if runs[..i].any(it => it.has_gap and not (it.until is some(end) and end <= from)) { continue }
+
+    var previous = from
+    for run in runs[i..] {
+      if run.has_gap or run.id.started - previous > max_quiet { break }
+      previous = run.id.started
+      longest = max(longest, previous - max(from, since))
     }
   }
 
+  longest
+}
+
+fn model_deliverers(ordered: [Report], finals: [(FileName, Bool)]) -> Set<Text> {
+  var deliverers = Set<Text>()
+  for file in FileName.all {
+    if not finals.any(
+      ((it, has_star)) => file == it or (has_star and file.name.starts_with(it.name))
+    ) {
+      continue
+    }
+
+    for done, report in ordered {
+      if not model.changes_file(report, file.name) { continue }
+      deliverers.extend(model_makers(model.contents_after(ordered[..done + 1], file.name)))
+    }
+  }
+
+  deliverers
+}
+
+// The declared final outputs, each with whether it ends in a star.
+type Finals = List<(FileName, Bool)> where 1 <= it.size <= 2
+
+test "each verdict agrees with a replay, through lost reports, waivers and silences" (
+  plans: List<Plan>,
+  lost: model.Losses,
+  waived_jobs: Set<model.JobName>,
+  finals: Finals,
+  cycle: Hour,
+  max_quiet: Hour,
+  seed: u64,
+  batch_size: model.BatchSize,
+) {
+  sent = model.reports_of(plans)
+  ordered = model.in_time_order(model.without(sent, lost))
+  waived = ordered.map(it => it.run).filter(run => waived_jobs.any(it => it.name == run.job))
+  var state = model.shuffled_state(ordered, seed)
+  for run in waived { state.waive(run) }
+  for (file, has_star) in finals {
+    state.declare_final(if has_star { "{file.name}*" } else { file.name }, Moment.epoch())
+  }
+
+  source = model.fixed(state, batch_size)
+  policy = Policy { cycle: 1h * cycle, max_quiet: 1h * max_quiet }
+  deliverers = model_deliverers(ordered, finals)
   if deliverers.is_empty() {
-    expect survey(model.fixed(state, batch_size), policy) fails Rejection.no_finals
+    expect survey(source, policy) fails Rejection.no_finals
     return
   }
 
-  // No report is missing and there's no long silence, so a job is watched from its first start.
-  starts = ordered.filter(it => it.action is :start)
-  names = Set.of(starts.map(it => "{it.run.job}"))
-  cutoff = starts[starts.size - 1].at - policy.cycle
-  unwatched = names.filter(job => not starts.any(it => it.run.job == job and it.at <= cutoff))
-  needed = with_feeders(ordered, deliverers, counts_renames: false)
-  in_doubt = with_feeders(ordered, unwatched, counts_renames: true)
+  runs = model_runs(sent, ordered, waived)
+  var watched = Map<Text, Duration>()
+  for run in runs {
+    _ = watched.get_or_insert(run.id.job, model_watched(runs, run.id.started, policy.max_quiet))
+  }
 
-  found = survey(model.fixed(state, batch_size), policy)
-  expect found.jobs.map(it => "{it.job}") == names.keys()
-  for i, job in names.keys() {
+  ties = model_ties(ordered)
+  unwatched = Set.of(watched.keys().filter(job => watched[job] < policy.cycle))
+  needed = with_feeders(ties.filter(it => it.kind is :contents), copy deliverers)
+  in_doubt = with_feeders(ties, unwatched)
+
+  found = survey(source, policy)
+  expect found.jobs.map(it => "{it.job}") == watched.keys()
+  expect Set.of(ties_in(found)) == Set.of(ties)
+  for i, facts in found.jobs {
+    job = facts.job
+    expect facts.watched == watched[job] and facts.delivers == deliverers.has(job)
+    expect facts.last_run == runs.last_where(it => it.id.job == job)?.id.started
     expect (found.verdicts[i] is :needed) == needed.has(job)
     expect (found.verdicts[i] is :unwatched) == (unwatched.has(job) and not needed.has(job))
     expect (found.verdicts[i] is :unused) == (not needed.has(job) and not in_doubt.has(job))
+  }
+
+  // Each unused job is in one chain, which has every unused job that it's tied to and no others.
+  listed = chains.dead_chains(found).map(chain => Set.of(chain.map(i => "{found.jobs[i].job}")))
+  unused = watched.keys().filter(job => not needed.has(job) and not in_doubt.has(job))
+  expect listed.flat_map(it => it.keys()).sorted() == unused.sorted()
+  among_unused = ties.filter(it => unused.has(it.maker) and unused.has(it.user))
+  both_ways = among_unused + among_unused.map(it => Supply { ..it, maker: it.user, user: it.maker })
+  for chain in listed {
+    expect chain == with_feeders(both_ways, Set.of(chain.keys()[..1]))
   }
 }
 
