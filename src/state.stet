@@ -43,34 +43,95 @@ pub State is saved_state.Stored {
     reports_are_fixed = after.events.all_old_rows(before.events, _ => false)
       and after.changes.all_old_rows(before.changes, _ => false)
       and after.reads.all_old_rows(before.reads, _ => false)
-    tx.guard_rule("a report is never changed or removed", reports_are_fixed)
+    kept_reports = tx.keeps_rule("a report is never changed or removed", reports_are_fixed)
+    proved require kept_reports
+
+    if not tx.skips_proof {
+      proved require if before.files_agree() { after.files_agree() }
+    }
   }
 }
 
-// What a report says happened to `file` at `stamp`.
-spec fn change_made(report: Report, file: File, stamp: Stamp) -> Change? {
-  if stamp.at != report.at or stamp.run != report.run or stamp.step != report.step { return none }
-  match report.action {
-    :write(name) if name == file => :written
-    :rename(from, to) if from == file => :renamed_to(to)
-    :rename(from, to) if to == file => :renamed_from(from)
+// ## What the reports say
+
+// What was reported to have happened at `stamp`.
+pub spec fn State.action_at(self, stamp: Stamp) -> Action? {
+  event = try @events.row((stamp.run, stamp.step))
+  if event.at == stamp.at { event.action } else { none }
+}
+
+// What an action does to `file`.
+pub spec fn change_made(action: Action?, file: File) -> Change? {
+  match action {
+    some(:write(name)) if name == file => :written
+    some(:rename(from, to)) if from == file => :renamed_to(to)
+    some(:rename(from, to)) if to == file => :renamed_from(from)
     else => none
   }
 }
 
+// How an action takes what's in `file`.
+pub spec fn read_made(action: Action?, file: File) -> ReadKind? {
+  match action {
+    some(:read(name)) if name == file => :contents
+    some(:rename(from, _)) if from == file => :rename
+    else => none
+  }
+}
+
+// Whether the saved changes and reads are just those that were reported.
+pub spec fn State.files_agree(self) -> Bool {
+  every file: File, stamp: Stamp {
+    @changes.row((file, stamp)) == change_made(@action_at(stamp), file)
+      and @reads.row((file, stamp)) == read_made(@action_at(stamp), file)
+  }
+}
+
+pub spec fn State.has_report(self, report: Report) -> Bool {
+  @action_at(report.stamp()) == report.action
+}
+
+// Whether this is `earlier`, further on in the same change, with no report changed or removed.
+pub spec fn State.keeps_reports_of(self, earlier: State) -> Bool {
+  keeps_rows(@events, earlier.events)
+    and keeps_rows(@changes, earlier.changes)
+    and keeps_rows(@reads, earlier.reads)
+}
+
+spec fn keeps_rows<K: store.SavedKey, V: store.Row + Copy + Owned + Equal + store.DiskRow>(
+  table: store.Table<K, V, store.OnDisk>,
+  earlier: store.Table<K, V, store.OnDisk>,
+) -> Bool {
+  table.has_same_origin(earlier) and every key: K {
+    earlier.row(key) is none or table.row(key) == earlier.row(key)
+  }
+}
+
+pub proof fn new_state_agrees() { claim State.new().files_agree() }
+
+// ## Changing it
+
 // A repeat changes nothing, so a reporter that gets no reply can send its report again.
 pub fn State.record(edit self, report: Report) {
-  spec earlier = old @events.row((report.run, report.step))
+  spec key = (report.run, report.step)
+  spec earlier = old @events.row(key)
   spec reported = Event { at: report.at, action: report.action }
   claim fails == (earlier is not none and earlier != reported)
   claim if earlier is not none { identical(self, old self) }
-  claim if succeeds { @events.row((report.run, report.step)) == reported }
+  claim if succeeds { @has_report(report) }
+  claim @events.differs_only_at(old @events, key) and identical(@finals, old @finals)
   claim if earlier is none {
     every file: File, stamp: Stamp {
+      action: Action? = if stamp == report.stamp() { report.action } else { none }
       @changes.row((file, stamp))
-        == (change_made(report, file, stamp) else old @changes.row((file, stamp)))
+          == (change_made(action, file) else old @changes.row((file, stamp)))
+        and @reads.row((file, stamp))
+          == (read_made(action, file) else old @reads.row((file, stamp)))
     }
   }
+
+  claim if (old self).files_agree() { @files_agree() }
+  claim @keeps_reports_of(old self)
 
   event = Event { at: report.at, action: report.action }
   if @events.get((report.run, report.step)) is some(saved) {

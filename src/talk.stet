@@ -82,16 +82,36 @@ fn read_batch(edit connection: listener.Connection) -> List<List<u8>> {
 
 // The lines share one change, and so one wait for the disk. Each is accepted or rejected by itself.
 fn save_reports(lines: [List<u8>]) -> List<Reply> {
-  database.change(rules.no_caller(), (state, tx) => {
-    var replies = List<Reply>()
-    for line in lines {
-      reply = save_report(edit state, line, tx.now) catch reason { Reply.rejected(reason) }
-      replies.push(reply)
-      if reply is :rejected(:unknown) { break }
+  database.change(rules.no_caller(), (state, tx) => save_each(edit state, lines, tx.now))
+}
+
+fn save_each(edit state: State, lines: [List<u8>], now: Moment) -> List<Reply> {
+  // A line only gets OK if its report is in the State that the change saves.
+  claim result.size <= lines.size
+  claim every i in 0..result.size {
+    if result[i] is :done { is_saved(state, lines[i], now) }
+  }
+
+  claim state.keeps_reports_of(old state)
+  claim if (old state).files_agree() { state.files_agree() }
+
+  var replies = List<Reply>()
+  for line in lines {
+    invariant state.keeps_reports_of(old state)
+    invariant every i in 0..replies.size {
+      if replies[i] is :done { is_saved(state, lines[i], now) }
     }
 
-    replies
-  })
+    reply = save_report(edit state, line, now) catch reason { Reply.rejected(reason) }
+    replies.push(reply)
+    if reply is :rejected(:unknown) { break }
+  }
+
+  replies
+}
+
+spec fn is_saved(state: State, line: [u8], now: Moment) -> Bool {
+  protocol.parse(line, now) returns :report(report) and state.has_report(report)
 }
 
 fn save_report(edit state: State, line: [u8], now: Moment) -> Reply {
