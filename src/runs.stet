@@ -18,6 +18,16 @@ pub Run is store.Row
 
 pub fn Run.new() -> Run { Run {} }
 
+// Whether this is `earlier` with one more report.
+pub spec fn Run.follows(self, earlier: Run, report: Report) -> Bool {
+  @report_count == earlier.report_count + 1
+    and @last_step == max(earlier.last_step, report.step)
+    and @has_ended
+      == if report.step == @last_step { report.action is :end } else { earlier.has_ended }
+    and @last_seen == max(earlier.last_seen, report.at)
+    and @is_waived == earlier.is_waived
+}
+
 // Call this once for each step, in any order.
 pub fn Run.add(edit self, report: Report) {
   @report_count += 1

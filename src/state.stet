@@ -1,5 +1,7 @@
 // The stored data. It holds what was reported and no conclusions, so it doesn't depend on the order
 // that reports arrive in.
+part agreement
+
 import server/saved_state
 import server/store
 import ./rejection { Rejection }
@@ -47,69 +49,10 @@ pub State is saved_state.Stored {
     proved require kept_reports
 
     if not tx.skips_proof {
-      proved require if before.files_agree() { after.files_agree() }
+      proved require if before.is_valid() { after.is_valid() }
     }
   }
 }
-
-// ## What the reports say
-
-// What was reported to have happened at `stamp`.
-pub spec fn State.action_at(self, stamp: Stamp) -> Action? {
-  event = try @events.row((stamp.run, stamp.step))
-  if event.at == stamp.at { event.action } else { none }
-}
-
-// What an action does to `file`.
-pub spec fn change_made(action: Action?, file: File) -> Change? {
-  match action {
-    some(:write(name)) if name == file => :written
-    some(:rename(from, to)) if from == file => :renamed_to(to)
-    some(:rename(from, to)) if to == file => :renamed_from(from)
-    else => none
-  }
-}
-
-// How an action takes what's in `file`.
-pub spec fn read_made(action: Action?, file: File) -> ReadKind? {
-  match action {
-    some(:read(name)) if name == file => :contents
-    some(:rename(from, _)) if from == file => :rename
-    else => none
-  }
-}
-
-// Whether the saved changes and reads are just those that were reported.
-pub spec fn State.files_agree(self) -> Bool {
-  every file: File, stamp: Stamp {
-    @changes.row((file, stamp)) == change_made(@action_at(stamp), file)
-      and @reads.row((file, stamp)) == read_made(@action_at(stamp), file)
-  }
-}
-
-pub spec fn State.has_report(self, report: Report) -> Bool {
-  @action_at(report.stamp()) == report.action
-}
-
-// Whether this is `earlier`, further on in the same change, with no report changed or removed.
-pub spec fn State.keeps_reports_of(self, earlier: State) -> Bool {
-  keeps_rows(@events, earlier.events)
-    and keeps_rows(@changes, earlier.changes)
-    and keeps_rows(@reads, earlier.reads)
-}
-
-spec fn keeps_rows<K: store.SavedKey, V: store.Row + Copy + Owned + Equal + store.DiskRow>(
-  table: store.Table<K, V, store.OnDisk>,
-  earlier: store.Table<K, V, store.OnDisk>,
-) -> Bool {
-  table.has_same_origin(earlier) and every key: K {
-    earlier.row(key) is none or table.row(key) == earlier.row(key)
-  }
-}
-
-pub proof fn new_state_agrees() { claim State.new().files_agree() }
-
-// ## Changing it
 
 // A repeat changes nothing, so a reporter that gets no reply can send its report again.
 pub fn State.record(edit self, report: Report) {
@@ -130,7 +73,13 @@ pub fn State.record(edit self, report: Report) {
     }
   }
 
-  claim if (old self).files_agree() { @files_agree() }
+  claim if earlier is none {
+    @runs.differs_only_at(old @runs, report.run)
+      and @runs.row(report.run) is some(run)
+      and run.follows(old @runs.row(report.run) else Run(), report)
+  }
+
+  claim if (old self).is_valid() { @is_valid() }
   claim @keeps_reports_of(old self)
 
   event = Event { at: report.at, action: report.action }
@@ -155,6 +104,9 @@ pub fn State.record(edit self, report: Report) {
     }
     :start | :end => {}
   }
+
+  prove if (old self).files_agree() { @files_agree() }
+  prove if (old self).runs_agree() { @runs_agree() } by { runs_agree_after(old self, self, report) }
 }
 
 // Returns the run that made a stored report.
@@ -163,6 +115,8 @@ pub fn State.run_of(self, stamp: Stamp) -> Run {
 }
 
 pub fn State.waive(edit self, id: RunId) {
+  claim if (old self).is_valid() { @is_valid() }
+
   if not @runs.update(id, run => run.waive()) { fail Rejection.missing }
 }
 

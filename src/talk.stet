@@ -93,7 +93,7 @@ fn save_each(edit state: State, lines: [List<u8>], now: Moment) -> List<Reply> {
   }
 
   claim state.keeps_reports_of(old state)
-  claim if (old state).files_agree() { state.files_agree() }
+  claim if (old state).is_valid() { state.is_valid() }
 
   var replies = List<Reply>()
   for line in lines {
