@@ -1,6 +1,7 @@
 // Finds the version that a file's name held at any point in the history. A link is worked out when
 // it's asked for and never saved, so a late report has nothing to correct.
 import ./reports { File, Job, Stamp }
+import ./key_order { bounds_keep_order }
 import ./state { Change, State }
 
 // The contents from one write, which keep their identity through renames.
@@ -71,17 +72,25 @@ fn Tracer.trace_back(
   }
 }
 
-fn change_before(state: State, file: File, stamp: Stamp) -> (Stamp, Change)? {
-  tested claim if result is some((found, change)) {
-    found < stamp and state.changes.row((file, found)) == change
-  }
-
-  tested claim every other: Stamp {
-    if other < stamp and state.changes.row((file, other)) is not none {
-      result is some((found, _)) and other <= found
+// Whether `found` is the latest change to `file` before `stamp`, or none if there wasn't one.
+pub spec fn is_last_change(
+  state: State,
+  file: File,
+  stamp: Stamp,
+  found: (Stamp, Change)?,
+) -> Bool {
+  (if found is some((at, change)) { at < stamp and state.changes.row((file, at)) == change })
+    and every other: Stamp {
+      if other < stamp and state.changes.row((file, other)) is not none {
+        found is some((at, _)) and other <= at
+      }
     }
-  }
+}
 
+fn change_before(state: State, file: File, stamp: Stamp) -> (Stamp, Change)? {
+  claim is_last_change(state, file, stamp, result)
+
+  proof bounds_keep_order((file, stamp))
   var earlier = state.changes.all().under(file).before((file, stamp)).reversed()
   latest = try earlier.next()
   (latest.key().1, latest.value())
