@@ -9,7 +9,7 @@ pub data Input { depth: Int, file: File, read: Stamp, version: Version }
 
 // Calls `visit` once for each input, nearest first, until it returns false.
 pub fn each_input(state: State, version: Version, visit: fn(Input) -> Bool) {
-  var writes = Deque<(Stamp, Int)>(), tracer = Tracer(), backlogs = Map<RunId, Backlog>()
+  var writes = Deque<(Stamp, Int)>(), tracer = Tracer(state), backlogs = Map<RunId, Backlog>()
   if version.write is some(write) { writes.push_back((write, 1)) }
 
   while writes.pop_front() is some((write, depth)) {
@@ -17,7 +17,7 @@ pub fn each_input(state: State, version: Version, visit: fn(Input) -> Bool) {
     for found in backlog.take_inputs(write) {
       read = Stamp { at: found.at, run: write.run, step: found.step }
       file = file_read_at(state, read)
-      source = tracer.version_before(state, file, read)
+      source = tracer.version_before(file, read)
       if source.write is some(earlier) { writes.push_back((earlier, depth + 1)) }
       if not visit(Input { depth, file, read, version: source }) { return }
     }

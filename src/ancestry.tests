@@ -29,7 +29,7 @@ test "an ancestry has each read that went into a file once, nearest first" (
 ) {
   ordered = model.in_time_order(model.reports_of(plans))
   state = model.shuffled_state(ordered, seed)
-  version = Tracer().version_before(state, file.name, Stamp.just_after(hour(10_000)))
+  version = Tracer(state).version_before(file.name, Stamp.just_after(hour(10_000)))
 
   var found = List<(Stamp, Int)>()
   each_input(state, version, input => {

@@ -13,11 +13,11 @@ pub fn each_delivery(
   limit: Int,
   visit: fn(Version),
 ) -> FileKey? {
-  var tracer = Tracer(), last_key: FileKey? = none
+  var tracer = Tracer(state), last_key: FileKey? = none
   for row in matching_changes(state, pattern).after(after).limit(limit) {
     (file, stamp) = row.key()
     change = row.value()
-    if change.fills_name() { visit(tracer.version_after(state, file, (stamp, change))) }
+    if change.fills_name() { visit(tracer.version_after(file, (stamp, change))) }
     last_key = (file, stamp)
   }
 

@@ -31,14 +31,13 @@ pub fn answer(source: any History, policy: Policy, query: Query) -> Listing {
 }
 
 fn list_versions(state: State, file: File, as_of: Stamp) -> Listing {
-  var listing = Listing {}, tracer = Tracer()
+  var listing = Listing {}, tracer = Tracer(state)
   for row in state.changes.all().under(file).before((file, as_of)).reversed() {
     stamp = row.key().1
     change = row.value()
     outcome = match change {
       :renamed_to(name) => "renamed_to={name} by={run_text(stamp.run)}"
-      :written | :renamed_from(_) =>
-        version_text(file, tracer.version_after(state, file, (stamp, change)))
+      :written | :renamed_from(_) => version_text(file, tracer.version_after(file, (stamp, change)))
     }
 
     if not listing.add("{time_text(stamp.at)} {outcome}") { break }
@@ -48,7 +47,7 @@ fn list_versions(state: State, file: File, as_of: Stamp) -> Listing {
 }
 
 fn list_ancestry(state: State, file: File, as_of: Stamp, max_depth: Int?) -> Listing {
-  version = Tracer().version_before(state, file, as_of)
+  version = Tracer(state).version_before(file, as_of)
   if version.write is none and version.renamed_by.is_empty() { fail Rejection.missing }
 
   var listing = Listing { lines: ["0 {file} {ancestor_text(state, file, version)}"] }
@@ -79,13 +78,13 @@ fn ancestor_text(state: State, file: File, version: Version) -> Text {
 fn list_run(state: State, run: RunId, first_step: Step) -> Listing {
   if not state.runs.has(run) { fail Rejection.missing }
 
-  var listing = Listing {}, tracer = Tracer()
+  var listing = Listing {}, tracer = Tracer(state)
   for row in state.events.all().under(run).from((run, first_step)) {
     event = row.value()
     stamp = Stamp { at: event.at, run, step: row.key().1 }
     action: Text = match event.action {
       :start => "start"
-      :read(file) => "read {file} {version_text(file, tracer.version_before(state, file, stamp))}"
+      :read(file) => "read {file} {version_text(file, tracer.version_before(file, stamp))}"
       :write(file) => "write {file}"
       :rename(from, to) => "rename {from} {to}"
       :end => "end"

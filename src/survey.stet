@@ -103,10 +103,10 @@ fn supplies(source: any History) -> Set<Supply> {
   history.in_batches<Set<Supply>, FileKey>(
     source,
     (state, after, limit) => {
-      var found = Set<Supply>(), tracer = Tracer()
+      var found = Set<Supply>(), tracer = Tracer(state)
       last_key = links.each_link(state, after, limit, link => {
         user = link.read.run.job
-        for maker in tracer.version_after(state, link.file, link.last_change).makers() {
+        for maker in tracer.version_after(link.file, link.last_change).makers() {
           if maker != user { found.add(Supply { maker, user, kind: link.kind }) }
         }
       })

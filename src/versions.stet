@@ -1,14 +1,19 @@
 // Finds the version that a file's name held at any point in the history. A link is worked out when
 // it's asked for and never saved, so a late report has nothing to correct.
-import ./reports { File, Job, Stamp }
 import ./key_order { bounds_keep_order }
-import ./state { Change, State }
+import ./replay { held_after, held_before, is_last_change, last_change_decides, Held }
+import ./reports { File, Job, Stamp }
+import ./state { Change, FileKey, State }
 
 // The contents from one write, which keep their identity through renames.
 pub data Version {
   first_name: File,
   write: Stamp?,               // None if the contents came from outside the reported jobs.
   renamed_by: List<Job> = [],  // Each job that has moved it, once, earliest first.
+}
+
+pub spec fn Version.held(self) -> Held {
+  Held { first_name: @first_name, write: @write, renamed_by: @renamed_by }
 }
 
 // A version needs its writer, and every job that moved it to where it was found.
@@ -19,26 +24,42 @@ pub fn Version.makers(self) -> List<Job> {
 // Looks up versions in one State. It remembers where chains of renames lead, because
 // a file that's moved aside and back every night would otherwise be traced through its whole past
 // for each read.
-pub type Tracer { after_rename: Map<Stamp, Version> = Map() }
+pub type Tracer { pub readonly state: read State, after_rename: Map<Rename, Version> = Map() }
+  claim if @state.is_valid() {
+    every rename, version in @after_rename { version.held() == moved_in(@state, rename) }
+  }
 
-pub fn Tracer.new() -> Tracer { Tracer {} }
+// The name that a rename took a version from, and when.
+type Rename = FileKey
+
+spec fn moved_in(state: State, rename: Rename) -> Held {
+  held_before(state, rename.0, rename.1).moved_by(rename.1.run.job)
+}
+
+pub fn Tracer.new(state: State) -> Tracer { Tracer { state } }
 
 // Returns the version that `file` held just before `stamp`.
-pub fn Tracer.version_before(edit self, state: State, file: File, stamp: Stamp) -> Version {
-  @version_after(state, file, change_before(state, file, stamp))
+pub fn Tracer.version_before(edit self, file: File, stamp: Stamp) -> Version {
+  claim if @state.is_valid() { result.held() == held_before(@state, file, stamp) }
+  claim identical(@state, old @state)
+
+  @version_after(file, change_before(@state, file, stamp))
 }
 
 // Returns the version that a change left in `file`, or that it held before any change.
-pub fn Tracer.version_after(
-  edit self,
-  state: State,
-  file: File,
-  change: (Stamp, Change)?,
-) -> Version {
-  var renames = List<Stamp>()
-  var version = @trace_back(state, file, change, edit renames)
-  for rename in reverse renames {
-    version.renamed_by.push_unique(rename.run.job)
+pub fn Tracer.version_after(edit self, file: File, change: (Stamp, Change)?) -> Version {
+  claim if @state.is_valid() { result.held() == held_after(@state, file, change) }
+  claim identical(@state, old @state)
+
+  var renames = List<Rename>()
+  var version = @trace_back(file, change, edit renames)
+  for left, rename in reverse renames {
+    invariant identical(@state, old @state)
+    invariant if @state.is_valid() {
+      version.held() == held_along(@state, held_after(@state, file, change), renames, left)
+    }
+
+    version.renamed_by.push_unique(rename.1.run.job)
 
     // A lone rename is quick to follow again, and a history has millions of them.
     if renames.size > 1 { @after_rename[rename] = version }
@@ -47,24 +68,52 @@ pub fn Tracer.version_after(
   version
 }
 
+// What's reached from `latest` by undoing the first `count` of the renames.
+spec fn held_along(state: State, latest: Held, renames: [Rename], count: Int) -> Held {
+  if 0 < count <= renames.size {
+    held_before(state, renames[count - 1].0, renames[count - 1].1)
+  } else {
+    latest
+  }
+}
+
+// Whether each rename moved what the next one had left, and the first left `latest`.
+spec fn is_chain(state: State, latest: Held, renames: [Rename]) -> Bool {
+  every i in 0..renames.size {
+    held_along(state, latest, renames, i) == moved_in(state, renames[i])
+  }
+}
+
 // Follows renames back to a write, to the outside or to a version that's already known, and returns
 // that version. Adds the renames that it passes to `renames`, latest first.
 fn Tracer.trace_back(
   self,
-  state: State,
   file: File,
   last_change: (Stamp, Change)?,
-  edit renames: List<Stamp>,
+  edit renames: List<Rename>,
 ) -> Version {
+  proved require renames.is_empty()
+  spec latest = held_after(@state, file, last_change)
+  claim if @state.is_valid() {
+    is_chain(@state, latest, renames)
+      and result.held() == held_along(@state, latest, renames, renames.size)
+  }
+
   var name = file, change = last_change
   loop {
+    invariant if @state.is_valid() {
+      is_chain(@state, latest, renames)
+        and held_after(@state, name, change) == held_along(@state, latest, renames, renames.size)
+    }
+
     match take change {
       some((stamp, :written)) => return Version { first_name: name, write: stamp }
       some((stamp, :renamed_from(source))) => {
-        if @after_rename.get(stamp) is some(known) { return known }
-        change = change_before(state, source, stamp)
+        rename = (source, stamp)
+        if @after_rename.get(rename) is some(known) { return known }
+        change = change_before(@state, source, stamp)
         name = source
-        renames.push(stamp)
+        renames.push(rename)
       }
       // Whatever is found under a name that was given up wasn't put there by a reported job.
       some((_, :renamed_to(_))) | none => return Version { first_name: name, write: none }
@@ -72,23 +121,13 @@ fn Tracer.trace_back(
   }
 }
 
-// Whether `found` is the latest change to `file` before `stamp`, or none if there wasn't one.
-pub spec fn is_last_change(
-  state: State,
-  file: File,
-  stamp: Stamp,
-  found: (Stamp, Change)?,
-) -> Bool {
-  (if found is some((at, change)) { at < stamp and state.changes.row((file, at)) == change })
-    and every other: Stamp {
-      if other < stamp and state.changes.row((file, other)) is not none {
-        found is some((at, _)) and other <= at
-      }
-    }
-}
-
 fn change_before(state: State, file: File, stamp: Stamp) -> (Stamp, Change)? {
   claim is_last_change(state, file, stamp, result)
+  claim if state.is_valid() {
+    held_after(state, file, result) == held_before(state, file, stamp)
+  } by {
+    last_change_decides(state, file, stamp, result)
+  }
 
   proof bounds_keep_order((file, stamp))
   var earlier = state.changes.all().under(file).before((file, stamp)).reversed()

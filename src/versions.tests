@@ -14,10 +14,10 @@ test "a read gets the version that a replay gives it, in any order of arrival" (
 ) {
   ordered = model.in_time_order(model.reports_of(plans))
   state = model.shuffled_state(ordered, seed)
-  var tracer = Tracer()
+  var tracer = Tracer(state)
   for done, report in ordered {
     :read(file) = report.action else continue
-    expect tracer.version_before(state, file, report.stamp())
+    expect tracer.version_before(file, report.stamp())
       == as_version(model.contents_after(ordered[..done], file))
   }
 }
@@ -30,18 +30,18 @@ test "a file at a given time includes the changes at that very time" (
   ordered = model.in_time_order(model.reports_of(plans))
   state = model.shuffled_state(ordered, 0)
   so_far = ordered.filter(report => report.at <= hour(when))
-  expect Tracer().version_before(state, file.name, Stamp.just_after(hour(when)))
+  expect Tracer(state).version_before(file.name, Stamp.just_after(hour(when)))
     == as_version(model.contents_after(so_far, file.name))
 }
 
 test "a tracer gives the same answers whatever it was asked before" (plans: List<Plan>, seed: u64) {
   all = model.reports_of(plans)
   state = model.shuffled_state(all, seed)
-  var tracer = Tracer()
+  var tracer = Tracer(state)
   for report in all {
     for file in FileName.all {
-      expect tracer.version_before(state, file.name, report.stamp())
-        == Tracer().version_before(state, file.name, report.stamp())
+      expect tracer.version_before(file.name, report.stamp())
+        == Tracer(state).version_before(file.name, report.stamp())
     }
   }
 }
