@@ -3,6 +3,7 @@
 // saved as.
 import key_parts
 import server/store
+import ./reports { File }
 import ./state { FileKey }
 
 spec fn bound_at(key: FileKey) -> store.Prefix<FileKey> { key }
@@ -18,5 +19,22 @@ pub proof fn bounds_keep_order(bound: FileKey) {
     bound_at(bound).follows_no_covered_key(bound)
     key_parts.closed_keys_keep_order(key, bound, [], [])
     key_parts.closed_keys_keep_order(bound, key, [], [])
+  }
+}
+
+spec fn bound_at_file(file: File) -> store.Prefix<FileKey> { file }
+
+// The same for a bound that has just the file of `sample`.
+pub proof fn file_bounds_keep_order(sample: FileKey) {
+  spec bound = bound_at_file(sample.0)
+  claim every key: FileKey { bound.follows(key) == (key.0 < sample.0) }
+
+  prove every key: FileKey { bound.follows(key) == (key.0 < sample.0) } by {
+    bound.bounds_closed_key(key, [])
+    bound.bounds_closed_key(sample, [])
+    bound.follows_no_covered_key(key)
+    bound.follows_no_covered_key(sample)
+    key_parts.closed_keys_keep_order(key, sample, [], [])
+    key_parts.closed_keys_keep_order(sample, key, [], [])
   }
 }

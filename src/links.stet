@@ -1,5 +1,9 @@
 // Goes through the reads in the history, with the changes on either side of it. It walks the reads
 // and the changes side by side, which is many times faster than looking each read up.
+import server/store
+import ./history { Batch }
+import ./key_order { bounds_keep_order, file_bounds_keep_order }
+import ./replay { is_last_change }
 import ./reports { File, Stamp }
 import ./state { Change, FileKey, ReadKind, State }
 
@@ -20,43 +24,152 @@ fn Recent.add(edit self, stamp: Stamp, change: Change) {
   @last_change = (stamp, change)
 }
 
-// Calls `visit` on up to `limit` reads that follow `after`, by file and then by time. Returns the
-// last one's key.
-pub fn each_link(state: State, after: FileKey?, limit: Int, visit: fn(Link)) -> FileKey? {
-  var last_key: FileKey? = none
-  var changes = state.changes.all()
-  if after is some((first_file, _)) { changes = changes.from(first_file) }
-  var upcoming = changes.next().map(row => (row.key(), row.value()))
-  var current_file: File? = none, recent = Recent {}
+pub spec fn Link.key(self) -> FileKey { (@file, @read) }
+
+// Whether a batch that follows `after` and ends at `last` should have the row with this key. A
+// batch with no rows is the last one.
+pub spec fn is_in_batch(key: FileKey, after: FileKey?, last: FileKey?) -> Bool {
+  (if after is some(start) { start < key }) and if last is some(end) { key <= end }
+}
+
+// Returns up to `limit` reads that follow `after`, by file and then by time.
+pub fn links_after(state: State, after: FileKey?, limit: Int) -> Batch<List<Link>, FileKey> {
+  require limit > 0
+  claim every link in result.found { is_right(state, link) }
+  claim every key: FileKey {
+    if state.reads.row(key) is not none and is_in_batch(key, after, result.last_key) {
+      any link in result.found { link.key() == key }
+    }
+  }
+
+  var found = List<Link>(), last_key: FileKey? = none, recent = Recent {}
+  var changes = Changes(state, after)
+  if after is some(start) {
+    proof bounds_keep_order(start)
+  }
+
   for row in state.reads.all().after(after).limit(limit) {
-    key = row.key()
-    (file, read) = key
-    if current_file != file {
-      current_file = file
-      recent = Recent {}
+    invariant identical(changes.table, state.changes)
+    invariant every link in found { is_right(state, link) }
+    invariant every key: FileKey {
+      if state.reads.row(key) is not none and is_in_batch(key, after, none) {
+        _rest.rows_left().has(key) or any link in found { link.key() == key }
+      }
     }
 
-    while upcoming is some((change_key, change)) and change_key < key {
-      (changed_file, stamp) = change_key
-      if changed_file == file { recent.add(stamp, change) }
-      upcoming = changes.next().map(next => (next.key(), next.value()))
+    invariant every key: FileKey {
+      if _rest.rows_left().has(key) {
+        is_in_batch(key, after, none) and is_in_batch(key, last_key, none)
+      }
+    }
+
+    invariant last_key is not none or _rest.rows_allowed() > 0
+    invariant every key: FileKey {
+      if changes.has_passed(key) {
+        if last_key is some(last) {
+          key <= last
+        } else {
+          after is some((first, _)) and key.0 < first
+        }
+      }
+    }
+
+    invariant if last_key is some(last) { changes.last_passed_is(last.0, recent.last_change) }
+
+    key = row.key()
+    (file, read) = key
+    if not (last_key is some((last_file, _)) and last_file == file) { recent = Recent {} }
+    while changes.upcoming is some((change_key, change)) and change_key < key {
+      invariant identical(changes.table, state.changes)
+      invariant every passed: FileKey {
+        if changes.has_passed(passed) { passed < key }
+      }
+
+      invariant changes.last_passed_is(file, recent.last_change)
+
+      if change_key.0 == file { recent.add(change_key.1, change) }
+      changes.advance()
     }
 
     Recent { last_change, displaced } = copy recent
-    if upcoming is some((change_key, change)) and change_key == key {
+    prove is_last_change(state, file, read, last_change)
+    if changes.upcoming is some((change_key, change)) and change_key == key {
       recent.add(read, change)
-      upcoming = changes.next().map(next => (next.key(), next.value()))
+      changes.advance()
     }
 
-    next_change: Stamp? = if upcoming is some(((next_file, stamp), _)) and next_file == file {
+    next_change: Stamp? = if changes.upcoming is some(((next_file, stamp), _))
+        and next_file == file {
       stamp
     } else {
       none
     }
 
-    visit(Link { file, read, kind: row.value(), last_change, displaced, next_change })
+    found.push(Link { file, read, kind: row.value(), last_change, displaced, next_change })
     last_key = key
   }
 
-  last_key
+  Batch { found, last_key }
+}
+
+spec fn is_right(state: State, link: Link) -> Bool {
+  state.reads.row(link.key()) == link.kind
+    and is_last_change(state, link.file, link.read, link.last_change)
+}
+
+// ## Walking the changes
+
+// A walk that can look one change ahead.
+type Changes {
+  table: ProofOnly<store.Table<FileKey, Change, store.OnDisk>>,
+  upcoming: (FileKey, Change)?,
+  rest: store.Iter<FileKey, Change, store.OnDisk>,
+}
+  claim @rest.plan.is_exact and not @rest.plan.is_reversed and not @rest.plan.is_limited
+  claim if @upcoming is some((next, change)) { @table.row(next) == change }
+  claim every key: FileKey {
+    @rest.rows_left().get(key)
+      == if @upcoming is some((next, _)) and next < key { @table.row(key) } else { none }
+  }
+  claim every key: FileKey {
+    if @rest.rows_left().has(key) { @rest.plan.rows.get(key) == @table.row(key) }
+  }
+
+spec fn Changes.has_passed(self, key: FileKey) -> Bool {
+  @table.row(key) is not none and if @upcoming is some((next, _)) { key < next }
+}
+
+// Whether `found` is the latest of the changes to `file` that have been passed.
+spec fn Changes.last_passed_is(self, file: File, found: (Stamp, Change)?) -> Bool {
+  (if found is some((at, change)) { @has_passed((file, at)) and @table.row((file, at)) == change })
+    and every other: Stamp {
+      if @has_passed((file, other)) { found is some((at, _)) and other <= at }
+    }
+}
+
+// Begins at the first change to the file in `start`.
+fn Changes.new(state: State, start: FileKey?) -> Changes {
+  claim identical(result.table, state.changes)
+  claim every key: FileKey {
+    if result.has_passed(key) { start is some((first, _)) and key.0 < first }
+  }
+
+  var rest = state.changes.all()
+  if start is some(key) {
+    proof file_bounds_keep_order(key)
+    rest = rest.from(key.0)
+  }
+
+  upcoming = rest.next().map(row => (row.key(), row.value()))
+  Changes { table: proof_only(state.changes), upcoming, rest }
+}
+
+fn Changes.advance(edit self) {
+  claim identical(@table, old @table)
+  claim every key: FileKey {
+    @has_passed(key)
+      == ((old self).has_passed(key) or (old @upcoming is some((next, _)) and key == next))
+  }
+
+  @upcoming = @rest.next().map(row => (row.key(), row.value()))
 }

@@ -7,8 +7,11 @@ test "each read is visited once, between the right changes" (
 ) {
   ordered = model.in_time_order(model.reports_of(plans))
   state = model.shuffled_state(ordered, seed)
-  var links = List<Link>(), after: FileKey? = none
-  while each_link(state, after, limit, link => links.push(link)) is some(key) { after = key }
+  var links = List<Link>(), batch = links_after(state, none, limit)
+  while batch.last_key is some(key) {
+    links.extend(batch.found)
+    batch = links_after(state, key, limit)
+  }
 
   expect links.size == ordered.count(report => report.action is :read(_) | :rename(_, _))
 

@@ -56,14 +56,15 @@ fn lucky_batch(
   since: Moment,
 ) -> Batch<List<Finding>, FileKey> {
   var found = List<Finding>()
-  last_key = links.each_link(state, after, limit, link => {
-    if link.read.at < since { return }
+  batch = links.links_after(state, after, limit)
+  for link in batch.found {
+    if link.read.at < since { continue }
     for race in races_of(link) {
       if is_left_to_chance(state, race) { found.push(finding_of(link, race)) }
     }
-  })
+  }
 
-  Batch { found, last_key }
+  Batch { found, last_key: batch.last_key }
 }
 
 fn races_of(link: Link) -> List<Race> {

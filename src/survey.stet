@@ -104,14 +104,15 @@ fn supplies(source: any History) -> Set<Supply> {
     source,
     (state, after, limit) => {
       var found = Set<Supply>(), tracer = Tracer(state)
-      last_key = links.each_link(state, after, limit, link => {
+      batch = links.links_after(state, after, limit)
+      for link in batch.found {
         user = link.read.run.job
         for maker in tracer.version_after(link.file, link.last_change).makers() {
           if maker != user { found.add(Supply { maker, user, kind: link.kind }) }
         }
-      })
+      }
 
-      Batch { found, last_key }
+      Batch { found, last_key: batch.last_key }
     },
     found => all.add_all(found),
   )
