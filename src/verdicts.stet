@@ -1,4 +1,6 @@
 // Decides which jobs are unused. A job is known by its position in the list.
+part feeding
+
 import ./reports { Job }
 
 pub data Facts {
@@ -39,10 +41,19 @@ pub fn judge(jobs: [Facts], cycle: Duration) -> List<Verdict> {
     }
   }
 
+  // Each verdict is given just when it's due, so every job that may be called unused is.
+  claim every i in 0..jobs.size {
+    (result[i] is :needed) == feeds_final(jobs, i)
+      and (result[i] is :unwatched) == (not feeds_final(jobs, i) and jobs[i].watched < cycle)
+      and (result[i] is :unused) == not (feeds_final(jobs, i) or feeds_unwatched(jobs, cycle, i))
+  }
+
   // One job may rename many files, so its being needed doesn't make them all needed. But a new job
   // may be moving a file to where a reader will look for it at the month's end.
   is_needed = with_sources(jobs.map(it => it.suppliers), jobs.map(it => it.delivers))
-  is_in_doubt = with_sources(jobs.map(it => it.sources()), jobs.map(it => it.watched < cycle))
+  sources = jobs.map(it => it.sources())
+  prove sources == jobs.map(it => it.suppliers + it.moves_for)
+  is_in_doubt = with_sources(sources, jobs.map(it => it.watched < cycle))
   List.filled_by(jobs.size, i => {
     if is_needed[i] {
       Verdict.needed
@@ -74,6 +85,14 @@ fn with_sources(sources: [List<Size>], is_chosen: [Bool]) -> List<Bool> {
     }
   }
 
+  claim every i in 0..sources.size { result[i] == leads_to(sources, is_chosen, i) }
+
+  prove every i in 0..sources.size {
+    if is_chosen[i] { leads_to(sources, is_chosen, i) }
+  } by {
+    prove is_way(sources, is_chosen, i, Way { jobs: [i] })
+  }
+
   var is_marked = copy is_chosen, pending = List<Size>()
   for i, chosen in is_chosen {
     invariant every j in 0..i {
@@ -94,35 +113,17 @@ fn with_sources(sources: [List<Size>], is_chosen: [Bool]) -> List<Bool> {
         }
       }
 
+      invariant every i in 0..sources.size {
+        if is_marked[i] { leads_to(sources, is_chosen, i) }
+      }
+
       if is_marked[source] { continue }
+      proof source_leads_there(sources, is_chosen, job, source)
       is_marked[source] = true
       pending.push(source)
     }
   }
 
+  proof marks_all_that_lead(sources, is_chosen, is_marked)
   is_marked
-}
-
-// Whether each job on the path supplies the next.
-spec fn is_path(jobs: [Facts], path: [Size]) -> Bool {
-  path.size > 0
-    and (every job in path { job < jobs.size })
-    and every k in 1..path.size { jobs[path[k]].suppliers.has(path[k - 1]) }
-}
-
-// However long the path, a job that feeds a final output or an unwatched job isn't called unused.
-pub proof fn no_feeder_is_unused(jobs: [Facts], cycle: Duration, path: [Size]) {
-  require is_path(jobs, path)
-  require every facts in jobs {
-    every it in facts.suppliers { it < jobs.size }
-  }
-
-  require every facts in jobs {
-    every it in facts.moves_for { it < jobs.size }
-  }
-
-  spec last = jobs[path[path.size - 1]]
-  claim if last.delivers or last.watched < cycle { judge(jobs, cycle)[path[0]] is not :unused }
-
-  if path.size > 1 { no_feeder_is_unused(jobs, cycle, path[1..]) }
 }

@@ -1,0 +1,127 @@
+// What it means for a job to feed another, and what follows for the verdicts. Only proofs use this.
+part of verdicts
+
+// Whether a chain of reads leads from this job's output to a job that delivers a final output.
+spec fn feeds_final(jobs: [Facts], job: Int) -> Bool {
+  leads_to(jobs.map(it => it.suppliers), jobs.map(it => it.delivers), job)
+}
+
+// Whether it's unwatched, or a chain of reads and renames leads from it to a job that is.
+spec fn feeds_unwatched(jobs: [Facts], cycle: Duration, job: Int) -> Bool {
+  leads_to(jobs.map(it => it.suppliers + it.moves_for), jobs.map(it => it.watched < cycle), job)
+}
+
+spec data Way { jobs: List<Int> }
+
+spec fn leads_to(sources: [List<Size>], is_chosen: [Bool], job: Int) -> Bool {
+  any way: Way { is_way(sources, is_chosen, job, way) }
+}
+
+spec fn is_way(sources: [List<Size>], is_chosen: [Bool], job: Int, way: Way) -> Bool {
+  is_chain(sources, way.jobs)
+    and way.jobs[0] == job
+    and is_chosen.get(way.jobs[way.jobs.size - 1]) == true
+}
+
+// Whether each job is a source of the next.
+spec fn is_chain(sources: [List<Size>], chain: [Int]) -> Bool {
+  chain.size > 0 and (every job in chain { 0 <= job < sources.size }) and every k in 1..chain.size {
+    any source in sources[chain[k]] { source == chain[k - 1] }
+  }
+}
+
+proof fn source_leads_there(sources: [List<Size>], is_chosen: [Bool], job: Size, source: Size) {
+  require job < sources.size, source < sources.size, sources[job].has(source)
+  require leads_to(sources, is_chosen, job)
+  claim leads_to(sources, is_chosen, source)
+
+  prove every way: Way {
+    if is_way(sources, is_chosen, job, way) { leads_to(sources, is_chosen, source) }
+  } by {
+    prove is_way(sources, is_chosen, source, Way { jobs: [Int(source)] + way.jobs })
+  }
+}
+
+// Marks that cover the chosen jobs and each marked job's sources cover every job that leads to one.
+proof fn marks_all_that_lead(sources: [List<Size>], is_chosen: [Bool], is_marked: [Bool]) {
+  require is_chosen.size == sources.size, is_marked.size == sources.size
+  require every i in 0..sources.size { is_marked[i] or not is_chosen[i] }
+  require every i in 0..sources.size {
+    every source in sources[i] {
+      source < sources.size and (is_marked[source] or not is_marked[i])
+    }
+  }
+
+  claim every i in 0..sources.size {
+    if leads_to(sources, is_chosen, i) { is_marked[i] }
+  }
+
+  prove every i in 0..sources.size {
+    every way: Way {
+      if is_way(sources, is_chosen, i, way) { is_marked[i] }
+    }
+  } by {
+    if is_way(sources, is_chosen, i, way) { way_is_marked(sources, is_marked, way.jobs) }
+  }
+}
+
+proof fn way_is_marked(sources: [List<Size>], is_marked: [Bool], chain: [Int]) {
+  require is_marked.size == sources.size, is_chain(sources, chain), is_marked[chain[chain.size - 1]]
+  require every i in 0..sources.size {
+    every source in sources[i] {
+      source < sources.size and (is_marked[source] or not is_marked[i])
+    }
+  }
+
+  claim is_marked[chain[0]]
+
+  if chain.size > 1 { way_is_marked(sources, is_marked, chain[1..]) }
+}
+
+// Whether each job on the path supplies the next.
+spec fn is_path(jobs: [Facts], path: [Size]) -> Bool {
+  path.size > 0
+    and (every job in path { job < jobs.size })
+    and every k in 1..path.size { jobs[path[k]].suppliers.has(path[k - 1]) }
+}
+
+// However long the path, a job that feeds a final output or an unwatched job isn't called unused.
+pub proof fn no_feeder_is_unused(jobs: [Facts], cycle: Duration, path: [Size]) {
+  require is_path(jobs, path)
+  require every facts in jobs {
+    every it in facts.suppliers { it < jobs.size }
+  }
+
+  require every facts in jobs {
+    every it in facts.moves_for { it < jobs.size }
+  }
+
+  spec last = jobs[path[path.size - 1]]
+  claim if last.delivers or last.watched < cycle { judge(jobs, cycle)[path[0]] is not :unused }
+
+  if path.size > 1 { no_feeder_is_unused(jobs, cycle, path[1..]) }
+}
+
+// Work that leads nowhere is found. If a group of watched jobs delivers nothing, and no job outside
+// it reads or renames its output, then each of them is called unused.
+pub proof fn dead_end_is_unused(jobs: [Facts], cycle: Duration, is_member: [Bool], job: Size) {
+  require is_member.size == jobs.size, job < jobs.size, is_member[job]
+  require every i in 0..jobs.size {
+    if is_member[i] { jobs[i].watched >= cycle and not jobs[i].delivers }
+  }
+
+  require every i in 0..jobs.size {
+    (every it in jobs[i].suppliers { it < jobs.size and (is_member[i] or not is_member[it]) })
+      and every it in jobs[i].moves_for { it < jobs.size and (is_member[i] or not is_member[it]) }
+  }
+
+  claim judge(jobs, cycle)[job] is :unused
+
+  is_outside = is_member.map(it => not it)
+  marks_all_that_lead(jobs.map(it => it.suppliers), jobs.map(it => it.delivers), is_outside)
+  marks_all_that_lead(
+    jobs.map(it => it.suppliers + it.moves_for),
+    jobs.map(it => it.watched < cycle),
+    is_outside,
+  )
+}
