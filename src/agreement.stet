@@ -103,6 +103,8 @@ pub proof fn complete_means_none_missing(state: State, id: RunId, run: Run) {
       (state.events.row((id, step)) is not none) == (step <= run.last_step)
     })
 
+  claim run.has_gap() == not (run.is_complete() or run.is_waived)
+
   prove sums_up(run, state.events, id)
 
   full_count(state.events, id, run.last_step + 1)

@@ -16,12 +16,50 @@ pub type Watch {
   stretches: List<Stretch> = [],
   is_broken: Bool = true,
   blind_until: Moment? = Moment.epoch(),  // None after a run that may be going on still.
+  runs: ProofOnly<List<(Moment, Run)>> = proof_only([]),  // Each run so far, after its start.
+}
+  claim if is_in_order(@runs) {
+    every it in @stretches {
+      is_unbroken(it, @runs, @max_quiet) and any (started, _) in @runs { it.through <= started }
+    }
+  }
+  claim if @blind_until is some(moment) { gaps_end_by(@runs, moment) } else { @is_broken }
+  claim @is_broken or (@stretches.last() is some(last) and gaps_end_by(@runs, last.from))
+
+spec fn is_in_order(runs: [(Moment, Run)]) -> Bool {
+  every j in 0..runs.size {
+    every i in 0..j { runs[i].0 <= runs[j].0 }
+  }
+}
+
+spec fn gaps_end_by(runs: [(Moment, Run)], moment: Moment) -> Bool {
+  every (_, run) in runs {
+    if run.has_gap() { run.has_ended and run.last_seen <= moment }
+  }
+}
+
+// Whether no run with missing reports can have been going on during the stretch, and at each moment
+// in it another run was soon to start.
+spec fn is_unbroken(stretch: Stretch, runs: [(Moment, Run)], max_quiet: Duration) -> Bool {
+  (every (started, run) in runs {
+    if run.has_gap() {
+      stretch.through <= started or (run.has_ended and run.last_seen <= stretch.from)
+    }
+  })
+    and every moment: Moment {
+      if stretch.from <= moment < stretch.through {
+        any (started, _) in runs { moment < started and started - moment <= max_quiet }
+      }
+    }
 }
 
 pub fn Watch.new(max_quiet: Duration) -> Watch { Watch { max_quiet } }
 
 // Call this for each run, in the order that they started.
 pub fn Watch.add(edit self, started: Moment, run: Run) {
+  claim @runs == old @runs + [(started, run)] and @max_quiet == old @max_quiet
+
+  @runs = proof_only(@runs + [(started, run)])
   blind_until = @blind_until else return
   if run.has_gap() {
     @blind_until = if run.has_ended { max(blind_until, run.last_seen) } else { none }
@@ -44,6 +82,12 @@ pub fn Watch.add(edit self, started: Moment, run: Run) {
 pub fn Watch.longest_since(self, moment: Moment) -> Duration {
   claim result == 0s or any it in @stretches {
     result <= it.through - it.from and result <= it.through - moment
+  }
+
+  claim if is_in_order(@runs) and result > 0s {
+    any it in @stretches {
+      is_unbroken(it, @runs, @max_quiet) and result <= it.through - max(it.from, moment)
+    }
   }
 
   var longest = 0s
