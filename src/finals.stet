@@ -1,43 +1,118 @@
 // Finds what has been delivered to the declared final outputs.
-import server/store
-import ./reports { File, Pattern }
-import ./state { Change, FileKey, State }
-import ./versions { Tracer, Version }
+import ./history { is_in_batch, Batch }
+import ./key_order { bounds_keep_order, file_bounds_keep_order }
+import ./replay { held_after }
+import ./reports { File, Job, Pattern }
+import ./state { FileKey, State }
+import ./versions { Tracer }
 
-// Calls `visit` on each version that was put under a matching name, in up to `limit` changes that
-// follow `after`. Returns the last one's key. It doesn't matter when the pattern was declared.
-pub fn each_delivery(
+// Returns the makers of each version that was put under a matching name, in up to `limit` changes
+// that follow `after`. It doesn't matter when the pattern was declared.
+pub fn deliverers_after(
   state: State,
   pattern: Pattern,
   after: FileKey?,
   limit: Int,
-  visit: fn(Version),
-) -> FileKey? {
-  var tracer = Tracer(state), last_key: FileKey? = none
-  for row in matching_changes(state, pattern).after(after).limit(limit) {
+) -> Batch<Set<Job>, FileKey> {
+  require limit > 0
+  claim every key: FileKey {
+    if state.is_valid() and covers(pattern, key.0) and is_in_batch(key, after, result.last_key) {
+      has_makers(result.found, state, key)
+    }
+  }
+
+  var found = Set<Job>(), tracer = Tracer(state), last_key: FileKey? = none
+  if after is some(start) {
+    proof bounds_keep_order(start)
+  }
+
+  first = first_name(pattern)
+  proof file_bounds_keep_order(first)
+  prove every file: File {
+    if covers(pattern, file) { first <= file }
+  } by {
+    matches_are_together(first.bytes, file.bytes, file.bytes)
+  }
+
+  for row in state.changes.all().from(first).after(after).limit(limit) {
+    invariant identical(tracer.state, state)
+    invariant last_key is not none or _rest.rows_allowed() > 0
+    invariant every key: FileKey {
+      if _rest.rows_left().has(key) { is_in_batch(key, last_key, none) }
+    }
+
+    invariant every key: FileKey {
+      if state.is_valid() and covers(pattern, key.0) and is_in_batch(key, after, none) {
+        _rest.rows_left().has(key) or has_makers(found, state, key)
+      }
+    }
+
     (file, stamp) = row.key()
-    change = row.value()
-    if change.fills_name() { visit(tracer.version_after(file, (stamp, change))) }
+    if not is_match(pattern, file) {
+      prove every later: File {
+        if file <= later { not covers(pattern, later) }
+      } by {
+        matches_are_together(first.bytes, file.bytes, later.bytes)
+      }
+
+      break
+    }
+
+    found.extend(tracer.version_after(file, (stamp, row.value())).makers())
     last_key = (file, stamp)
   }
 
-  last_key
+  Batch { found, last_key }
+}
+
+spec fn covers(pattern: Pattern, file: File) -> Bool {
+  if pattern.ends_with("*") {
+    file.bytes.starts_with(pattern.bytes[..pattern.size - 1])
+  } else {
+    file == pattern
+  }
+}
+
+// Whether `found` has each job that made what a change with this key left, if there is one.
+spec fn has_makers(found: Set<Job>, state: State, key: FileKey) -> Bool {
+  change = state.changes.row(key) else return true
+  every job: Job {
+    if held_after(state, key.0, (key.1, change)).was_made_by(job) { found.has(job) }
+  }
 }
 
 pub fn has_delivery(state: State, pattern: Pattern) -> Bool {
-  for row in matching_changes(state, pattern) {
+  for row in state.changes.all().from(first_name(pattern)) {
+    if not is_match(pattern, row.key().0) { break }
     if row.value().fills_name() { return true }
   }
 
   false
 }
 
-fn matching_changes(state: State, pattern: Pattern) -> store.Iter<FileKey, Change, store.OnDisk> {
-  (name, after_star) = pattern.cut('*')
-  file = File.of(name) else panic("a pattern begins with a file's name")
-  if after_star is none {
-    state.changes.all().under(file)
-  } else {
-    state.changes.all().with_prefix(file)
+// The names that match come one after another, from this one on. So a walk starts here, and stops
+// at the first that doesn't match. A proof can follow that, and can't follow `with_prefix`.
+fn first_name(pattern: Pattern) -> File {
+  claim result == pattern.trim_suffix("*")
+
+  File.of(pattern.trim_suffix("*")) else panic("a pattern begins with a file's name")
+}
+
+fn is_match(pattern: Pattern, file: File) -> Bool {
+  if pattern.strip_suffix("*") is some(start) { file.starts_with(start) } else { file == pattern }
+}
+
+proof fn matches_are_together(start: [u8], between: [u8], name: [u8]) {
+  claim if name.starts_with(start) { not (name < start) }
+  claim if name.starts_with(start) and not (between < start) and not (name < between) {
+    between.starts_with(start)
+  }
+
+  if start.size > 0 and name.size > 0 {
+    matches_are_together(
+      start[1..],
+      if between.is_empty() { between } else { between[1..] },
+      name[1..],
+    )
   }
 }

@@ -4,7 +4,7 @@
 import error
 import server/marks
 import server/store
-import ./state { database, State }
+import ./state { database, FileKey, State }
 
 pub trait History {
   latest(self) -> Frozen<State>
@@ -20,6 +20,12 @@ pub Saved is History {
 
 // What was found in a batch, and the key of its last row, which is none if it had no rows.
 pub data Batch<T, Key> { found: T, last_key: Key? }
+
+// Whether a batch that follows `after` and ends at `last` should have the row with this key. A
+// batch with no rows is the last one.
+pub spec fn is_in_batch(key: FileKey, after: FileKey?, last: FileKey?) -> Bool {
+  (if after is some(start) { start < key }) and if last is some(end) { key <= end }
+}
 
 // Calls `read` with the key to go on after and the most rows to take, until there are no more rows.
 // Passes what each call found to `gather`.

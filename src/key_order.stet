@@ -3,7 +3,7 @@
 // saved as.
 import key_parts
 import server/store
-import ./reports { File }
+import ./reports { File, Stamp }
 import ./state { FileKey }
 
 spec fn bound_at(key: FileKey) -> store.Prefix<FileKey> { key }
@@ -24,12 +24,13 @@ pub proof fn bounds_keep_order(bound: FileKey) {
 
 spec fn bound_at_file(file: File) -> store.Prefix<FileKey> { file }
 
-// The same for a bound that has just the file of `sample`.
-pub proof fn file_bounds_keep_order(sample: FileKey) {
-  spec bound = bound_at_file(sample.0)
-  claim every key: FileKey { bound.follows(key) == (key.0 < sample.0) }
+// The same for a bound that has just a file.
+pub proof fn file_bounds_keep_order(file: File) {
+  spec bound = bound_at_file(file)
+  claim every key: FileKey { bound.follows(key) == (key.0 < file) }
 
-  prove every key: FileKey { bound.follows(key) == (key.0 < sample.0) } by {
+  sample = (file, Stamp.just_after(Moment.epoch()))
+  prove every key: FileKey { bound.follows(key) == (key.0 < file) } by {
     bound.bounds_closed_key(key, [])
     bound.bounds_closed_key(sample, [])
     bound.follows_no_covered_key(key)

@@ -1,7 +1,7 @@
 // Goes through the reads in the history, with the changes on either side of it. It walks the reads
 // and the changes side by side, which is many times faster than looking each read up.
 import server/store
-import ./history { Batch }
+import ./history { is_in_batch, Batch }
 import ./key_order { bounds_keep_order, file_bounds_keep_order }
 import ./replay { is_last_change }
 import ./reports { File, Stamp }
@@ -25,12 +25,6 @@ fn Recent.add(edit self, stamp: Stamp, change: Change) {
 }
 
 pub spec fn Link.key(self) -> FileKey { (@file, @read) }
-
-// Whether a batch that follows `after` and ends at `last` should have the row with this key. A
-// batch with no rows is the last one.
-pub spec fn is_in_batch(key: FileKey, after: FileKey?, last: FileKey?) -> Bool {
-  (if after is some(start) { start < key }) and if last is some(end) { key <= end }
-}
 
 // Returns up to `limit` reads that follow `after`, by file and then by time.
 pub fn links_after(state: State, after: FileKey?, limit: Int) -> Batch<List<Link>, FileKey> {
@@ -156,7 +150,7 @@ fn Changes.new(state: State, start: FileKey?) -> Changes {
 
   var rest = state.changes.all()
   if start is some(key) {
-    proof file_bounds_keep_order(key)
+    proof file_bounds_keep_order(key.0)
     rest = rest.from(key.0)
   }
 

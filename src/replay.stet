@@ -16,6 +16,10 @@ pub spec fn Held.moved_by(self, job: Job) -> Held {
   if @renamed_by.has(job) { self } else { Held { ..self, renamed_by: @renamed_by + [job] } }
 }
 
+pub spec fn Held.was_made_by(self, job: Job) -> Bool {
+  @renamed_by.has(job) or (@write is some(write) and write.run.job == job)
+}
+
 // Every saved report, earliest first.
 spec fn timeline(state: State) -> [Happening] { in_order(state.events.entries().map(happening)) }
 

@@ -1,12 +1,13 @@
 // Gathers what the whole history says about each job, and judges it. A job is taken as a whole,
 // since it's kept or retired as one: if any of its output is needed, so is all that it reads.
 import ./finals
-import ./history { Batch, History }
+import ./history { is_in_batch, Batch, History }
 import ./links
 import ./rejection { Rejection }
+import ./replay { held_before, last_change_decides }
 import ./reports { Job, RunId }
 import ./runs { Run }
-import ./state { FileKey, ReadKind }
+import ./state { FileKey, ReadKind, State }
 import ./verdicts { Facts, Verdict }
 import ./versions { Tracer }
 import ./watch { Policy, Watch }
@@ -82,12 +83,7 @@ fn deliverers_of_finals(source: any History) -> Set<Job> {
   for pattern in source.latest().finals.all().keys() {
     history.in_batches<Set<Job>, FileKey>(
       source,
-      (state, after, limit) => {
-        var found = Set<Job>()
-        last_key =
-          finals.each_delivery(state, pattern, after, limit, it => found.extend(it.makers()))
-        Batch { found, last_key }
-      },
+      (state, after, limit) => finals.deliverers_after(state, pattern, after, limit),
       found => deliverers.add_all(found),
     )
   }
@@ -100,23 +96,60 @@ data Supply { maker: Job, user: Job, kind: ReadKind }
 
 fn supplies(source: any History) -> Set<Supply> {
   var all = Set<Supply>()
-  history.in_batches<Set<Supply>, FileKey>(
-    source,
-    (state, after, limit) => {
-      var found = Set<Supply>(), tracer = Tracer(state)
-      batch = links.links_after(state, after, limit)
-      for link in batch.found {
-        user = link.read.run.job
-        for maker in tracer.version_after(link.file, link.last_change).makers() {
-          if maker != user { found.add(Supply { maker, user, kind: link.kind }) }
-        }
-      }
-
-      Batch { found, last_key: batch.last_key }
-    },
-    found => all.add_all(found),
-  )
+  history.in_batches<Set<Supply>, FileKey>(source, supplies_after, found => all.add_all(found))
   all
+}
+
+fn supplies_after(state: State, after: FileKey?, limit: Int) -> Batch<Set<Supply>, FileKey> {
+  claim every key: FileKey {
+    if state.is_valid() and is_in_batch(key, after, result.last_key) {
+      has_ties(result.found, state, key)
+    }
+  }
+
+  var found = Set<Supply>(), tracer = Tracer(state)
+  batch = links.links_after(state, after, limit)
+  for done, link in batch.found {
+    invariant identical(tracer.state, state)
+    invariant every i in 0..done {
+      if state.is_valid() { has_ties(found, state, batch.found[i].key()) }
+    }
+
+    proof if state.is_valid() {
+      last_change_decides(state, link.file, link.read, link.last_change)
+    }
+
+    makers = tracer.version_after(link.file, link.last_change).makers()
+    add_ties(edit found, makers, link.read.run.job, link.kind)
+  }
+
+  Batch { found, last_key: batch.last_key }
+}
+
+// Whether a read with this key, if there is one, is tied to each other job that made what it got.
+spec fn has_ties(found: Set<Supply>, state: State, key: FileKey) -> Bool {
+  kind = state.reads.row(key) else return true
+  user = key.1.run.job
+  every maker: Job {
+    if held_before(state, key.0, key.1).was_made_by(maker) and maker != user {
+      found.has(Supply { maker, user, kind })
+    }
+  }
+}
+
+fn add_ties(edit found: Set<Supply>, makers: [Job], user: Job, kind: ReadKind) {
+  claim every supply: Supply {
+    found.has(supply)
+      == ((old found).has(supply)
+        or (supply.user == user
+          and supply.kind == kind
+          and supply.maker != user
+          and makers.has(supply.maker)))
+  }
+
+  for maker in makers {
+    if maker != user { found.add(Supply { maker, user, kind }) }
+  }
 }
 
 // The other jobs that have used one job's output.

@@ -18,6 +18,8 @@ pub spec fn Version.held(self) -> Held {
 
 // A version needs its writer, and every job that moved it to where it was found.
 pub fn Version.makers(self) -> List<Job> {
+  claim every job: Job { result.has(job) == @held().was_made_by(job) }
+
   if @write is some(write) { @renamed_by + [write.run.job] } else { @renamed_by }
 }
 
