@@ -45,6 +45,9 @@
 - A later gap doesn't undo a cycle that was fully watched, but a late report can change any answer.
 - JOBS, UNUSED and LUCKY take in every report that was confirmed before they were asked, and perhaps
   some that arrive while they run. A job that turns up meanwhile is listed with no `last_run`.
+- If a late write or rename takes over a read while JOBS or UNUSED is running, they go through the
+  history again, until that stops happening or they find nothing new. That answer may count both the
+  old supplier and the new one.
 - A run that starts at the very moment when another ends counts as having waited for it. For
   LUCKY, a run ends at its latest report. A read is only compared with the nearest changes to its
   file, and a rename with those on either side of its own.

@@ -1,9 +1,10 @@
-// The stored data. It holds what was reported and no conclusions, so it doesn't depend on the order
-// that reports arrive in.
+// The stored data. Its tables hold what was reported and no conclusions, so they don't depend on
+// the order that reports arrive in.
 part agreement
 
 import server/saved_state
 import server/store
+import ./key_order { bounds_keep_order }
 import ./rejection { Rejection }
 import ./reports { Action, File, Pattern, Report, RunId, Stamp, Step }
 import ./runs { Run }
@@ -31,6 +32,9 @@ pub type State {
 
   pub readonly runs: store.Table<RunId, Run, store.OnDisk> = store.Table(),
   pub readonly finals: store.Table<Pattern, Final> = store.Table(),
+
+  // This has one row, for `relink_count`. It's a table because only a table can be left unsaved.
+  relinks: store.Table<Int, Int, store.Unsaved> = store.Table(),
 }
 
 pub State is store.Tables
@@ -81,6 +85,14 @@ pub fn State.record(edit self, report: Report) {
 
   claim if (old self).is_valid() { @is_valid() }
   claim @keeps_reports_of(old self)
+  claim every file: File, read: Stamp {
+    if old @reads.row((file, read)) is not none
+        and report.stamp() < read
+        and earlier is none
+        and change_made(report.action, file) is not none {
+      @relink_count() > (old self).relink_count()
+    }
+  }
 
   event = Event { at: report.at, action: report.action }
   if @events.get((report.run, report.step)) is some(saved) {
@@ -92,6 +104,8 @@ pub fn State.record(edit self, report: Report) {
   var run = @runs.get(report.run) else Run()
   run.add(report)
   @runs.put(report.run, run)
+
+  if @may_relink(report) { @relinks.put(0, @relink_count() + 1) }
 
   stamp = report.stamp()
   match report.action {
@@ -107,6 +121,29 @@ pub fn State.record(edit self, report: Report) {
 
   prove if (old self).files_agree() { @files_agree() }
   prove if (old self).runs_agree() { @runs_agree() } by { runs_agree_after(old self, self, report) }
+}
+
+// Counts the reports, since the server started, that changed a file ahead of a read of it that was
+// already saved. While this stays the same, so does the link of every saved read.
+pub fn State.relink_count(self) -> Int { @relinks.get(0) else 0 }
+
+fn State.may_relink(self, report: Report) -> Bool {
+  stamp = report.stamp()
+  match report.action {
+    :write(file) => @is_read_after(file, stamp)
+    :rename(from, to) => @is_read_after(from, stamp) or @is_read_after(to, stamp)
+    :start | :read(_) | :end => false
+  }
+}
+
+fn State.is_read_after(self, file: File, stamp: Stamp) -> Bool {
+  claim every other: Stamp {
+    if stamp < other and @reads.row((file, other)) is not none { result }
+  }
+
+  proof bounds_keep_order((file, stamp))
+  var later = @reads.all().under(file).after((file, stamp))
+  later.next() is not none
 }
 
 // Returns the run that made a stored report.

@@ -21,16 +21,13 @@ pub fn survey(source: any History, policy: Policy) -> Survey {
   var roster = Roster {}
   for facts in watched_jobs(source, policy.max_quiet) { _ = roster.add(facts) }
 
-  deliverers = deliverers_of_finals(source)
-
-  // Every job would be called unused, just because the office hasn't said yet what matters.
-  if deliverers.is_empty() { fail Rejection.no_finals }
-  for job in deliverers {
+  uses = gather_uses(source)
+  for job in uses.deliverers {
     position = roster.position_of(job)
     roster.jobs[position].delivers = true
   }
 
-  for supply in supplies(source) {
+  for supply in uses.supplies {
     maker = roster.position_of(supply.maker)
     user = roster.position_of(supply.user)
     match supply.kind {
@@ -76,6 +73,28 @@ fn watched_jobs(source: any History, max_quiet: Duration) -> List<Facts> {
   )
 
   starts.map((job, it) => Facts { job, last_run: it.last, watched: watch.longest_since(it.first) })
+}
+
+data Uses { deliverers: Set<Job> = Set(), supplies: Set<Supply> = Set() }
+
+fn Uses.size(self) -> Int { @deliverers.size + @supplies.size }
+
+// A late write can take over a read from its supplier while the walks are under way, after they've
+// passed the place of the writer's own reads. They would then find neither the old chain nor the
+// new one, so they're repeated. That stops once they add nothing, or a long backfill would never
+// let it.
+fn gather_uses(source: any History) -> Uses {
+  var uses = Uses {}
+  loop {
+    relink_count = source.latest().relink_count()
+    size = uses.size()
+    uses.deliverers.add_all(deliverers_of_finals(source))
+
+    // Every job would be called unused, just because the office hasn't said yet what matters.
+    if uses.deliverers.is_empty() { fail Rejection.no_finals }
+    uses.supplies.add_all(supplies(source))
+    if source.latest().relink_count() == relink_count or uses.size() == size { return uses }
+  }
 }
 
 fn deliverers_of_finals(source: any History) -> Set<Job> {

@@ -1,5 +1,6 @@
 import tasks
 import ./chains
+import ./examples
 import ./model { Contents, FileName, Hour, Plan }
 import ./reports { Report }
 import ./state { State }
@@ -202,4 +203,56 @@ test "reports that arrive during a survey don't make a needed or a new job unuse
       none => expect found.verdicts[i] is not :unused
     }
   }
+}
+
+test "a chain isn't lost when a late run takes it over during a survey" {
+  before = examples.state_after("""
+    START POST 1T01:00
+    WRITE POST 1T01:00 1 1T01:01 LEDGER
+    END POST 1T01:00 2 1T01:02
+    START SORT 1T02:00
+    READ SORT 1T02:00 1 1T02:01 LEDGER
+    WRITE SORT 1T02:00 2 1T02:01 SORTED
+    END SORT 1T02:00 3 1T02:02
+    START PRINT 1T04:00
+    READ PRINT 1T04:00 1 1T04:01 PARMS
+    READ PRINT 1T04:00 2 1T04:01 SORTED
+    WRITE PRINT 1T04:00 3 1T04:01 REPORT
+    END PRINT 1T04:00 4 1T04:02
+    FINAL REPORT
+    """)
+  var after = copy before
+  _ = examples.send(edit after, """
+    READ RESORT 1T03:00 1 1T03:01 LEDGER
+    WRITE RESORT 1T03:00 2 1T03:01 SORTED
+    """)
+
+  grows_at = Clock.now() + 1s * each(0..16)
+  source = Growing { before: Frozen.of(before), after: Frozen.of(after), grows_at }
+  found = survey(source, Policy { cycle: 1h, max_quiet: 24h })
+  expect found.jobs[0].job == "POST" and found.verdicts[0] is :needed
+}
+
+test "a survey that late reports arrive during finds all the ties from before them, or after" (
+  plans: List<Plan>,
+  late: model.Losses,
+  batches: BatchCount,
+) {
+  // This run delivers the final output, so that there's always a survey.
+  all = model.reports_of(
+    [Plan { job: :a, start: 0, steps: [(0, :write(:x))], last_pause: 0 }] + plans
+  )
+  early = all[..3] + model.without(all[3..], late)
+  var before = model.shuffled_state(early, 0)
+  before.declare_final("x", Moment.epoch())
+  var after = copy before
+  for report in all { after.record(report) }
+
+  grows_at = Clock.now() + 1s * batches
+  source = Growing { before: Frozen.of(before), after: Frozen.of(after), grows_at }
+  found = Set.of(ties_in(survey(source, Policy { cycle: 1h, max_quiet: 24h })))
+  ties_before = Set.of(model_ties(model.in_time_order(early)))
+  ties_after = Set.of(model_ties(model.in_time_order(all)))
+  expect found.has_all(ties_before) or found.has_all(ties_after)
+  expect ties_before.union(ties_after).has_all(found)
 }
