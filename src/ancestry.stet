@@ -1,5 +1,6 @@
 // Traces a version back to its sources. A write may depend on anything that its run had read by
 // then, and on nothing that it read later.
+import ./replay { held_before }
 import ./reports { File, RunId, Stamp, Step }
 import ./state { State }
 import ./versions { Tracer, Version }
@@ -7,29 +8,143 @@ import ./versions { Tracer, Version }
 // A read that went into the version being traced. The writer's own reads have a depth of 1.
 pub data Input { depth: Int, file: File, read: Stamp, version: Version }
 
-// Calls `visit` once for each input, nearest first, until it returns false.
-pub fn each_input(state: State, version: Version, visit: fn(Input) -> Bool) {
-  var writes = Deque<(Stamp, Int)>(), tracer = Tracer(state), backlogs = Map<RunId, Backlog>()
-  if version.write is some(write) { writes.push_back((write, 1)) }
+// Each input once, nearest first, and whether a limit left some out.
+pub data Ancestry { inputs: List<Input>, is_cut: Bool }
 
-  while writes.pop_front() is some((write, depth)) {
-    edit backlog = backlogs.get_or_insert_by(write.run, () => Backlog(reads_of(state, write.run)))
-    for found in backlog.take_inputs(write) {
-      read = Stamp { at: found.at, run: write.run, step: found.step }
-      file = file_read_at(state, read)
-      source = tracer.version_before(file, read)
-      if source.write is some(earlier) { writes.push_back((earlier, depth + 1)) }
-      if not visit(Input { depth, file, read, version: source }) { return }
+pub fn trace_sources(state: State, version: Version, max_depth: Int?, max_size: Size) -> Ancestry {
+  claim result.inputs.size <= max_size
+  claim every it in result.inputs { is_right(state, it) }
+
+  // Unless it says that it was cut, it has what went into the version, and into each of those.
+  claim result.is_cut or is_closed(state, version, result.inputs)
+  claim if result.is_cut and max_depth is none { result.inputs.size == max_size }
+
+  var inputs = List<Input>(), tracer = Tracer(state), backlogs = Map<RunId, Backlog>()
+  var current = version.write, depth = 1, done: Size = 0
+  loop {
+    invariant identical(tracer.state, state) and done <= inputs.size <= max_size
+    invariant every it in inputs { is_right(state, it) }
+    invariant every run, backlog in backlogs { is_backlog_of(backlog, state, run) }
+    invariant every run, backlog in backlogs {
+      every step in backlog.taken { has_read(inputs, run, step) }
+    }
+
+    invariant current == if done == 0 { version.write } else { inputs[done - 1].version.write }
+    invariant done == 0 or has_inputs_of(state, version.write, inputs)
+    invariant every i in 0..done - 1 { has_inputs_of(state, inputs[i].version.write, inputs) }
+
+    if current is some(write) {
+      spec before = inputs
+      reads = take_inputs(edit backlogs, state, write)
+      for i, found in reads {
+        invariant identical(tracer.state, state) and inputs.size <= max_size
+        invariant before.is_prefix_of(inputs)
+        invariant every it in inputs { is_right(state, it) }
+        invariant every k in 0..i { has_read(inputs, write.run, reads[k].step) }
+
+        if inputs.size == max_size or (max_depth is some(limit) and depth > limit) {
+          return Ancestry { inputs, is_cut: true }
+        }
+
+        read = Stamp { at: found.at, run: write.run, step: found.step }
+        file = file_read_at(state, read)
+        inputs.push(Input { depth, file, read, version: tracer.version_before(file, read) })
+      }
+    }
+
+    if done == inputs.size { return Ancestry { inputs, is_cut: false } }
+    current = inputs[done].version.write
+    depth = inputs[done].depth + 1
+    done += 1
+  }
+}
+
+// ## What's claimed
+
+// Whether the read was reported, and has the version that a replay gives it.
+spec fn is_right(state: State, input: Input) -> Bool {
+  state.action_at(input.read) == :read(input.file)
+    and if state.is_valid() {
+      input.version.held() == held_before(state, input.file, input.read)
+    }
+}
+
+pub spec fn is_closed(state: State, version: Version, inputs: [Input]) -> Bool {
+  has_inputs_of(state, version.write, inputs)
+    and every it in inputs { has_inputs_of(state, it.version.write, inputs) }
+}
+
+// Whether `inputs` has each read by the write's run at an earlier time or an earlier step.
+spec fn has_inputs_of(state: State, made_by: Stamp?, inputs: [Input]) -> Bool {
+  write = made_by else return true
+  every step: Step {
+    if state.events.row((write.run, step)) is some(event) and event.action is :read(_) {
+      if event.at < write.at or step < write.step { has_read(inputs, write.run, step) }
     }
   }
 }
 
+spec fn has_read(inputs: [Input], run: RunId, step: Step) -> Bool {
+  any it in inputs { it.read.run == run and it.read.step == step }
+}
+
+// ## A run's reads
+
 // One of a run's reads. A run may have millions, so the file's name is left on disk.
 data Read { step: Step, at: Moment }
 
+spec fn is_saved(read: Read, state: State, run: RunId) -> Bool {
+  state.events.row((run, read.step)) is some(event)
+    and event.action is :read(_)
+    and event.at == read.at
+}
+
+spec fn is_backlog_of(backlog: Backlog, state: State, run: RunId) -> Bool {
+  every read: Read { backlog.reads.has(read) == is_saved(read, state, run) }
+}
+
+spec fn is_taken(backlogs: Map<RunId, Backlog>, run: RunId, step: Step) -> Bool {
+  backlogs.get(run) is some(backlog) and backlog.taken.has(step)
+}
+
+fn take_inputs(edit backlogs: Map<RunId, Backlog>, state: State, write: Stamp) -> List<Read> {
+  proved require every run, backlog in backlogs { is_backlog_of(backlog, state, run) }
+  claim every run, backlog in backlogs { is_backlog_of(backlog, state, run) }
+  claim every it in result { is_saved(it, state, write.run) }
+  claim every step: Step {
+    if state.events.row((write.run, step)) is some(event) and event.action is :read(_) {
+      if event.at < write.at or step < write.step { is_taken(backlogs, write.run, step) }
+    }
+  }
+
+  claim every run, backlog in backlogs {
+    every step in backlog.taken {
+      is_taken(old backlogs, run, step)
+        or (run == write.run and any it in result { it.step == step })
+    }
+  }
+
+  edit backlog = backlogs.get_or_insert_by(write.run, () => Backlog(reads_of(state, write.run)))
+  inputs = backlog.take_before(write)
+  prove every step: Step {
+    if state.events.row((write.run, step)) is some(event) and event.action is :read(_) {
+      backlog.reads.has(Read { step, at: event.at })
+    }
+  }
+
+  inputs
+}
+
 fn reads_of(state: State, run: RunId) -> List<Read> {
+  claim every read: Read { result.has(read) == is_saved(read, state, run) }
+
   var reads = List<Read>()
   for row in state.events.all().under(run) {
+    invariant every read: Read {
+      reads.has(read)
+        == (is_saved(read, state, run) and not _rest.rows_left().has((run, read.step)))
+    }
+
     event = row.value()
     if event.action is :read(_) { reads.push(Read { step: row.key().1, at: event.at }) }
   }
@@ -44,17 +159,48 @@ fn file_read_at(state: State, read: Stamp) -> File {
 
 // A run's reads, for handing each to the first write that it went into. They're kept in two orders
 // because a reporter may number a file when it's closed, and report the time when it was opened.
-type Backlog { by_step: List<Read>, by_time: List<Read>, taken: Set<Step> = Set() }
+type Backlog {
+  by_step: List<Read>,  // Both lists have the latest first.
+  by_time: List<Read>,
+  taken: Set<Step> = Set(),
+  reads: ProofOnly<List<Read>>,
+}
+  claim every j in 0..@by_step.size {
+    every i in 0..j { @by_step[j].step <= @by_step[i].step }
+  }
+  claim every j in 0..@by_time.size {
+    every i in 0..j { @by_time[j].at <= @by_time[i].at }
+  }
+  claim every it in @reads {
+    @taken.has(it.step) or (@by_step.has(it) and @by_time.has(it))
+  }
+  claim (every it in @by_step { @reads.has(it) }) and every it in @by_time { @reads.has(it) }
 
 fn Backlog.new(reads: [Read]) -> Backlog {
+  claim result.reads == reads and result.taken.is_empty()
+
   Backlog {
     by_step: reads.sorted_by(it => it.step).reversed(),
     by_time: reads.sorted_by(it => it.at).reversed(),
+    reads: proof_only(reads),
   }
 }
 
 // Returns the reads that are before `write` in either order, apart from those taken already.
-fn Backlog.take_inputs(edit self, write: Stamp) -> List<Read> {
+fn Backlog.take_before(edit self, write: Stamp) -> List<Read> {
+  claim @reads == old @reads
+  claim every it in result {
+    @reads.has(it) and (it.step < write.step or it.at < write.at)
+  }
+
+  claim every it in @reads {
+    if it.step < write.step or it.at < write.at { @taken.has(it.step) }
+  }
+
+  claim every step in @taken {
+    (old @taken).has(step) or any it in result { it.step == step }
+  }
+
   var inputs = List<Read>()
   while @by_step.last() is some(read) and read.step < write.step {
     if @taken.add(read.step) { inputs.push(read) }

@@ -22,22 +22,29 @@ fn model_inputs(ordered: [Report], write: Report?) -> List<(Stamp, Int)> {
   found
 }
 
+type Limit = Int where 0 <= it <= 6
+
 test "an ancestry has each read that went into a file once, nearest first" (
   plans: List<Plan>,
   file: FileName,
   seed: u64,
+  max_depth: Limit,
+  max_size: Limit,
 ) {
   ordered = model.in_time_order(model.reports_of(plans))
   state = model.shuffled_state(ordered, seed)
   version = Tracer(state).version_before(file.name, Stamp.just_after(hour(10_000)))
 
-  var found = List<(Stamp, Int)>()
-  each_input(state, version, input => {
-    found.push((input.read, input.depth))
-    true
-  })
-
+  whole = trace_sources(state, version, none, 100_000)
+  found = whole.inputs.map(it => (it.read, it.depth))
+  expect not whole.is_cut
   expect found.map(((_, depth)) => depth).is_sorted()
   expect found.sorted()
     == model_inputs(ordered, model.contents_after(ordered, file.name).write).sorted()
+
+  // A limit keeps the nearest inputs, and it's only said to be cut if there were others.
+  shallow = whole.inputs.filter(it => it.depth <= max_depth)
+  kept = shallow.first_items(max_size)
+  expect trace_sources(state, version, max_depth, max_size)
+    == Ancestry { inputs: kept, is_cut: kept.size < whole.inputs.size }
 }

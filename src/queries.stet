@@ -13,7 +13,7 @@ import ./survey { Survey }
 import ./verdicts { Facts }
 import ./versions { Tracer, Version }
 import ./watch { Policy }
-import ./wording { Listing, run_text, time_text, version_text }
+import ./wording { Listing, max_lines, run_text, time_text, version_text }
 
 pub fn answer(source: any History, policy: Policy, query: Query) -> Listing {
   match query {
@@ -50,23 +50,24 @@ fn list_ancestry(state: State, file: File, as_of: Stamp, max_depth: Int?) -> Lis
   version = Tracer(state).version_before(file, as_of)
   if version.write is none and version.renamed_by.is_empty() { fail Rejection.missing }
 
-  var listing = Listing { lines: ["0 {file} {ancestor_text(state, file, version)}"] }
-  ancestry.each_input(state, version, input => {
-    if max_depth is some(limit) and input.depth > limit {
-      listing.has_more = true
-      return false
-    }
-
+  found = ancestry.trace_sources(state, version, max_depth, max_lines - 1)
+  lines = found.inputs.map(input => {
     read = "reader={run_text(input.read.run)} read={time_text(input.read.at)}"
-    source = ancestor_text(state, input.file, input.version)
-    listing.add("{input.depth} {input.file} {read} {source}")
+    "{input.depth} {input.file} {read} {ancestor_text(state, input.file, input.version)}"
   })
 
-  listing
+  Listing {
+    lines: ["0 {file} {ancestor_text(state, file, version)}"] + lines,
+    has_more: found.is_cut,
+  }
 }
 
 // A writer with missing reports may have had more inputs than are listed, so it's marked.
 fn ancestor_text(state: State, file: File, version: Version) -> Text {
+  claim if version.write is some(write) and state.runs.row(write.run) is some(run) {
+    run.is_complete() or result.ends_with(" incomplete")
+  }
+
   text = version_text(file, version)
   if version.write is some(write) and not state.run_of(write).is_complete() {
     return "{text} incomplete"
