@@ -23,6 +23,13 @@ pub fn tokens_from_env() -> Tokens {
 
 // Reads a connection's first line and answers it. Returns none unless it was a valid sign-in.
 pub fn sign_in(edit connection: listener.Connection, tokens: Tokens) -> Role? {
+  // A role is only given for a token that was accepted from that role's own list.
+  claim if succeeds and result is some(role) {
+    any auth_throttle.verify_token_text(_, _, list) returned :valid(_) {
+      identical(list, if role is :office { tokens.office } else { tokens.reporters })
+    }
+  }
+
   line = connection.read_line(512).utf8_lossy()
   if line.words().list()[..] is ["AUTH", role_name, token]
       and Role.from_name(role_name) is some(role) {

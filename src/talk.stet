@@ -3,6 +3,7 @@ import error
 import net
 import server/listener
 import server/rules
+import server/saved_state
 import ./access
 import ./commands
 import ./history
@@ -35,6 +36,9 @@ pub fn handle_connection(
   claim before queries.answer(_, _, _) { access.sign_in returned some(:office) }
   claim before commands.run(_, _, _) { access.sign_in returned some(:office) }
   claim before State.record(_, _) { access.sign_in returned some(:reporter) }
+  claim before serve_office(_, _) { access.sign_in returned some(:office) }
+  claim before State.waive(_, _) { access.sign_in returned some(:office) }
+  claim never uses saved_state.Store except [serve_office, save_reports]
 
   connection.mark_idle()  // A shutdown doesn't wait for a connection that is between requests.
   role = access.sign_in(edit connection, tokens) else return
@@ -92,6 +96,10 @@ fn save_each(edit state: State, lines: [List<u8>], now: Moment) -> List<Reply> {
     if result[i] is :done { is_saved(state, lines[i], now) }
   }
 
+  // A reporter is told nothing but OK or why not, and can't change what's final.
+  claim every reply in result { reply is :done | :rejected(_) }
+  claim identical(state.finals, old state.finals)
+
   claim state.keeps_reports_of(old state)
   claim if (old state).is_valid() { state.is_valid() }
 
@@ -115,6 +123,20 @@ spec fn is_saved(state: State, line: [u8], now: Moment) -> Bool {
 }
 
 fn save_report(edit state: State, line: [u8], now: Moment) -> Reply {
+  // A well-formed report is accepted unless it contradicts a saved one. Nothing else that's saved
+  // has any effect on the reply, so that can't give away a finding or a final output.
+  claim if protocol.parse(line, now) returns :report(report) {
+    if old state.events.row((report.run, report.step)) is not none
+        and not (old state).has_report(report) {
+      fails :conflict
+    } else {
+      succeeds and result is :done
+    }
+  }
+
+  claim if protocol.parse(line, now) returns :query(_) | :command(_) { fails :forbidden }
+  claim if protocol.parse(line, now) fails reason { fails reason }
+
   :report(report) = protocol.parse(line, now) else fail Rejection.forbidden
   state.record(report)
   :done
