@@ -186,3 +186,52 @@ test "a final output outlasts a power failure, and the cycle is the one that was
     expect send("after", "UNUSED") == "OK 1\n1 TELEX watched=2d last_run=2020-03-03T01:00:00Z"
   })
 }
+
+// Reports a whole run that writes one file.
+fn report_run(connection: Str, job: Str, started: Moment) {
+  lines = """
+    START {job} {started}
+    WRITE {job} {started} 1 {started} {job}.OUT
+    END {job} {started} 2 {started}
+    """
+  expect send(connection, lines) == "OK\nOK\nOK"
+}
+
+test "by default a job is unused after 366 days with no silence over four, and not a moment sooner" {
+  silence = each(4 * 24h, 4 * 24h + 1us)
+  with_server(() => {
+    start(["--listen", "127.0.0.1:8090"])
+    sign_in_reporter("job")
+    sign_in_office("office")
+    expect send("office", "FINAL PRINT.OUT") == "OK"
+
+    first = Moment.from_seconds(1_577_836_800)  // 2020-01-01
+    report_run("job", "TELEX", first)
+    for i in 0..91 { report_run("job", "PRINT", first + silence + 4 * 24h * i) }
+    report_run("job", "PRINT", first + 366 * 24h - 1us)
+    expect send("office", "UNUSED") == "OK 0"
+
+    report_run("job", "PRINT", first + 366 * 24h)
+    listed = "OK 1\n1 TELEX watched=366d last_run=2020-01-01T00:00:00Z"
+    expect send("office", "UNUSED") == if silence == 4 * 24h { listed } else { "OK 0" }
+  })
+}
+
+test "a report from a clock that's a little ahead shows at once, and one from the future is refused" {
+  with_server(() => {
+    sign_in_reporter("job")
+    sign_in_office("office")
+    expect send("job", "WRITE {post} 1 {Clock.now() + 1h} LEDGER") == "ERR future"
+    expect send("job", "WRITE {post} 1 {Clock.now() + 4m} LEDGER") == "OK"
+    expect send("office", "VERSIONS LEDGER").starts_with("OK 1\n")
+  })
+}
+
+test "the server won't start if a reporter's token would let it in as the office" {
+  reporters = "REPORTER_TOKENS=mainframe:{reporter_token}"
+  office = "OFFICE_TOKENS=ann:{reporter_token}"
+  scenarios.run(main, autostart: false, settings: [reporters, office], () => {
+    outcome = scenarios.run_command("--listen 127.0.0.1:8090")
+    expect outcome.exit_code == 2 and outcome.stderr.contains("have a token in common")
+  })
+}

@@ -16,6 +16,7 @@ PORT = int(os.environ["PORT"])
 TOKENS = {"reporter": "reporter-0123456789abcdef", "office": "office-0123456789abcdef"}
 FIRST_NIGHT = 1_577_840_400  # 2020-01-01T01:00:00Z
 DAY = 86_400
+KINDS = ["POST", "SWAP", "SORT", "PRINT"]
 
 
 def start_server():
@@ -103,7 +104,7 @@ def load_bank():
 
 def check_findings(office):
     _, rows = office.query("UNUSED")
-    dead = [f"{kind}{c}" for c in range(0, CHAINS, 10) for kind in ["POST", "SWAP", "SORT", "PRINT"]]
+    dead = [f"{kind}{c}" for c in range(0, CHAINS, 10) for kind in KINDS]
     assert sorted(row[1] for row in rows) == sorted(dead)
     assert len({row[0] for row in rows}) == len(dead) // 4
 
@@ -129,6 +130,17 @@ def check_survey_while_reports_arrive(office):
             night += 1
         assert survey.result()[0] == f"OK {4 * len(range(0, CHAINS, 10))}"
     print(f"{night - NIGHTS} nights were reported meanwhile, with no wait over {slowest:.2f} s")
+
+
+def check_survey_during_backfill(office):
+    """Older nights arrive shuffled, so their writes keep taking over reads that are already saved."""
+    older = [line for night in range(-8, 0) for c in range(CHAINS) for line in night_of(c, night)]
+    with ThreadPoolExecutor(1) as pool:
+        backfill = pool.submit(send_reports, older)
+        _, rows = office.query("JOBS")
+        backfill.result()
+    needed = [f"{kind}{c}" for c in range(CHAINS) if c % 10 for kind in KINDS]
+    assert sorted(row[0] for row in rows if row[1] == "needed") == sorted(needed)
 
 
 def check_extremes(office):
@@ -172,6 +184,7 @@ def main():
         office = Client("office")
         check_findings(office)
         check_survey_while_reports_arrive(office)
+        check_survey_during_backfill(office)
         check_extremes(office)
         server.terminate()
         assert server.wait(30) == 0, "the server didn't stop cleanly"
