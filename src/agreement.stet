@@ -105,8 +105,6 @@ pub proof fn complete_means_none_missing(state: State, id: RunId, run: Run) {
 
   claim run.has_gap() == not (run.is_complete() or run.is_waived)
 
-  prove sums_up(run, state.events, id)
-
   full_count(state.events, id, run.last_step + 1)
 }
 
@@ -125,13 +123,6 @@ proof fn count_after(before: Events, after: Events, key: (RunId, Step), id: RunI
   if end > 0 { count_after(before, after, key, id, end - 1) }
 }
 
-proof fn count_past_last(events: Events, id: RunId, from: Int, end: Int) {
-  require 0 <= from <= end, every step in from..end { not has_step(events, id, step) }
-  claim steps_below(events, id, end) == steps_below(events, id, from)
-
-  if end > from { count_past_last(events, id, from, end - 1) }
-}
-
 proof fn runs_agree_after(before: State, after: State, report: Report) {
   spec key = (report.run, report.step)
 
@@ -144,10 +135,7 @@ proof fn runs_agree_after(before: State, after: State, report: Report) {
   claim after.runs_agree()
 
   prove every id: RunId { sums_up(after.runs.row(id), after.events, id) } by {
-    prove sums_up(before.runs.row(id), before.events, id)
     if after.runs.row(id) is some(run) {
-      counted = if before.runs.row(id) is some(earlier) { earlier.last_step + 1 } else { 0 }
-      count_past_last(before.events, id, counted, run.last_step + 1)
       count_after(before.events, after.events, key, id, run.last_step + 1)
     }
   }

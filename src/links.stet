@@ -44,7 +44,6 @@ pub fn links_after(state: State, after: FileKey?, limit: Int) -> Batch<List<Link
 
   for row in state.reads.all().after(after).limit(limit) {
     invariant identical(changes.table, state.changes)
-    invariant every link in found { is_right(state, link) }
     invariant every key: FileKey {
       if state.reads.row(key) is not none and is_in_batch(key, after, none) {
         _rest.rows_left().has(key) or any link in found { link.key() == key }
@@ -74,7 +73,6 @@ pub fn links_after(state: State, after: FileKey?, limit: Int) -> Batch<List<Link
     (file, read) = key
     if not (last_key is some((last_file, _)) and last_file == file) { recent = Recent {} }
     while changes.upcoming is some((change_key, change)) and change_key < key {
-      invariant identical(changes.table, state.changes)
       invariant every passed: FileKey {
         if changes.has_passed(passed) { passed < key }
       }

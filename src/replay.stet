@@ -164,8 +164,6 @@ proof fn only_one_order(a: [Happening], b: [Happening]) {
   claim a == b
 
   if a.last() is some(last_a) and b.last() is some(last_b) {
-    prove b.has(last_a) and a.has(last_b)
-    prove last_a == last_b
     only_one_order(a[..a.size - 1], b[..b.size - 1])
   }
 }

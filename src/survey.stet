@@ -129,7 +129,6 @@ fn supplies_after(state: State, after: FileKey?, limit: Int) -> Batch<Set<Supply
   var found = Set<Supply>(), tracer = Tracer(state)
   batch = links.links_after(state, after, limit)
   for done, link in batch.found {
-    invariant identical(tracer.state, state)
     invariant every i in 0..done {
       if state.is_valid() { has_ties(found, state, batch.found[i].key()) }
     }

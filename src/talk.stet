@@ -105,11 +105,6 @@ fn save_each(edit state: State, lines: [List<u8>], now: Moment) -> List<Reply> {
 
   var replies = List<Reply>()
   for line in lines {
-    invariant state.keeps_reports_of(old state)
-    invariant every i in 0..replies.size {
-      if replies[i] is :done { is_saved(state, lines[i], now) }
-    }
-
     reply = save_report(edit state, line, now) catch reason { Reply.rejected(reason) }
     replies.push(reply)
     if reply is :rejected(:unknown) { break }

@@ -52,7 +52,6 @@ pub fn judge(jobs: [Facts], cycle: Duration) -> List<Verdict> {
   // may be moving a file to where a reader will look for it at the month's end.
   is_needed = with_sources(jobs.map(it => it.suppliers), jobs.map(it => it.delivers))
   sources = jobs.map(it => it.sources())
-  prove sources == jobs.map(it => it.suppliers + it.moves_for)
   is_in_doubt = with_sources(sources, jobs.map(it => it.watched < cycle))
   List.filled_by(jobs.size, i => {
     if is_needed[i] {

@@ -56,7 +56,6 @@ pub fn Tracer.version_after(edit self, file: File, change: (Stamp, Change)?) -> 
   var renames = List<Rename>()
   var version = @trace_back(file, change, edit renames)
   for left, rename in reverse renames {
-    invariant identical(@state, old @state)
     invariant if @state.is_valid() {
       version.held() == held_along(@state, held_after(@state, file, change), renames, left)
     }
