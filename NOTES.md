@@ -12,6 +12,9 @@
   transmission looks unused. Report that as a write to a name of its own, and declare it final.
 - **Does every system report?** The server can't notice a run that sent nothing at all, or a system
   that was never connected. A silence of up to four days is taken for a holiday.
+- **Did a read go into a write if it has the very same time, and a later step?** Here it didn't, since
+  a job often reads back what it has just closed. A reporter that numbers files as they're closed
+  should give times fine enough to tell the two apart.
 
 ## Rules that must always hold
 1. A read is linked to the version that existed when it happened, whatever order the reports arrive

@@ -63,14 +63,29 @@ In LUCKY, the read got its version only because job `first` touched the file bef
 src/rejection.stet explains the errors. The server also closes the connection after `denied` (no valid sign-in), `long` (a line over 4,096 bytes), `busy`, `down` (the disk failed, is full or was too slow) and `unknown`.
 
 ## What's proved
-- Given who supplied whom and how long each job was watched, a job isn't called unused if it was watched for less than a cycle, or if it feeds a final output or such a job, by a chain of any length. Gathering those facts from the reports, and printing the verdicts, is only tested. So is that every other job does get called unused.
-- The time that a job is credited with lies within one stretch of watching, and after the moment that's given as its first run. Finding the stretches is only tested.
-- Recording a report adds just its own write or rename to the saved changes to files, at its own time, whatever was recorded before. A repeat or a contradiction changes nothing, and only a contradiction is refused there. This takes the store's word for how its tables work.
-- A query or a decision is only carried out after a sign-in as the office, and a report only after one as a reporter. Checking the token is only tested.
+The numbers are those of the rules in NOTES.md. The proofs take the store's word for how its tables and its disk work.
 
-That no saved report is changed or removed is checked on every write.
+**Links (rule 1).** Looking up a file at any point gives the version that it would hold if the saved reports were replayed in time order, through any renames. Two servers with the same reports give the same version, whatever order those arrived in. That each reply asks about the right file and time, and prints the answer, is only tested.
 
-The rest is only tested. Links, ancestries and verdicts are compared with a plain replay, on generated histories that arrive shuffled and repeated. Lucky timing has examples, and a test that runs which never overlap are never lucky. Simulations try crashes, power failures, a full disk and racing reporters. test/bank.py runs the built server through a kill and at the largest sizes.
+**Verdicts (rules 2 and 3).**
+- Given who read or renamed whose output, and how long each job was watched, a job is `needed` just when a chain of reads leads from it to a job that delivered a final output. It's `unused` just when it isn't needed, was watched for a cycle, and no chain of reads and renames leads from it to a job that wasn't. So work that leads nowhere does get called unused.
+- Each batch of the history that's read for this misses no job that supplied a read or a rename in it, and none that delivered a final output in it.
+- Given the runs in the order that they started, the time that a job is credited with lies in one stretch, after the moment that's given as its first run. That stretch has no long silence, and overlaps no run with missing reports that hasn't been waived.
+- Only tested: joining the batches up, that they add no false ties, that a job gets all the time it's due, grouping the chains and printing.
+- Only tested: a survey that late reports arrive during. It's repeated if they take over a read. If that happens again during a repeat that finds nothing new, a chain that moved both times could still be missed, so confirm UNUSED after a backfill has ended.
+
+**Saved reports (rule 4).**
+- A line is only answered as done if its report is in the change that's saved. A well-formed report is accepted unless it contradicts a saved one, and a repeat or a contradiction changes nothing.
+- No change alters or removes a saved report. That's also checked on every write.
+- From an empty store on, the saved reads and changes are exactly those reported, and each run's record sums up its reports. A run counts as complete just when its last report is an END and all before it have arrived. The other proofs rest on this, and the server doesn't check it as it runs.
+- Only tested: parsing a line, wording the reply, and that the data outlasts a crash, a power failure or a full disk.
+
+**Ancestries (rule 5).** Unless it's marked as cut, an ancestry has every read that the writer's run made at an earlier time or step, and so on back, each with the right version. A writer with missing reports is marked `incomplete`. Only tested: that it has nothing more, the depths, and printing the lines and `more`.
+
+**Access (rule 6).** A query or a decision is only carried out after a sign-in as the office, and a report only after one as a reporter. A role is only given once a token has been accepted from that role's list. A reporter can't change the final outputs, and whether its line is accepted depends on nothing saved but the report at that same step. Checking the token itself is only tested.
+
+## What's tested
+LUCKY is only tested. It, the links, the ancestries, the verdicts and the chains are compared with a plain replay, on generated histories that arrive shuffled and repeated, and whose times needn't rise with their steps. Those for LUCKY and the verdicts also lose reports, and those for the verdicts have waivers and silences. Simulations try crashes, power failures, a full disk and racing reporters. test/bank.py runs the built server through a kill, a backfill and the largest sizes.
 
 ## Size
 Reports are kept on disk forever. slow/year.sh loads a year of 2,000 nightly jobs, which is 3.5 million reports. On four cores that took about 160 s, with 300 MB of disk and 130 MB of memory, and an ancestry took 60 ms. UNUSED, JOBS and LUCKY read the whole history, which took about 15 s. Reports go on being saved meanwhile.
@@ -81,3 +96,4 @@ Reports are kept on disk forever. slow/year.sh loads a year of 2,000 nightly job
 - **versions** finds what one read got, and **ancestry** follows that back. **links** walks all the reads, for **luck** and **survey**.
 - **survey** gathers each job's facts with **finals** and **watch**, **verdicts** judges them, and **chains** groups the unused.
 - **history** reads the store in batches, and **queries** and **wording** write the replies.
+- **replay**, **agreement** and **feeding** define what the claims mean, and **key_order** has a fact about the tables' keys. Only proofs use them.

@@ -19,6 +19,7 @@ pub fn trace_sources(state: State, version: Version, max_depth: Int?, max_size: 
   claim result.is_cut or is_closed(state, version, result.inputs)
   claim if result.is_cut and max_depth is none { result.inputs.size == max_size }
 
+  // The list is also the queue of writes to trace, and `done` counts those taken from it.
   var inputs = List<Input>(), tracer = Tracer(state), backlogs = Map<RunId, Backlog>()
   var current = version.write, depth = 1, done: Size = 0
   loop {

@@ -44,6 +44,8 @@ pub fn links_after(state: State, after: FileKey?, limit: Int) -> Batch<List<Link
 
   for row in state.reads.all().after(after).limit(limit) {
     invariant identical(changes.table, state.changes)
+
+    // Each read has been found, or is still to come after the last one that was.
     invariant every key: FileKey {
       if state.reads.row(key) is not none and is_in_batch(key, after, none) {
         _rest.rows_left().has(key) or any link in found { link.key() == key }
@@ -57,6 +59,8 @@ pub fn links_after(state: State, after: FileKey?, limit: Int) -> Batch<List<Link
     }
 
     invariant last_key is not none or _rest.rows_allowed() > 0
+
+    // The walk over the changes never gets ahead of the reads, so a new file has none behind it.
     invariant every key: FileKey {
       if changes.has_passed(key) {
         if last_key is some(last) {

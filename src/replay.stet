@@ -127,7 +127,7 @@ proof fn rest_is_ignored(reports: [Happening], count: Int, file: File, stamp: St
   }
 }
 
-// So a file's version follows from its latest change alone.
+// A file's version follows from its latest change alone.
 pub proof fn last_change_decides(state: State, file: File, stamp: Stamp, found: (Stamp, Change)?) {
   require state.is_valid(), is_last_change(state, file, stamp, found)
   claim held_before(state, file, stamp) == held_after(state, file, found)
