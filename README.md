@@ -63,7 +63,7 @@ In LUCKY, the read got its version only because job `first` touched the file bef
 src/rejection.stet explains the errors. The server also closes the connection after `denied` (no valid sign-in), `long` (a line over 4,096 bytes), `busy`, `down` (the disk failed, is full or was too slow) and `unknown`.
 
 ## What's proved
-The numbers are those of the rules in NOTES.md. The proofs take the store's word for how its tables and its disk work.
+The numbers are those of the rules in NOTES.md. The proofs take the store's word for how its tables and its disk work. That includes that a walk which is bounded by a key keeps the keys on the right side of it, which is a condition of the claims about lookups and batches, and has a test of its own.
 
 **Links (rule 1).** Looking up a file at any point gives the version that it would hold if the saved reports were replayed in time order, through any renames. Two servers with the same reports give the same version, whatever order those arrived in. That each reply asks about the right file and time, and prints the answer, is only tested.
 
@@ -96,4 +96,4 @@ Reports are kept on disk forever. slow/year.sh loads a year of 2,000 nightly job
 - **versions** finds what one read got, and **ancestry** follows that back. **links** walks all the reads, for **luck** and **survey**.
 - **survey** gathers each job's facts with **finals** and **watch**, **verdicts** judges them, and **chains** groups the unused.
 - **history** reads the store in batches, and **queries** and **wording** write the replies.
-- **replay**, **agreement** and **feeding** define what the claims mean, and **key_order** has a fact about the tables' keys. Only proofs use them.
+- **replay**, **agreement** and **feeding** define what the claims mean, and **key_order** has what they assume of the tables' keys. Only proofs use them.

@@ -1,5 +1,6 @@
 // Traces a version back to its sources. A write may depend on anything that its run had read by
 // then, and on nothing that it read later.
+import ./key_order { is_sound }
 import ./replay { held_before }
 import ./reports { File, RunId, Stamp, Step }
 import ./state { State }
@@ -65,7 +66,7 @@ pub fn trace_sources(state: State, version: Version, max_depth: Int?, max_size: 
 // Whether the read was reported, and has the version that a replay gives it.
 spec fn is_right(state: State, input: Input) -> Bool {
   state.action_at(input.read) == :read(input.file)
-    and if state.is_valid() {
+    and if is_sound(state) {
       input.version.held() == held_before(state, input.file, input.read)
     }
 }

@@ -1,6 +1,6 @@
 // Finds what has been delivered to the declared final outputs.
 import ./history { is_in_batch, Batch }
-import ./key_order { bounds_keep_order, file_bounds_keep_order }
+import ./key_order { is_sound }
 import ./replay { held_after }
 import ./reports { File, Job, Pattern }
 import ./state { FileKey, State }
@@ -16,18 +16,14 @@ pub fn deliverers_after(
 ) -> Batch<Set<Job>, FileKey> {
   require limit > 0
   claim every key: FileKey {
-    if state.is_valid() and covers(pattern, key.0) and is_in_batch(key, after, result.last_key) {
+    if is_sound(state) and covers(pattern, key.0) and is_in_batch(key, after, result.last_key) {
       has_makers(result.found, state, key)
     }
   }
 
   var found = Set<Job>(), tracer = Tracer(state), last_key: FileKey? = none
-  if after is some(start) {
-    proof bounds_keep_order(start)
-  }
 
   first = first_name(pattern)
-  proof file_bounds_keep_order(first)
   prove every file: File {
     if covers(pattern, file) { first <= file }
   } by {
@@ -42,7 +38,7 @@ pub fn deliverers_after(
     }
 
     invariant every key: FileKey {
-      if state.is_valid() and covers(pattern, key.0) and is_in_batch(key, after, none) {
+      if is_sound(state) and covers(pattern, key.0) and is_in_batch(key, after, none) {
         _rest.rows_left().has(key) or has_makers(found, state, key)
       }
     }
@@ -50,7 +46,7 @@ pub fn deliverers_after(
     (file, stamp) = row.key()
     if not is_match(pattern, file) {
       prove every later: File {
-        if file <= later { not covers(pattern, later) }
+        if first <= file <= later { not covers(pattern, later) }
       } by {
         matches_are_together(first.bytes, file.bytes, later.bytes)
       }

@@ -2,7 +2,7 @@
 // and the changes side by side, which is many times faster than looking each read up.
 import server/store
 import ./history { is_in_batch, Batch }
-import ./key_order { bounds_keep_order, file_bounds_keep_order }
+import ./key_order { bounds_keep_order }
 import ./replay { is_last_change }
 import ./reports { File, Stamp }
 import ./state { Change, FileKey, ReadKind, State }
@@ -29,31 +29,35 @@ pub spec fn Link.key(self) -> FileKey { (@file, @read) }
 // Returns up to `limit` reads that follow `after`, by file and then by time.
 pub fn links_after(state: State, after: FileKey?, limit: Int) -> Batch<List<Link>, FileKey> {
   require limit > 0
-  claim every link in result.found { is_right(state, link) }
+  claim if bounds_keep_order() {
+    every link in result.found { is_right(state, link) }
+  }
+
   claim every key: FileKey {
-    if state.reads.row(key) is not none and is_in_batch(key, after, result.last_key) {
+    if bounds_keep_order()
+        and state.reads.row(key) is not none
+        and is_in_batch(key, after, result.last_key) {
       any link in result.found { link.key() == key }
     }
   }
 
   var found = List<Link>(), last_key: FileKey? = none, recent = Recent {}
   var changes = Changes(state, after)
-  if after is some(start) {
-    proof bounds_keep_order(start)
-  }
 
   for row in state.reads.all().after(after).limit(limit) {
     invariant identical(changes.table, state.changes)
 
     // Each read has been found, or is still to come after the last one that was.
     invariant every key: FileKey {
-      if state.reads.row(key) is not none and is_in_batch(key, after, none) {
+      if bounds_keep_order()
+          and state.reads.row(key) is not none
+          and is_in_batch(key, after, none) {
         _rest.rows_left().has(key) or any link in found { link.key() == key }
       }
     }
 
     invariant every key: FileKey {
-      if _rest.rows_left().has(key) {
+      if bounds_keep_order() and _rest.rows_left().has(key) {
         is_in_batch(key, after, none) and is_in_batch(key, last_key, none)
       }
     }
@@ -62,7 +66,7 @@ pub fn links_after(state: State, after: FileKey?, limit: Int) -> Batch<List<Link
 
     // The walk over the changes never gets ahead of the reads, so a new file has none behind it.
     invariant every key: FileKey {
-      if changes.has_passed(key) {
+      if bounds_keep_order() and changes.has_passed(key) {
         if last_key is some(last) {
           key <= last
         } else {
@@ -71,24 +75,26 @@ pub fn links_after(state: State, after: FileKey?, limit: Int) -> Batch<List<Link
       }
     }
 
-    invariant if last_key is some(last) { changes.last_passed_is(last.0, recent.last_change) }
+    invariant if bounds_keep_order() and last_key is some(last) {
+      changes.last_passed_is(last.0, recent.last_change)
+    }
 
     key = row.key()
     (file, read) = key
     if not (last_key is some((last_file, _)) and last_file == file) { recent = Recent {} }
     while changes.upcoming is some((change_key, change)) and change_key < key {
       invariant every passed: FileKey {
-        if changes.has_passed(passed) { passed < key }
+        if bounds_keep_order() and changes.has_passed(passed) { passed < key }
       }
 
-      invariant changes.last_passed_is(file, recent.last_change)
+      invariant if bounds_keep_order() { changes.last_passed_is(file, recent.last_change) }
 
       if change_key.0 == file { recent.add(change_key.1, change) }
       changes.advance()
     }
 
     Recent { last_change, displaced } = copy recent
-    prove is_last_change(state, file, read, last_change)
+    prove if bounds_keep_order() { is_last_change(state, file, read, last_change) }
     if changes.upcoming is some((change_key, change)) and change_key == key {
       recent.add(read, change)
       changes.advance()
@@ -124,8 +130,10 @@ type Changes {
   claim @rest.plan.is_exact and not @rest.plan.is_reversed and not @rest.plan.is_limited
   claim if @upcoming is some((next, change)) { @table.row(next) == change }
   claim every key: FileKey {
-    @rest.rows_left().get(key)
-      == if @upcoming is some((next, _)) and next < key { @table.row(key) } else { none }
+    if bounds_keep_order() {
+      @rest.rows_left().get(key)
+        == if @upcoming is some((next, _)) and next < key { @table.row(key) } else { none }
+    }
   }
   claim every key: FileKey {
     if @rest.rows_left().has(key) { @rest.plan.rows.get(key) == @table.row(key) }
@@ -147,14 +155,13 @@ spec fn Changes.last_passed_is(self, file: File, found: (Stamp, Change)?) -> Boo
 fn Changes.new(state: State, start: FileKey?) -> Changes {
   claim identical(result.table, state.changes)
   claim every key: FileKey {
-    if result.has_passed(key) { start is some((first, _)) and key.0 < first }
+    if bounds_keep_order() and result.has_passed(key) {
+      start is some((first, _)) and key.0 < first
+    }
   }
 
   var rest = state.changes.all()
-  if start is some(key) {
-    proof file_bounds_keep_order(key.0)
-    rest = rest.from(key.0)
-  }
+  if start is some((file, _)) { rest = rest.from(file) }
 
   upcoming = rest.next().map(row => (row.key(), row.value()))
   Changes { table: proof_only(state.changes), upcoming, rest }
@@ -163,8 +170,10 @@ fn Changes.new(state: State, start: FileKey?) -> Changes {
 fn Changes.advance(edit self) {
   claim identical(@table, old @table)
   claim every key: FileKey {
-    @has_passed(key)
-      == ((old self).has_passed(key) or (old @upcoming is some((next, _)) and key == next))
+    if bounds_keep_order() {
+      @has_passed(key)
+        == ((old self).has_passed(key) or (old @upcoming is some((next, _)) and key == next))
+    }
   }
 
   @upcoming = @rest.next().map(row => (row.key(), row.value()))

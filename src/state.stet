@@ -86,7 +86,8 @@ pub fn State.record(edit self, report: Report) {
   claim if (old self).is_valid() { @is_valid() }
   claim @keeps_reports_of(old self)
   claim every file: File, read: Stamp {
-    if old @reads.row((file, read)) is not none
+    if bounds_keep_order()
+        and old @reads.row((file, read)) is not none
         and report.stamp() < read
         and earlier is none
         and change_made(report.action, file) is not none {
@@ -138,10 +139,9 @@ fn State.may_relink(self, report: Report) -> Bool {
 
 fn State.is_read_after(self, file: File, stamp: Stamp) -> Bool {
   claim every other: Stamp {
-    if stamp < other and @reads.row((file, other)) is not none { result }
+    if bounds_keep_order() and stamp < other and @reads.row((file, other)) is not none { result }
   }
 
-  proof bounds_keep_order((file, stamp))
   var later = @reads.all().under(file).after((file, stamp))
   later.next() is not none
 }

@@ -2,6 +2,7 @@
 // since it's kept or retired as one: if any of its output is needed, so is all that it reads.
 import ./finals
 import ./history { is_in_batch, Batch, History }
+import ./key_order { is_sound }
 import ./links
 import ./rejection { Rejection }
 import ./replay { held_before, last_change_decides }
@@ -121,7 +122,7 @@ fn supplies(source: any History) -> Set<Supply> {
 
 fn supplies_after(state: State, after: FileKey?, limit: Int) -> Batch<Set<Supply>, FileKey> {
   claim every key: FileKey {
-    if state.is_valid() and is_in_batch(key, after, result.last_key) {
+    if is_sound(state) and is_in_batch(key, after, result.last_key) {
       has_ties(result.found, state, key)
     }
   }
@@ -130,10 +131,10 @@ fn supplies_after(state: State, after: FileKey?, limit: Int) -> Batch<Set<Supply
   batch = links.links_after(state, after, limit)
   for done, link in batch.found {
     invariant every i in 0..done {
-      if state.is_valid() { has_ties(found, state, batch.found[i].key()) }
+      if is_sound(state) { has_ties(found, state, batch.found[i].key()) }
     }
 
-    proof if state.is_valid() {
+    proof if is_sound(state) {
       last_change_decides(state, link.file, link.read, link.last_change)
     }
 

@@ -1,6 +1,6 @@
 // Finds the version that a file's name held at any point in the history. A link is worked out when
 // it's asked for and never saved, so a late report has nothing to correct.
-import ./key_order { bounds_keep_order }
+import ./key_order { bounds_keep_order, is_sound }
 import ./replay { held_after, held_before, is_last_change, last_change_decides, Held }
 import ./reports { File, Job, Stamp }
 import ./state { Change, FileKey, State }
@@ -27,7 +27,7 @@ pub fn Version.makers(self) -> List<Job> {
 // a file that's moved aside and back every night would otherwise be traced through its whole past
 // for each read.
 pub type Tracer { pub readonly state: read State, after_rename: Map<Rename, Version> = Map() }
-  claim if @state.is_valid() {
+  claim if is_sound(@state) {
     every rename, version in @after_rename { version.held() == moved_in(@state, rename) }
   }
 
@@ -42,7 +42,7 @@ pub fn Tracer.new(state: State) -> Tracer { Tracer { state } }
 
 // Returns the version that `file` held just before `stamp`.
 pub fn Tracer.version_before(edit self, file: File, stamp: Stamp) -> Version {
-  claim if @state.is_valid() { result.held() == held_before(@state, file, stamp) }
+  claim if is_sound(@state) { result.held() == held_before(@state, file, stamp) }
   claim identical(@state, old @state)
 
   @version_after(file, change_before(@state, file, stamp))
@@ -50,13 +50,13 @@ pub fn Tracer.version_before(edit self, file: File, stamp: Stamp) -> Version {
 
 // Returns the version that a change left in `file`, or that it held before any change.
 pub fn Tracer.version_after(edit self, file: File, change: (Stamp, Change)?) -> Version {
-  claim if @state.is_valid() { result.held() == held_after(@state, file, change) }
+  claim if is_sound(@state) { result.held() == held_after(@state, file, change) }
   claim identical(@state, old @state)
 
   var renames = List<Rename>()
   var version = @trace_back(file, change, edit renames)
   for left, rename in reverse renames {
-    invariant if @state.is_valid() {
+    invariant if is_sound(@state) {
       version.held() == held_along(@state, held_after(@state, file, change), renames, left)
     }
 
@@ -95,14 +95,14 @@ fn Tracer.trace_back(
 ) -> Version {
   proved require renames.is_empty()
   spec latest = held_after(@state, file, last_change)
-  claim if @state.is_valid() {
+  claim if is_sound(@state) {
     is_chain(@state, latest, renames)
       and result.held() == held_along(@state, latest, renames, renames.size)
   }
 
   var name = file, change = last_change
   loop {
-    invariant if @state.is_valid() {
+    invariant if is_sound(@state) {
       is_chain(@state, latest, renames)
         and held_after(@state, name, change) == held_along(@state, latest, renames, renames.size)
     }
@@ -123,14 +123,13 @@ fn Tracer.trace_back(
 }
 
 fn change_before(state: State, file: File, stamp: Stamp) -> (Stamp, Change)? {
-  claim is_last_change(state, file, stamp, result)
-  claim if state.is_valid() {
+  claim if bounds_keep_order() { is_last_change(state, file, stamp, result) }
+  claim if is_sound(state) {
     held_after(state, file, result) == held_before(state, file, stamp)
   } by {
     last_change_decides(state, file, stamp, result)
   }
 
-  proof bounds_keep_order((file, stamp))
   var earlier = state.changes.all().under(file).before((file, stamp)).reversed()
   latest = try earlier.next()
   (latest.key().1, latest.value())
