@@ -163,12 +163,29 @@ test "each verdict agrees with a replay, through lost reports, waivers and silen
 }
 
 // A history to which more reports are added partway through a survey. Each batch takes a second.
-data Growing { before: Frozen<State>, after: Frozen<State>, grows_at: Moment }
+data Growing { stages: List<(Moment, Frozen<State>)> }
+
+fn Growing.new(take first: State) -> Growing {
+  Growing { stages: [(Clock.now(), Frozen.of(first))] }
+}
+
+// Adds a stage, which begins this many batches after the last one.
+fn Growing.then(take self, batches: Int, take state: State) -> Growing {
+  (since, _) = @stages[@stages.size - 1]
+  Growing { stages: @stages + [(since + 1s * batches, Frozen.of(state))] }
+}
+
+fn Growing.then_sent(take self, batches: Int, lines: Str) -> Growing {
+  var state = copy @stages[@stages.size - 1].1.value
+  _ = examples.send(edit state, lines)
+  @then(batches, state)
+}
 
 Growing is History {
   fn latest(self) -> Frozen<State> {
     _ = tasks.sleep(1s)
-    if Clock.now() < @grows_at { @before } else { @after }
+    now = Clock.now()
+    @stages[@stages.count(((since, _)) => since <= now) - 1].1
   }
 
   fn batch_size(self) -> Int { 2 }
@@ -190,13 +207,7 @@ test "reports that arrive during a survey don't make a needed or a new job unuse
   // No job that first runs after the cutoff is watched for this long.
   policy = Policy { cycle: 1h * (5 - cutoff), max_quiet: 24h }
   earlier = survey(model.fixed(copy before), policy) catch Rejection(:no_finals) { return }
-  source = Growing {
-    before: Frozen.of(before),
-    after: Frozen.of(after),
-    grows_at: Clock.now() + 1s * batches,
-  }
-
-  found = survey(source, policy)
+  found = survey(Growing(before).then(batches, after), policy)
   for i, facts in found.jobs {
     match earlier.jobs.find_where(it => it.job == facts.job) {
       some(known) => if earlier.verdicts[known] is :needed { expect found.verdicts[i] is :needed }
@@ -205,32 +216,75 @@ test "reports that arrive during a survey don't make a needed or a new job unuse
   }
 }
 
+// POST feeds the report through SORT, and both have been watched for two hours.
+const sorted_night = """
+  START POST 1T01:00
+  WRITE POST 1T01:00 1 1T01:01 LEDGER
+  WRITE POST 1T01:00 2 1T01:01 ARCHIVE
+  END POST 1T01:00 3 1T01:02
+  START SORT 1T02:00
+  READ SORT 1T02:00 1 1T02:01 LEDGER
+  WRITE SORT 1T02:00 2 1T02:01 SORTED
+  END SORT 1T02:00 3 1T02:02
+  START PRINT 1T04:00
+  READ PRINT 1T04:00 1 1T04:01 PARMS
+  READ PRINT 1T04:00 2 1T04:01 SORTED
+  WRITE PRINT 1T04:00 3 1T04:01 REPORT
+  END PRINT 1T04:00 4 1T04:02
+  FINAL REPORT
+  """
+
+fn verdict_on_post(source: Growing, cycle: Duration = 2h) -> Verdict {
+  found = survey(source, Policy { cycle, max_quiet: 24h })
+  expect found.jobs[0].job == "POST"
+  found.verdicts[0]
+}
+
 test "a chain isn't lost when a late run takes it over during a survey" {
-  before = examples.state_after("""
-    START POST 1T01:00
-    WRITE POST 1T01:00 1 1T01:01 LEDGER
-    END POST 1T01:00 2 1T01:02
-    START SORT 1T02:00
-    READ SORT 1T02:00 1 1T02:01 LEDGER
-    WRITE SORT 1T02:00 2 1T02:01 SORTED
-    END SORT 1T02:00 3 1T02:02
-    START PRINT 1T04:00
-    READ PRINT 1T04:00 1 1T04:01 PARMS
-    READ PRINT 1T04:00 2 1T04:01 SORTED
-    WRITE PRINT 1T04:00 3 1T04:01 REPORT
-    END PRINT 1T04:00 4 1T04:02
-    FINAL REPORT
-    """)
-  var after = copy before
-  _ = examples.send(edit after, """
+  source = Growing(examples.state_after(sorted_night)).then_sent(each(0..16), """
     READ RESORT 1T03:00 1 1T03:01 LEDGER
     WRITE RESORT 1T03:00 2 1T03:01 SORTED
     """)
+  expect verdict_on_post(source, cycle: 1h) is :needed
+}
 
-  grows_at = Clock.now() + 1s * each(0..16)
-  source = Growing { before: Frozen.of(before), after: Frozen.of(after), grows_at }
-  found = survey(source, Policy { cycle: 1h, max_quiet: 24h })
-  expect found.jobs[0].job == "POST" and found.verdicts[0] is :needed
+test "a job isn't called unused when a late write arrives ahead of its run's read" {
+  source = Growing(examples.state_after(sorted_night))
+    .then_sent(each(0..16), "WRITE RESORT 1T03:00 2 1T03:01 SORTED")
+  expect verdict_on_post(source) is :needed | :unwatched
+}
+
+test "a job isn't called unused when late runs move its chain twice during a survey" {
+  source = Growing(examples.state_after(sorted_night))
+    .then_sent(each(0..16), """
+      START RESORT 1T03:00
+      READ RESORT 1T03:00 1 1T03:01 LEDGER
+      WRITE RESORT 1T03:00 2 1T03:01 SORTED
+      READ RESORT 1T03:00 3 1T03:02 CODES
+      READ RESORT 1T03:00 4 1T03:02 DATES
+      END RESORT 1T03:00 5 1T03:02
+      """)
+    .then_sent(each(0..16), """
+      START RESORT 1T02:30
+      READ RESORT 1T02:30 1 1T02:31 ARCHIVE
+      WRITE RESORT 1T02:30 2 1T02:31 LEDGER
+      END RESORT 1T02:30 3 1T02:32
+      """)
+  expect verdict_on_post(source, cycle: 1h) is not :unused
+}
+
+test "a job isn't called unused when one gap closes during a survey, and an earlier one opens" {
+  source = Growing(examples.state_after("""
+    {sorted_night}
+    START RESORT 1T03:00
+    WRITE RESORT 1T03:00 2 1T03:01 SORTED
+    END RESORT 1T03:00 3 1T03:02
+    """))
+    .then_sent(each(0..16), """
+      WRITE COPY 1T01:30 2 1T01:31 COPIED
+      READ RESORT 1T03:00 1 1T03:01 COPIED
+      """)
+  expect verdict_on_post(source) is :unwatched
 }
 
 test "a survey that late reports arrive during finds all the ties from before them, or after" (
@@ -248,8 +302,7 @@ test "a survey that late reports arrive during finds all the ties from before th
   var after = copy before
   for report in all { after.record(report) }
 
-  grows_at = Clock.now() + 1s * batches
-  source = Growing { before: Frozen.of(before), after: Frozen.of(after), grows_at }
+  source = Growing(before).then(batches, after)
   found = Set.of(ties_in(survey(source, Policy { cycle: 1h, max_quiet: 24h })))
   ties_before = Set.of(model_ties(model.in_time_order(early)))
   ties_after = Set.of(model_ties(model.in_time_order(all)))
