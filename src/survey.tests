@@ -309,3 +309,62 @@ test "a survey that late reports arrive during finds all the ties from before th
   expect found.has_all(ties_before) or found.has_all(ties_after)
   expect ties_before.union(ties_after).has_all(found)
 }
+
+// A run that makes one file from another. Its read may arrive in a different wave from the rest.
+data Rerun { start: Hour, from: FileName, to: FileName, read_wave: Wave, wave: Wave }
+
+type Wave = Int where 0 <= it <= 3
+type Reruns = List<Rerun> where 1 <= it.size <= 4
+
+// Returns what has arrived by the end of a wave. POST wrote every file first, so it feeds the
+// report whatever the reruns do.
+fn state_after_wave(reruns: [Rerun], wave: Wave) -> State {
+  var state = examples.state_after("""
+    START POST 1T01:00
+    WRITE POST 1T01:00 1 1T01:00 x
+    WRITE POST 1T01:00 2 1T01:00 xx
+    WRITE POST 1T01:00 3 1T01:00 y
+    WRITE POST 1T01:00 4 1T01:00 z
+    END POST 1T01:00 5 1T01:00
+    START PRINT 1T09:00
+    READ PRINT 1T09:00 1 1T09:00 z
+    WRITE PRINT 1T09:00 2 1T09:00 REPORT
+    END PRINT 1T09:00 3 1T09:00
+    FINAL REPORT
+    """)
+  for i, rerun in reruns {
+    at = "1T0{2 + rerun.start}:0{i}"
+    run = "RERUN {at}"
+    if rerun.read_wave <= wave {
+      _ = examples.send(edit state, "READ {run} 1 {at} {rerun.from}")
+    }
+
+    if rerun.wave <= wave {
+      _ = examples.send(edit state, "START {run}\nWRITE {run} 2 {at} {rerun.to}\nEND {run} 3 {at}")
+    }
+  }
+
+  state
+}
+
+fn unused_jobs(source: any History, cycle: Duration) -> List<Job> {
+  found = survey(source, Policy { cycle, max_quiet: 24h })
+  chains.dead_chains(found).flat_map(chain => chain.map(i => found.jobs[i].job))
+}
+
+test "whenever reports arrive, a survey only lists jobs that were all unused at one moment" (
+  reruns: Reruns,
+  pauses: [BatchCount; 2],
+  cycle: Hour,
+) {
+  states = List.filled_by(4, wave => state_after_wave(reruns, wave))
+  moments = states.map(state => Set.of(unused_jobs(model.fixed(copy state), 1h * cycle)))
+  for first_pause in 0..12 {
+    source = Growing(copy states[0])
+      .then(first_pause, copy states[1])
+      .then(pauses[0], copy states[2])
+      .then(pauses[1], copy states[3])
+    listed = Set.of(unused_jobs(source, 1h * cycle))
+    expect moments.any(unused => unused.has_all(listed))
+  }
+}
