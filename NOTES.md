@@ -49,8 +49,8 @@
 - JOBS, UNUSED and LUCKY take in every report that was confirmed before they were asked, and perhaps
   some that arrive while they run. A job that turns up meanwhile is listed with no `last_run`.
 - If a late write or rename takes over a read while JOBS or UNUSED is running, they go through the
-  history again, until that stops happening or they find nothing new. That answer may count both the
-  old supplier and the new one.
+  history again. That answer may count both the old supplier and the new one. If it happens again
+  during a pass that finds nothing new, they give up as `unsettled`.
 - A run that starts at the very moment when another ends counts as having waited for it. For
   LUCKY, a run ends at its latest report. A read is only compared with the nearest changes to its
   file, and a rename with those on either side of its own.

@@ -52,8 +52,8 @@ Reports may come in any order, on any connection, without waiting for replies. `
 | `ANCESTRY file [AT time] [DEPTH n]` | The file's version, and each read that went into it, by depth. `incomplete` marks a writer with missing reports |
 | `VERSIONS file [AT time]` | The name's successive versions, latest first |
 | `RUN job started [step]` | A run's reports from that step on, with the version that each read got |
-| `UNUSED` | The unused jobs, each after its chain's number |
-| `JOBS` | Every job, as `needed`, `unwatched`, `feeds_unwatched` or `unused`, and who reads or renames its output |
+| `UNUSED` | The unused jobs, each after its chain's number. It gives `ERR unsettled` if late reports kept it from being sure, as in a backfill, so ask again |
+| `JOBS` | Every job, as `needed`, `unwatched`, `feeds_unwatched` or `unused`, and who reads or renames its output. Where UNUSED would be refused, it has `unsettled` for `unused` |
 | `LUCKY [SINCE time]` | The readers that won a race, closest call first, with that read and how many there were like it |
 | `GAPS` | The runs with missing reports, oldest first. They hold up UNUSED, so look here if it stays empty |
 | `WAIVE job started` | Accepts that a run's missing reports will never come |
@@ -68,11 +68,11 @@ The numbers are those of the rules in NOTES.md. The proofs take the store's word
 **Links (rule 1).** Looking up a file at any point gives the version that it would hold if the saved reports were replayed in time order, through any renames. Two servers with the same reports give the same version, whatever order those arrived in. That each reply asks about the right file and time, and prints the answer, is only tested.
 
 **Verdicts (rules 2 and 3).**
-- Given who read or renamed whose output, and how long each job was watched, a job is `needed` just when a chain of reads leads from it to a job that delivered a final output. It's `unused` just when it isn't needed, was watched for a cycle, and no chain of reads and renames leads from it to a job that wasn't. So work that leads nowhere does get called unused.
+- Given who read or renamed whose output, and how long each job was watched, a job is `needed` just when a chain of reads leads from it to a job that delivered a final output. It's `unused` just when it isn't needed, was watched for a cycle, and no chain of reads and renames leads from it to a job that wasn't. So work that leads nowhere does get called unused, unless the survey is unsettled, and then no job is.
 - Each batch of the history that's read for this misses no job that supplied a read or a rename in it, and none that delivered a final output in it.
 - Given the runs in the order that they started, the time that a job is credited with lies in one stretch, after the moment that's given as its first run. That stretch has no long silence, and overlaps no run with missing reports that hasn't been waived.
 - Only tested: joining the batches up, that they add no false ties, that a job gets all the time it's due, grouping the chains and printing.
-- Only tested: a survey that late reports arrive during. It's repeated if they take over a read. If that happens again during a repeat that finds nothing new, a chain that moved both times could still be missed, so confirm UNUSED after a backfill has ended.
+- Only tested: a survey that late reports arrive during. The jobs that it lists were all unused at one moment while it ran, or else it says that it's unsettled.
 
 **Saved reports (rule 4).**
 - A line is only answered as done if its report is in the change that's saved. A well-formed report is accepted unless it contradicts a saved one, and a repeat or a contradiction changes nothing.

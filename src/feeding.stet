@@ -86,7 +86,7 @@ spec fn is_path(jobs: [Facts], path: [Size]) -> Bool {
 }
 
 // However long the path, a job that feeds a final output or an unwatched job isn't called unused.
-pub proof fn no_feeder_is_unused(jobs: [Facts], cycle: Duration, path: [Size]) {
+pub proof fn no_feeder_is_unused(jobs: [Facts], cycle: Duration, is_settled: Bool, path: [Size]) {
   require is_path(jobs, path)
   require every facts in jobs {
     every it in facts.suppliers { it < jobs.size }
@@ -97,13 +97,15 @@ pub proof fn no_feeder_is_unused(jobs: [Facts], cycle: Duration, path: [Size]) {
   }
 
   spec last = jobs[path[path.size - 1]]
-  claim if last.delivers or last.watched < cycle { judge(jobs, cycle)[path[0]] is not :unused }
+  claim if last.delivers or last.watched < cycle {
+    judge(jobs, cycle, is_settled)[path[0]] is not :unused
+  }
 
-  if path.size > 1 { no_feeder_is_unused(jobs, cycle, path[1..]) }
+  if path.size > 1 { no_feeder_is_unused(jobs, cycle, is_settled, path[1..]) }
 }
 
 // Work that leads nowhere is found. If a group of watched jobs delivers nothing, and no job outside
-// it reads or renames its output, then each of them is called unused.
+// it reads or renames its output, then a settled survey calls each of them unused.
 pub proof fn dead_end_is_unused(jobs: [Facts], cycle: Duration, is_member: [Bool], job: Size) {
   require is_member.size == jobs.size, job < jobs.size, is_member[job]
   require every i in 0..jobs.size {
@@ -115,7 +117,7 @@ pub proof fn dead_end_is_unused(jobs: [Facts], cycle: Duration, is_member: [Bool
       and every it in jobs[i].moves_for { it < jobs.size and (is_member[i] or not is_member[it]) }
   }
 
-  claim judge(jobs, cycle)[job] is :unused
+  claim judge(jobs, cycle, is_settled: true)[job] is :unused
 
   is_outside = is_member.map(it => not it)
   marks_all_that_lead(jobs.map(it => it.suppliers), jobs.map(it => it.delivers), is_outside)

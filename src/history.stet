@@ -1,5 +1,5 @@
 // Reads the stored history. The store ends a read of one State after a minute, or after ten seconds
-// if it's compacting, so a walk over the whole history takes a fresh State for each batch of rows.
+// if it's compacting, so a walk over all the reads takes a fresh State for each batch of rows.
 // Reports are only ever added, so the walk still sees every one that was saved before it began.
 import error
 import server/marks

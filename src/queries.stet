@@ -132,6 +132,9 @@ fn list_jobs(found: Survey) -> Listing {
 }
 
 fn list_unused(found: Survey) -> Listing {
+  // An empty list would say that every job is in use.
+  if found.verdicts.has(:unsettled) { fail Rejection.unsettled }
+
   users = found.users()
   var lines = List<Text>()
   for number, chain in chains.dead_chains(found) {

@@ -8,3 +8,4 @@ pub type Rejection =
   | missing    // There's no such run, version or final output.
   | forbidden  // The command is for the other role.
   | no_finals  // No job has delivered a declared final output, so none can be judged.
+  | unsettled  // Late reports kept arriving while the history was read. Ask again.

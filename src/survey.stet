@@ -1,5 +1,6 @@
 // Gathers what the whole history says about each job, and judges it. A job is taken as a whole,
 // since it's kept or retired as one: if any of its output is needed, so is all that it reads.
+import server/store
 import ./finals
 import ./history { is_in_batch, Batch, History }
 import ./key_order { is_sound }
@@ -7,7 +8,6 @@ import ./links
 import ./rejection { Rejection }
 import ./replay { held_before, last_change_decides }
 import ./reports { Job, RunId }
-import ./runs { Run }
 import ./state { FileKey, ReadKind, State }
 import ./verdicts { Facts, Verdict }
 import ./versions { Tracer }
@@ -16,13 +16,35 @@ import ./watch { Policy, Watch }
 // The jobs are in the order of their first runs.
 pub data Survey { jobs: List<Facts>, verdicts: List<Verdict> }
 
+// Reports keep arriving during a pass over the history. A late write can take over a read after the
+// walk has passed the place of the writer's own reads, and then neither the old chain nor the new
+// one is found. So passes are made until one is settled, meaning that no read was taken over. They
+// also stop once one adds nothing, or a long backfill would never let them.
 pub fn survey(source: any History, policy: Policy) -> Survey {
-  // Reports keep arriving. The runs are read first, so that all that happened in the time that's
-  // counted as watched is there for the later walks to find.
-  var roster = Roster {}
-  for facts in watched_jobs(source, policy.max_quiet) { _ = roster.add(facts) }
+  var uses = Uses {}
+  loop {
+    // The runs are read first, so that all that happened in the time that's counted as watched is
+    // there for the later walks to find. They come from one State, so that no gap can open behind
+    // the walk. A year of them takes a fraction of a second.
+    (relink_count, watched) = store.read_state(
+      source.latest(),
+      state => (state.relink_count(), watched_jobs(state, policy.max_quiet)),
+    )
 
-  uses = gather_uses(source)
+    size = uses.size()
+    uses.gather(source)
+    is_settled = source.latest().relink_count() == relink_count
+    if is_settled or uses.size() == size {
+      jobs = with_uses(watched, uses)
+      return Survey { verdicts: verdicts.judge(jobs, policy.cycle, is_settled), jobs }
+    }
+  }
+}
+
+fn with_uses(jobs: [Facts], uses: Uses) -> List<Facts> {
+  var roster = Roster {}
+  for facts in jobs { _ = roster.add(facts) }
+
   for job in uses.deliverers {
     position = roster.position_of(job)
     roster.jobs[position].delivers = true
@@ -37,7 +59,7 @@ pub fn survey(source: any History, policy: Policy) -> Survey {
     }
   }
 
-  Survey { verdicts: verdicts.judge(roster.jobs, policy.cycle), jobs: roster.jobs }
+  roster.jobs
 }
 
 data Roster { jobs: List<Facts> = [], positions: Map<Job, Size> = Map() }
@@ -56,22 +78,13 @@ fn Roster.position_of(edit self, job: Job) -> Size {
 
 data Starts { first: Moment, last: Moment }
 
-fn watched_jobs(source: any History, max_quiet: Duration) -> List<Facts> {
+fn watched_jobs(state: State, max_quiet: Duration) -> List<Facts> {
   var watch = Watch(max_quiet), starts = Map<Job, Starts>()
-  history.in_batches<List<(RunId, Run)>, RunId>(
-    source,
-    (state, after, limit) => {
-      found = state.runs.all().after(after).limit(limit).to_list()
-      Batch { last_key: found.last().map(((id, _)) => id), found }
-    },
-    batch => {
-      for (id, run) in batch {
-        watch.add(id.started, run)
-        starts.get_or_insert(id.job, Starts { first: id.started, last: id.started }).last =
-          id.started
-      }
-    },
-  )
+  for row in state.runs.all() {
+    RunId { started, job } = row.key()
+    watch.add(started, row.value())
+    starts.get_or_insert(job, Starts { first: started, last: started }).last = started
+  }
 
   starts.map((job, it) => Facts { job, last_run: it.last, watched: watch.longest_since(it.first) })
 }
@@ -80,22 +93,12 @@ data Uses { deliverers: Set<Job> = Set(), supplies: Set<Supply> = Set() }
 
 fn Uses.size(self) -> Int { @deliverers.size + @supplies.size }
 
-// A late write can take over a read from its supplier while the walks are under way, after they've
-// passed the place of the writer's own reads. They would then find neither the old chain nor the
-// new one, so they're repeated. That stops once they add nothing, or a long backfill would never
-// let it.
-fn gather_uses(source: any History) -> Uses {
-  var uses = Uses {}
-  loop {
-    relink_count = source.latest().relink_count()
-    size = uses.size()
-    uses.deliverers.add_all(deliverers_of_finals(source))
+fn Uses.gather(edit self, source: any History) {
+  @deliverers.add_all(deliverers_of_finals(source))
 
-    // Every job would be called unused, just because the office hasn't said yet what matters.
-    if uses.deliverers.is_empty() { fail Rejection.no_finals }
-    uses.supplies.add_all(supplies(source))
-    if source.latest().relink_count() == relink_count or uses.size() == size { return uses }
-  }
+  // Every job would be called unused, just because the office hasn't said yet what matters.
+  if @deliverers.is_empty() { fail Rejection.no_finals }
+  @supplies.add_all(supplies(source))
 }
 
 fn deliverers_of_finals(source: any History) -> Set<Job> {

@@ -2,6 +2,7 @@ import tasks
 import ./chains
 import ./examples
 import ./model { Contents, FileName, Hour, Plan }
+import ./queries
 import ./reports { Report }
 import ./state { State }
 
@@ -308,6 +309,22 @@ test "a survey that late reports arrive during finds all the ties from before th
   ties_after = Set.of(model_ties(model.in_time_order(all)))
   expect found.has_all(ties_before) or found.has_all(ties_after)
   expect ties_before.union(ties_after).has_all(found)
+}
+
+test "while late writes keep arriving no job is called unused, and UNUSED says why" {
+  var source = Growing(
+    examples.state_after("{sorted_night}\nSTART TELEX 1T01:00\nEND TELEX 1T01:00 1 1T01:00")
+  )
+  for minute in 10..30 {
+    at = "1T01:{minute}"
+    source =
+      source.then_sent(3, "START POST {at}\nWRITE POST {at} 1 {at} LEDGER\nEND POST {at} 2 {at}")
+  }
+
+  policy = Policy { cycle: 2h, max_quiet: 24h }
+  expect queries.answer(source, policy, :unused) fails Rejection.unsettled
+  _ = tasks.sleep(1m)
+  expect queries.answer(source, policy, :unused).lines.size == 1
 }
 
 // A run that makes one file from another. Its read may arrive in a different wave from the rest.

@@ -19,9 +19,11 @@ pub type Verdict =
   | needed           // It feeds a final output.
   | unwatched        // It hasn't been watched for a full cycle.
   | feeds_unwatched  // It feeds a job that hasn't, and that may yet turn out to be needed.
+  | unsettled        // It looks unused, but late reports may have hidden what it feeds.
   | unused
 
-pub fn judge(jobs: [Facts], cycle: Duration) -> List<Verdict> {
+// `is_settled` says that no late report got behind the walks that found the facts.
+pub fn judge(jobs: [Facts], cycle: Duration, is_settled: Bool) -> List<Verdict> {
   require jobs.all(facts => facts.suppliers.all(it => it < jobs.size))
   require jobs.all(facts => facts.moves_for.all(it => it < jobs.size))
   claim result.size == jobs.size
@@ -30,7 +32,7 @@ pub fn judge(jobs: [Facts], cycle: Duration) -> List<Verdict> {
   }
 
   claim every i in 0..jobs.size {
-    if result[i] is :unused { jobs[i].watched >= cycle }
+    if result[i] is :unused { jobs[i].watched >= cycle and is_settled }
   }
 
   // What supplies a needed job is needed, and only unused jobs read an unused job's output.
@@ -43,9 +45,11 @@ pub fn judge(jobs: [Facts], cycle: Duration) -> List<Verdict> {
 
   // Each verdict is given just when it's due, so every job that may be called unused is.
   claim every i in 0..jobs.size {
+    leads_nowhere = not (feeds_final(jobs, i) or feeds_unwatched(jobs, cycle, i))
     (result[i] is :needed) == feeds_final(jobs, i)
       and (result[i] is :unwatched) == (not feeds_final(jobs, i) and jobs[i].watched < cycle)
-      and (result[i] is :unused) == not (feeds_final(jobs, i) or feeds_unwatched(jobs, cycle, i))
+      and (result[i] is :unsettled) == (leads_nowhere and not is_settled)
+      and (result[i] is :unused) == (leads_nowhere and is_settled)
   }
 
   // One job may rename many files, so its being needed doesn't make them all needed. But a new job
@@ -60,6 +64,8 @@ pub fn judge(jobs: [Facts], cycle: Duration) -> List<Verdict> {
       Verdict.unwatched
     } else if is_in_doubt[i] {
       Verdict.feeds_unwatched
+    } else if not is_settled {
+      Verdict.unsettled
     } else {
       Verdict.unused
     }
