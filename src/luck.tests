@@ -61,6 +61,25 @@ test "a rename is lucky if the next writer of its old name didn't wait for it" {
     == "OK 1\nSWAP overwritten first=SWAP then=SORT count=1 margin=60s file=TMP read=1T02:10"
 }
 
+test "an update is lucky if the next writer didn't wait for it, though its own write came between" {
+  var state = state_after("""
+    READ POST 1T01:00 1 1T01:10 LEDGER
+    WRITE POST 1T01:00 2 1T01:20 LEDGER
+    WRITE LOAD 1T01:01 1 1T01:22 LEDGER
+    """)
+  expect send(edit state, "LUCKY")
+    == "OK 1\nPOST overwritten first=POST then=LOAD count=1 margin=720s file=LEDGER read=1T01:10"
+}
+
+test "a reader is lucky if it didn't wait for the job that moved the old version out of its way" {
+  var state = state_after("""
+    RENAME SHELVE 1T01:00 1 1T01:10 CARDS CARDS.OLD
+    READ POST 1T01:05 1 1T01:12 CARDS
+    """)
+  expect send(edit state, "LUCKY")
+    == "OK 1\nPOST early first=SHELVE then=POST count=1 margin=120s file=CARDS read=1T01:12"
+}
+
 // Whether the second report's run started before the last that was heard from the first's.
 fn model_overlap(ordered: [Report], first: Report, then: Report) -> Bool {
   first.run != then.run and ordered.any(it => it.run == first.run and it.at > then.run.started)
