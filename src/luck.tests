@@ -165,3 +165,29 @@ test "the findings don't depend on the order of arrival" (plans: List<Plan>, see
   expect lucky_reads(model.fixed(model.shuffled_state(all, seed)), Moment.epoch())
     == lucky_reads(model.fixed(model.shuffled_state(all, 0), 50), Moment.epoch())
 }
+
+// Returns what a read or a rename gets if the reports happen in this order.
+fn model_input(ordered: [Report], read: Report, file: Str) -> model.Contents {
+  model.contents_after(ordered[..ordered.find(read) else panic("it's one of them")], file)
+}
+
+// Unlike the replay above, this doesn't say which uses of a file to compare.
+test "of two runs that overlap, one is listed if waiting either way would change its input" (
+  one: Plan,
+  other: Plan,
+  seed: u64,
+) {
+  ordered = model.in_time_order(model.reports_of([
+    Plan { ..one, job: :a, start: 0, last_pause: 2 },
+    Plan { ..other, job: :b, start: 1, last_pause: 2 },
+  ]))
+  a = ordered.filter(it => it.run.job == "a")
+  b = ordered.filter(it => it.run.job == "b")
+  findings = lucky_reads(model.fixed(model.shuffled_state(ordered, seed)), Moment.epoch())
+  for read in ordered {
+    :read(file) | :rename(file, _) = read.action else continue
+    if model_input(a + b, read, file) != model_input(b + a, read, file) {
+      expect findings.any(it => it.reader == read.run.job)
+    }
+  }
+}
