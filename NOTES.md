@@ -52,6 +52,7 @@
   history again. That answer may count both the old supplier and the new one. If it happens again
   during a pass that finds nothing new, they give up as `unsettled`.
 - A run that starts at the very moment when another ends counts as having waited for it. For
-  LUCKY, a run ends at its latest report. A read is only compared with the nearest changes to its
-  file, and a rename with those on either side of its own.
+  LUCKY, a run ends at its latest report. A read or a rename is only compared with the last change
+  to its file, and with the next by another run. That last change is compared with the one before it
+  by another run.
 - A connection that's silent for ten minutes is closed.

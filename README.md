@@ -58,7 +58,7 @@ Reports may come in any order, on any connection, without waiting for replies. `
 | `GAPS` | The runs with missing reports, oldest first. They hold up UNUSED, so look here if it stays empty |
 | `WAIVE job started` | Accepts that a run's missing reports will never come |
 
-In LUCKY, the read got its version only because job `first` touched the file before job `then`, though their runs overlapped. In `early` those are the supplier and the reader, in `overwritten` the reader and the next writer, and in `contested` two writers. A rename counts as a read of its old name.
+In LUCKY, the read got its version only because job `first` touched the file before job `then`, though their runs overlapped. In `early` those are the supplier and the reader, in `overwritten` the reader and the next writer, and in `contested` two writers. A rename counts as a read of its old name, and as a write of both names.
 
 src/rejection.stet explains the errors. The server also closes the connection after `denied` (no valid sign-in), `long` (a line over 4,096 bytes), `busy`, `down` (the disk failed, is full or was too slow) and `unknown`.
 

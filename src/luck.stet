@@ -2,12 +2,12 @@
 // until its predecessors have ended, so if two runs overlapped, nothing put them in order.
 import ./history { Batch, History }
 import ./links { Link }
-import ./reports { File, Job, Stamp }
+import ./reports { File, Job, RunId, Stamp }
 import ./state { FileKey, State }
 
 pub type Kind =
-  | early        // The reader started before the run that supplied it had ended.
-  | overwritten  // The run that next changed the file started before the reader had ended.
+  | early        // The reader started before its supplier, which last changed the file, had ended.
+  | overwritten  // The next other run to change the file started before the reader had ended.
   | contested    // The supplier started before the run whose change it replaced had ended.
 
 // Two uses of a file. If they had come in the other order, a read would have got another version.
@@ -55,11 +55,11 @@ fn lucky_batch(
   limit: Int,
   since: Moment,
 ) -> Batch<List<Finding>, FileKey> {
-  var found = List<Finding>()
+  var found = List<Finding>(), last_search: Search? = none
   batch = links.links_after(state, after, limit)
   for link in batch.found {
     if link.read.at < since { continue }
-    for race in races_of(link) {
+    for race in races_of(link, next_rival(state, link, edit last_search)) {
       if is_left_to_chance(state, race) { found.push(finding_of(link, race)) }
     }
   }
@@ -67,14 +67,36 @@ fn lucky_batch(
   Batch { found, last_key: batch.last_key }
 }
 
-fn races_of(link: Link) -> List<Race> {
+// A search past a run's own changes to a file, and the first change by another run that it found.
+data Search { file: File, run: RunId, found: Stamp? }
+
+// Returns the first change to the file after the read, other than the reader's own. One run may
+// update a file many times over, so a search also serves the later reads that it passed.
+fn next_rival(state: State, link: Link, edit last_search: Search?) -> Stamp? {
+  next = try link.next_change
+  run = link.read.run
+  if next.run != run { return next }
+  if last_search is some(search)
+      and search.file == link.file
+      and search.run == run
+      and not (search.found is some(passed) and passed < link.read) {
+    return search.found
+  }
+
+  later = state.changes.all().under(link.file).after((link.file, next))
+  found = (take later).first_where(row => row.key().1.run != run).map(row => row.key().1)
+  last_search = Search { file: link.file, run, found }
+  found
+}
+
+fn races_of(link: Link, rival: Stamp?) -> List<Race> {
   var races = List<Race>()
-  if link.last_change is some((supply, change)) and change.fills_name() {
+  if link.last_change is some((supply, _)) {
     races.push(Race { kind: :early, first: supply, then: link.read })
     if link.displaced is some(first) { races.push(Race { kind: :contested, first, then: supply }) }
   }
 
-  if link.next_change is some(then) {
+  if rival is some(then) {
     races.push(Race { kind: :overwritten, first: link.read, then })
   }
 

@@ -92,14 +92,15 @@ fn model_races(ordered: [Report], since: Moment) -> List<Finding> {
     :read(file) | :rename(file, _) = read.action else continue
     earlier = ordered[..done].filter(it => model.changes_file(it, file))
     var pairs = List<(Kind, Report, Report)>()
-    if earlier.last() is some(supply) and not (supply.action is :rename(from, _) and from == file) {
+    if earlier.last() is some(supply) {
       pairs.push((:early, supply, read))
       if earlier.last_where(it => it.run != supply.run) is some(rival) {
         pairs.push((:contested, rival, supply))
       }
     }
 
-    if ordered[done + 1..].first_where(it => model.changes_file(it, file)) is some(next) {
+    later = ordered[done + 1..].filter(it => model.changes_file(it, file))
+    if later.first_where(it => it.run != read.run) is some(next) {
       pairs.push((:overwritten, read, next))
     }
 

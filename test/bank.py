@@ -171,6 +171,11 @@ def check_extremes(office):
     _, rows = office.query("JOBS")
     assert [row[4:] for row in rows if row[0] == "CUT"] == [["feeds=SHUTTLE", "moved_by=SHUTTLE"]]
 
+    # Each of those uses of WORK is compared with another run's write, which follows them all.
+    send_reports(run("SCRATCH", t + 61, [("READ", "PARMS")] * 60_000 + [("WRITE", "WORK")]))
+    _, rows = office.query("LUCKY")
+    assert [(row[1], row[4]) for row in rows if row[0] == "SHUTTLE"] == [("overwritten", "count=40000")]
+
 
 def main():
     server = start_server()
