@@ -1,4 +1,5 @@
 import ./model { Plan }
+import ./reports { Report, RunId }
 
 test "each read is visited once, between the right changes" (
   plans: List<Plan>,
@@ -26,4 +27,22 @@ test "each read is visited once, between the right changes" (
     expect link.displaced == earlier.last_where(it => earlier.last()?.run != it.run)
     expect link.next_change == later.first()
   }
+}
+
+// Batches of one read stand in for years of batches of 20,000. This takes minutes if each batch
+// goes back over the changes before it.
+test "the walk stays quick over a log that every run appends to" {
+  var state = State.new()
+  for i in 0..30_000 {
+    run = RunId { started: model.hour(i), job: "POST" }
+    state.record(Report { run, step: 1, at: run.started, action: :read("LOG") })
+    state.record(Report { run, step: 2, at: run.started, action: :write("LOG") })
+  }
+
+  var count = 0
+  history.in_batches<List<Link>, FileKey>(model.fixed(state, 1), links_after, links => {
+    count += links.size
+  })
+
+  expect count == 30_000
 }
