@@ -154,9 +154,12 @@ spec fn Changes.last_passed_is(self, file: File, found: (Stamp, Change)?) -> Boo
 // Begins at the first change to the file in `start`.
 fn Changes.new(state: State, start: FileKey?) -> Changes {
   claim identical(result.table, state.changes)
+
+  // What the earlier batches went over is behind it, so no change is walked again for each batch.
   claim every key: FileKey {
-    if bounds_keep_order() and result.has_passed(key) {
-      start is some((first, _)) and key.0 < first
+    if bounds_keep_order() {
+      result.has_passed(key)
+        == (state.changes.row(key) is not none and start is some(first) and key < first)
     }
   }
 
