@@ -36,5 +36,6 @@ test "a bound on a walk keeps the keys that compare as it says" (base: Parts, ot
   expect keys.is_sorted()
   expect table.all().before(bound).keys() == keys.filter(it => it < bound)
   expect table.all().after(bound).keys() == keys.filter(it => it > bound)
+  expect table.all().from(bound).keys() == keys.filter(it => it >= bound)
   expect table.all().from(bound.0).keys() == keys.filter(it => it.0 >= bound.0)
 }

@@ -6,6 +6,7 @@ import ./key_order { bounds_keep_order }
 import ./replay { is_last_change }
 import ./reports { File, Stamp }
 import ./state { Change, FileKey, ReadKind, State }
+import ./versions
 
 pub data Link {
   file: File,
@@ -18,6 +19,18 @@ pub data Link {
 
 // The latest changes to one file, as a Link has them.
 data Recent { last_change: (Stamp, Change)? = none, displaced: Stamp? = none }
+
+// Looks up what a walk would have gathered by the time that it came to `key`.
+fn Recent.before(state: State, key: FileKey) -> Recent {
+  claim if bounds_keep_order() { is_last_change(state, key.0, key.1, result.last_change) }
+
+  (file, stamp) = key
+  last_change = versions.change_before(state, file, stamp)
+  (last, _) = last_change else return Recent {}
+  earlier = state.changes.all().under(file).before((file, last)).reversed()
+  displaced = (take earlier).first_where(row => row.key().1.run != last.run).map(row => row.key().1)
+  Recent { last_change, displaced }
+}
 
 fn Recent.add(edit self, stamp: Stamp, change: Change) {
   if @last_change is some((earlier, _)) and earlier.run != stamp.run { @displaced = earlier }
@@ -41,7 +54,8 @@ pub fn links_after(state: State, after: FileKey?, limit: Int) -> Batch<List<Link
     }
   }
 
-  var found = List<Link>(), last_key: FileKey? = none, recent = Recent {}
+  var found = List<Link>(), last_key: FileKey? = none
+  var recent = if after is some(start) { Recent.before(state, start) } else { Recent {} }
   var changes = Changes(state, after)
 
   for row in state.reads.all().after(after).limit(limit) {
@@ -67,21 +81,20 @@ pub fn links_after(state: State, after: FileKey?, limit: Int) -> Batch<List<Link
     // The walk over the changes never gets ahead of the reads, so a new file has none behind it.
     invariant every key: FileKey {
       if bounds_keep_order() and changes.has_passed(key) {
-        if last_key is some(last) {
-          key <= last
-        } else {
-          after is some((first, _)) and key.0 < first
-        }
+        (last_key else after) is some(last) and key <= last
       }
     }
 
-    invariant if bounds_keep_order() and last_key is some(last) {
+    invariant if bounds_keep_order() and (last_key else after) is some(last) {
       changes.last_passed_is(last.0, recent.last_change)
     }
 
     key = row.key()
     (file, read) = key
-    if not (last_key is some((last_file, _)) and last_file == file) { recent = Recent {} }
+    if not ((last_key else after) is some((last_file, _)) and last_file == file) {
+      recent = Recent {}
+    }
+
     while changes.upcoming is some((change_key, change)) and change_key < key {
       invariant every passed: FileKey {
         if bounds_keep_order() and changes.has_passed(passed) { passed < key }
@@ -151,7 +164,6 @@ spec fn Changes.last_passed_is(self, file: File, found: (Stamp, Change)?) -> Boo
     }
 }
 
-// Begins at the first change to the file in `start`.
 fn Changes.new(state: State, start: FileKey?) -> Changes {
   claim identical(result.table, state.changes)
 
@@ -164,7 +176,7 @@ fn Changes.new(state: State, start: FileKey?) -> Changes {
   }
 
   var rest = state.changes.all()
-  if start is some((file, _)) { rest = rest.from(file) }
+  if start is some(key) { rest = rest.from(key) }
 
   upcoming = rest.next().map(row => (row.key(), row.value()))
   Changes { table: proof_only(state.changes), upcoming, rest }

@@ -122,7 +122,7 @@ fn Tracer.trace_back(
   }
 }
 
-fn change_before(state: State, file: File, stamp: Stamp) -> (Stamp, Change)? {
+pub fn change_before(state: State, file: File, stamp: Stamp) -> (Stamp, Change)? {
   claim if bounds_keep_order() { is_last_change(state, file, stamp, result) }
   claim if is_sound(state) {
     held_after(state, file, result) == held_before(state, file, stamp)
