@@ -14,7 +14,17 @@
   that was never connected. A silence of up to four days is taken for a holiday.
 - **Did a read go into a write if it has the very same time, and a later step?** Here it didn't, since
   a job often reads back what it has just closed. A reporter that numbers files as they're closed
-  should give times fine enough to tell the two apart.
+  should give times fine enough to tell the two apart. Counting it would hide no source, and would
+  list some that aren't.
+- **Do jobs append to one file at the same time?** Here a write replaces the whole file, so if two
+  have it open, the one that closes first feeds nobody and can be called unused. README.md tells
+  reporters how to avoid that. If they can't, the protocol needs a report for an append.
+- **Should a gap hold up jobs that were already watched for a cycle?** Here it doesn't, or UNUSED would
+  be empty whenever a job is running. So if the one read that makes an old job needed is missing,
+  that job is still listed. Check GAPS before retiring one.
+- **Should LUCKY look past the nearest changes to a file?** Here it doesn't. So it misses a race with
+  a long run if a third run wrote the file in between. Comparing every pair would list far more for
+  a file that many jobs share.
 
 ## Rules that must always hold
 1. A read is linked to the version that existed when it happened, whatever order the reports arrive

@@ -40,9 +40,9 @@ A request is one line of words. A connection begins with `AUTH reporter TOKEN` o
     RENAME job started step time from to
     END    job started step time
 
-A run is known by its job and the time that it started, and numbers its reports from 1 after START. Report a read as of when the file was opened, a write as of when it was closed, and an append or an update as both. Name a generation in full, and not as `(+1)`.
+A run is known by its job and the time that it started, and numbers its reports from 1 after START. Report a read as of when the file was opened, a write as of when it was closed, and an append or an update as both. If other jobs can write the file while it's open, report the read again just before the write, or what they added is taken as overwritten. Name a generation in full, and not as `(+1)`.
 
-Reports may come in any order, on any connection, without waiting for replies. `OK` means that the report is on disk. Send it again after `ERR down`, `ERR busy` or no reply, since a repeat is harmless.
+Reports may come in any order, on any connection, without waiting for replies, but read those as they come: once a few megabytes of them are unread, the server stops reading, and a minute later it resets the connection. `OK` means that the report is on disk. Send it again after `ERR down`, `ERR busy` or no reply, since a repeat is harmless.
 
 ### The office
 | Request | Reply |

@@ -85,6 +85,21 @@ test "nothing is called unused while a report that might need it is missing" {
     == "OK 1\n1 TELEX watched=7d last_run=8T05:00"
 }
 
+test "of two jobs that append at once, both are needed if each reports its read again at the end" {
+  var state = state_after_nights(8)
+  expect send(edit state, """
+    READ TELEX 8T06:00 1 8T06:01 LOG
+    READ FICHE 8T06:00 1 8T06:02 LOG
+    READ TELEX 8T06:00 2 8T06:03 LOG
+    WRITE TELEX 8T06:00 3 8T06:03 LOG
+    READ FICHE 8T06:00 2 8T06:04 LOG
+    WRITE FICHE 8T06:00 3 8T06:04 LOG
+    RENAME PRINT 8T07:00 1 8T07:00 LOG REPORT.ALL
+    UNUSED
+    """)
+    == "OK 0"
+}
+
 test "no job is judged until a final output has been delivered" {
   var state = state_after_nights(8)
   expect send(edit state, "UNFINAL REPORT.*\nFINAL report.*\nUNUSED") fails Rejection.no_finals
