@@ -57,7 +57,7 @@
   reports, until they arrive or it's waived. Nothing counts after the start of a run with no END.
 - A later gap doesn't undo a cycle that was fully watched, but a late report can change any answer.
 - JOBS, UNUSED and LUCKY take in every report that was confirmed before they were asked, and perhaps
-  some that arrive while they run. A job that turns up meanwhile is listed with no `last_run`.
+  some that arrive while they run. A job that turns up meanwhile may have no `last_run`.
 - If a late write or rename takes over a read while JOBS or UNUSED is running, they go through the
   history again. That answer may count both the old supplier and the new one. If it happens again
   during a pass that finds nothing new, they give up as `unsettled`.

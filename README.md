@@ -72,7 +72,7 @@ The numbers are those of the rules in NOTES.md. The proofs take the store's word
 - Each batch of the history that's read for this misses no job that supplied a read or a rename in it, and none that delivered a final output in it.
 - Given the runs in the order that they started, the time that a job is credited with lies in one stretch, after the moment that's given as its first run. That stretch has no long silence, and overlaps no run with missing reports that hasn't been waived.
 - Only tested: joining the batches up, that they add no false ties, that a job gets all the time it's due, grouping the chains and printing.
-- Only tested: a survey that late reports arrive during. The jobs that it lists were all unused at one moment while it ran, or else it says that it's unsettled.
+- Only tested: noticing that late reports have unsettled a survey, so that the jobs it lists were all unused at one moment while it ran.
 
 **Saved reports (rule 4).**
 - A line is only answered as done if its report is in the change that's saved. A well-formed report is accepted unless it contradicts a saved one, and a repeat or a contradiction changes nothing.
@@ -85,7 +85,7 @@ The numbers are those of the rules in NOTES.md. The proofs take the store's word
 **Access (rule 6).** A query or a decision is only carried out after a sign-in as the office, and a report only after one as a reporter. A role is only given once a token has been accepted from that role's list. A reporter can't change the final outputs, and whether its line is accepted depends on nothing saved but the report at that same step. Checking the token itself is only tested.
 
 ## What's tested
-LUCKY is only tested. It, the links, the ancestries, the verdicts and the chains are compared with a plain replay, on generated histories that arrive shuffled and repeated, and whose times needn't rise with their steps. Those for LUCKY and the verdicts also lose reports, and those for the verdicts have waivers and silences. Simulations try crashes, power failures, a full disk and racing reporters. test/bank.py runs the built server through a kill, a backfill and the largest sizes.
+LUCKY is only tested. It, the links, the ancestries, the verdicts and the chains are compared with a plain replay, on generated histories that arrive shuffled and repeated, and whose times needn't rise with their steps. Those for LUCKY and the verdicts also lose reports, and those for the verdicts have waivers and silences. Of two runs that overlap, LUCKY has to list one whose input depends on which goes first. Simulations try crashes, power failures, a full disk and racing reporters. test/bank.py runs the built server through a kill, a backfill and the largest sizes.
 
 ## Size
 Reports are kept on disk forever. slow/year.sh loads a year of 2,000 nightly jobs, which is 3.5 million reports. On four cores that took about 160 s, with 300 MB of disk and 130 MB of memory, and an ancestry took 60 ms. UNUSED, JOBS and LUCKY read the whole history, which took about 15 s. Reports go on being saved meanwhile.
