@@ -144,20 +144,37 @@ test "a report that can't be saved isn't confirmed, and can be sent again" {
   })
 }
 
+fn expect_rename_whole_or_dropped(reply: Str) {
+  // If it wasn't confirmed, its save may still be under way, and could land between two queries.
+  if reply != "OK" { scenarios.wait(1m) }
+
+  sign_in_office("office")
+  headings = ["RUN {post}", "VERSIONS TMP", "VERSIONS LEDGER"].map(
+    query => "{send("office", query).lines()[0]}"
+  )
+  was_saved = headings == ["OK 1", "OK 1", "OK 1"]
+  was_dropped = headings == ["ERR missing", "OK 0", "OK 0"]
+  expect was_saved or (was_dropped and reply != "OK")
+}
+
 // This runs many times, each with a different fault inside `simulate`: a crash, a power loss, a
 // full disk or a failed sync, at each write and sync in turn.
 test "whatever fails, a rename is saved whole or not at all, and a confirmed one is kept" {
   with_server(() => {
     sign_in_reporter("job")
     reply = simulate(() => send("job", "RENAME {post} 1 {soon} TMP LEDGER"))
+    expect_rename_whole_or_dropped(reply)
+  })
+}
 
-    sign_in_office("office")
-    headings = ["RUN {post}", "VERSIONS TMP", "VERSIONS LEDGER"].map(
-      query => "{send("office", query).lines()[0]}"
+test "a rename is saved whole or not at all if its connection is reset during a slow flush" {
+  with_server(() => {
+    sign_in_reporter("job")
+    reply = simulate(
+      replay: "random_fault(step, 1), random_fault(step, 2), random_fault(step, 7), order(3313819648), dice(291584)",
+      () => send("job", "RENAME {post} 1 {soon} TMP LEDGER"),
     )
-    was_saved = headings == ["OK 1", "OK 1", "OK 1"]
-    was_dropped = headings == ["ERR missing", "OK 0", "OK 0"]
-    expect was_saved or (was_dropped and reply != "OK")
+    expect_rename_whole_or_dropped(reply)
   })
 }
 
