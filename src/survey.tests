@@ -333,35 +333,38 @@ data Rerun { start: Hour, from: FileName, to: FileName, read_wave: Wave, wave: W
 type Wave = Int where 0 <= it <= 3
 type Reruns = List<Rerun> where 1 <= it.size <= 4
 
-// Returns what has arrived by the end of a wave. POST wrote every file first, so it feeds the
-// report whatever the reruns do.
-fn state_after_wave(reruns: [Rerun], wave: Wave) -> State {
-  var state = examples.state_after("""
-    START POST 1T01:00
-    WRITE POST 1T01:00 1 1T01:00 x
-    WRITE POST 1T01:00 2 1T01:00 xx
-    WRITE POST 1T01:00 3 1T01:00 y
-    WRITE POST 1T01:00 4 1T01:00 z
-    END POST 1T01:00 5 1T01:00
-    START PRINT 1T09:00
-    READ PRINT 1T09:00 1 1T09:00 z
-    WRITE PRINT 1T09:00 2 1T09:00 REPORT
-    END PRINT 1T09:00 3 1T09:00
-    FINAL REPORT
-    """)
-  for i, rerun in reruns {
-    at = "1T0{2 + rerun.start}:0{i}"
-    run = "RERUN {at}"
-    if rerun.read_wave <= wave {
-      _ = examples.send(edit state, "READ {run} 1 {at} {rerun.from}")
+// POST writes every file first, so it feeds the report whatever the reruns do.
+const night_without_reruns = """
+  START POST 1T01:00
+  WRITE POST 1T01:00 1 1T01:00 x
+  WRITE POST 1T01:00 2 1T01:00 xx
+  WRITE POST 1T01:00 3 1T01:00 y
+  WRITE POST 1T01:00 4 1T01:00 z
+  END POST 1T01:00 5 1T01:00
+  START PRINT 1T09:00
+  READ PRINT 1T09:00 1 1T09:00 z
+  WRITE PRINT 1T09:00 2 1T09:00 REPORT
+  END PRINT 1T09:00 3 1T09:00
+  FINAL REPORT
+  """
+
+// Returns the State after each wave. Each is built on the last, since it counts the late writes.
+fn states_after_waves(reruns: [Rerun]) -> List<State> {
+  var state = examples.state_after(night_without_reruns), states = List<State>()
+  for wave in 0..=3 {
+    for i, rerun in reruns {
+      at = "1T0{2 + rerun.start}:0{i}"
+      run = "RERUN {at}"
+      read = "READ {run} 1 {at} {rerun.from}"
+      rest = "START {run}\nWRITE {run} 2 {at} {rerun.to}\nEND {run} 3 {at}"
+      if rerun.read_wave == wave { _ = examples.send(edit state, read) }
+      if rerun.wave == wave { _ = examples.send(edit state, rest) }
     }
 
-    if rerun.wave <= wave {
-      _ = examples.send(edit state, "START {run}\nWRITE {run} 2 {at} {rerun.to}\nEND {run} 3 {at}")
-    }
+    states.push(copy state)
   }
 
-  state
+  states
 }
 
 fn unused_jobs(source: any History, cycle: Duration) -> List<Job> {
@@ -374,7 +377,7 @@ test "whenever reports arrive, a survey only lists jobs that were all unused at 
   pauses: [BatchCount; 2],
   cycle: Hour,
 ) {
-  states = List.filled_by(4, wave => state_after_wave(reruns, wave))
+  states = states_after_waves(reruns)
   moments = states.map(state => Set.of(unused_jobs(model.fixed(copy state), 1h * cycle)))
   for first_pause in 0..12 {
     source = Growing(copy states[0])
