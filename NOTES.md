@@ -1,30 +1,7 @@
 # Notes
 
 ## Open questions
-- **How long is a business cycle?** The spec doesn't say. Banks have year-end jobs, so it's 366 days
-  unless the server is told otherwise.
-- **Does a job still feed a final output if it last did so years ago?** Here it does, since wrongly
-  retiring a job costs more than keeping one. Withdrawing the final output releases it.
-- **What is lucky timing, when nobody reports the scheduler's dependencies?** Here it's a read whose
-  version depended on two runs that overlapped, since neither can have been waiting for the other.
-  Two jobs that are only kept apart by the clock aren't found until a night when they overlap.
-- **Can a job matter without writing a file?** One that only updates a database or sends a
-  transmission looks unused. Report that as a write to a name of its own, and declare it final.
-- **Does every system report?** The server can't notice a run that sent nothing at all, or a system
-  that was never connected. A silence of up to four days is taken for a holiday.
-- **Did a read go into a write if it has the very same time, and a later step?** Here it didn't, since
-  a job often reads back what it has just closed. A reporter that numbers files as they're closed
-  should give times fine enough to tell the two apart. Counting it would hide no source, and would
-  list some that aren't.
-- **Do jobs append to one file at the same time?** Here a write replaces the whole file, so if two
-  have it open, the one that closes first feeds nobody and can be called unused. README.md tells
-  reporters how to avoid that. If they can't, the protocol needs a report for an append.
-- **Should a gap hold up jobs that were already watched for a cycle?** Here it doesn't, or UNUSED would
-  be empty whenever a job is running. So if the one read that makes an old job needed is missing,
-  that job is still listed. Check GAPS before retiring one.
-- **Should LUCKY look past the nearest changes to a file?** Here it doesn't. So it misses a race with
-  a long run if a third run wrote the file in between. Comparing every pair would list far more for
-  a file that many jobs share.
+None. The owner has decided the earlier ones, and the answers are at the end.
 
 ## Rules that must always hold
 1. A read is linked to the version that existed when it happened, whatever order the reports arrive
@@ -35,6 +12,10 @@
 4. A report that got `OK` is never lost or changed.
 5. An ancestry leaves out none of a file's reported sources without saying so.
 6. Only the office can read the findings, or change what counts as a final output.
+7. A race within the window is left out only if a chain of waits, each borne out by the reports, puts
+   its two runs in order.
+8. The same reports and lists give the same findings, whatever order they arrived in.
+9. Only the office can declare or see waits, and a list that got `OK` stays until it's replaced.
 
 ## Other rules
 - Reports are ordered by their own times. In a tie, the run that started first comes first, then the
@@ -61,8 +42,37 @@
 - If a late write or rename takes over a read while JOBS or UNUSED is running, they go through the
   history again. That answer may count both the old supplier and the new one. If it happens again
   during a pass that finds nothing new, they give up as `unsettled`.
-- A run that starts at the very moment when another ends counts as having waited for it. For
-  LUCKY, a run ends at its latest report. A read or a rename is only compared with the last change
-  to its file, and with the next by another run. That last change is compared with the one before it
-  by another run.
+- A run that starts at the very moment when another ends doesn't overlap it. Their slack is 0, so
+  only WITHIN can list them. For LUCKY, a run ends at its latest report. Two uses by one run never
+  race.
+- A run follows its job's list with the latest time at or before its start, or else an empty one.
+  For each job on it, and for its own job, it waited for the latest run that started strictly
+  before it, if that run's END has arrived and none of its reports is dated after this one's start.
+  An older run doesn't stand in, and a waiver changes nothing. Waits chain to any length.
+- For a wait, any END will do, even if some of that run's steps are missing or are numbered after it.
+- With WITHIN, a race counts if its slack is negative, whatever was declared, or if it's within the
+  window and no chain of waits leads from the `then` run back to the `first`.
+- LUCKY goes by the waits as they were when it was asked. A race of a run that turns up meanwhile
+  goes by the waits as they are at the end.
+- `awaited_by` goes by each job's list with the latest time, even if no run has followed it yet or
+  the job has never reported. A wait changes no verdict, chain number or ancestry.
 - A connection that's silent for ten minutes is closed.
+
+### Decided by the owner
+- A business cycle is 366 days unless the server is told otherwise, since banks have year-end jobs.
+- A job still feeds a final output if it last did so years ago, since wrongly retiring a job costs
+  more than keeping one. Withdrawing the final output releases it.
+- A job that only updates a database or sends a transmission looks unused. Report that as a write to
+  a name of its own, and declare it final.
+- The server can't notice a run that sent nothing at all, or a system that was never connected. A
+  silence of up to four days is taken for a holiday.
+- A read with a write's very same time, and a later step, didn't go into it, since a job often reads
+  back what it has just closed. A reporter that numbers files as they're closed should give times
+  fine enough to tell the two apart.
+- A write replaces the whole file, and there's no report for an append. So if two jobs have a file
+  open, the one that closes first can be called unused, unless they report as README.md says.
+- A gap doesn't hold up a job that was already watched for a cycle, or UNUSED would be empty whenever
+  a job is running. So that job is still listed if the one read that makes it needed is missing.
+- LUCKY only compares a read or a rename with the last change to its file, and with the next by
+  another run. That last change is compared with the one before it by another run. So it misses a
+  race with a long run if a third run wrote the file in between.
