@@ -40,7 +40,7 @@ A request is one line of words. A connection begins with `AUTH reporter TOKEN` o
     RENAME job started step time from to
     END    job started step time
 
-A run is known by its job and the time that it started, and numbers its reports from 1 after START. Report a read as of when the file was opened, a write as of when it was closed, and an append or an update as both. If other jobs can write the file while it's open, report the read again just before the write, or what they added is taken as overwritten. Name a generation in full, and not as `(+1)`.
+A run is known by its job and the time that it started, and numbers its reports from 1 after START. Report a read as of when the file was opened, a write as of when it was closed, and an append or an update as both. If other jobs can write the file while it's open, report the read again, with the write's own time and the step before it, or what they added is taken as overwritten. An earlier time won't do: with those reads a second earlier, one of two jobs that closed together was called unused. Name a generation in full, and not as `(+1)`.
 
 Reports may come in any order, on any connection, without waiting for replies, but read those as they come: once a few megabytes of them are unread, the server stops reading, and a minute later it resets the connection. `OK` means that the report is on disk. Send it again after `ERR down`, `ERR busy` or no reply, since a repeat is harmless.
 
@@ -59,6 +59,8 @@ Reports may come in any order, on any connection, without waiting for replies, b
 | `WAIVE job started` | Accepts that a run's missing reports will never come |
 
 In LUCKY, the read got its version only because job `first` touched the file before job `then`, though their runs overlapped. In `early` those are the supplier and the reader, in `overwritten` the reader and the next writer, and in `contested` two writers. A rename counts as a read of its old name, and as a write of both names.
+
+Check GAPS before retiring a job. One that was already watched for a cycle is listed as unused even if the read that makes it needed is among the missing reports.
 
 src/rejection.stet explains the errors. The server also closes the connection after `denied` (no valid sign-in), `long` (a line over 4,096 bytes), `busy`, `down` (the disk failed, is full or was too slow) and `unknown`.
 

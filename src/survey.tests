@@ -388,3 +388,24 @@ test "whenever reports arrive, a survey only lists jobs that were all unused at 
     expect moments.any(unused => unused.has_all(listed))
   }
 }
+
+// README.md tells reporters to give the second read the write's own time.
+test "two appends that close together both count, unless their second reads are dated earlier" {
+  reread = each("1T01:30", "1T01:29")
+  var state = examples.state_after("""
+    WRITE PRINT 1T02:00 2 1T02:02 REPORT
+    READ PRINT 1T02:00 1 1T02:01 LOG
+    FINAL REPORT
+    """)
+  for run in ["POST 1T01:00", "FEES 1T01:05"] {
+    _ = examples.send(edit state, """
+      READ {run} 1 1T01:10 LOG
+      READ {run} 2 {reread} LOG
+      WRITE {run} 3 1T01:30 LOG
+      """)
+  }
+
+  jobs = examples.send(edit state, "JOBS")
+  expect jobs.contains("FEES needed")
+  expect jobs.contains("POST needed") == (reread == "1T01:30")
+}
