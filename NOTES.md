@@ -21,7 +21,8 @@ None. The owner has decided the earlier ones, and the answers are at the end.
 - Reports are ordered by their own times. In a tie, the run that started first comes first, then the
   job whose name sorts first, then the lower step.
 - A report is refused if it's dated before 1970 or before its run's start, or more than five minutes
-  ahead of the server's clock. Of two different reports for one step, the first to arrive stands.
+  ahead of the server's clock. Of two different reports for one step, the first to arrive stands. A
+  list of waits has the same limits on its time, and has to fit in one line.
 - Names are case-sensitive. A job's has up to 64 letters, digits and `@#$._-`. A file's has up to
   1,023 printable ASCII characters, with no space or star.
 - A read of a name that nothing was written to, or that was renamed away, got a version from

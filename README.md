@@ -54,6 +54,8 @@ Reports may come in any order, on any connection, without waiting for replies, b
 | `RUN job started [step]` | A run's reports from that step on, with the version that each read got |
 | `UNUSED` | The unused jobs, each after its chain's number. It gives `ERR unsettled` if late reports kept it from being sure, as in a backfill, so ask again |
 | `JOBS` | Every job, as `needed`, `unwatched`, `feeds_unwatched` or `unused`, and who reads or renames its output. Where UNUSED would be refused, it has `unsettled` for `unused` |
+| `WAIT job from [other ...]` | Gives the scheduler's dependencies: from that time on, the job waits for just those others, perhaps none. The same job and time again replaces that list. Jobs needn't have reported yet, and may wait for each other in a circle. Naming the job itself, or one name twice, is `ERR bad` |
+| `WAITS job` | The job's lists, latest time first: the time, then the names in byte order |
 | `LUCKY [SINCE time]` | The readers that won a race, closest call first, with that read and how many there were like it |
 | `GAPS` | The runs with missing reports, oldest first. They hold up UNUSED, so look here if it stays empty |
 | `WAIVE job started` | Accepts that a run's missing reports will never come |

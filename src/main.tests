@@ -252,3 +252,52 @@ test "the server won't start if a reporter's token would let it in as the office
     expect outcome.exit_code == 2 and outcome.stderr.contains("have a token in common")
   })
 }
+
+const march = "2026-03-01T00:00:00Z"
+
+test "a list that's malformed, or comes from a reporter, is refused and leaves no trace" {
+  with_server(() => {
+    sign_in_reporter("job")
+    sign_in_office("office")
+    for names in ["PRINT", "POST POST", "PO/ST"] {
+      expect send("office", "WAIT PRINT {march} {names}") == "ERR bad"
+    }
+
+    for line in ["WAIT PR/INT {march}", "WAITS PR/INT"] { expect send("office", line) == "ERR bad" }
+    for line in ["WAIT PRINT", "WAITS", "WAITS PRINT POST"] {
+      expect send("office", line) == "ERR args"
+    }
+
+    expect send("office", "WAIT PRINT 2100-01-01T00:00:00Z POST") == "ERR future"
+    expect send("job", "WAIT PRINT {march} POST") == "ERR forbidden"
+    expect send("job", "WAITS PRINT") == "ERR forbidden"
+    expect send("office", "WAITS PRINT") == "OK 0"
+  })
+}
+
+test "whatever fails, a list is kept until it's replaced whole, and a confirmed one replaces it" {
+  with_server(() => {
+    sign_in_office("before")
+    expect send("before", "WAIT PRINT {march} LOAD") == "OK"
+    reply = simulate(() => send("before", "WAIT PRINT {march} SORT POST"))
+
+    power_loss()
+    start([])
+    sign_in_office("after")
+    lists = send("after", "WAITS PRINT")
+    expect lists == "OK 1\n{march} POST SORT" or (lists == "OK 1\n{march} LOAD" and reply != "OK")
+  })
+}
+
+test "of two lists for one job and time that are declared at once, one stands whole" {
+  with_server(() => {
+    lists: List<Text> = ["A B", "C D"]
+    for list in lists { sign_in_office(list) }
+    replies = simulate(only: [], () => {
+      tasks.map(lists, list => send(list, "WAIT PRINT {march} {list}"))
+    })
+
+    expect replies == ["OK", "OK"]
+    expect lists.map(it => "OK 1\n{march} {it}").has(send("A B", "WAITS PRINT"))
+  })
+}

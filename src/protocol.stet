@@ -2,6 +2,7 @@
 import time
 import ./rejection { Rejection }
 import ./reports { Action, File, Job, Pattern, Report, RunId, Stamp, Step }
+import ./state { WaitList }
 
 // How far a reporter's clock may be ahead of the server's.
 const max_clock_lead = 5m
@@ -14,19 +15,24 @@ pub type Query =
   | run(run: RunId, first_step: Step)
   | gaps
   | finals
+  | waits(Job)
   | lucky(since: Moment)
   | jobs
   | unused
 
-pub type Command = declare_final(Pattern) | withdraw_final(Pattern) | waive(RunId)
+pub type Command =
+  | declare_final(Pattern)
+  | withdraw_final(Pattern)
+  | waive(RunId)
+  | declare_waits(job: Job, from: Moment, list: WaitList)
 
 pub fn parse(line: [u8], now: Moment) -> Request {
   words = (line.utf8() else fail Rejection.unknown).words().list()
   match words.first() else fail Rejection.unknown {
     "START" | "READ" | "WRITE" | "RENAME" | "END" => :report(parse_report(words, now))
-    "VERSIONS" | "ANCESTRY" | "RUN" | "GAPS" | "FINALS" | "LUCKY" | "JOBS" | "UNUSED" =>
+    "VERSIONS" | "ANCESTRY" | "RUN" | "GAPS" | "FINALS" | "WAITS" | "LUCKY" | "JOBS" | "UNUSED" =>
       :query(parse_query(words, now))
-    "FINAL" | "UNFINAL" | "WAIVE" => :command(parse_command(words))
+    "FINAL" | "UNFINAL" | "WAIVE" | "WAIT" => :command(parse_command(words, now))
     else => fail Rejection.unknown
   }
 }
@@ -53,7 +59,7 @@ fn parse_report(words: [Str], now: Moment) -> Report {
     else => fail Rejection.args
   }
 
-  if report.at > now + max_clock_lead { fail Rejection.future }
+  reject_future(report.at, now)
   report
 }
 
@@ -77,6 +83,7 @@ fn parse_query(words: [Str], now: Moment) -> Query {
     ["RUN", job, started, step] => :run(parse_run(job, started), parse_step(step))
     ["GAPS"] => :gaps
     ["FINALS"] => :finals
+    ["WAITS", job] => :waits(parse_job(job))
     ["JOBS"] => :jobs
     ["UNUSED"] => :unused
     ["LUCKY"] => :lucky(Moment.epoch())
@@ -94,21 +101,30 @@ fn parse_as_of(words: [Str], now: Moment) -> Stamp {
   }
 }
 
-fn parse_command(words: [Str]) -> Command {
+fn parse_command(words: [Str], now: Moment) -> Command {
   match words {
     ["FINAL", pattern] => :declare_final(parse_pattern(pattern))
     ["UNFINAL", pattern] => :withdraw_final(parse_pattern(pattern))
     ["WAIVE", job, started] => :waive(parse_run(job, started))
+    ["WAIT", job, from, ..] => parse_wait(parse_job(job), parse_time(from), words[3..], now)
     else => fail Rejection.args
   }
+}
+
+fn parse_wait(job: Job, from: Moment, names: [Str], now: Moment) -> Command {
+  jobs = names.map(it => parse_job(it)).sorted()
+  if jobs.has(job) or Set.of(jobs).size < jobs.size { fail Rejection.bad }
+  reject_future(from, now)
+  :declare_waits(job, from, WaitList { jobs })
 }
 
 // ## Arguments
 
 fn parse_run(job: Str, started: Str) -> RunId {
-  RunId { started: parse_time(started), job: Job.of(job) else fail Rejection.bad }
+  RunId { started: parse_time(started), job: parse_job(job) }
 }
 
+fn parse_job(word: Str) -> Job { Job.of(word) else fail Rejection.bad }
 fn parse_file(word: Str) -> File { File.of(word) else fail Rejection.bad }
 fn parse_pattern(word: Str) -> Pattern { Pattern.of(word) else fail Rejection.bad }
 fn parse_step(word: Str) -> Step { Step.of(parse_number(word)) else fail Rejection.bad }
@@ -118,4 +134,8 @@ fn parse_time(word: Str) -> Moment {
   moment = time.parse(word) else fail Rejection.bad
   if moment < Moment.epoch() { fail Rejection.bad }
   moment
+}
+
+fn reject_future(moment: Moment, now: Moment) {
+  if moment > now + max_clock_lead { fail Rejection.future }
 }

@@ -39,3 +39,12 @@ test "a reporter's clock may be five minutes ahead, and no more" {
   expect parsed("END A {one_am} 1 2026-03-02T02:05:01Z") fails :future
   expect parsed("START A 9999-01-01T00:00:00Z") fails :future
 }
+
+test "a list's time is checked as a report's is" {
+  now = parse_time("2026-03-02T02:00:00Z")
+  expect parse("WAIT A 2026-03-01T21:05:00-05:00 B", now)
+    == :command(:declare_waits("A", now + 5m, WaitList { jobs: ["B"] }))
+  expect parse("WAIT A 2026-03-02T02:05:01Z B", now) fails :future
+  expect parse("WAIT A {each("1969-12-31T23:59:59Z", "B")}", now) fails :bad
+  expect parse("WAIT A 2100-01-01T00:00:00Z B C B", now) fails :bad
+}

@@ -7,7 +7,7 @@ import ./history { History }
 import ./luck
 import ./protocol { Query }
 import ./rejection { Rejection }
-import ./reports { File, RunId, Stamp, Step }
+import ./reports { File, Job, RunId, Stamp, Step }
 import ./state { State }
 import ./survey { Survey }
 import ./verdicts { Facts }
@@ -24,6 +24,7 @@ pub fn answer(source: any History, policy: Policy, query: Query) -> Listing {
     :run(run, first_step) => store.read_state(source.latest(), it => list_run(it, run, first_step))
     :gaps => store.read_state(source.latest(), it => list_gaps(it))
     :finals => store.read_state(source.latest(), it => list_finals(it))
+    :waits(job) => store.read_state(source.latest(), it => list_waits(it, job))
     :jobs => list_jobs(survey.survey(source, policy))
     :unused => list_unused(survey.survey(source, policy))
     :lucky(since) => Listing { lines: luck.lucky_reads(source, since).map(it => finding_text(it)) }
@@ -119,6 +120,17 @@ fn list_finals(state: State) -> Listing {
   })
 
   Listing { lines }
+}
+
+fn list_waits(state: State, job: Job) -> Listing {
+  var listing = Listing {}
+  for row in state.wait_lists.all().under(job).reversed() {
+    var line = time_text(row.key().1)
+    for other in row.value().jobs { line.add(" {other}") }
+    if not listing.add(line) { break }
+  }
+
+  listing
 }
 
 fn list_jobs(found: Survey) -> Listing {

@@ -150,3 +150,17 @@ test "a final output is a whole name or the start of one, and is marked until it
   expect send(edit state, "UNFINAL TYPO") fails Rejection.missing
   expect send(edit state, "FINAL {each("*", "A**", "A*B")}") fails Rejection.bad
 }
+
+test "a job's lists are given latest first, and the same time again replaces one" {
+  var state = state_after("""
+    WAIT PRINT 2T00:00 SORT
+    WAIT PRINT 3T00:00
+    WAIT PRINT 1T00:00 LOAD
+    WAIT PRINT 2T00:00 fees SORT POST
+    WAIT PRINT2 1T00:00 LOAD
+    WAIT SORT 1T00:00 PRINT
+    """)
+  expect send(edit state, "WAITS PRINT") == "OK 3\n3T00:00\n2T00:00 POST SORT fees\n1T00:00 LOAD"
+  expect send(edit state, "WAITS SORT") == "OK 1\n1T00:00 PRINT"
+  expect send(edit state, "WAITS POST") == "OK 0"
+}

@@ -3,7 +3,7 @@ pub type Rejection =
   | unknown    // There's no such command.
   | args       // It has the wrong number of arguments.
   | bad        // An argument is malformed or out of range.
-  | future     // The report's time hasn't come yet.
+  | future     // The report's or the list's time hasn't come yet.
   | conflict   // That step of that run was already reported, and differently.
   | missing    // There's no such run, version or final output.
   | forbidden  // The command is for the other role.

@@ -6,7 +6,7 @@ import server/saved_state
 import server/store
 import ./key_order { bounds_keep_order }
 import ./rejection { Rejection }
-import ./reports { Action, File, Pattern, Report, RunId, Stamp, Step }
+import ./reports { Action, File, Job, Pattern, Report, RunId, Stamp, Step }
 import ./runs { Run }
 
 pub data Event { at: Moment, action: Action }
@@ -23,6 +23,9 @@ pub type FileKey = (File, Stamp)
 
 pub data Final { declared: Moment }
 
+// The jobs that the scheduler holds a job back for, in byte order.
+pub data WaitList { jobs: List<Job> }
+
 pub type State {
   pub readonly events: store.Table<(RunId, Step), Event, store.OnDisk> = store.Table(),
 
@@ -32,6 +35,9 @@ pub type State {
 
   pub readonly runs: store.Table<RunId, Run, store.OnDisk> = store.Table(),
   pub readonly finals: store.Table<Pattern, Final> = store.Table(),
+
+  // Each job's lists, by the time from which they apply.
+  pub readonly wait_lists: store.Table<(Job, Moment), WaitList> = store.Table(),
 
   // This has one row, for `relink_count`. It's a table because only a table can be left unsaved.
   relinks: store.Table<Int, Int, store.Unsaved> = store.Table(),
@@ -51,6 +57,10 @@ pub State is saved_state.Stored {
       and after.reads.all_old_rows(before.reads, _ => false)
     kept_reports = tx.keeps_rule("a report is never changed or removed", reports_are_fixed)
     proved require kept_reports
+
+    lists_stay = after.wait_lists.all_changes(before.wait_lists, (_, _, list) => list is not none)
+    kept_lists = tx.keeps_rule("a list of waits is never removed", lists_stay)
+    proved require kept_lists
 
     if not tx.skips_proof {
       proved require if before.is_valid() { after.is_valid() }
@@ -164,4 +174,8 @@ pub fn State.declare_final(edit self, pattern: Pattern, now: Moment) {
 pub fn State.withdraw_final(edit self, pattern: Pattern) {
   if not @finals.has(pattern) { fail Rejection.missing }
   @finals.remove(pattern)
+}
+
+pub fn State.declare_waits(edit self, job: Job, from: Moment, take list: WaitList) {
+  @wait_lists.put((job, from), list)
 }
