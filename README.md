@@ -62,7 +62,7 @@ Reports may come in any order, on any connection, without waiting for replies, b
 
 In LUCKY, the read got its version only because job `first` touched the file before job `then`, though their runs overlapped. In `early` those are the supplier and the reader, in `overwritten` the reader and the next writer, and in `contested` two writers. A rename counts as a read of its old name, and as a write of both names.
 
-Check GAPS before retiring a job. One that was already watched for a cycle is listed as unused even if the read that makes it needed is among the missing reports.
+Check GAPS before retiring a job. One that was already watched for a cycle is listed as unused even if the read that makes it needed is among the missing reports. Removing a job can also stall those that wait for it, so its line in JOBS and UNUSED ends with `awaited_by=` and the jobs whose latest list names it, if there are any.
 
 src/rejection.stet explains the errors. The server also closes the connection after `denied` (no valid sign-in), `long` (a line over 4,096 bytes), `busy`, `down` (the disk failed, is full or was too slow) and `unknown`.
 

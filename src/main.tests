@@ -301,3 +301,41 @@ test "of two lists for one job and time that are declared at once, one stands wh
     expect lists.map(it => "OK 1\n{march} {it}").has(send("A B", "WAITS PRINT"))
   })
 }
+
+// The reports of a night on which only the clock may be keeping PRINT behind POST.
+fn night_of(day: Str) -> Text {
+  """
+    START POST {day}T01:00:00Z
+    WRITE POST {day}T01:00:00Z 1 {day}T01:28:00Z LEDGER
+    END POST {day}T01:00:00Z 2 {day}T01:30:00Z
+    START SORT {day}T01:35:00Z
+    END SORT {day}T01:35:00Z 1 {day}T01:40:00Z
+    START PRINT {day}T02:00:00Z
+    READ PRINT {day}T02:00:00Z 1 {day}T02:02:00Z LEDGER
+    WRITE PRINT {day}T02:00:00Z 2 {day}T02:08:00Z REPORT
+    END PRINT {day}T02:00:00Z 3 {day}T02:10:00Z
+    """
+}
+
+fn send_accepted(connection: Str, lines: Str) {
+  expect send(connection, lines).lines() == lines.lines().map(_ => "OK")
+}
+
+test "JOBS and UNUSED name the jobs whose latest list waits for a job" {
+  with_server(() => {
+    start(["--listen", "127.0.0.1:8090", "--cycle-days", "1"])
+    sign_in_reporter("job")
+    sign_in_office("office")
+    for day in ["2026-03-02", "2026-03-03"] { send_accepted("job", night_of(day)) }
+    send_accepted("office", "WAIT PRINT {march} SORT\nWAIT SORT {march} POST\nFINAL REPORT")
+
+    sort_line = "1 SORT watched=1d last_run=2026-03-03T01:35:00Z"
+    post_line = "POST needed watched=1d last_run=2026-03-03T01:00:00Z feeds=PRINT"
+    expect send("office", "UNUSED") == "OK 1\n{sort_line} awaited_by=PRINT"
+    expect send("office", "JOBS").lines()[1] == "{post_line} awaited_by=SORT"
+
+    send_accepted("office", "WAIT PRINT 2026-03-04T00:00:00Z POST")
+    expect send("office", "UNUSED") == "OK 1\n{sort_line}"
+    expect send("office", "JOBS").lines()[1] == "{post_line} awaited_by=PRINT,SORT"
+  })
+}

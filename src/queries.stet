@@ -12,6 +12,7 @@ import ./state { State }
 import ./survey { Survey }
 import ./verdicts { Facts }
 import ./versions { Tracer, Version }
+import ./waits { Waiters }
 import ./watch { Policy }
 import ./wording { Listing, max_lines, run_text, time_text, version_text }
 
@@ -25,8 +26,8 @@ pub fn answer(source: any History, policy: Policy, query: Query) -> Listing {
     :gaps => store.read_state(source.latest(), it => list_gaps(it))
     :finals => store.read_state(source.latest(), it => list_finals(it))
     :waits(job) => store.read_state(source.latest(), it => list_waits(it, job))
-    :jobs => list_jobs(survey.survey(source, policy))
-    :unused => list_unused(survey.survey(source, policy))
+    :jobs => list_jobs(survey.survey(source, policy), read_waiters(source))
+    :unused => list_unused(survey.survey(source, policy), read_waiters(source))
     :lucky(since) => Listing { lines: luck.lucky_reads(source, since).map(it => finding_text(it)) }
   }
 }
@@ -133,17 +134,21 @@ fn list_waits(state: State, job: Job) -> Listing {
   listing
 }
 
-fn list_jobs(found: Survey) -> Listing {
+fn read_waiters(source: any History) -> Waiters {
+  store.read_state(source.latest(), it => waits.waiters(it))
+}
+
+fn list_jobs(found: Survey, waiters: Waiters) -> Listing {
   users = found.users()
   var lines = List<Text>()
   for i, facts in found.jobs {
-    lines.push("{facts.job} {found.verdicts[i].name} {facts_text(facts, users[i])}")
+    lines.push("{facts.job} {found.verdicts[i].name} {facts_text(facts, users[i], waiters)}")
   }
 
   Listing { lines }
 }
 
-fn list_unused(found: Survey) -> Listing {
+fn list_unused(found: Survey, waiters: Waiters) -> Listing {
   // An empty list would say that every job is in use.
   if found.verdicts.has(:unsettled) { fail Rejection.unsettled }
 
@@ -151,19 +156,20 @@ fn list_unused(found: Survey) -> Listing {
   var lines = List<Text>()
   for number, chain in chains.dead_chains(found) {
     for i in chain {
-      lines.push("{number + 1} {found.jobs[i].job} {facts_text(found.jobs[i], users[i])}")
+      lines.push("{number + 1} {found.jobs[i].job} {facts_text(found.jobs[i], users[i], waiters)}")
     }
   }
 
   Listing { lines }
 }
 
-fn facts_text(facts: Facts, users: survey.Users) -> Text {
+fn facts_text(facts: Facts, users: survey.Users, waiters: Waiters) -> Text {
   var text = "watched={facts.watched.seconds() / 86_400}d"
   if facts.last_run is some(started) { text.add(" last_run={time_text(started)}") }
   if not users.readers.is_empty() { text.add(" feeds={users.readers.join(",")}") }
   if not users.movers.is_empty() { text.add(" moved_by={users.movers.join(",")}") }
   if facts.delivers { text.add(" delivers") }
+  if waiters.get(facts.job) is some(jobs) { text.add(" awaited_by={jobs.join(",")}") }
   text
 }
 

@@ -164,3 +164,17 @@ test "a job's lists are given latest first, and the same time again replaces one
   expect send(edit state, "WAITS SORT") == "OK 1\n1T00:00 PRINT"
   expect send(edit state, "WAITS POST") == "OK 0"
 }
+
+test "a job that has never reported can wait for one, and gets no line in JOBS" {
+  var state = state_after("""
+    WRITE PRINT 2T03:00 1 2T03:02 REPORT
+    FINAL REPORT
+    WAIT mail 1T00:00 PRINT
+    WAIT TELEX 2T00:00 GHOST PRINT
+    WAIT TELEX 1T00:00
+    WAIT FICHE 2T00:00
+    WAIT FICHE 1T00:00 PRINT
+    """)
+  expect send(edit state, "JOBS")
+    == "OK 1\nPRINT needed watched=0d last_run=2T03:00 delivers awaited_by=TELEX,mail"
+}
