@@ -3,7 +3,7 @@
 import random
 import ./history { History }
 import ./reports { Action, File, Job, Report, RunId, Step }
-import ./state { State }
+import ./state { State, WaitList }
 
 // There are few names and times, so that runs often meet at one file and at one moment.
 pub type JobName = a | b | c | d
@@ -113,3 +113,41 @@ pub fn contents_after(ordered: [Report], file: Str) -> Contents {
 }
 
 fn from_outside(name: Str) -> Contents { Contents { first_name: name, write: none, renames: [] } }
+
+// ## Waits
+
+pub data Declaration { job: JobName, from: Hour, others: Set<JobName> }
+
+// Drops those that a later one replaces, so that the rest may arrive in any order.
+pub fn standing(all: [Declaration]) -> List<Declaration> {
+  Map.of(all, it => ((it.job, it.from), it)).values()
+}
+
+pub fn with_lists(take state: State, lists: [Declaration]) -> State {
+  for list in lists {
+    jobs: List<Job> = list.others.filter(it => it != list.job).map(it => Job(it.name)).sorted()
+    state.declare_waits(list.job.name, hour(list.from), WaitList { jobs })
+  }
+
+  state
+}
+
+// Returns the runs that this one waited for, by the words of the rule.
+pub fn waited_for(arrived: [Report], lists: [Declaration], run: RunId) -> Set<RunId> {
+  in_force = standing(lists).filter(it => it.job.name == run.job and hour(it.from) <= run.started)
+  var found = Set<RunId>()
+  for job in JobName.all {
+    is_listed = in_force.max_by(it => it.from) is some(list) and list.others.has(job)
+    if not is_listed and job.name != run.job { continue }
+
+    earlier =
+      arrived.map(it => it.run).filter(it => it.job == job.name and it.started < run.started)
+    latest = earlier.max_by(it => it.started) else continue
+    own = arrived.filter(it => it.run == latest)
+    if own.any(it => it.action is :end) and own.all(it => it.at <= run.started) {
+      found.add(latest)
+    }
+  }
+
+  found
+}
