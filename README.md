@@ -56,11 +56,13 @@ Reports may come in any order, on any connection, without waiting for replies, b
 | `JOBS` | Every job, as `needed`, `unwatched`, `feeds_unwatched` or `unused`, and who reads or renames its output. Where UNUSED would be refused, it has `unsettled` for `unused` |
 | `WAIT job from [other ...]` | Gives the scheduler's dependencies: from that time on, the job waits for just those others, perhaps none. The same job and time again replaces that list. Jobs needn't have reported yet, and may wait for each other in a circle. Naming the job itself, or one name twice, is `ERR bad` |
 | `WAITS job` | The job's lists, latest time first: the time, then the names in byte order |
-| `LUCKY [SINCE time]` | The readers that won a race, closest call first, with that read and how many there were like it |
+| `LUCKY [SINCE time] [WITHIN minutes]` | The readers that won a race, closest call first, with that read and how many there were like it. WITHIN takes 0 to 1440, and adds the jobs that only the clock keeps apart |
 | `GAPS` | The runs with missing reports, oldest first. They hold up UNUSED, so look here if it stays empty |
 | `WAIVE job started` | Accepts that a run's missing reports will never come |
 
 In LUCKY, the read got its version only because job `first` touched the file before job `then`, though their runs overlapped. In `early` those are the supplier and the reader, in `overwritten` the reader and the next writer, and in `contested` two writers. A rename counts as a read of its old name, and as a write of both names.
+
+A race's slack is the start of the `then` run minus the end of the `first`. With WITHIN, a race also counts if its slack is at most that many minutes, unless a chain of waits leads from the `then` run back to the `first`. Each line then ends with `slack=`, the least among its races. A run waits for the last run of its own job, and of each job on its list, but only if the reports show that it had ended. NOTES.md has the exact rule.
 
 Check GAPS before retiring a job. One that was already watched for a cycle is listed as unused even if the read that makes it needed is among the missing reports. Removing a job can also stall those that wait for it, so its line in JOBS and UNUSED ends with `awaited_by=` and the jobs whose latest list names it, if there are any.
 

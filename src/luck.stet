@@ -1,14 +1,17 @@
 // Finds the reads that only got their version through lucky timing. A scheduler holds a job back
-// until its predecessors have ended, so if two runs overlapped, nothing put them in order.
+// until its predecessors have ended, so if two runs overlapped, nothing put them in order. If one
+// started soon after the other had ended, and didn't wait for it, only the clock did.
+import server/store
 import ./history { Batch, History }
 import ./links { Link }
 import ./reports { File, Job, RunId, Stamp }
 import ./state { FileKey, State }
+import ./waits { Waits }
 
 pub type Kind =
-  | early        // The reader started before its supplier, which last changed the file, had ended.
-  | overwritten  // The next other run to change the file started before the reader had ended.
-  | contested    // The supplier started before the run whose change it replaced had ended.
+  | early        // The reader didn't wait for its supplier, which last changed the file.
+  | overwritten  // The next other run to change the file didn't wait for the reader.
+  | contested    // The supplier didn't wait for the run whose change it replaced.
 
 // Two uses of a file. If they had come in the other order, a read would have got another version.
 data Race { kind: Kind, first: Stamp, then: Stamp }
@@ -25,42 +28,55 @@ pub data Finding {
   margin: Duration,
   file: File,
   read_at: Moment,
+  slack: Duration,  // The least time from the end of a `first` run to the start of its `then` run.
 }
 
-// Returns the findings about reads from `since` on, with the closest call first.
-pub fn lucky_reads(source: any History, since: Moment) -> List<Finding> {
-  var findings = Map<(Job, Kind, Job, Job), Finding>()
-  history.in_batches<List<Finding>, FileKey>(
+// Returns the findings about reads from `since` on, with the closest call first. With no `window`,
+// only the races of runs that overlapped count.
+pub fn lucky_reads(source: any History, since: Moment, window: Duration? = none) -> List<Finding> {
+  var findings = Findings {}
+  waits = if window is none { Frozen.of(Waits.empty()) } else { read_waits(source) }
+  history.in_batches<Races, FileKey>(
     source,
-    (state, after, limit) => lucky_batch(state, after, limit, since),
-    batch => {
-      for found in batch {
-        key = (found.reader, found.kind, found.first, found.then)
-        findings[key] = if findings.get(key) is some(earlier) {
-          merged(earlier, found)
-        } else {
-          found
-        }
-      }
+    (state, after, limit) => races_after(state, after, limit, since, window),
+    races => {
+      for found in races.overlapping { findings.add(found) }
+      findings.add_unordered(races.near, waits)
     },
   )
 
-  findings.values()
-    .sorted_by(it => (it.margin, it.reader[..], it.kind.name, it.first[..], it.then[..]))
+  findings.in_order()
 }
 
-fn lucky_batch(
+fn read_waits(source: any History) -> Frozen<Waits> {
+  store.read_state(source.latest(), state => Frozen.of(Waits(state)))
+}
+
+// The races that count whatever was declared, and those that count unless a chain of waits puts
+// their runs in order. Each is a finding of its own.
+data Races { overlapping: List<Finding> = [], near: List<NearMiss> = [] }
+data NearMiss { finding: Finding, runs: (RunId, RunId) }
+
+fn races_after(
   state: State,
   after: FileKey?,
   limit: Int,
   since: Moment,
-) -> Batch<List<Finding>, FileKey> {
-  var found = List<Finding>(), last_search: Search? = none
+  window: Duration?,
+) -> Batch<Races, FileKey> {
+  var found = Races {}, last_search: Search? = none
   batch = links.links_after(state, after, limit)
   for link in batch.found {
     if link.read.at < since { continue }
     for race in races_of(link, next_rival(state, link, edit last_search)) {
-      if is_left_to_chance(state, race) { found.push(finding_of(link, race)) }
+      if race.first.run == race.then.run { continue }
+      slack = race.then.run.started - state.run_of(race.first).last_seen
+      if slack < 0s {
+        found.overlapping.push(finding_of(link, race, slack))
+      } else if window is some(most) and slack <= most {
+        runs = (race.first.run, race.then.run)
+        found.near.push(NearMiss { finding: finding_of(link, race, slack), runs })
+      }
     }
   }
 
@@ -103,12 +119,7 @@ fn races_of(link: Link, rival: Stamp?) -> List<Race> {
   races
 }
 
-// A run that starts at the very moment when another ends may well have waited for it.
-fn is_left_to_chance(state: State, race: Race) -> Bool {
-  race.first.run != race.then.run and race.then.run.started < state.run_of(race.first).last_seen
-}
-
-fn finding_of(link: Link, race: Race) -> Finding {
+fn finding_of(link: Link, race: Race, slack: Duration) -> Finding {
   Finding {
     reader: link.read.run.job,
     kind: race.kind,
@@ -118,10 +129,33 @@ fn finding_of(link: Link, race: Race) -> Finding {
     margin: race.margin(),
     file: link.file,
     read_at: link.read.at,
+    slack,
   }
 }
 
+// ## Grouping
+
+data Findings { by_jobs: Map<(Job, Kind, Job, Job), Finding> = Map() }
+
+fn Findings.add(edit self, found: Finding) {
+  key = (found.reader, found.kind, found.first, found.then)
+  @by_jobs[key] = if @by_jobs.get(key) is some(earlier) { merged(earlier, found) } else { found }
+}
+
+fn Findings.add_unordered(edit self, near: [NearMiss], waits: Waits) {
+  for i, is_in_order in waits.are_in_order(near.map(it => it.runs)) {
+    if is_in_order != true { @add(near[i].finding) }
+  }
+}
+
+fn Findings.in_order(self) -> List<Finding> {
+  @by_jobs.values()
+    .sorted_by(it => (it.margin, it.reader[..], it.kind.name, it.first[..], it.then[..]))
+}
+
+// A tie goes by file and then by time, so it doesn't matter which was added first.
 fn merged(a: Finding, b: Finding) -> Finding {
-  closest = if b.margin < a.margin { b } else { a }
-  Finding { ..closest, count: a.count + b.count }
+  is_closer = (b.margin, b.file[..], b.read_at) < (a.margin, a.file[..], a.read_at)
+  closest = if is_closer { b } else { a }
+  Finding { ..closest, count: a.count + b.count, slack: min(a.slack, b.slack) }
 }

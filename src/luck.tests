@@ -1,5 +1,5 @@
 import ./examples { send, state_after }
-import ./model { Hour, Plan }
+import ./model { Declaration, Hour, Plan }
 import ./reports { Report }
 
 test "a reader that didn't wait for its supplier is lucky, and one that waited isn't" {
@@ -80,13 +80,91 @@ test "a reader is lucky if it didn't wait for the job that moved the old version
     == "OK 1\nPOST early first=SHELVE then=POST count=1 margin=120s file=CARDS read=1T01:12"
 }
 
-// Whether the second report's run started before the last that was heard from the first's.
-fn model_overlap(ordered: [Report], first: Report, then: Report) -> Bool {
-  first.run != then.run and ordered.any(it => it.run == first.run and it.at > then.run.started)
+// POST supplies PRINT, which starts half an hour after it has ended.
+const night_without_sort = """
+  START POST 2T01:00
+  WRITE POST 2T01:00 1 2T01:28 LEDGER
+  END POST 2T01:00 2 2T01:30
+  START PRINT 2T02:00
+  READ PRINT 2T02:00 1 2T02:02 LEDGER
+  WRITE PRINT 2T02:00 2 2T02:08 REPORT
+  END PRINT 2T02:00 3 2T02:10
+  """
+const night = night_without_sort + "\nSTART SORT 2T01:35\nEND SORT 2T01:35 1 2T01:40"
+const chain = "WAIT PRINT 1T00:00 SORT\nWAIT SORT 1T00:00 POST"
+const near_miss = "OK 1\nPRINT early first=POST then=PRINT count=1 margin=2040s file=LEDGER read=2T02:02 slack=1800s"
+
+test "runs that didn't overlap are only listed within a window that covers their slack" {
+  var state = state_after(night)
+  for query in ["LUCKY", "LUCKY WITHIN 29", "LUCKY SINCE 2026-03-02T02:02:01Z WITHIN 30"] {
+    expect send(edit state, query) == "OK 0"
+  }
+
+  expect send(edit state, "LUCKY WITHIN 30") == near_miss
+}
+
+test "a run that starts at the very moment when another ends has a slack of 0" {
+  var state =
+    state_after("WRITE POST 1T01:00 1 1T01:30 LEDGER\nREAD PRINT 1T01:30 1 1T01:31 LEDGER")
+  expect send(edit state, "LUCKY") == "OK 0"
+  expect send(edit state, "LUCKY WITHIN 0")
+    == "OK 1\nPRINT early first=POST then=PRINT count=1 margin=60s file=LEDGER read=1T01:31 slack=0s"
+}
+
+test "a run follows the list with the latest time at or before its start" {
+  var state = state_after("{night}\n{chain}")
+  expect send(edit state, "WAIT PRINT 2026-03-02T02:00:01Z\nLUCKY WITHIN 30") == "OK 0"
+  expect send(edit state, "WAIT PRINT 2T02:00\nLUCKY WITHIN 30") == near_miss
+  expect send(edit state, "WAIT PRINT 2T02:00 SORT POST\nLUCKY WITHIN 30") == "OK 0"
+  expect send(edit state, "WAITS PRINT") == "OK 3\n2T02:00:01Z\n2T02:00 POST SORT\n1T00:00 SORT"
+}
+
+test "a chain needs the END of each run that's waited for, and a waiver won't do" {
+  var state = state_after("{night_without_sort}\nSTART SORT 2T01:35\n{chain}")
+  expect send(edit state, "LUCKY WITHIN 30") == near_miss
+  expect send(edit state, "WAIVE SORT 2T01:35\nLUCKY WITHIN 30") == near_miss
+  expect send(edit state, "END SORT 2T01:35 1 2T01:40\nLUCKY WITHIN 30") == "OK 0"
+}
+
+test "runs that overlapped are listed whatever was declared" {
+  late_night = night.replace("2T", "3T").replace("3T01:28", "3T02:01").replace("3T01:30", "3T02:05")
+  var state = state_after("{night}\n{late_night}")
+  race = "OK 1\nPRINT early first=POST then=PRINT"
+  closest = "margin=60s file=LEDGER read=3T02:02"
+  expect send(edit state, "LUCKY WITHIN 30") == "{race} count=2 {closest} slack=-300s"
+  expect send(edit state, "LUCKY") == "{race} count=1 {closest}"
+  expect send(edit state, "{chain}\nLUCKY WITHIN 30") == "{race} count=1 {closest} slack=-300s"
+  expect send(edit state, "LUCKY") == "{race} count=1 {closest}"
+}
+
+test "the next writer has to wait for the reader, and not just for its supplier" {
+  var state = state_after("""
+    {night}
+    START RESET 2T02:20
+    WRITE RESET 2T02:20 1 2T02:21 LEDGER
+    END RESET 2T02:20 2 2T02:22
+    {chain}
+    WAIT RESET 1T00:00 POST
+    """)
+  race = "PRINT overwritten first=PRINT then=RESET"
+  expect send(edit state, "LUCKY WITHIN 60")
+    == "OK 1\n{race} count=1 margin=1140s file=LEDGER read=2T02:02 slack=600s"
+  expect send(edit state, "WAIT RESET 1T00:00 PRINT\nLUCKY WITHIN 60") == "OK 0"
+}
+
+// How long after the last that was heard from the first report's run the second's started.
+fn model_slack(ordered: [Report], first: Report, then: Report) -> Duration {
+  last = ordered.last_where(it => it.run == first.run) else panic("it's one of them")
+  then.run.started - last.at
 }
 
 // Returns a finding for each race that a read from `since` on has won.
-fn model_races(ordered: [Report], since: Moment) -> List<Finding> {
+fn model_races(
+  ordered: [Report],
+  lists: [Declaration],
+  since: Moment,
+  window: Duration?,
+) -> List<Finding> {
   var found = List<Finding>()
   for done, read in ordered {
     :read(file) | :rename(file, _) = read.action else continue
@@ -105,7 +183,11 @@ fn model_races(ordered: [Report], since: Moment) -> List<Finding> {
     }
 
     for (kind, first, then) in pairs {
-      if read.at < since or not model_overlap(ordered, first, then) { continue }
+      if read.at < since or first.run == then.run { continue }
+      slack = model_slack(ordered, first, then)
+      is_near = window is some(most) and slack <= most
+      counts = slack < 0s or (is_near and not model.has_chain(ordered, lists, then.run, first.run))
+      if not counts { continue }
       found.push(Finding {
         reader: read.run.job,
         kind,
@@ -115,6 +197,7 @@ fn model_races(ordered: [Report], since: Moment) -> List<Finding> {
         margin: then.at - first.at,
         file,
         read_at: read.at,
+        slack,
       })
     }
   }
@@ -127,22 +210,29 @@ fn heading(found: Finding) -> Text { "{found.reader} {found.kind} {found.first} 
 test "the findings are the races in a replay, each counted, with its closest call" (
   plans: List<Plan>,
   lost: model.Losses,
+  lists: List<Declaration>,
   since: Hour,
+  hours: Hour,
   seed: u64,
   batch_size: model.BatchSize,
 ) {
   ordered = model.in_time_order(model.without(model.reports_of(plans), lost))
-  races = model_races(ordered, model.hour(since))
-  source = model.fixed(model.shuffled_state(ordered, seed), batch_size)
-  findings = lucky_reads(source, model.hour(since))
+  source = model.fixed(model.with_lists(model.shuffled_state(ordered, seed), lists), batch_size)
+  for window in [none, some(1h * hours)] {
+    races = model_races(ordered, lists, model.hour(since), window)
+    expect_summary(lucky_reads(source, model.hour(since), window), races)
+  }
+}
 
+fn expect_summary(findings: [Finding], races: [Finding]) {
   expect findings.map(heading).sorted() == Set.of(races.map(heading)).keys().sorted()
   expect findings.map(it => it.margin).is_sorted()
   for found in findings {
     alike = races.filter(it => heading(it) == heading(found))
     expect found.count == alike.size
-    expect alike.has(Finding { ..found, count: 1 })
-    expect alike.all(it => found.margin <= it.margin)
+    expect found.slack == alike.map(it => it.slack).min()
+    expect alike.min_by(it => (it.margin, it.file[..], it.read_at)) is some(closest)
+      and found == Finding { ..closest, count: found.count, slack: found.slack }
   }
 }
 

@@ -339,3 +339,35 @@ test "JOBS and UNUSED name the jobs whose latest list waits for a job" {
     expect send("office", "JOBS").lines()[1] == "{post_line} awaited_by=PRINT,SORT"
   })
 }
+
+test "a chain of waits clears a close call, outlasts a crash, and goes through a job's own runs" {
+  with_server(() => {
+    sign_in_reporter("job")
+    sign_in_office("before")
+    send_accepted("job", night_of("2026-03-02"))
+    send_accepted("before", "WAIT PRINT {march} SORT")
+    expect send("before", "LUCKY WITHIN 30") == """
+      OK 1
+      PRINT early first=POST then=PRINT count=1 margin=2040s file=LEDGER read=2026-03-02T02:02:00Z slack=1800s
+      """
+    send_accepted("before", "WAIT SORT {march} POST")
+    expect send("before", "LUCKY WITHIN 30") == "OK 0"
+
+    scenarios.kill()
+    start([])
+    sign_in_reporter("rerun")
+    sign_in_office("after")
+    expect send("after", "LUCKY WITHIN 30") == "OK 0"
+
+    earlier = "POST 2026-03-02T00:30:00Z"
+    send_accepted(
+      "rerun",
+      """
+        START {earlier}
+        WRITE {earlier} 1 2026-03-02T00:38:00Z LEDGER
+        END {earlier} 2 2026-03-02T00:40:00Z
+        """,
+    )
+    expect send("after", "LUCKY WITHIN 60") == "OK 0"
+  })
+}

@@ -151,3 +151,7 @@ pub fn waited_for(arrived: [Report], lists: [Declaration], run: RunId) -> Set<Ru
 
   found
 }
+
+pub fn has_chain(arrived: [Report], lists: [Declaration], from: RunId, to: RunId) -> Bool {
+  waited_for(arrived, lists, from).any(it => it == to or has_chain(arrived, lists, it, to))
+}

@@ -7,6 +7,8 @@ import ./state { WaitList }
 // How far a reporter's clock may be ahead of the server's.
 const max_clock_lead = 5m
 
+const max_window_minutes = 1_440
+
 pub type Request = report(Report) | query(Query) | command(Command)
 
 pub type Query =
@@ -16,7 +18,7 @@ pub type Query =
   | gaps
   | finals
   | waits(Job)
-  | lucky(since: Moment)
+  | lucky(since: Moment, window: Duration?)
   | jobs
   | unused
 
@@ -86,8 +88,11 @@ fn parse_query(words: [Str], now: Moment) -> Query {
     ["WAITS", job] => :waits(parse_job(job))
     ["JOBS"] => :jobs
     ["UNUSED"] => :unused
-    ["LUCKY"] => :lucky(Moment.epoch())
-    ["LUCKY", "SINCE", moment] => :lucky(parse_time(moment))
+    ["LUCKY"] => :lucky(Moment.epoch(), none)
+    ["LUCKY", "SINCE", moment] => :lucky(parse_time(moment), none)
+    ["LUCKY", "WITHIN", minutes] => :lucky(Moment.epoch(), parse_window(minutes))
+    ["LUCKY", "SINCE", moment, "WITHIN", minutes] =>
+      :lucky(parse_time(moment), parse_window(minutes))
     else => fail Rejection.args
   }
 }
@@ -129,6 +134,12 @@ fn parse_file(word: Str) -> File { File.of(word) else fail Rejection.bad }
 fn parse_pattern(word: Str) -> Pattern { Pattern.of(word) else fail Rejection.bad }
 fn parse_step(word: Str) -> Step { Step.of(parse_number(word)) else fail Rejection.bad }
 fn parse_number(word: Str) -> Int { word.parse_digits(10) else fail Rejection.bad }
+
+fn parse_window(word: Str) -> Duration {
+  minutes = parse_number(word)
+  if minutes > max_window_minutes { fail Rejection.bad }
+  1m * minutes
+}
 
 fn parse_time(word: Str) -> Moment {
   moment = time.parse(word) else fail Rejection.bad

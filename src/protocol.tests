@@ -48,3 +48,16 @@ test "a list's time is checked as a report's is" {
   expect parse("WAIT A {each("1969-12-31T23:59:59Z", "B")}", now) fails :bad
   expect parse("WAIT A 2100-01-01T00:00:00Z B C B", now) fails :bad
 }
+
+test "a window is 0 to 1,440 whole minutes, and comes after SINCE" {
+  now = parse_time(one_am)
+  expect parse("LUCKY WITHIN 0", now) == :query(:lucky(Moment.epoch(), 0s))
+  expect parse("LUCKY SINCE {one_am} WITHIN 1440", now) == :query(:lucky(now, 24h))
+  for minutes in ["1441", "-1", "1.5", "30m", "99999999999999999999"] {
+    expect parse("LUCKY WITHIN {minutes}", now) fails :bad
+  }
+
+  for rest in ["WITHIN", "WITHIN 1 2", "SINCE {one_am} WITHIN", "WITHIN 1 SINCE {one_am}"] {
+    expect parse("LUCKY {rest}", now) fails :args
+  }
+}

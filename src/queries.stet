@@ -28,7 +28,10 @@ pub fn answer(source: any History, policy: Policy, query: Query) -> Listing {
     :waits(job) => store.read_state(source.latest(), it => list_waits(it, job))
     :jobs => list_jobs(survey.survey(source, policy), read_waiters(source))
     :unused => list_unused(survey.survey(source, policy), read_waiters(source))
-    :lucky(since) => Listing { lines: luck.lucky_reads(source, since).map(it => finding_text(it)) }
+    :lucky(since, window) => {
+      findings = luck.lucky_reads(source, since, window)
+      Listing { lines: findings.map(it => finding_text(it, shows_slack: window is not none)) }
+    }
   }
 }
 
@@ -173,9 +176,11 @@ fn facts_text(facts: Facts, users: survey.Users, waiters: Waiters) -> Text {
   text
 }
 
-fn finding_text(found: luck.Finding) -> Text {
+fn finding_text(found: luck.Finding, shows_slack: Bool) -> Text {
   race = "{found.kind.name} first={found.first} then={found.then}"
   closest =
     "margin={found.margin.float_seconds()}s file={found.file} read={time_text(found.read_at)}"
-  "{found.reader} {race} count={found.count} {closest}"
+  var text = "{found.reader} {race} count={found.count} {closest}"
+  if shows_slack { text.add(" slack={found.slack.float_seconds()}s") }
+  text
 }

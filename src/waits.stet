@@ -1,4 +1,5 @@
 // Works out what follows from the scheduler's dependencies, as the office has declared them.
+import ./reach { Pair }
 import ./reports { Job, RunId }
 import ./runs { Run }
 import ./state { State }
@@ -23,6 +24,8 @@ pub fn waiters(state: State) -> Waiters {
 // This is worked out for each query and never saved, so a late report or list has nothing to
 // correct. A run is known by its position among all the runs, in the order that they started.
 pub type Waits { runs: List<RunId>, waited_for: List<List<Size>> }
+
+pub fn Waits.empty() -> Waits { Waits { runs: [], waited_for: [] } }
 
 pub fn Waits.new(state: State) -> Waits {
   var runs = List<RunId>(), ends = List<Moment?>()
@@ -67,4 +70,33 @@ fn end_of(state: State, id: RunId, run: Run) -> Moment? {
   } else {
     none
   }
+}
+
+// ## Chains
+
+// Returns, for each pair, whether a chain of waits leads from the second run back to the first, or
+// none if either run hadn't reported when these waits were worked out.
+pub fn Waits.are_in_order(self, pairs: [(RunId, RunId)]) -> List<Bool?> {
+  located = pairs.map(((first, then)) => @locate(first, then))
+  joined = reach.are_joined(@waited_for, located.filter_map(it => it))
+  var answers = List<Bool?>(), next = 0
+  for pair in located {
+    if pair is none {
+      answers.push(none)
+    } else {
+      answers.push(joined[next])
+      next += 1
+    }
+  }
+
+  answers
+}
+
+fn Waits.locate(self, first: RunId, then: RunId) -> Pair? {
+  Pair { first: try @position_of(first), then: try @position_of(then) }
+}
+
+fn Waits.position_of(self, run: RunId) -> Size? {
+  position = @runs.partition_point(it => it < run)
+  if position < @runs.size and @runs[position] == run { position } else { none }
 }
