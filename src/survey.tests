@@ -1,6 +1,7 @@
 import tasks
 import ./chains
 import ./examples
+import ./growing { BatchCount, Growing }
 import ./model { Contents, FileName, Hour, Plan }
 import ./queries
 import ./reports { Report }
@@ -162,37 +163,6 @@ test "each verdict agrees with a replay, through lost reports, waivers and silen
     expect chain == with_feeders(both_ways, Set.of(chain.keys()[..1]))
   }
 }
-
-// A history to which more reports are added partway through a survey. Each batch takes a second.
-data Growing { stages: List<(Moment, Frozen<State>)> }
-
-fn Growing.new(take first: State) -> Growing {
-  Growing { stages: [(Clock.now(), Frozen.of(first))] }
-}
-
-// Adds a stage, which begins this many batches after the last one.
-fn Growing.then(take self, batches: Int, take state: State) -> Growing {
-  (since, _) = @stages[@stages.size - 1]
-  Growing { stages: @stages + [(since + 1s * batches, Frozen.of(state))] }
-}
-
-fn Growing.then_sent(take self, batches: Int, lines: Str) -> Growing {
-  var state = copy @stages[@stages.size - 1].1.value
-  _ = examples.send(edit state, lines)
-  @then(batches, state)
-}
-
-Growing is History {
-  fn latest(self) -> Frozen<State> {
-    _ = tasks.sleep(1s)
-    now = Clock.now()
-    @stages[@stages.count(((since, _)) => since <= now) - 1].1
-  }
-
-  fn batch_size(self) -> Int { 2 }
-}
-
-type BatchCount = Int where 0 <= it <= 30
 
 test "reports that arrive during a survey don't make a needed or a new job unused" (
   plans: List<Plan>,
