@@ -34,16 +34,22 @@ pub data Finding {
 // Returns the findings about reads from `since` on, with the closest call first. With no `window`,
 // only the races of runs that overlapped count.
 pub fn lucky_reads(source: any History, since: Moment, window: Duration? = none) -> List<Finding> {
-  var findings = Findings {}
+  var findings = Findings {}, too_new = List<NearMiss>()
   waits = if window is none { Frozen.of(Waits.empty()) } else { read_waits(source) }
   history.in_batches<Races, FileKey>(
     source,
     (state, after, limit) => races_after(state, after, limit, since, window),
     races => {
       for found in races.overlapping { findings.add(found) }
-      findings.add_unordered(races.near, waits)
+      too_new.append(findings.add_unordered(races.near, waits))
     },
   )
+
+  // Without this, every job that reported during the walk would seem to have waited for nothing.
+  if not too_new.is_empty() {
+    left = findings.add_unordered(too_new, read_waits(source))
+    if not left.is_empty() { panic("a run is never removed") }
+  }
 
   findings.in_order()
 }
@@ -142,10 +148,18 @@ fn Findings.add(edit self, found: Finding) {
   @by_jobs[key] = if @by_jobs.get(key) is some(earlier) { merged(earlier, found) } else { found }
 }
 
-fn Findings.add_unordered(edit self, near: [NearMiss], waits: Waits) {
+// Returns those that can't be judged, because one of their runs is newer than `waits`.
+fn Findings.add_unordered(edit self, near: [NearMiss], waits: Waits) -> List<NearMiss> {
+  var too_new = List<NearMiss>()
   for i, is_in_order in waits.are_in_order(near.map(it => it.runs)) {
-    if is_in_order != true { @add(near[i].finding) }
+    match is_in_order {
+      some(true) => {}
+      some(false) => @add(near[i].finding)
+      none => too_new.push(near[i])
+    }
   }
+
+  too_new
 }
 
 fn Findings.in_order(self) -> List<Finding> {

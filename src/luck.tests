@@ -1,6 +1,8 @@
+import random
 import ./examples { send, state_after }
+import ./growing { Growing }
 import ./model { Declaration, Hour, Plan }
-import ./reports { Report }
+import ./reports { Report, RunId }
 
 test "a reader that didn't wait for its supplier is lucky, and one that waited isn't" {
   var state = state_after("""
@@ -152,6 +154,18 @@ test "the next writer has to wait for the reader, and not just for its supplier"
   expect send(edit state, "WAIT RESET 1T00:00 PRINT\nLUCKY WITHIN 60") == "OK 0"
 }
 
+test "a night that's reported while LUCKY runs is only listed if its chain is broken" {
+  has_sort = each(true, false)
+  next_night = (if has_sort { night } else { night_without_sort }).replace("2T", "3T")
+  earlier_reads = "READ LOAD 1T01:00 1 1T01:01 A\nREAD LOAD 1T01:00 2 1T01:01 B"
+  batches = each(0..6)
+  source = Growing(state_after("{earlier_reads}\n{night}\n{chain}")).then_sent(batches, next_night)
+  found = lucky_reads(source, Moment.epoch(), 30m).map(it => "{heading(it)} {it.count}")
+
+  // The history is read for the waits, for two batches, and a fourth time to see if there are more.
+  expect found == if not has_sort and batches <= 4 { ["PRINT early POST PRINT 1"] } else { [] }
+}
+
 // How long after the last that was heard from the first report's run the second's started.
 fn model_slack(ordered: [Report], first: Report, then: Report) -> Duration {
   last = ordered.last_where(it => it.run == first.run) else panic("it's one of them")
@@ -281,4 +295,71 @@ test "of two runs that overlap, one is listed if waiting either way would change
       expect findings.any(it => it.reader == read.run.job)
     }
   }
+}
+
+// ## Nights that a scheduler could have run
+
+// A run that starts `delay` hours after the last of all the earlier runs has ended, and takes one.
+data Turn { job: model.JobName, delay: Delay, verbs: List<model.Verb> }
+
+type Delay = Int where 0 <= it <= 1
+type Turns = List<Turn> where it.size <= 10
+
+// These runs never overlap, so the lists decide every race, and most waits are borne out.
+fn reports_in_turn(turns: [Turn]) -> List<Report> {
+  var all = List<Report>(), free_at = Moment.epoch()
+  for turn in turns {
+    run = RunId { started: free_at + 1h * turn.delay, job: turn.job.name }
+    plan = Plan { job: turn.job, start: 0, steps: turn.verbs.map(it => (0, it)), last_pause: 1 }
+    for report in model.reports_of([plan]) {
+      all.push(Report { ..report, run, at: run.started + (report.at - Moment.epoch()) })
+    }
+
+    free_at = run.started + 1h
+  }
+
+  all
+}
+
+test "on nights with no overlap, the findings are a replay's, however reports and lists arrive" (
+  turns: Turns,
+  lost: model.Losses,
+  lists: List<Declaration>,
+  hours: Hour,
+  seed: u64,
+  batch_size: model.BatchSize,
+) {
+  ordered = model.without(reports_in_turn(turns), lost)
+  var rng = random.new(seed), arriving = model.standing(lists), state = State.new()
+  rng.shuffle(edit arriving)
+  var reports_left = copy ordered
+  rng.shuffle(edit reports_left)
+  for list in arriving {
+    for report in reports_left.split_off(rng.below(reports_left.size + 1)) { state.record(report) }
+    state = model.with_lists(state, [list])
+  }
+
+  for report in reports_left { state.record(report) }
+
+  findings = lucky_reads(model.fixed(state, batch_size), Moment.epoch(), 1h * hours)
+  expect_summary(findings, model_races(ordered, lists, Moment.epoch(), 1h * hours))
+
+  in_order = model.with_lists(model.shuffled_state(ordered, 0), lists)
+  expect findings == lucky_reads(model.fixed(in_order, 50), Moment.epoch(), 1h * hours)
+}
+
+// Unlike the replay, this doesn't say which run waited for which.
+test "waiting for every job clears every race, and leaving one job out clears none that it led" (
+  turns: Turns,
+  loner: model.JobName,
+) {
+  state = model.shuffled_state(reports_in_turn(turns), 0)
+  all = Set.of(model.JobName.all)
+  findings_when = [Set<model.JobName>(), all, all.filter(it => it != loner)].map(others => {
+    lists = model.JobName.all.map(job => Declaration { job, from: 0, others })
+    lucky_reads(model.fixed(model.with_lists(copy state, lists)), Moment.epoch(), 24h)
+  })
+
+  expect findings_when[1] == []
+  expect findings_when[2] == findings_when[0].filter(it => it.first == loner.name)
 }
