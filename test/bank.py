@@ -3,66 +3,15 @@
 
 Each chain has four jobs. Every tenth chain leads nowhere, and every seventh has a race.
 """
-import os
-import random
-import socket
-import subprocess
 import sys
 import time
 from concurrent.futures import ThreadPoolExecutor
 
+sys.dont_write_bytecode = True
+from driver import DAY, FIRST_NIGHT, Client, run, send_reports, start_server, timestamp
+
 CHAINS, NIGHTS = map(int, sys.argv[1:] or [50, 40])
-PORT = int(os.environ["PORT"])
-TOKENS = {"reporter": "reporter-0123456789abcdef", "office": "office-0123456789abcdef"}
-FIRST_NIGHT = 1_577_840_400  # 2020-01-01T01:00:00Z
-DAY = 86_400
 KINDS = ["POST", "SWAP", "SORT", "PRINT"]
-
-
-def start_server():
-    server = subprocess.Popen(
-        [os.environ["PROGRAM"], "--listen", f"127.0.0.1:{PORT}", "--cycle-days", str(NIGHTS - 1)],
-        env=os.environ
-        | {"REPORTER_TOKENS": f"z:{TOKENS['reporter']}", "OFFICE_TOKENS": f"o:{TOKENS['office']}"},
-        stdout=subprocess.PIPE,
-    )
-    assert server.stdout.readline().startswith(b"listening"), "the server didn't start"
-    return server
-
-
-class Client:
-    def __init__(self, role):
-        self.socket = socket.create_connection(("127.0.0.1", PORT), timeout=600)
-        self.replies = self.socket.makefile()
-        self.command(f"AUTH {role} {TOKENS[role]}")
-
-    def command(self, *lines):
-        self.socket.sendall("".join(f"{line}\n" for line in lines).encode())
-        for line in lines:
-            reply = self.replies.readline()
-            assert reply == "OK\n", f"{line} gave {reply!r}"
-
-    def query(self, line):
-        began = time.monotonic()
-        self.socket.sendall(f"{line}\n".encode())
-        heading = self.replies.readline().strip()
-        assert heading.startswith("OK "), f"{line} gave {heading!r}"
-        rows = [self.replies.readline().split() for _ in range(int(heading.split()[1]))]
-        print(f"{line[:40]}: {heading} in {time.monotonic() - began:.2f} s")
-        return heading, rows
-
-
-def timestamp(seconds):
-    return time.strftime("%Y-%m-%dT%H:%M:%SZ", time.gmtime(seconds))
-
-
-def run(job, started, actions):
-    """Returns the reports of a run that takes a second for each step."""
-    lines = [f"START {job} {timestamp(started)}"]
-    for step, (verb, *files) in enumerate(actions + [("END",)], 1):
-        at = timestamp(started + step)
-        lines.append(" ".join([verb, job, timestamp(started), str(step), at, *files]))
-    return lines
 
 
 def night_of(c, night):
@@ -77,19 +26,6 @@ def night_of(c, night):
         + run(f"SORT{c}", t + 120, sort)
         + run(f"PRINT{c}", t + (121 if c % 7 == 0 else 180), render)
     )
-
-
-def send_reports(lines, connections=4):
-    """Sends the lines in a random order, over several connections at once."""
-    random.Random(1).shuffle(lines)
-
-    def send(share):
-        client = Client("reporter")
-        for at in range(0, len(share), 1000):
-            client.command(*share[at : at + 1000])
-
-    with ThreadPoolExecutor(connections) as pool:
-        list(pool.map(send, [lines[i::connections] for i in range(connections)]))
 
 
 def load_bank():
@@ -178,14 +114,14 @@ def check_extremes(office):
 
 
 def main():
-    server = start_server()
+    server = start_server(NIGHTS - 1)
     try:
         load_bank()
         Client("office").command("FINAL REPORT.*")
         server.kill()
         server.wait()
 
-        server = start_server()
+        server = start_server(NIGHTS - 1)
         office = Client("office")
         check_findings(office)
         check_survey_while_reports_arrive(office)
