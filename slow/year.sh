@@ -1,9 +1,11 @@
 #!/bin/bash
-# Runs a year of 2,000 nightly jobs through the built server: slow/year.sh PROGRAM
+# Runs a year of 2,000 nightly jobs through the built server, for two banks: slow/year.sh PROGRAM
 set -e
 program=$(realpath "$1")
-bank=$(realpath "$(dirname "$0")/../test/bank.py")
+scripts=$(realpath "$(dirname "$0")/../test")
 folder=$(mktemp -d)
 trap 'rm -rf "$folder"' EXIT
-cd "$folder"
-PROGRAM=$program PORT=${PORT:-7407} "$bank" 500 367
+mkdir "$folder/bank" "$folder/chains"
+export PROGRAM=$program PORT=${PORT:-7407}
+(cd "$folder/bank" && "$scripts/bank.py" 500 367)
+(cd "$folder/chains" && "$scripts/chains.py" 40 365)
