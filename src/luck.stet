@@ -34,34 +34,53 @@ pub data Finding {
 // Returns the findings about reads from `since` on, with the closest call first. With no `window`,
 // only the races of runs that overlapped count.
 pub fn lucky_reads(source: any History, since: Moment, window: Duration? = none) -> List<Finding> {
-  var findings = Findings {}, too_new = List<NearMiss>()
-  waits = if window is none { Frozen.of(Waits.empty()) } else { read_waits(source) }
+  waits = if window is none {
+    Frozen.of(Waits.empty())
+  } else {
+    store.read_state(source.latest(), state => Frozen.of(Waits(state)))
+  }
+
+  var findings = Findings {}, too_new = Races {}
   history.in_batches<Races, FileKey>(
     source,
-    (state, after, limit) => races_after(state, after, limit, since, window),
+    (state, after, limit) => {
+      Batch { found, last_key } = take races_after(state, after, limit, since, window)
+      Batch { found: found.judged_by(waits), last_key }
+    },
     races => {
-      for found in races.overlapping { findings.add(found) }
-      too_new.append(findings.add_unordered(races.near, waits))
+      for found in races.counted { findings.add(found) }
+      too_new.near.extend(races.near)
     },
   )
 
   // Without this, every job that reported during the walk would seem to have waited for nothing.
-  if not too_new.is_empty() {
-    left = findings.add_unordered(too_new, read_waits(source))
-    if not left.is_empty() { panic("a run is never removed") }
+  if not too_new.near.is_empty() {
+    races = store.read_state(source.latest(), state => too_new.judged_by(Waits(state)))
+    if not races.near.is_empty() { panic("a run is never removed") }
+    for found in races.counted { findings.add(found) }
   }
 
   findings.in_order()
 }
 
-fn read_waits(source: any History) -> Frozen<Waits> {
-  store.read_state(source.latest(), state => Frozen.of(Waits(state)))
-}
-
-// The races that count whatever was declared, and those that count unless a chain of waits puts
-// their runs in order. Each is a finding of its own.
-data Races { overlapping: List<Finding> = [], near: List<NearMiss> = [] }
+// The races that count, and those that will unless a chain of waits puts their runs in order. Each
+// is a finding of its own.
+data Races { counted: List<Finding> = [], near: List<NearMiss> = [] }
 data NearMiss { finding: Finding, runs: (RunId, RunId) }
+
+// Counts or drops each near miss, unless one of its runs is too new for `waits` to know.
+fn Races.judged_by(take self, waits: Waits) -> Races {
+  var judged = Races { counted: take @counted }
+  for i, is_in_order in waits.are_in_order(@near.map(it => it.runs)) {
+    match is_in_order {
+      some(true) => {}
+      some(false) => judged.counted.push(@near[i].finding)
+      none => judged.near.push(@near[i])
+    }
+  }
+
+  judged
+}
 
 fn races_after(
   state: State,
@@ -78,7 +97,7 @@ fn races_after(
       if race.first.run == race.then.run { continue }
       slack = race.then.run.started - state.run_of(race.first).last_seen
       if slack < 0s {
-        found.overlapping.push(finding_of(link, race, slack))
+        found.counted.push(finding_of(link, race, slack))
       } else if window is some(most) and slack <= most {
         runs = (race.first.run, race.then.run)
         found.near.push(NearMiss { finding: finding_of(link, race, slack), runs })
@@ -146,20 +165,6 @@ data Findings { by_jobs: Map<(Job, Kind, Job, Job), Finding> = Map() }
 fn Findings.add(edit self, found: Finding) {
   key = (found.reader, found.kind, found.first, found.then)
   @by_jobs[key] = if @by_jobs.get(key) is some(earlier) { merged(earlier, found) } else { found }
-}
-
-// Returns those that can't be judged, because one of their runs is newer than `waits`.
-fn Findings.add_unordered(edit self, near: [NearMiss], waits: Waits) -> List<NearMiss> {
-  var too_new = List<NearMiss>()
-  for i, is_in_order in waits.are_in_order(near.map(it => it.runs)) {
-    match is_in_order {
-      some(true) => {}
-      some(false) => @add(near[i].finding)
-      none => too_new.push(near[i])
-    }
-  }
-
-  too_new
 }
 
 fn Findings.in_order(self) -> List<Finding> {
