@@ -77,6 +77,7 @@ pub fn State.record(edit self, report: Report) {
   claim if earlier is not none { identical(self, old self) }
   claim if succeeds { @has_report(report) }
   claim @events.differs_only_at(old @events, key) and identical(@finals, old @finals)
+  claim identical(@wait_lists, old @wait_lists)
   claim if earlier is none {
     every file: File, stamp: Stamp {
       action: Action? = if stamp == report.stamp() { report.action } else { none }
@@ -177,5 +178,8 @@ pub fn State.withdraw_final(edit self, pattern: Pattern) {
 }
 
 pub fn State.declare_waits(edit self, job: Job, from: Moment, take list: WaitList) {
+  claim @wait_lists.row((job, from)) == old list
+  claim @wait_lists.differs_only_at(old @wait_lists, (job, from))
+
   @wait_lists.put((job, from), list)
 }

@@ -38,6 +38,7 @@ pub fn handle_connection(
   claim before State.record(_, _) { access.sign_in returned some(:reporter) }
   claim before serve_office(_, _) { access.sign_in returned some(:office) }
   claim before State.waive(_, _) { access.sign_in returned some(:office) }
+  claim before State.declare_waits(_, _, _, _) { access.sign_in returned some(:office) }
   claim never uses saved_state.Store except [serve_office, save_reports]
 
   connection.mark_idle()  // A shutdown doesn't wait for a connection that is between requests.
@@ -96,9 +97,10 @@ fn save_each(edit state: State, lines: [List<u8>], now: Moment) -> List<Reply> {
     if result[i] is :done { is_saved(state, lines[i], now) }
   }
 
-  // A reporter is told nothing but OK or why not, and can't change what's final.
+  // A reporter is told nothing but OK or why not, and can't change what's final or any list.
   claim every reply in result { reply is :done | :rejected(_) }
   claim identical(state.finals, old state.finals)
+  claim identical(state.wait_lists, old state.wait_lists)
 
   claim state.keeps_reports_of(old state)
   claim if (old state).is_valid() { state.is_valid() }
