@@ -6,7 +6,7 @@ import ./history { Batch, History }
 import ./links { Link }
 import ./reports { File, Job, RunId, Stamp }
 import ./state { FileKey, State }
-import ./waits { Waits }
+import ./waits { has_chain, Waits }
 
 pub type Kind =
   | early        // The reader didn't wait for its supplier, which last changed the file.
@@ -34,8 +34,8 @@ pub data Finding {
 // Returns the findings about reads from `since` on, with the closest call first. With no `window`,
 // only the races of runs that overlapped count.
 pub fn lucky_reads(source: any History, since: Moment, window: Duration? = none) -> List<Finding> {
-  waits = if window is none {
-    Frozen.of(Waits.empty())
+  waits: Frozen<Waits>? = if window is none {
+    none
   } else {
     store.read_state(source.latest(), state => Frozen.of(Waits(state)))
   }
@@ -45,7 +45,7 @@ pub fn lucky_reads(source: any History, since: Moment, window: Duration? = none)
     source,
     (state, after, limit) => {
       Batch { found, last_key } = take races_after(state, after, limit, since, window)
-      Batch { found: found.judged_by(waits), last_key }
+      Batch { found: if waits is some(known) { found.judged_by(known) } else { found }, last_key }
     },
     races => {
       for found in races.counted { findings.add(found) }
@@ -70,6 +70,15 @@ data NearMiss { finding: Finding, runs: (RunId, RunId) }
 
 // Counts or drops each near miss, unless one of its runs is too new for `waits` to know.
 fn Races.judged_by(take self, waits: Waits) -> Races {
+  claim every found in old @counted { result.counted.has(found) }
+  claim every it in old @near {
+    if waits.state.is_valid() {
+      result.counted.has(it.finding)
+        or result.near.has(it)
+        or has_chain(waits.state, it.runs.1, it.runs.0)
+    }
+  }
+
   var judged = Races { counted: take @counted }
   for i, is_in_order in waits.are_in_order(@near.map(it => it.runs)) {
     match is_in_order {
