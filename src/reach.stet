@@ -20,6 +20,7 @@ pub spec fn waits_go_back(waited_for: [List<Size>]) -> Bool {
   }
 }
 
+// Returns, for each pair, whether its `then` leads back to its `first`.
 pub fn are_joined(waited_for: [List<Size>], pairs: [Pair]) -> List<Bool> {
   proved require waits_go_back(waited_for)
   claim result.size == pairs.size
@@ -31,10 +32,6 @@ pub fn are_joined(waited_for: [List<Size>], pairs: [Pair]) -> List<Bool> {
   order = List.filled_by(pairs.size, i => i).sorted_by(i => pairs[i].first)
   var done = 0
   while done < order.size {
-    invariant every k in 0..done {
-      answers[order[k]] == leads_back(waited_for, pairs[order[k]].then, pairs[order[k]].first)
-    }
-
     group = order[done..].first_items(64)
     joined = sweep(waited_for, group.map(i => pairs[i]))
     for bit, i in group {

@@ -1,7 +1,8 @@
 // What it means for one run to have waited for another. Only proofs use this.
 part of waits
 
-// Whether a chain of waits, each borne out by the reports, leads from `then` back to `first`.
+// Whether a chain of waits, each borne out by the reports, leads from `then` back to `first`. It's
+// empty if they're one run.
 pub spec fn has_chain(state: State, then: RunId, first: RunId) -> Bool {
   any chain: Chain { is_chain(state, then, first, chain) }
 }
@@ -74,13 +75,6 @@ spec fn are_latest(runs: [RunId], passed: Int, latest: Map<Job, Size>) -> Bool {
       and runs[position].job == job
       and every later in position + 1..passed { runs[later].job != job }
   }
-}
-
-proof fn latest_is_last_before(state: State, runs: [RunId], passed: Int, at: Int, moment: Moment) {
-  require lists_runs(state, runs), 0 <= at < passed < runs.size
-  require runs[passed - 1].started < moment <= runs[passed].started
-  require every later in at + 1..passed { runs[later].job != runs[at].job }
-  claim is_last_before(state, runs[at], moment)
 }
 
 // Whether each of these waits, by position among `runs`, is one that the State bears out.

@@ -48,10 +48,11 @@ pub fn Waits.new(state: State) -> Waits {
       or runs[passed - 1].started < runs[position].started
     invariant are_latest(runs, passed, latest)
     invariant reach.waits_go_back(waited_for)
+
+    // The prover can find this for itself, but it's what the loop is for.
     invariant if state.is_valid() { are_borne_out(state, runs, waited_for) }
 
     while runs[passed].started < run.started {
-      invariant passed <= position
       invariant passed == 0 or runs[passed - 1].started < run.started
       invariant are_latest(runs, passed, latest)
 
@@ -66,7 +67,6 @@ pub fn Waits.new(state: State) -> Waits {
       }
 
       other = latest.get(job) else continue
-      proof latest_is_last_before(state, runs, passed, other, run.started)
       if ends[other] is some(end) and end <= run.started { earlier.push(other) }
     }
 
@@ -154,10 +154,6 @@ pub fn Waits.are_in_order(self, pairs: [(RunId, RunId)]) -> List<Bool?> {
 
   var answers = List<Bool?>.filled(pairs.size, none)
   for k, is_joined in reach.are_joined(@waited_for, located) {
-    invariant every i in 0..pairs.size {
-      if @state.is_valid() and answers[i] == true { has_chain(@state, pairs[i].1, pairs[i].0) }
-    }
-
     proof if @state.is_valid() and is_joined {
       chain_is_borne_out(@state, @runs, @waited_for, located[k].then, located[k].first)
     }
