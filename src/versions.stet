@@ -131,6 +131,17 @@ pub fn change_before(state: State, file: File, stamp: Stamp) -> (Stamp, Change)?
   }
 
   var earlier = state.changes.all().under(file).before((file, stamp)).reversed()
+  prove every key: FileKey {
+    if bounds_keep_order() {
+      earlier.rows_left().has(key)
+        == (state.changes.row(key) is not none and key.0 == file and key.1 < stamp)
+    }
+  }
+
   latest = try earlier.next()
+  prove if bounds_keep_order() {
+    is_last_change(state, file, stamp, (latest.key().1, latest.value()))
+  }
+
   (latest.key().1, latest.value())
 }
