@@ -60,7 +60,7 @@ Reports may come in any order, on any connection, without waiting for replies, b
 | `GAPS` | The runs with missing reports, oldest first. They hold up UNUSED, so look here if it stays empty |
 | `WAIVE job started` | Accepts that a run's missing reports will never come |
 
-In LUCKY, the read got its version only because job `first` touched the file before job `then`, though their runs overlapped. In `early` those are the supplier and the reader, in `overwritten` the reader and the next writer, and in `contested` two writers. A rename counts as a read of its old name, and as a write of both names.
+In LUCKY, the read got its version only because job `first` touched the file before job `then`, though their runs overlapped or, with WITHIN, nearly did. In `early` those are the supplier and the reader, in `overwritten` the reader and the next writer, and in `contested` two writers. A rename counts as a read of its old name, and as a write of both names.
 
 A race's slack is the start of the `then` run minus the end of the `first`. With WITHIN, a race also counts if its slack is at most that many minutes, unless a chain of waits leads from the `then` run back to the `first`. Each line then ends with `slack=`, the least among its races. A run waits for the last run of its own job, and of each job on its list, but only if the reports show that it had ended. NOTES.md has the exact rule.
 
@@ -88,18 +88,27 @@ The numbers are those of the rules in NOTES.md. The proofs take the store's word
 
 **Ancestries (rule 5).** Unless it's marked as cut, an ancestry has every read that the writer's run made at an earlier time or step, and so on back, each with the right version. A writer with missing reports is marked `incomplete`. Only tested: that it has nothing more, the depths, and printing the lines and `more`.
 
-**Access (rule 6).** A query or a decision is only carried out after a sign-in as the office, and a report only after one as a reporter. A role is only given once a token has been accepted from that role's list. A reporter can't change the final outputs, and whether its line is accepted depends on nothing saved but the report at that same step. Checking the token itself is only tested.
+**Close calls (rule 7).**
+- Of the races that were found within the window, one is only dropped if a chain of waits leads from its `then` run back to its `first`. Each wait in that chain is on the latest earlier run of the waiting run's own job, or of a job on the list that it followed. That run's END had arrived, and none of its reports was dated after the other's start. That's as of one moment while LUCKY ran.
+- Only tested: finding the races and their slack, that every such chain does clear its race, coming back to the runs that report meanwhile, grouping and printing.
+
+**Lists (rule 9).** The change that's saved for a WAIT has that list, and leaves every other as it was. No report or other decision changes a list. No change removes one, and that's also checked on every write. Only tested: parsing the line, WAITS, `awaited_by`, and that a list outlasts a crash or a power failure.
+
+**Access (rules 6 and 9).** A query, a decision or a WAIT is only carried out after a sign-in as the office, and a report only after one as a reporter. A role is only given once a token has been accepted from that role's list. A reporter can't change the final outputs, and whether its line is accepted depends on nothing saved but the report at that same step. Checking the token itself is only tested.
 
 ## What's tested
-LUCKY is only tested. It, the links, the ancestries, the verdicts and the chains are compared with a plain replay, on generated histories that arrive shuffled and repeated, and whose times needn't rise with their steps. Those for LUCKY and the verdicts also lose reports, and those for the verdicts have waivers and silences. Of two runs that overlap, LUCKY has to list one whose input depends on which goes first. Simulations try crashes, power failures, a full disk and racing reporters. test/bank.py runs the built server through a kill, a backfill and the largest sizes.
+Apart from dropping a close call, LUCKY is only tested, and so is rule 8. It, the waits, the links, the ancestries, the verdicts and the chains are compared with a plain replay, on generated histories that arrive shuffled and repeated, and whose times needn't rise with their steps. Those for LUCKY and the verdicts also lose reports. Those for LUCKY have lists that arrive among the reports, and those for the verdicts have waivers and silences. Of two runs that overlap, LUCKY has to list one whose input depends on which goes first. Simulations try crashes, power failures, a full disk and racing reporters. test/bank.py runs the built server through a kill, a backfill and the largest sizes, and test/chains.py through chains of waits 50 deep.
 
 ## Size
 Reports are kept on disk forever. slow/year.sh loads a year of 2,000 nightly jobs, which is 3.5 million reports. On four cores that took about 160 s, with 300 MB of disk and 130 MB of memory, and an ancestry took 60 ms. UNUSED, JOBS and LUCKY read the whole history, which took about 15 s. Reports go on being saved meanwhile.
+
+It then loads a year of 2,000 jobs with three names on each list, in chains 50 deep. There `LUCKY WITHIN 120` took 14 to 24 s and 220 MB, and no report waited for more than 0.1 s. Lists are kept in memory.
 
 ## The code
 - **main**, **access**, **talk** and **protocol** start the server, sign clients in and read their lines.
 - **reports**, **runs** and **state** are what's saved, and **commands** makes the office's changes.
 - **versions** finds what one read got, and **ancestry** follows that back. **links** walks all the reads, for **luck** and **survey**.
 - **survey** gathers each job's facts with **finals** and **watch**, **verdicts** judges them, and **chains** groups the unused.
+- **waits** works out which run waited for which, and **reach** follows the chains, for **luck**.
 - **history** reads the store in batches, and **queries** and **wording** write the replies.
-- **replay**, **agreement** and **feeding** define what the claims mean, and **key_order** has what they assume of the tables' keys. Only proofs use them.
+- **replay**, **agreement**, **feeding** and **waiting** define what the claims mean, and **key_order** has what they assume of the tables' keys. Only proofs use them.
