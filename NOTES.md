@@ -1,7 +1,12 @@
 # Notes
 
 ## Open questions
-None. The owner has decided the earlier ones, and the answers are at the end.
+- Should BRIEF say when a run that it doesn't follow read something that the followed run didn't? If
+  POST read a conversion file on its first night only, that file and its writer aren't in a brief
+  ancestry, and there's no `more`. Noticing would take a walk of the full ancestry, and a rule for
+  when two dated names count as the same file.
+
+The owner has decided the earlier ones, and the answers are at the end.
 
 ## Rules that must always hold
 1. A read is linked to the version that existed when it happened, whatever order the reports arrive
@@ -10,12 +15,15 @@ None. The owner has decided the earlier ones, and the answers are at the end.
 3. A job that hasn't been watched for a full business cycle is never called unused, and nor is a job
    that feeds it.
 4. A report that got `OK` is never lost or changed.
-5. An ancestry leaves out none of a file's reported sources without saying so.
+5. An ancestry leaves out none of a file's reported sources without saying so. Asking for BRIEF
+   gives up only what lies behind a listed writer whose job is followed through another run.
 6. Only the office can read the findings, or change what counts as a final output.
 7. A race within the window is left out only if a chain of waits, each borne out by the reports, puts
    its two runs in order.
 8. The same reports and lists give the same findings, whatever order they arrived in.
 9. Only the office can declare or see waits, and a list that got `OK` stays until it's replaced.
+10. Each read in a brief ancestry is one that the full ancestry has, with the same version. The same
+    reports give the same brief ancestry, whatever order they arrived in.
 
 ## Other rules
 - Reports are ordered by their own times. In a tie, the run that started first comes first, then the
@@ -29,6 +37,9 @@ None. The owner has decided the earlier ones, and the answers are at the end.
   `outside`.
 - A run's times needn't rise with its steps. In an ancestry, a write depends on what its run read at
   an earlier time or at an earlier step.
+- BRIEF chooses each job's run among the writers in the brief list itself, including the one at depth
+  0. A rename doesn't make a run a writer, and a run with missing reports is chosen like any other.
+- The word BRIEF straight after ANCESTRY, AT or DEPTH is taken as the file, the time or the depth.
 - A verdict takes a job as a whole. If any of its output is needed, so are the writer and renamers
   of everything that it has ever read. What it only renames isn't needed for that reason, but isn't
   called unused while the renamer is unwatched, or feeds a job that is.
