@@ -2,7 +2,7 @@
 // then, and on nothing that it read later.
 import ./key_order { is_sound }
 import ./replay { held_before }
-import ./reports { File, RunId, Stamp, Step }
+import ./reports { File, Job, RunId, Stamp, Step }
 import ./state { State }
 import ./versions { Tracer, Version }
 
@@ -12,17 +12,31 @@ pub data Input { depth: Int, file: File, read: Stamp, version: Version }
 // Each input once, nearest first, and whether a limit left some out.
 pub data Ancestry { inputs: List<Input>, is_cut: Bool }
 
-pub fn trace_sources(state: State, version: Version, max_depth: Int?, max_size: Size) -> Ancestry {
+// A brief ancestry follows back only one run of each job.
+pub type Detail = full | brief
+
+pub fn trace_sources(
+  state: State,
+  version: Version,
+  detail: Detail,
+  max_depth: Int?,
+  max_size: Size,
+) -> Ancestry {
   claim result.inputs.size <= max_size
   claim every it in result.inputs { is_right(state, it) }
 
   // Unless it says that it was cut, it has what went into the version, and into each of those.
-  claim result.is_cut or is_closed(state, version, result.inputs)
+  claim if detail is :full { result.is_cut or is_closed(state, version, result.inputs) }
   claim if result.is_cut and max_depth is none { result.inputs.size == max_size }
 
   // The list is also the queue of writes to trace, and `done` counts those taken from it.
   var inputs = List<Input>(), tracer = Tracer(state), backlogs = Map<RunId, Backlog>()
   var current = version.write, depth = 1, done: Size = 0
+
+  // Each depth is listed in full before it's traced, so a job's choice is final when it's used.
+  var choices = Choices()
+  if detail is :brief { consider_writer(edit choices, version, 0) }
+
   loop {
     invariant identical(tracer.state, state) and done <= inputs.size <= max_size
     invariant every it in inputs { is_right(state, it) }
@@ -35,7 +49,7 @@ pub fn trace_sources(state: State, version: Version, max_depth: Int?, max_size: 
     invariant done == 0 or has_inputs_of(state, version.write, inputs)
     invariant every i in 0..done - 1 { has_inputs_of(state, inputs[i].version.write, inputs) }
 
-    if current is some(write) {
+    if current is some(write) and (detail is :full or is_chosen(choices, write.run)) {
       spec before = inputs
       reads = take_inputs(edit backlogs, state, write)
       for i, found in reads {
@@ -50,7 +64,9 @@ pub fn trace_sources(state: State, version: Version, max_depth: Int?, max_size: 
 
         read = Stamp { at: found.at, run: write.run, step: found.step }
         file = file_read_at(state, read)
-        inputs.push(Input { depth, file, read, version: tracer.version_before(file, read) })
+        input = Input { depth, file, read, version: tracer.version_before(file, read) }
+        if detail is :brief { consider_writer(edit choices, input.version, depth) }
+        inputs.push(input)
       }
     }
 
@@ -60,6 +76,26 @@ pub fn trace_sources(state: State, version: Version, max_depth: Int?, max_size: 
     done += 1
   }
 }
+
+// ## Choosing a run of each job
+
+// A run that wrote a listed version, and the depth at which that's listed.
+data Writer { run: RunId, depth: Int }
+
+type Choices = Map<Job, Writer>
+
+fn Writer.outranks(self, other: Writer) -> Bool {
+  @depth < other.depth or (@depth == other.depth and @run.started > other.run.started)
+}
+
+fn consider_writer(edit choices: Choices, version: Version, depth: Int) {
+  write = version.write else return
+  writer = Writer { run: write.run, depth }
+  edit chosen = choices.get_or_insert(write.run.job, writer)
+  if writer.outranks(chosen) { chosen = writer }
+}
+
+fn is_chosen(choices: Choices, run: RunId) -> Bool { choices.get(run.job)?.run == run }
 
 // ## What's claimed
 
