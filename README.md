@@ -49,7 +49,7 @@ Reports may come in any order, on any connection, without waiting for replies, b
 |-|-|
 | `FINAL name`, `UNFINAL name` | Declares or withdraws a final output. `REPORT.*` covers every name that starts with `REPORT.` |
 | `FINALS` | The final outputs. `unseen` marks one that no job has delivered, which may be mistyped |
-| `ANCESTRY file [AT time] [DEPTH n]` | The file's version, and each read that went into it, by depth. `incomplete` marks a writer with missing reports |
+| `ANCESTRY file [AT time] [DEPTH n] [BRIEF]` | The file's version, and each read that went into it, by depth. `incomplete` marks a writer with missing reports. BRIEF follows back only one run of each job |
 | `VERSIONS file [AT time]` | The name's successive versions, latest first |
 | `RUN job started [step]` | A run's reports from that step on, with the version that each read got |
 | `UNUSED` | The unused jobs, each after its chain's number. It gives `ERR unsettled` if late reports kept it from being sure, as in a backfill, so ask again |
@@ -59,6 +59,16 @@ Reports may come in any order, on any connection, without waiting for replies, b
 | `LUCKY [SINCE time] [WITHIN minutes]` | The readers that won a race, closest call first, with that read and how many there were like it. WITHIN takes 0 to 1440, and adds the jobs that only the clock keeps apart |
 | `GAPS` | The runs with missing reports, oldest first. They hold up UNUSED, so look here if it stays empty |
 | `WAIVE job started` | Accepts that a run's missing reports will never come |
+
+A master file leads back through every earlier night. With BRIEF, only one run of each job is followed back: the one that's a `writer` at the least depth, and in a tie the one that started last. So however many nights POST has updated MASTER, `ANCESTRY REPORT BRIEF` gives:
+
+    OK 4
+    0 REPORT writer=PRINT/2026-03-04T02:00:00Z written=2026-03-04T02:08:00Z
+    1 MASTER reader=PRINT/2026-03-04T02:00:00Z read=2026-03-04T02:02:00Z writer=POST/2026-03-04T01:00:00Z written=2026-03-04T01:28:00Z
+    2 CARDS reader=POST/2026-03-04T01:00:00Z read=2026-03-04T01:01:00Z writer=outside
+    2 MASTER reader=POST/2026-03-04T01:00:00Z read=2026-03-04T01:02:00Z writer=POST/2026-03-03T01:00:00Z written=2026-03-03T01:28:00Z
+
+The last line's writer is another run of POST, so its reads aren't listed, and that doesn't bring `more`. DEPTH and the limit on lines apply to the shorter list. A file that a job only read on another night, such as at a month's end, is left out too, so ask without BRIEF to see every source.
 
 In LUCKY, the read got its version only because job `first` touched the file before job `then`, though their runs overlapped or, with WITHIN, nearly did. In `early` those are the supplier and the reader, in `overwritten` the reader and the next writer, and in `contested` two writers. A rename counts as a read of its old name, and as a write of both names.
 

@@ -88,6 +88,7 @@ test "a reporter only reports, and the office never does" {
     sign_in_reporter("job")
     sign_in_office("office")
     expect send("job", "VERSIONS LEDGER") == "ERR forbidden"
+    expect send("job", "ANCESTRY REPORT BRIEF") == "ERR forbidden"
     for command in ["WAIVE {post}", "FINAL LEDGER", "UNFINAL LEDGER"] {
       expect send("job", command) == "ERR forbidden"
     }

@@ -1,5 +1,6 @@
 // Parses a line into a request. README.md lists the commands.
 import time
+import ./ancestry { Detail }
 import ./rejection { Rejection }
 import ./reports { Action, File, Job, Pattern, Report, RunId, Stamp, Step }
 import ./state { WaitList }
@@ -13,7 +14,7 @@ pub type Request = report(Report) | query(Query) | command(Command)
 
 pub type Query =
   | versions(file: File, as_of: Stamp)
-  | ancestry(file: File, as_of: Stamp, max_depth: Int?)
+  | ancestry(file: File, as_of: Stamp, detail: Detail, max_depth: Int?)
   | run(run: RunId, first_step: Step)
   | gaps
   | finals
@@ -78,9 +79,7 @@ fn later_report(run: RunId, step_word: Str, time_word: Str, action: Action) -> R
 fn parse_query(words: [Str], now: Moment) -> Query {
   match words {
     ["VERSIONS", file, ..] => :versions(parse_file(file), parse_as_of(words[2..], now))
-    ["ANCESTRY", file, .., "DEPTH", depth] =>
-      :ancestry(parse_file(file), parse_as_of(words[2..words.size - 2], now), parse_number(depth))
-    ["ANCESTRY", file, ..] => :ancestry(parse_file(file), parse_as_of(words[2..], now), none)
+    ["ANCESTRY", file, ..] => parse_ancestry(parse_file(file), words[2..], now)
     ["RUN", job, started] => :run(parse_run(job, started), 0)
     ["RUN", job, started, step] => :run(parse_run(job, started), parse_step(step))
     ["GAPS"] => :gaps
@@ -94,6 +93,18 @@ fn parse_query(words: [Str], now: Moment) -> Query {
     ["LUCKY", "SINCE", moment, "WITHIN", minutes] =>
       :lucky(parse_time(moment), parse_window(minutes))
     else => fail Rejection.args
+  }
+}
+
+fn parse_ancestry(file: File, options: [Str], now: Moment) -> Query {
+  // The other options come in pairs, so the last word of `DEPTH BRIEF` is a bad depth.
+  is_brief = options.size % 2 == 1 and options is [.., "BRIEF"]
+  detail: Detail = if is_brief { :brief } else { :full }
+  pairs = if is_brief { options[..options.size - 1] } else { options }
+  match pairs {
+    [.., "DEPTH", depth] =>
+      :ancestry(file, parse_as_of(pairs[..pairs.size - 2], now), detail, parse_number(depth))
+    else => :ancestry(file, parse_as_of(pairs, now), detail, none)
   }
 }
 

@@ -61,3 +61,16 @@ test "a window is 0 to 1,440 whole minutes, and comes after SINCE" {
     expect parse("LUCKY {rest}", now) fails :args
   }
 }
+
+test "BRIEF comes last, and not in place of a file, a time or a depth" {
+  now = parse_time(one_am)
+  expect parse("ANCESTRY DEPTH AT {one_am} DEPTH 2 BRIEF", now)
+    == :query(:ancestry("DEPTH", Stamp.just_after(now), :brief, 2))
+  for rest in ["BRIEF DEPTH 1", "BRIEF AT {one_am}", "BRIEF BRIEF", "brief"] {
+    expect parse("ANCESTRY REPORT {rest}", now) fails :args
+  }
+
+  for rest in ["AT BRIEF", "DEPTH BRIEF", "AT noon BRIEF", "DEPTH -1 BRIEF"] {
+    expect parse("ANCESTRY REPORT {rest}", now) fails :bad
+  }
+}

@@ -1,6 +1,6 @@
 // Answers the office's questions. Nothing here changes the State.
 import server/store
-import ./ancestry
+import ./ancestry { Detail }
 import ./chains
 import ./finals
 import ./history { History }
@@ -20,8 +20,8 @@ pub fn answer(source: any History, policy: Policy, query: Query) -> Listing {
   match query {
     :versions(file, as_of) =>
       store.read_state(source.latest(), it => list_versions(it, file, as_of))
-    :ancestry(file, as_of, max_depth) =>
-      store.read_state(source.latest(), it => list_ancestry(it, file, as_of, max_depth))
+    :ancestry(file, as_of, detail, max_depth) =>
+      store.read_state(source.latest(), it => list_ancestry(it, file, as_of, detail, max_depth))
     :run(run, first_step) => store.read_state(source.latest(), it => list_run(it, run, first_step))
     :gaps => store.read_state(source.latest(), it => list_gaps(it))
     :finals => store.read_state(source.latest(), it => list_finals(it))
@@ -51,11 +51,17 @@ fn list_versions(state: State, file: File, as_of: Stamp) -> Listing {
   listing
 }
 
-fn list_ancestry(state: State, file: File, as_of: Stamp, max_depth: Int?) -> Listing {
+fn list_ancestry(
+  state: State,
+  file: File,
+  as_of: Stamp,
+  detail: Detail,
+  max_depth: Int?,
+) -> Listing {
   version = Tracer(state).version_before(file, as_of)
   if version.write is none and version.renamed_by.is_empty() { fail Rejection.missing }
 
-  found = ancestry.trace_sources(state, version, :full, max_depth, max_lines - 1)
+  found = ancestry.trace_sources(state, version, detail, max_depth, max_lines - 1)
   lines = found.inputs.map(input => {
     read = "reader={run_text(input.read.run)} read={time_text(input.read.at)}"
     "{input.depth} {input.file} {read} {ancestor_text(state, input.file, input.version)}"

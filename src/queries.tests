@@ -178,3 +178,151 @@ test "a job that has never reported can wait for one, and gets no line in JOBS" 
   expect send(edit state, "JOBS")
     == "OK 1\nPRINT needed watched=0d last_run=2T03:00 delivers awaited_by=TELEX,mail"
 }
+
+// ## Brief ancestries
+
+// Three nights on which POST updates MASTER, and PRINT makes REPORT from it.
+fn three_nights(has_day_files: Bool = false) -> List<Text> {
+  var lines = List<Text>()
+  for day in 2..=4 {
+    var post: List<(Text, Text)> = [("READ", "01:01 CARDS")]
+    if day > 2 { post.push(("READ", "01:02 MASTER")) }
+    post.push(("WRITE", "01:28 MASTER"))
+    if has_day_files { post.push(("WRITE", "01:29 DAY.0{day}")) }
+    post.push(("END", "01:30"))
+
+    lines.push("START POST {day}T01:00")
+    for i, (verb, rest) in post { lines.push("{verb} POST {day}T01:00 {i + 1} {day}T{rest}") }
+    lines.push("START PRINT {day}T02:00")
+    lines.push("READ PRINT {day}T02:00 1 {day}T02:02 MASTER")
+    lines.push("WRITE PRINT {day}T02:00 2 {day}T02:08 REPORT")
+    lines.push("END PRINT {day}T02:00 3 {day}T02:10")
+  }
+
+  lines
+}
+
+const brief_report = """
+  OK 4
+  0 REPORT writer=PRINT/4T02:00 written=4T02:08
+  1 MASTER reader=PRINT/4T02:00 read=4T02:02 writer=POST/4T01:00 written=4T01:28
+  2 CARDS reader=POST/4T01:00 read=4T01:01 writer=outside
+  2 MASTER reader=POST/4T01:00 read=4T01:02 writer=POST/3T01:00 written=3T01:28
+  """
+
+test "BRIEF lists an earlier night's write but not its reads, in either order of arrival" {
+  var state = state_after(each(three_nights(), three_nights().reversed()).join("\n"))
+  expect send(edit state, "ANCESTRY REPORT BRIEF") == brief_report
+  expect send(edit state, "ANCESTRY REPORT") == """
+    {brief_report.replace("OK 4", "OK 7")}
+    3 CARDS reader=POST/3T01:00 read=3T01:01 writer=outside
+    3 MASTER reader=POST/3T01:00 read=3T01:02 writer=POST/2T01:00 written=2T01:28
+    4 CARDS reader=POST/2T01:00 read=2T01:01 writer=outside
+    """
+}
+
+test "BRIEF starts from the version that AT names" {
+  var state = state_after(three_nights().join("\n"))
+  expect send(edit state, "ANCESTRY REPORT AT 3T12:00 BRIEF")
+    == brief_report.replace("3T", "2T").replace("4T", "3T")
+
+  first_night = send(edit state, "ANCESTRY REPORT AT 2T12:00")
+  expect first_night.starts_with("OK 3\n")
+  expect send(edit state, "ANCESTRY REPORT AT 2T12:00 BRIEF") == first_night
+}
+
+test "DEPTH only brings more if it cuts the brief list" {
+  var state = state_after(three_nights().join("\n"))
+  expect send(edit state, "ANCESTRY REPORT DEPTH 1 BRIEF")
+    == "OK 2 more\n{brief_report.lines()[1..3].join("\n")}"
+  expect send(edit state, "ANCESTRY REPORT DEPTH 2 BRIEF") == brief_report
+  expect send(edit state, "ANCESTRY REPORT DEPTH 2").starts_with("OK 4 more\n")
+}
+
+test "BRIEF follows one run of each of two jobs that update a file in turn" {
+  var state = state_after(three_nights().join("\n"))
+  for day in 2..=4 {
+    fees = """
+      START FEES {day}T01:40
+      READ FEES {day}T01:40 1 {day}T01:41 MASTER
+      WRITE FEES {day}T01:40 2 {day}T01:48 MASTER
+      END FEES {day}T01:40 3 {day}T01:50
+      """
+    _ = send(edit state, fees)
+  }
+
+  expect send(edit state, "ANCESTRY REPORT").starts_with("OK 10\n")
+  expect send(edit state, "ANCESTRY REPORT BRIEF") == """
+    OK 5
+    0 REPORT writer=PRINT/4T02:00 written=4T02:08
+    1 MASTER reader=PRINT/4T02:00 read=4T02:02 writer=FEES/4T01:40 written=4T01:48
+    2 MASTER reader=FEES/4T01:40 read=4T01:41 writer=POST/4T01:00 written=4T01:28
+    3 CARDS reader=POST/4T01:00 read=4T01:01 writer=outside
+    3 MASTER reader=POST/4T01:00 read=4T01:02 writer=FEES/3T01:40 written=3T01:48
+    """
+}
+
+test "of two runs at one depth, BRIEF follows the one that started last" {
+  var state = state_after("""
+    {three_nights(has_day_files: true).join("\n")}
+    START TOTAL 4T03:00
+    READ TOTAL 4T03:00 1 4T03:01 DAY.03
+    READ TOTAL 4T03:00 2 4T03:02 DAY.04
+    WRITE TOTAL 4T03:00 3 4T03:08 SUM
+    END TOTAL 4T03:00 4 4T03:10
+    """)
+  expect send(edit state, "ANCESTRY SUM BRIEF") == """
+    OK 5
+    0 SUM writer=TOTAL/4T03:00 written=4T03:08
+    1 DAY.03 reader=TOTAL/4T03:00 read=4T03:01 writer=POST/3T01:00 written=3T01:29
+    1 DAY.04 reader=TOTAL/4T03:00 read=4T03:02 writer=POST/4T01:00 written=4T01:29
+    2 CARDS reader=POST/4T01:00 read=4T01:01 writer=outside
+    2 MASTER reader=POST/4T01:00 read=4T01:02 writer=POST/3T01:00 written=3T01:28
+    """
+}
+
+test "BRIEF follows a nearer run over a later one, and from each of its writes that's met" {
+  var state = state_after("""
+    READ POST 2T01:00 1 2T01:01 CARDS
+    WRITE POST 2T01:00 2 2T01:02 A
+    READ POST 2T01:00 3 2T01:03 RATES
+    WRITE POST 2T01:00 4 2T01:04 B
+    READ POST 3T01:00 1 3T01:01 TAPE
+    WRITE POST 3T01:00 2 3T01:02 C
+    READ SORT 3T02:00 1 3T02:01 C
+    READ SORT 3T02:00 2 3T02:02 B
+    WRITE SORT 3T02:00 3 3T02:03 D
+    READ PRINT 3T03:00 1 3T03:01 D
+    READ PRINT 3T03:00 2 3T03:02 A
+    WRITE PRINT 3T03:00 3 3T03:03 REPORT
+    """)
+  expect send(edit state, "ANCESTRY REPORT BRIEF") == """
+    OK 7
+    0 REPORT writer=PRINT/3T03:00 written=3T03:03 incomplete
+    1 D reader=PRINT/3T03:00 read=3T03:01 writer=SORT/3T02:00 written=3T02:03 incomplete
+    1 A reader=PRINT/3T03:00 read=3T03:02 writer=POST/2T01:00 written=2T01:02 incomplete
+    2 C reader=SORT/3T02:00 read=3T02:01 writer=POST/3T01:00 written=3T01:02 incomplete
+    2 B reader=SORT/3T02:00 read=3T02:02 writer=POST/2T01:00 written=2T01:04 incomplete
+    2 CARDS reader=POST/2T01:00 read=2T01:01 writer=outside
+    3 RATES reader=POST/2T01:00 read=2T01:03 writer=outside
+    """
+}
+
+test "BRIEF marks a writer as incomplete until its END arrives" {
+  last_end = "END POST 4T01:00 4 4T01:30"
+  var state = state_after(three_nights().filter(it => it != last_end).join("\n"))
+  expect send(edit state, "ANCESTRY REPORT BRIEF")
+    == brief_report.replace("written=4T01:28", "written=4T01:28 incomplete")
+  expect send(edit state, "{last_end}\nANCESTRY REPORT BRIEF") == brief_report
+}
+
+test "a file may be named BRIEF, and is missing until it's written" {
+  var state = state_after(three_nights().join("\n"))
+  for rest in ["NOTHING BRIEF", "BRIEF", "BRIEF BRIEF"] {
+    expect send(edit state, "ANCESTRY {rest}") fails Rejection.missing
+  }
+
+  state = state_after(three_nights().join("\n").replace("REPORT", "BRIEF"))
+  expect send(edit state, "ANCESTRY BRIEF").starts_with("OK 7\n")
+  expect send(edit state, "ANCESTRY BRIEF BRIEF") == brief_report.replace("REPORT", "BRIEF")
+}
