@@ -51,6 +51,7 @@ def check_findings(office):
     assert office.query("JOBS")[0] == f"OK {4 * CHAINS}"
     assert office.query("GAPS")[0] == "OK 0"
     assert office.query(f"ANCESTRY REPORT.1.N{NIGHTS - 1}")[0] == f"OK {6 + 2 * NIGHTS}"
+    assert office.query(f"ANCESTRY REPORT.1.N{NIGHTS - 1} BRIEF")[0] == "OK 8"
 
 
 def check_survey_while_reports_arrive(office):
@@ -88,8 +89,14 @@ def check_extremes(office):
     # One more line than a reply may have.
     send_reports(run("WIDE", t, [("READ", "PARMS")] * 100_000 + [("WRITE", "WIDE.OUT")]))
     assert office.query("ANCESTRY WIDE.OUT")[0] == "OK 100000 more"
+    assert office.query("ANCESTRY WIDE.OUT BRIEF")[0] == "OK 100000 more"
     assert office.query(f"RUN WIDE {timestamp(t)}")[0] == "OK 100000 more"
     assert office.query(f"RUN WIDE {timestamp(t)} 100000")[0] == "OK 3"
+
+    # The limit applies to the brief list, so the wide run doesn't count once it's an earlier night.
+    send_reports(run("WIDE", t + 2 * DAY, [("READ", "WIDE.OUT"), ("WRITE", "WIDE.OUT")]))
+    assert office.query("ANCESTRY WIDE.OUT")[0] == "OK 100000 more"
+    assert office.query("ANCESTRY WIDE.OUT BRIEF")[0] == "OK 2"
 
     # One run makes many parts, and numbers its reads after all of its writes.
     parts, split = [f"PART.{i}" for i in range(30_000)], []
@@ -98,6 +105,7 @@ def check_extremes(office):
         split.append(f"WRITE SPLIT {timestamp(t)} {1 + i} {timestamp(t + 2 * i + 1)} {part}")
     send_reports(split + run("JOIN", t + DAY, [("READ", p) for p in parts] + [("WRITE", "JOINED")]))
     assert office.query("ANCESTRY JOINED")[0] == "OK 60001"
+    assert office.query("ANCESTRY JOINED BRIEF")[0] == "OK 60001"
 
     # A version that's moved aside and back again and again, and read each time.
     shuttle = [("RENAME", "TAPE", "WORK"), ("READ", "WORK"), ("RENAME", "WORK", "TAPE")]
