@@ -1,5 +1,7 @@
 // Traces a version back to its sources. A write may depend on anything that its run had read by
 // then, and on nothing that it read later.
+part tracing
+
 import ./key_order { is_sound }
 import ./replay { held_before }
 import ./reports { File, Job, RunId, Stamp, Step }
@@ -29,13 +31,25 @@ pub fn trace_sources(
   claim if detail is :full { result.is_cut or is_closed(state, version, result.inputs) }
   claim if result.is_cut and max_depth is none { result.inputs.size == max_size }
 
+  // A brief one has only the reads of each job's first choice, and misses none of those.
+  claim if detail is :brief {
+    every it in result.inputs { is_first_choice(it.read.run, version, result.inputs) }
+  }
+
+  claim if detail is :brief {
+    result.is_cut or is_briefly_closed(state, version, result.inputs)
+  }
+
   // The list is also the queue of writes to trace, and `done` counts those taken from it.
   var inputs = List<Input>(), tracer = Tracer(state), backlogs = Map<RunId, Backlog>()
   var current = version.write, depth = 1, done: Size = 0
 
   // Each depth is listed in full before it's traced, so a job's choice is final when it's used.
   var choices = Choices()
-  if detail is :brief { consider_writer(edit choices, version, 0) }
+  if detail is :brief {
+    consider_writer(edit choices, version, 0)
+    proof follows_at_first(choices, version)
+  }
 
   loop {
     invariant identical(tracer.state, state) and done <= inputs.size <= max_size
@@ -47,7 +61,14 @@ pub fn trace_sources(
 
     invariant current == if done == 0 { version.write } else { inputs[done - 1].version.write }
     invariant done == 0 or has_inputs_of(state, version.write, inputs)
-    invariant every i in 0..done - 1 { has_inputs_of(state, inputs[i].version.write, inputs) }
+    invariant depth == if done == 0 { 1 } else { inputs[done - 1].depth + 1 }
+    invariant are_traced(state, inputs, done - 1, choices, depth)
+    invariant if detail is :full { choices.is_empty() }
+    invariant if detail is :brief { follows_choices(choices, version, inputs, depth) }
+
+    if detail is :brief {
+      proof current_is_decided(choices, version, inputs, done, depth)
+    }
 
     if current is some(write) and (detail is :full or is_chosen(choices, write.run)) {
       spec before = inputs
@@ -57,6 +78,10 @@ pub fn trace_sources(
         invariant before.is_prefix_of(inputs)
         invariant every it in inputs { is_right(state, it) }
         invariant every k in 0..i { has_read(inputs, write.run, reads[k].step) }
+        invariant are_traced(state, inputs, done - 1, choices, depth)
+        invariant if detail is :full { choices.is_empty() }
+        invariant if detail is :brief { follows_choices(choices, version, inputs, depth) }
+        invariant if detail is :brief { is_settled(choices, write.run, depth) }
 
         if inputs.size == max_size or (max_depth is some(limit) and depth > limit) {
           return Ancestry { inputs, is_cut: true }
@@ -65,12 +90,24 @@ pub fn trace_sources(
         read = Stamp { at: found.at, run: write.run, step: found.step }
         file = file_read_at(state, read)
         input = Input { depth, file, read, version: tracer.version_before(file, read) }
-        if detail is :brief { consider_writer(edit choices, input.version, depth) }
+        spec earlier = choices
+        if detail is :brief {
+          consider_writer(edit choices, input.version, depth)
+          proof follows_with_input(earlier, choices, version, inputs, input)
+        }
+
+        proof traced_with_input(state, inputs, done - 1, earlier, choices, input)
         inputs.push(input)
       }
     }
 
-    if done == inputs.size { return Ancestry { inputs, is_cut: false } }
+    proof traced_one_more(state, inputs, done, choices, depth)
+    if done == inputs.size {
+      proof closed_when_traced(state, version, inputs, choices, depth)
+      return Ancestry { inputs, is_cut: false }
+    }
+
+    proof at_next_depth(state, version, inputs, done, choices, depth)
     current = inputs[done].version.write
     depth = inputs[done].depth + 1
     done += 1
@@ -89,6 +126,8 @@ fn Writer.outranks(self, other: Writer) -> Bool {
 }
 
 fn consider_writer(edit choices: Choices, version: Version, depth: Int) {
+  claim has_considered(old choices, choices, version, depth)
+
   write = version.write else return
   writer = Writer { run: write.run, depth }
   edit chosen = choices.get_or_insert(write.run.job, writer)
@@ -110,6 +149,34 @@ spec fn is_right(state: State, input: Input) -> Bool {
 pub spec fn is_closed(state: State, version: Version, inputs: [Input]) -> Bool {
   has_inputs_of(state, version.write, inputs)
     and every it in inputs { has_inputs_of(state, it.version.write, inputs) }
+}
+
+spec fn is_briefly_closed(state: State, version: Version, inputs: [Input]) -> Bool {
+  has_inputs_of(state, version.write, inputs) and every it in inputs {
+    if it.version.write is some(write) and is_first_choice(write.run, version, inputs) {
+      has_inputs_of(state, write, inputs)
+    }
+  }
+}
+
+// Whether, of its job's runs, this is a writer at the least depth, and in a tie started last.
+spec fn is_first_choice(run: RunId, version: Version, inputs: [Input]) -> Bool {
+  any writer: Writer { writer.run == run and ranks_first(writer, version, inputs) }
+}
+
+spec fn ranks_first(writer: Writer, version: Version, inputs: [Input]) -> Bool {
+  is_listed(writer, version, inputs) and every other: Writer {
+    if other.run.job == writer.run.job and is_listed(other, version, inputs) {
+      writer.depth <= other.depth
+        and if writer.depth == other.depth { other.run.started <= writer.run.started }
+    }
+  }
+}
+
+spec fn is_listed(writer: Writer, version: Version, inputs: [Input]) -> Bool {
+  (writer.depth == 0 and version.write?.run == writer.run) or any it in inputs {
+    writer.depth == it.depth and it.version.write?.run == writer.run
+  }
 }
 
 // Whether `inputs` has each read by the write's run at an earlier time or an earlier step.
