@@ -26,6 +26,7 @@ pub fn trace_sources(
 ) -> Ancestry {
   claim result.inputs.size <= max_size
   claim every it in result.inputs { is_right(state, it) }
+  claim all_lead_to(version, result.inputs)
 
   // Unless it says that it was cut, it has what went into the version, and into each of those.
   claim if detail is :full { result.is_cut or is_closed(state, version, result.inputs) }
@@ -54,6 +55,7 @@ pub fn trace_sources(
   loop {
     invariant identical(tracer.state, state) and done <= inputs.size <= max_size
     invariant every it in inputs { is_right(state, it) }
+    invariant all_lead_to(version, inputs)
     invariant every run, backlog in backlogs { is_backlog_of(backlog, state, run) }
     invariant every run, backlog in backlogs {
       every step in backlog.taken { has_read(inputs, run, step) }
@@ -77,6 +79,7 @@ pub fn trace_sources(
         invariant identical(tracer.state, state) and inputs.size <= max_size
         invariant before.is_prefix_of(inputs)
         invariant every it in inputs { is_right(state, it) }
+        invariant all_lead_to(version, inputs)
         invariant every k in 0..i { has_read(inputs, write.run, reads[k].step) }
         invariant are_traced(state, inputs, done - 1, choices, depth)
         invariant if detail is :full { choices.is_empty() }
@@ -97,6 +100,7 @@ pub fn trace_sources(
         }
 
         proof traced_with_input(state, inputs, done - 1, earlier, choices, input)
+        proof leads_with_input(version, inputs, done, input)
         inputs.push(input)
       }
     }
@@ -137,6 +141,38 @@ fn consider_writer(edit choices: Choices, version: Version, depth: Int) {
 fn is_chosen(choices: Choices, run: RunId) -> Bool { choices.get(run.job)?.run == run }
 
 // ## What's claimed
+
+// Each read in a brief ancestry is in an uncut full one too, with the same version. A claim can't
+// call `trace_sources`, which reads the disk, so this starts from what that claims of each result.
+pub proof fn brief_is_part_of_full(state: State, version: Version, brief: [Input], full: [Input]) {
+  require is_sound(state)
+  require all_lead_to(version, brief), every it in brief { is_right(state, it) }
+  require is_closed(state, version, full), every it in full { is_right(state, it) }
+  claim every it in brief { has_same(full, it) }
+
+  closed_has_all(state, version, brief, full, brief.size)
+}
+
+spec fn has_same(inputs: [Input], input: Input) -> Bool {
+  any it in inputs {
+    it.read == input.read and it.file == input.file and it.version == input.version
+  }
+}
+
+// Whether each read went into the version, or into one that's listed before it.
+spec fn all_lead_to(version: Version, inputs: [Input]) -> Bool {
+  opaque
+  every j in 0..inputs.size {
+    went_into(inputs[j].read, version.write)
+      or any i in 0..j { went_into(inputs[j].read, inputs[i].version.write) }
+  }
+}
+
+spec fn went_into(read: Stamp, made_by: Stamp?) -> Bool {
+  made_by is some(write)
+    and read.run == write.run
+    and (read.at < write.at or read.step < write.step)
+}
 
 // Whether the read was reported, and has the version that a replay gives it.
 spec fn is_right(state: State, input: Input) -> Bool {
@@ -216,6 +252,7 @@ fn take_inputs(edit backlogs: Map<RunId, Backlog>, state: State, write: Stamp) -
   proved require every run, backlog in backlogs { is_backlog_of(backlog, state, run) }
   claim every run, backlog in backlogs { is_backlog_of(backlog, state, run) }
   claim every it in result { is_saved(it, state, write.run) }
+  claim every it in result { it.at < write.at or it.step < write.step }
   claim every step: Step {
     if state.events.row((write.run, step)) is some(event) and event.action is :read(_) {
       if event.at < write.at or step < write.step { is_taken(backlogs, write.run, step) }

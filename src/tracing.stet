@@ -177,3 +177,37 @@ proof fn closed_when_traced(
     is_briefly_closed(state, version, inputs)
   }
 }
+
+// ## Nothing else is listed
+
+proof fn leads_with_input(version: Version, inputs: [Input], done: Int, input: Input) {
+  require all_lead_to(version, inputs), 0 <= done <= inputs.size
+  require went_into(
+    input.read,
+    if done == 0 { version.write } else { inputs[done - 1].version.write },
+  )
+  claim all_lead_to(version, inputs + [input])
+}
+
+proof fn closed_has_all(
+  state: State,
+  version: Version,
+  inputs: [Input],
+  full: [Input],
+  count: Int,
+) {
+  require is_sound(state), all_lead_to(version, inputs), is_closed(state, version, full)
+  require every it in inputs { is_right(state, it) }
+  require every it in full { is_right(state, it) }
+  require 0 <= count <= inputs.size
+  claim every i in 0..count { has_same(full, inputs[i]) }
+
+  if count > 0 {
+    closed_has_all(state, version, inputs, full, count - 1)
+    last = inputs[count - 1]
+    prove is_right(state, last)
+    prove every i in 0..count - 1 { has_inputs_of(state, inputs[i].version.write, full) }
+    prove has_read(full, last.read.run, last.read.step)
+    prove has_same(full, last)
+  }
+}
