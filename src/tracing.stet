@@ -81,8 +81,6 @@ proof fn follows_with_input(
       == (is_listed(writer, version, inputs)
         or (writer.depth == input.depth and input.version.write?.run == writer.run))
   }
-
-  prove every _, chosen in after { ranks_first(chosen, version, inputs + [input]) }
 }
 
 proof fn current_is_decided(
@@ -205,9 +203,6 @@ proof fn closed_has_all(
   if count > 0 {
     closed_has_all(state, version, inputs, full, count - 1)
     last = inputs[count - 1]
-    prove is_right(state, last)
-    prove every i in 0..count - 1 { has_inputs_of(state, inputs[i].version.write, full) }
     prove has_read(full, last.read.run, last.read.step)
-    prove has_same(full, last)
   }
 }
