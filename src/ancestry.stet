@@ -103,6 +103,10 @@ pub fn trace_sources(
         proof leads_with_input(version, inputs, done, input)
         inputs.push(input)
       }
+
+      // Without these two, the proof about the first write needs the long search.
+      prove has_inputs_of(state, write, inputs)
+      proof inputs_stay(state, version.write, before, inputs)
     }
 
     proof traced_one_more(state, inputs, done, choices, depth)

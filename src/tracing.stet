@@ -121,6 +121,11 @@ spec fn are_traced(
   }
 }
 
+proof fn inputs_stay(state: State, write: Stamp?, before: [Input], after: [Input]) {
+  require before.is_prefix_of(after)
+  claim if has_inputs_of(state, write, before) { has_inputs_of(state, write, after) }
+}
+
 proof fn traced_with_input(
   state: State,
   inputs: [Input],
