@@ -96,7 +96,11 @@ The numbers are those of the rules in NOTES.md. The proofs take the store's word
 - From an empty store on, the saved reads and changes are exactly those reported, and each run's record sums up its reports. A run counts as complete just when its last report is an END and all before it have arrived. The other proofs rest on this, and the server doesn't check it as it runs.
 - Only tested: parsing a line, wording the reply, and that the data outlasts a crash, a power failure or a full disk.
 
-**Ancestries (rule 5).** Unless it's marked as cut, an ancestry has every read that the writer's run made at an earlier time or step, and so on back, each with the right version. A writer with missing reports is marked `incomplete`. Only tested: that it has nothing more, the depths, and printing the lines and `more`.
+**Ancestries (rules 5 and 10).**
+- Unless it's marked as cut, an ancestry without BRIEF has every read that the writer's run made at an earlier time or step, and so on back. Any ancestry has only such reads, each with the right version. A writer with missing reports is marked `incomplete`.
+- Each read in a brief ancestry is in the full one too, with the same version, unless the full one is cut.
+- Of each job, a brief ancestry only has reads by the run that it lists as a writer at the least depth, and in a tie the one that started last. Unless it's marked as cut, it has every read that went into each of that run's listed writes.
+- Only tested: the depths, that no read is listed twice, that `more` only comes if a line was cut, that the order of arrival doesn't change a brief ancestry, and parsing the request and printing the reply.
 
 **Close calls (rule 7).**
 - Of the races that were found within the window, one is only dropped if a chain of waits leads from its `then` run back to its `first`. Each wait in that chain is on the latest earlier run of the waiting run's own job, or of a job on the list that it followed. That run's END had arrived, and none of its reports was dated after the other's start. That's as of one moment while LUCKY ran.
@@ -114,6 +118,8 @@ Reports are kept on disk forever. slow/year.sh loads a year of 2,000 nightly job
 
 It then loads a year of 2,000 jobs with three names on each list, in chains 50 deep. There `LUCKY WITHIN 120` took 14 to 24 s and 220 MB, and no report waited for more than 0.1 s. Lists are kept in memory.
 
+BRIEF doesn't read the runs that it leaves out, so on a year's report it took under 10 ms. A chain of 100,000 different jobs, which fills a reply, took 1.2 s with or without it.
+
 ## The code
 - **main**, **access**, **talk** and **protocol** start the server, sign clients in and read their lines.
 - **reports**, **runs** and **state** are what's saved, and **commands** makes the office's changes.
@@ -121,4 +127,4 @@ It then loads a year of 2,000 jobs with three names on each list, in chains 50 d
 - **survey** gathers each job's facts with **finals** and **watch**, **verdicts** judges them, and **chains** groups the unused.
 - **waits** works out which run waited for which, and **reach** follows the chains, for **luck**.
 - **history** reads the store in batches, and **queries** and **wording** write the replies.
-- **replay**, **agreement**, **feeding** and **waiting** define what the claims mean, and **key_order** has what they assume of the tables' keys. Only proofs use them.
+- **replay**, **agreement**, **feeding** and **waiting** define what the claims mean, **tracing** has the lemmas about ancestries, and **key_order** has what they assume of the tables' keys. Only proofs use them.
