@@ -79,36 +79,41 @@ Check GAPS before retiring a job. One that was already watched for a cycle is li
 src/rejection.stet explains the errors. The server also closes the connection after `denied` (no valid sign-in), `long` (a line over 4,096 bytes), `busy`, `down` (the disk failed, is full or was too slow) and `unknown`.
 
 ## What's proved
-The numbers are those of the rules in NOTES.md. The proofs take the store's word for how its tables and its disk work. That includes that a walk which is bounded by a key keeps the keys on the right side of it, which is a condition of the claims about lookups and batches, and has a test of its own.
+The numbers are those of the rules in NOTES.md. Three limits apply to all of them:
+- The proofs are about the reports that have arrived. If a write or a rename is still missing, a read is linked as if it hadn't happened, and an ancestry can name the wrong writer with no mark. GAPS lists the runs that are known to have reports missing.
+- Parsing a request, asking about the right file and time, and printing the reply are only tested.
+- The proofs trust Stet's store to keep what's saved, and to look rows up in the order of their keys. Tests try that order, and that the data outlasts a crash, a power failure or a full disk.
 
-**Links (rule 1).** Looking up a file at any point gives the version that it would hold if the saved reports were replayed in time order, through any renames. Two servers with the same reports give the same version, whatever order those arrived in. That each reply asks about the right file and time, and prints the answer, is only tested.
+**Links (rule 1).** Looking up a file at any moment gives the version that it would hold if the saved reports were replayed in time order, through any renames. Two servers with the same reports give the same version, whatever order those arrived in.
 
-**Verdicts (rules 2 and 3).**
-- Given who read or renamed whose output, and how long each job was watched, a job is `needed` just when a chain of reads leads from it to a job that delivered a final output. It's `unused` just when it isn't needed, was watched for a cycle, and no chain of reads and renames leads from it to a job that wasn't. So work that leads nowhere does get called unused, unless the survey is unsettled, and then no job is.
-- Each batch of the history that's read for this misses no job that supplied a read or a rename in it, and none that delivered a final output in it.
-- Given the runs in the order that they started, the time that a job is credited with lies in one stretch, after the moment that's given as its first run. That stretch has no long silence, and overlaps no run with missing reports that hasn't been waived.
-- Only tested: joining the batches up, that they add no false ties, that a job gets all the time it's due, grouping the chains and printing.
-- Only tested: noticing that late reports have unsettled a survey, so that the jobs it lists were all unused at one moment while it ran.
+**Verdicts (rules 2 and 3).** JOBS and UNUSED gather facts about each job, and then judge them. These parts are proved separately:
+- Judging. A job is `needed` just when it delivered a final output, or a chain of reads leads from it to a job that did. Any other job is `unused` just when it was watched for a cycle, and no chain of reads and renames leads from it to a job that wasn't. If late reports have left the facts `unsettled`, no job is called unused.
+- Who feeds whom. The history is read in batches. A batch misses no job that supplied one of its reads or renames, and none that delivered a final output in it.
+- Time watched. The time that counts for a job lies in one unbroken stretch. That stretch has no long silence, and overlaps no run with missing reports that hasn't been waived.
+
+Putting those parts together is only tested, so rules 2 and 3 aren't proved from end to end. That includes covering every batch and every final output, counting from each job's first run, and noticing that late reports have unsettled the facts. It's also only tested that no job is said to feed one that it doesn't, that a job gets all the time it's due, and that the chains are grouped rightly.
 
 **Saved reports (rule 4).**
-- A line is only answered as done if its report is in the change that's saved. A well-formed report is accepted unless it contradicts a saved one, and a repeat or a contradiction changes nothing.
-- No change alters or removes a saved report. That's also checked on every write.
-- From an empty store on, the saved reads and changes are exactly those reported, and each run's record sums up its reports. A run counts as complete just when its last report is an END and all before it have arrived. The other proofs rest on this, and the server doesn't check it as it runs.
-- Only tested: parsing a line, wording the reply, and that the data outlasts a crash, a power failure or a full disk.
+- A report only gets `OK` if it's among those being saved. A well-formed report is accepted unless it contradicts a saved one, and a repeat or a contradiction changes nothing.
+- A saved report is never altered or removed. That's also checked on every save.
+- The reads, writes and renames that queries go by are exactly those reported. A run counts as complete just when its last step is an END and all before it have arrived. This is proved for data that this server wrote from an empty start, and isn't checked as it runs. The other proofs rest on it.
 
-**Ancestries (rules 5 and 10).**
-- Unless it's marked as cut, an ancestry without BRIEF has every read that the writer's run made at an earlier time or step, and so on back. Any ancestry has only such reads, each with the right version. A writer with missing reports is marked `incomplete`.
-- Each read in a brief ancestry is in the full one too, with the same version, unless the full one is cut.
-- Of each job, a brief ancestry only has reads by the run that it lists as a writer at the least depth, and in a tie the one that started last. Unless it's marked as cut, it has every read that went into each of that run's listed writes.
-- Only tested: the depths, that no read is listed twice, that `more` only comes if a line was cut, that the order of arrival doesn't change a brief ancestry, and parsing the request and printing the reply.
+**Ancestries (rules 5 and 10).** A read goes into a write if the same run made it at an earlier time or step.
+- Unless it says `more`, an ancestry without BRIEF has every read that went into the file's version, and so on back. Any ancestry has only such reads, each with the right version. A listed writer with missing reports is marked `incomplete`.
+- Each read in a brief ancestry is in the full one too, with the same version, unless the full one says `more`.
+- A brief ancestry has reads by only one run of each job: the one that it lists as a writer at the least depth, and in a tie the one that started last. Unless it says `more`, it has every read that went into that run's listed writes.
+- Only tested: that the depths are right, that no read is listed twice, that `more` only comes if a line was cut, and that the order of arrival doesn't change a brief ancestry.
 
 **Close calls (rule 7).**
-- Of the races that were found within the window, one is only dropped if a chain of waits leads from its `then` run back to its `first`. Each wait in that chain is on the latest earlier run of the waiting run's own job, or of a job on the list that it followed. That run's END had arrived, and none of its reports was dated after the other's start. That's as of one moment while LUCKY ran.
-- Only tested: finding the races and their slack, that every such chain does clear its race, coming back to the runs that report meanwhile, grouping and printing.
+- Once LUCKY has found a race within the window, it only drops it if a chain of waits leads from the `then` run back to the `first`. The reports bear out each wait in that chain, as they stood at one moment while LUCKY ran. That is, the awaited run was the latest earlier run of the same job or of one on its list, its END had arrived, and none of its reports was dated after the waiting run's start.
+- Only tested: finding the races and their slack, that every such chain does clear its race, judging the runs that report while LUCKY is running, and grouping the races into lines.
 
-**Lists (rule 9).** The change that's saved for a WAIT has that list, and leaves every other as it was. No report or other decision changes a list. No change removes one, and that's also checked on every write. Only tested: parsing the line, WAITS, `awaited_by`, and that a list outlasts a crash or a power failure.
+**Lists of waits (rule 9).** A WAIT saves its list, and leaves those for other jobs or times as they were. Nothing else changes a list. No list is ever removed, and that's also checked on every save. WAITS and `awaited_by` are only tested.
 
-**Access (rules 6 and 9).** A query, a decision or a WAIT is only carried out after a sign-in as the office, and a report only after one as a reporter. A role is only given once a token has been accepted from that role's list. A reporter can't change the final outputs, and whether its line is accepted depends on nothing saved but the report at that same step. Checking the token itself is only tested.
+**Access (rules 6 and 9).**
+- The office's requests are only carried out after a sign-in as the office, and a report only after one as a reporter. A role is only given once a token has been accepted from that role's list.
+- A reporter can't change the final outputs. Whether its report is accepted depends on nothing saved but the report at that same step, so the reply gives no finding away.
+- Only tested: reading each role's tokens from its variable, and checking a token against them.
 
 ## What's tested
 Apart from dropping a close call, LUCKY is only tested, and so is rule 8. It, the waits, the links, the ancestries, the verdicts and the chains are compared with a plain replay, on generated histories that arrive shuffled and repeated, and whose times needn't rise with their steps. Those for LUCKY and the verdicts also lose reports. Those for LUCKY have lists that arrive among the reports, and those for the verdicts have waivers and silences. Of two runs that overlap, LUCKY has to list one whose input depends on which goes first. Simulations try crashes, power failures, a full disk and racing reporters. test/bank.py runs the built server through a kill, a backfill and the largest sizes, and test/chains.py through chains of waits 50 deep.
