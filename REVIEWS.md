@@ -72,3 +72,97 @@ These also happen just as NOTES.md says, and the owner has decided them already:
   link. The server either kept every report, or refused to start or to save.
 - Replies of 100,000 lines with the longest names, and one run that updates a file 500,000 times.
   Each query took under 3 s. The long replies took the server to 900 MB.
+
+## 2027-01-09, a second look at the same code
+I looked where the review above didn't, and found three bugs. Two are costs, and the third is a wrong
+error. I found no lost report, no panic, and no finding that the rules forbid. All of this was on
+the built server.
+
+### Bugs
+**1. A two-line ancestry takes 4.9 GB if its job read a file that many jobs rename.** This is like
+bug 1 above, but in ANCESTRY, RUN and VERSIONS, which that review didn't name. Each of 400 jobs runs
+on 366 nights, ten seconds after the one before, which makes 878,400 reports. Job j reports:
+
+    RENAME LOCK.FREE LOCK.HELD, READ LOCK.HELD, WRITE OUT.<j>, RENAME LOCK.HELD LOCK.FREE
+
+The first two replies below are under 4 KB, so they should need little memory. With a lock for each
+job, they take under 0.1 s and 32 MB at most. Each row is one request to a freshly started server.
+
+| Request | Reply | Time | The server's peak memory |
+|-|-|-|-|
+| `ANCESTRY OUT.49 BRIEF` | 2 lines | 8.5 s | 4.9 GB |
+| `RUN`, for job 49's last run | 6 lines | 5.3 s | 4.9 GB |
+| `VERSIONS LOCK.FREE` | 100,000 lines, 186 MB | 6.5 s | 5.4 GB |
+
+**2. If one long run keeps updating a file, UNUSED and LUCKY take minutes.** A started task, STC,
+reports `READ LOG` and `WRITE LOG` at a steady rate, and then its END. Afterwards P reads LOG and
+writes OUT, which is declared final. Both requests should take about as long as they do when STC is
+restarted each day, since the reads and writes are the same. They gave the right answer, `OK 0`, but
+four times the updates took about 13 times as long. The review above stopped at 500,000 updates.
+
+| Updates in the one run | UNUSED | LUCKY | Both, if it's restarted each day |
+|-|-|-|-|
+| 500,000 | 1.7 s | 2.9 s | Not tried |
+| 2,000,000 | 21 s | 43 s | Not tried |
+| 3,162,240, one every 10 s for 366 days | 48 s | 94 s | 2 s and 13 s |
+| 7,776,000, one a second for 90 days | 278 s | 534 s | 8 s and 31 s |
+
+Other trials ran on other cores during some of these.
+
+**3. A report with a Latin-1 byte in a name is taken for an unknown command.** A reporter sends these
+two lines, where `\xa3` is the one byte for a pound sign:
+
+    READ A 2026-03-02T01:00:00Z 1 2026-03-02T01:00:01Z PAY\xa3
+    START B 2026-03-02T01:00:00Z
+
+The replies should be `ERR bad` and `OK`, as they are with the same sign in UTF-8. src/rejection.stet
+gives `bad` for a malformed argument, and `unknown` only if there's no such command. The server gave
+`ERR unknown` and closed the connection, so B's report was neither answered nor saved. Nothing that
+was confirmed is lost, but a reporter that just sends its whole log again never gets past that line.
+
+### For the owner to decide
+I saw each of these, on ten nights with `--cycle-days 7`. They follow the rules as written. In the
+first five, UNUSED lists a job that the bank may need, and GAPS has nothing to warn of it.
+
+1. **The office never hears of a conflict.** Two systems each start a job named COPY in the same
+   second. One reads A and writes REPORT.A, and the other reads B and writes REPORT.B. The second's
+   read and write get `ERR conflict`, the run counts as complete, and B's writer is listed though
+   `REPORT.*` is final. Should a run that was contradicted show in GAPS?
+2. **A waiver also covers reports that are lost after it.** A task that stays up for months has to
+   be waived, or no time counts as watched. Afterwards its READ of B is lost, and its WRITE of REPORT
+   arrives with the next step's number. B's writer is listed, and GAPS gives `OK 0`, so README.md's
+   advice to check GAPS doesn't help. A waiver can't be withdrawn or listed. Should a new hole bring
+   the run back?
+3. **A job that only moves a file out of the way is unused.** ASIDE renames LEDGER to a dated name,
+   and then POST renames TMP to LEDGER, which PRINT reads. Where a rename fails if its new name is
+   taken, retiring ASIDE stops POST. LUCKY WITHIN does see that the two depend on their order.
+4. **A relative generation is accepted as a name.** POST writes `LEDGER(+1)` and PRINT reads
+   `LEDGER(0)`. README.md says not to, but both get `OK`, and POST is listed. Should they be refused?
+5. **One old run makes a revived job count as watched.** NEW ran once, 900 days before the first
+   night, and touched no file. On the last night it runs again and writes MONTHEND. It's listed at
+   once, with `watched=9d`, though its first output is seconds old.
+6. **One name that the server refuses can keep UNUSED empty.** If a job reads `/u/my file` each
+   night, each of its runs has a gap, and every job stays at `watched=0d`. GAPS would only be cleared
+   by waiving each night's run, which gives up that read. Should names be allowed an escape?
+
+Three smaller things differ from what README.md or NOTES.md would lead a user to expect:
+- UNUSED gives `ERR unsettled` even if the late writes take over no read. On six years of data, one
+  write every two seconds was enough, each dated before the first night's write of the same file.
+- JOBS and LUCKY aren't cut at 100,000 lines. With a date in each job's name, they gave over 700,000.
+- A connection that stops in the middle of a line is closed after 30 s, and not ten minutes, with no
+  reply. A reporter whose output is buffered in blocks would meet that.
+
+### What I tried
+- Twelve random histories of 160,000 to 360,000 reports, so that each spans several of the server's
+  batches, against a replay that I wrote. They had ties, renames, long runs, lost reports and waits,
+  and arrived shuffled. LUCKY, VERSIONS, RUN and GAPS matched line for line, in order. So did who
+  feeds whom, which jobs are needed, and how the unused are grouped.
+- Six years of 2,000 jobs, which is 26 million reports. UNUSED took 7 s, and `LUCKY WITHIN 120` took
+  120 s and 1.1 GB, against 16 s and 245 MB for one year. With up to ten queries at once and reports
+  arriving, every query was answered, and no report waited for more than 0.3 s.
+- Data from two older builds, left by a kill. It opened with the same answers, and once it had a list
+  of waits, the older builds refused it.
+- Each data file removed, or with one bit flipped. The server refused to start, gave `ERR down`, or
+  gave the same answers as before.
+- 2,000 reporters connected at once, a caller that closes its sending side before a long query ends,
+  and a SIGTERM during one. Lines around 4,096 bytes, CRLF, leap seconds, and times in microseconds.
