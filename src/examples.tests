@@ -53,3 +53,17 @@ pub fn state_after(lines: Str) -> State {
   _ = send(edit state, lines)
   state
 }
+
+// Returns the reports of a run that starts on the hour, and takes a minute for each step. An action
+// is a command and its files, as in "READ CARDS".
+pub fn whole_run(job: Str, day: Int, hour: Int, actions: [Text]) -> List<Text> {
+  clock = "{day}T{hour.zero_pad(2)}"
+  var lines: List<Text> = ["START {job} {clock}:00"]
+  for i, action in actions + ["END"] {
+    (command, files) = action.cut(' ')
+    line = "{command} {job} {clock}:00 {i + 1} {clock}:{(i + 1).zero_pad(2)} {files else ""}"
+    lines.push(line.trim_end())
+  }
+
+  lines
+}

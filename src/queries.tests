@@ -1,4 +1,4 @@
-import ./examples { send, state_after }
+import ./examples { send, state_after, whole_run }
 
 test "a write that's reported late takes over just the reads that it supplied" {
   var state = state_after("""
@@ -325,4 +325,85 @@ test "a file may be named BRIEF, and is missing until it's written" {
   state = state_after(three_nights().join("\n").replace("REPORT", "BRIEF"))
   expect send(edit state, "ANCESTRY BRIEF").starts_with("OK 7\n")
   expect send(edit state, "ANCESTRY BRIEF BRIEF") == brief_report.replace("REPORT", "BRIEF")
+}
+
+// ## What a brief ancestry leaves out
+
+test "BRIEF says more if a job's other run that night had other sources" {
+  night = whole_run("LOANS", 2, 1, ["READ LOAN.IN", "WRITE L"])
+    + whole_run("CARDS", 2, 1, ["READ CARD.IN", "WRITE C"])
+    + whole_run("COPY", 2, 2, ["READ L", "WRITE L.COPY"])
+    + whole_run("COPY", 2, 3, ["READ C", "WRITE C.COPY"])
+    + whole_run("PRINT", 2, 4, ["READ L.COPY", "READ C.COPY", "WRITE REPORT"])
+  var state = state_after(each(copy night, night.reversed()).join("\n"))
+  expect send(edit state, "ANCESTRY REPORT").starts_with("OK 7\n")
+  expect send(edit state, "ANCESTRY REPORT BRIEF") == """
+    OK 5 more
+    0 REPORT writer=PRINT/2T04:00 written=2T04:03
+    1 L.COPY reader=PRINT/2T04:00 read=2T04:01 writer=COPY/2T02:00 written=2T02:02
+    1 C.COPY reader=PRINT/2T04:00 read=2T04:02 writer=COPY/2T03:00 written=2T03:02
+    2 C reader=COPY/2T03:00 read=2T03:01 writer=CARDS/2T01:00 written=2T01:02
+    3 CARD.IN reader=CARDS/2T01:00 read=2T01:01 writer=outside
+    """
+}
+
+// Three nights on which POST reads its inputs and updates MASTER, and PRINT makes REPORT from it.
+fn nights_reading(inputs_on: fn(Int) -> List<Text>) -> List<Text> {
+  var lines = List<Text>()
+  for day in 2..=4 {
+    reads = inputs_on(day).map(file => "READ {file}")
+    lines += whole_run("POST", day, 1, reads + ["READ MASTER", "WRITE MASTER"])
+    lines += whole_run("PRINT", day, 2, ["READ MASTER", "WRITE REPORT"])
+  }
+
+  lines
+}
+
+// DEPTH 2 cuts nothing from the brief list of those nights, so it has to make no difference.
+fn brief_heading(lines: [Text]) -> Text {
+  var state = state_after(lines.join("\n"))
+  reply = send(edit state, "ANCESTRY REPORT BRIEF")
+  expect send(edit state, "ANCESTRY REPORT DEPTH 2 BRIEF") == reply
+  reply.lines()[0]
+}
+
+test "BRIEF doesn't say more for repeated nights, though the first had its master from outside" {
+  expect brief_heading(nights_reading(_ => ["CARDS"])) == "OK 4"
+}
+
+test "BRIEF says more for an input that only an earlier night had" {
+  adjust = whole_run("ADJUST", 2, 0, ["READ JOURNAL", "WRITE ADJ"])
+  nights = nights_reading(day => if day == 2 { ["CARDS", "ADJ"] } else { ["CARDS"] })
+  expect brief_heading(adjust + nights) == "OK 4 more"
+}
+
+test "BRIEF says more for an earlier night with a missing report, until that arrives" {
+  late = "READ POST 2T01:00 1 2T01:01 CARDS"
+  arrived = nights_reading(_ => ["CARDS"]).filter(it => it != late)
+  expect brief_heading(arrived) == "OK 4 more"
+  expect brief_heading(arrived + ["WAIVE POST 2T01:00"]) == "OK 4 more"
+  expect brief_heading(arrived + [late]) == "OK 4"
+}
+
+test "BRIEF says more for names with a date in them" {
+  expect brief_heading(nights_reading(day => ["CARDS.0{day}"])) == "OK 4 more"
+}
+
+test "BRIEF says more for an earlier night's writer or first name, and not for its renamer" {
+  nights = nights_reading(_ => ["CARDS"])
+  punch = whole_run("PUNCH", 2, 0, ["WRITE CARDS"])
+  load = whole_run("LOAD", 4, 0, ["WRITE CARDS"])
+  expect brief_heading(nights + punch + load) == "OK 4 more"
+
+  renamed = whole_run("LOAD", 2, 0, ["WRITE TMP", "RENAME TMP CARDS"])
+  expect brief_heading(nights + renamed + load) == "OK 4 more"
+
+  moved = whole_run("SHELVE", 2, 0, ["RENAME CARDS TMP", "RENAME TMP CARDS"])
+  expect brief_heading(nights + moved + load) == "OK 4"
+}
+
+test "BRIEF says more for an earlier night's writer that it only lists as a renamer" {
+  punch = whole_run("PUNCH", 2, 0, ["WRITE CARDS"]) + whole_run("LOAD", 3, 5, ["WRITE CARDS"])
+  moved = whole_run("PUNCH", 4, 0, ["RENAME CARDS TMP", "RENAME TMP CARDS"])
+  expect brief_heading(nights_reading(_ => ["CARDS"]) + punch + moved) == "OK 4 more"
 }
