@@ -11,13 +11,30 @@ import ./versions { Tracer, Version }
 // A read that went into the version being traced. The writer's own reads have a depth of 1.
 pub data Input { depth: Int, file: File, read: Stamp, version: Version }
 
-// Each input once, nearest first, and whether a limit left some out.
+// Each input once, nearest first, and whether the list has to say that there's more.
 pub data Ancestry { inputs: List<Input>, is_cut: Bool }
 
 // A brief ancestry follows back only one run of each job.
 pub type Detail = full | brief
 
-pub fn trace_sources(
+// Returns the ancestry of `version`, which was found in `file`.
+pub fn ancestry_of(
+  state: State,
+  file: File,
+  version: Version,
+  detail: Detail,
+  max_depth: Int?,
+  max_size: Size,
+) -> Ancestry {
+  claim every it in result.inputs { is_right(state, it) }
+
+  // Brief or not, it leaves out none of the sources without saying so.
+  claim result.is_cut or shows_every_source(state, file, version, result.inputs)
+
+  trace_sources(state, version, detail, max_depth, max_size)
+}
+
+fn trace_sources(
   state: State,
   version: Version,
   detail: Detail,
@@ -145,6 +162,42 @@ fn consider_writer(edit choices: Choices, version: Version, depth: Int) {
 fn is_chosen(choices: Choices, run: RunId) -> Bool { choices.get(run.job)?.run == run }
 
 // ## What's claimed
+
+spec data Sources { inputs: List<Input> }
+
+// Whether there's a list of all that went into the version, and so on back, which has no file,
+// writing job or incomplete writer that the listed lines lack.
+spec fn shows_every_source(state: State, file: File, version: Version, listed: [Input]) -> Bool {
+  any all: Sources {
+    is_closed(state, version, all.inputs) and every it in all.inputs {
+      is_right(state, it) and is_shown(state, it, file, version, listed)
+    }
+  }
+}
+
+spec fn is_shown(state: State, input: Input, file: File, version: Version, listed: [Input]) -> Bool {
+  lists_file(input.file, file, version, listed)
+    and lists_file(input.version.first_name, file, version, listed)
+    and if input.version.write is some(write) {
+      lists_job(write.run.job, version, listed)
+        and (lists_run(write.run, version, listed)
+          or (state.runs.row(write.run) is some(run) and run.is_complete()))
+    }
+}
+
+spec fn lists_file(name: File, file: File, version: Version, listed: [Input]) -> Bool {
+  name == file
+    or name == version.first_name
+    or any it in listed { name == it.file or name == it.version.first_name }
+}
+
+spec fn lists_job(job: Job, version: Version, listed: [Input]) -> Bool {
+  version.write?.run.job == job or any it in listed { it.version.write?.run.job == job }
+}
+
+spec fn lists_run(run: RunId, version: Version, listed: [Input]) -> Bool {
+  version.write?.run == run or any it in listed { it.version.write?.run == run }
+}
 
 // Each read in a brief ancestry is in an uncut full one too, with the same version. A claim can't
 // call `trace_sources`, which reads the disk, so this starts from what that claims of each result.

@@ -61,7 +61,7 @@ fn list_ancestry(
   version = Tracer(state).version_before(file, as_of)
   if version.write is none and version.renamed_by.is_empty() { fail Rejection.missing }
 
-  found = ancestry.trace_sources(state, version, detail, max_depth, max_lines - 1)
+  found = ancestry.ancestry_of(state, file, version, detail, max_depth, max_lines - 1)
   lines = found.inputs.map(input => {
     read = "reader={run_text(input.read.run)} read={time_text(input.read.at)}"
     "{input.depth} {input.file} {read} {ancestor_text(state, input.file, input.version)}"

@@ -1,4 +1,6 @@
 import ./examples { send, state_after, whole_run }
+import ./model { FileName, JobName, Losses, Verb }
+import ./reports { Report }
 
 test "a write that's reported late takes over just the reads that it supplied" {
   var state = state_after("""
@@ -406,4 +408,60 @@ test "BRIEF says more for an earlier night's writer that it only lists as a rena
   punch = whole_run("PUNCH", 2, 0, ["WRITE CARDS"]) + whole_run("LOAD", 3, 5, ["WRITE CARDS"])
   moved = whole_run("PUNCH", 4, 0, ["RENAME CARDS TMP", "RENAME TMP CARDS"])
   expect brief_heading(nights_reading(_ => ["CARDS"]) + punch + moved) == "OK 4 more"
+}
+
+// What the lines of an ancestry tell the office about the sources, apart from the times.
+fn sources_named(listing: Listing) -> Set<Text> {
+  var named = Set<Text>()
+  for line in listing.lines {
+    words = line.words().list()
+    named.add("file {words[1]}")
+    for word in words {
+      if word.strip_prefix("as=") is some(file) { named.add("file {file}") }
+      if word.strip_prefix("writer=") is some(run) and run != "outside" {
+        named.add("job {run.cut('/').0}")
+        if words.has("incomplete") { named.add("incomplete {run}") }
+      }
+    }
+  }
+
+  named
+}
+
+// A run that reads a few files and then writes one, which it may rename.
+data Turn { job: JobName, reads: Reads, output: FileName, renamed_to: FileName? }
+
+type Reads = List<FileName> where 1 <= it.size <= 2
+type Turns = List<Turn> where 4 <= it.size <= 10
+
+// The runs follow one another, so that an ancestry often meets a job more than once.
+fn reports_in_turn(turns: [Turn]) -> List<Report> {
+  var all = List<Report>()
+  for i, turn in turns {
+    var verbs = turn.reads.map(it => Verb.read(it)) + [Verb.write(turn.output)]
+    if turn.renamed_to is some(name) { verbs.push(:rename(turn.output, name)) }
+    plan = model.Plan { job: turn.job, start: 0, steps: verbs.map(it => (0, it)), last_pause: 0 }
+    for report in model.reports_of([plan]) {
+      at = model.hour(i)
+      all.push(Report { ..report, run: RunId { ..report.run, started: at }, at })
+    }
+  }
+
+  all
+}
+
+test "a brief ancestry says more just when the full one names a source that it doesn't" (
+  turns: Turns,
+  lost: Losses,
+  seed: u64,
+) {
+  state = model.shuffled_state(model.without(reports_in_turn(turns), lost), seed)
+  for when in 0..turns.size {
+    as_of = Stamp.just_after(model.hour(when))
+    for file in FileName.all {
+      full = list_ancestry(state, file.name, as_of, :full, none) catch :missing { continue }
+      brief = list_ancestry(state, file.name, as_of, :brief, none)
+      expect brief.has_more == not sources_named(brief).has_all(sources_named(full))
+    }
+  }
 }
