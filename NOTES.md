@@ -1,10 +1,8 @@
 # Notes
 
 ## Open questions
-- Should BRIEF say when a run that it doesn't follow read something that the followed run didn't? If
-  POST read a conversion file on its first night only, that file and its writer aren't in a brief
-  ancestry, and there's no `more`. Noticing would take a walk of the full ancestry, and a rule for
-  when two dated names count as the same file.
+- Does a brief ancestry name a writing job if it only has that job in `renamed_by`? For now it
+  doesn't, so the reply says `more`. Otherwise the office wouldn't learn that the job wrote a source.
 
 The owner has decided the earlier ones, and the answers are at the end.
 
@@ -15,8 +13,7 @@ The owner has decided the earlier ones, and the answers are at the end.
 3. A job that hasn't been watched for a full business cycle is never called unused, and nor is a job
    that feeds it.
 4. A report that got `OK` is never lost or changed.
-5. An ancestry leaves out none of a file's reported sources without saying so. Asking for BRIEF
-   gives up only what lies behind a listed writer whose job is followed through another run.
+5. An ancestry, brief or not, leaves out none of a file's reported sources without saying so.
 6. Only the office can read the findings, or change what counts as a final output.
 7. A race within the window is left out only if a chain of waits, each borne out by the reports, puts
    its two runs in order.

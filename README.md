@@ -30,7 +30,7 @@ The office gets this:
 `--cycle-days` is 366 by default. `--max-quiet-days`, 4 by default, is the longest time with no new run that still counts as watching. Each variable is a list of `name:token` pairs, with commas between. Use random tokens of 16 bytes or more. There's no TLS, so keep the server on a trusted network.
 
 ## The protocol
-A request is one line of words. A connection begins with `AUTH reporter TOKEN` or `AUTH office TOKEN`. Times are RFC 3339, to the microsecond. A reply is `OK`, `ERR word`, or `OK n` and then n lines. `OK n more` means that the list was cut, at 100,000 lines or at the depth that was asked for.
+A request is one line of words. A connection begins with `AUTH reporter TOKEN` or `AUTH office TOKEN`. Times are RFC 3339, to the microsecond. A reply is `OK`, `ERR word`, or `OK n` and then n lines. `OK n more` means that the list was cut, at 100,000 lines or at the depth that was asked for, or that BRIEF left out a source.
 
 ### Reporters
 
@@ -68,7 +68,12 @@ A master file leads back through every earlier night. With BRIEF, only one run o
     2 CARDS reader=POST/2026-03-04T01:00:00Z read=2026-03-04T01:01:00Z writer=outside
     2 MASTER reader=POST/2026-03-04T01:00:00Z read=2026-03-04T01:02:00Z writer=POST/2026-03-03T01:00:00Z written=2026-03-03T01:28:00Z
 
-The last line's writer is another run of POST, so its reads aren't listed, and that doesn't bring `more`. DEPTH and the limit on lines apply to the shorter list. A file that a job only read on another night, such as at a month's end, is left out too, so ask without BRIEF to see every source.
+The last line's writer is another run of POST, so its reads aren't listed. DEPTH and the limit on lines apply to the shorter list. The reply also says `more` if the full ancestry, with the same AT and no DEPTH:
+- names a file, `as=` included, or a writing job that the brief list doesn't, such as an input at a month's end;
+- has an `incomplete` writer's run that the brief list doesn't; or
+- would itself be cut at 100,000 lines.
+
+Anything else is a repeat. After `more`, ask without BRIEF to see what was left out. Names are compared exactly, so a file or a job with a date in its name brings `more`, even if every night was alike.
 
 In LUCKY, the read got its version only because job `first` touched the file before job `then`, though their runs overlapped or, with WITHIN, nearly did. In `early` those are the supplier and the reader, in `overwritten` the reader and the next writer, and in `contested` two writers. A rename counts as a read of its old name, and as a write of both names.
 
@@ -99,10 +104,11 @@ Putting those parts together is only tested, so rules 2 and 3 aren't proved from
 - The reads, writes and renames that queries go by are exactly those reported. A run counts as complete just when its last step is an END and all before it have arrived. This is proved for data that this server wrote from an empty start, and isn't checked as it runs. The other proofs rest on it.
 
 **Ancestries (rules 5 and 10).** A read goes into a write if the same run made it at an earlier time or step.
+- Unless it says `more`, any ancestry names every file and every writing job that went into the file's version, however far back, and every such writer's run that has missing reports.
 - Unless it says `more`, an ancestry without BRIEF has every read that went into the file's version, and so on back. Any ancestry has only such reads, each with the right version. A listed writer with missing reports is marked `incomplete`.
 - Each read in a brief ancestry is in the full one too, with the same version, unless the full one says `more`.
 - A brief ancestry has reads by only one run of each job: the one that it lists as a writer at the least depth, and in a tie the one that started last. Unless it says `more`, it has every read that went into that run's listed writes.
-- Only tested: that the depths are right, that no read is listed twice, that `more` only comes if a line was cut, and that the order of arrival doesn't change a brief ancestry.
+- Only tested: that the depths are right, that no read is listed twice, that `more` only comes when it's due, and that the order of arrival doesn't change a brief ancestry.
 
 **Close calls (rule 7).**
 - Once LUCKY has found a race within the window, it only drops it if a chain of waits leads from the `then` run back to the `first`. The reports bear out each wait in that chain, as they stood at one moment while LUCKY ran. That is, the awaited run was the latest earlier run of the same job or of one on its list, its END had arrived, and none of its reports was dated after the waiting run's start.

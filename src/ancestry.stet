@@ -31,7 +31,21 @@ pub fn ancestry_of(
   // Brief or not, it leaves out none of the sources without saying so.
   claim result.is_cut or shows_every_source(state, file, version, result.inputs)
 
-  trace_sources(state, version, detail, max_depth, max_size)
+  found = trace_sources(state, version, detail, max_depth, max_size)
+  if found.is_cut { return found }
+  if detail is :full {
+    proof all_are_shown(state, file, version, found.inputs, found.inputs)
+    return found
+  }
+
+  // Only the full ancestry can tell whether the runs that weren't followed were repeats.
+  full = trace_sources(state, version, :full, none, max_size)
+  if full.is_cut or not shows_all(state, full.inputs, file, version, found.inputs) {
+    return Ancestry { ..found, is_cut: true }
+  }
+
+  proof all_are_shown(state, file, version, full.inputs, found.inputs)
+  found
 }
 
 fn trace_sources(
@@ -161,6 +175,53 @@ fn consider_writer(edit choices: Choices, version: Version, depth: Int) {
 
 fn is_chosen(choices: Choices, run: RunId) -> Bool { choices.get(run.job)?.run == run }
 
+// ## Telling a source from a repeat
+
+// The files that an ancestry's lines name, and their writers.
+data Listed { files: Set<File> = Set(), jobs: Set<Job> = Set(), runs: Set<RunId> = Set() }
+
+fn Listed.new(file: File, version: Version, inputs: [Input]) -> Listed {
+  claim every name: File {
+    result.files.has(name) == lists_file(name, file, version, inputs)
+  }
+
+  claim every job: Job { result.jobs.has(job) == lists_job(job, version, inputs) }
+  claim every run: RunId { result.runs.has(run) == lists_run(run, version, inputs) }
+
+  var listed = Listed {}
+  listed.add(file, version)
+  for input in inputs { listed.add(input.file, input.version) }
+
+  listed
+}
+
+fn Listed.add(edit self, file: File, version: Version) {
+  @files.add(file)
+  @files.add(version.first_name)
+  write = version.write else return
+  @jobs.add(write.run.job)
+  @runs.add(write.run)
+}
+
+fn shows_all(state: State, full: [Input], file: File, version: Version, brief: [Input]) -> Bool {
+  claim if result {
+    every it in full { is_shown(state, it, file, version, brief) }
+  }
+
+  listed = Listed(file, version, brief)
+  for input in full {
+    if not listed.files.has(input.file) { return false }
+    if not listed.files.has(input.version.first_name) { return false }
+    write = input.version.write else continue
+    if not listed.jobs.has(write.run.job) { return false }
+
+    // A run with missing reports may have read anything, so no other run of its job stands for it.
+    if not listed.runs.has(write.run) and not state.run_of(write).is_complete() { return false }
+  }
+
+  true
+}
+
 // ## What's claimed
 
 spec data Sources { inputs: List<Input> }
@@ -175,7 +236,13 @@ spec fn shows_every_source(state: State, file: File, version: Version, listed: [
   }
 }
 
-spec fn is_shown(state: State, input: Input, file: File, version: Version, listed: [Input]) -> Bool {
+spec fn is_shown(
+  state: State,
+  input: Input,
+  file: File,
+  version: Version,
+  listed: [Input],
+) -> Bool {
   lists_file(input.file, file, version, listed)
     and lists_file(input.version.first_name, file, version, listed)
     and if input.version.write is some(write) {

@@ -299,7 +299,7 @@ test "BRIEF follows a nearer run over a later one, and from each of its writes t
     WRITE PRINT 3T03:00 3 3T03:03 REPORT
     """)
   expect send(edit state, "ANCESTRY REPORT BRIEF") == """
-    OK 7
+    OK 7 more
     0 REPORT writer=PRINT/3T03:00 written=3T03:03 incomplete
     1 D reader=PRINT/3T03:00 read=3T03:01 writer=SORT/3T02:00 written=3T02:03 incomplete
     1 A reader=PRINT/3T03:00 read=3T03:02 writer=POST/2T01:00 written=2T01:02 incomplete

@@ -211,3 +211,17 @@ proof fn closed_has_all(
     prove has_read(full, last.read.run, last.read.step)
   }
 }
+
+// ## No source is hidden
+
+proof fn all_are_shown(state: State, file: File, version: Version, all: [Input], listed: [Input]) {
+  require is_closed(state, version, all)
+  require every it in all {
+    is_right(state, it) and is_shown(state, it, file, version, listed)
+  }
+
+  claim shows_every_source(state, file, version, listed)
+
+  spec sources = Sources { inputs: all }
+  prove is_closed(state, version, sources.inputs)
+}

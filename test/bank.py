@@ -93,10 +93,18 @@ def check_extremes(office):
     assert office.query(f"RUN WIDE {timestamp(t)}")[0] == "OK 100000 more"
     assert office.query(f"RUN WIDE {timestamp(t)} 100000")[0] == "OK 3"
 
-    # The limit applies to the brief list, so the wide run doesn't count once it's an earlier night.
+    # Once the wide run is an earlier night, it's left out of the brief list, which has to say so.
     send_reports(run("WIDE", t + 2 * DAY, [("READ", "WIDE.OUT"), ("WRITE", "WIDE.OUT")]))
     assert office.query("ANCESTRY WIDE.OUT")[0] == "OK 100000 more"
-    assert office.query("ANCESTRY WIDE.OUT BRIEF")[0] == "OK 2"
+    assert office.query("ANCESTRY WIDE.OUT BRIEF")[0] == "OK 2 more"
+
+    # Every line is a repeat, so BRIEF only says more once the full ancestry is too long.
+    update = [("READ", "SUMS"), ("WRITE", "SUMS")]
+    send_reports(run("SUM", t, [("READ", "SUMS")] * 99_997 + update) + run("SUM", t + 2 * DAY, update))
+    assert office.query("ANCESTRY SUMS")[0] == "OK 100000"
+    assert office.query("ANCESTRY SUMS BRIEF")[0] == "OK 2"
+    send_reports(run("SUM", t + 3 * DAY, update))
+    assert office.query("ANCESTRY SUMS BRIEF")[0] == "OK 2 more"
 
     # One run makes many parts, and numbers its reads after all of its writes.
     parts, split = [f"PART.{i}" for i in range(30_000)], []
