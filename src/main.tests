@@ -372,3 +372,18 @@ test "a chain of waits clears a close call, outlasts a crash, and goes through a
     expect send("after", "LUCKY WITHIN 60") == "OK 0"
   })
 }
+
+test "a step that's lost after a waiver puts its run back in GAPS, even after a restart" {
+  with_server(() => {
+    sign_in_reporter("job")
+    sign_in_office("before")
+    send_accepted("job", "START {post}")
+    expect send("before", "WAIVE {post}\nGAPS") == "OK\nOK 0"
+    send_accepted("job", "WRITE {post} 2 {soon} LEDGER")
+
+    power_loss()
+    start([])
+    sign_in_office("after")
+    expect send("after", "GAPS") == "OK 1\nPOST/2020-03-02T01:00:00Z skipped=1 last_seen={soon}"
+  })
+}

@@ -181,6 +181,42 @@ test "a job that has never reported can wait for one, and gets no line in JOBS" 
     == "OK 1\nPRINT needed watched=0d last_run=2T03:00 delivers awaited_by=TELEX,mail"
 }
 
+// ## Waivers
+
+// A task that stays up has been waived. Then its read of B is lost, and its next write arrives.
+fn state_with_late_hole() -> State {
+  var state = state_after("START STC 2T00:00")
+  for day in 2..=11 {
+    night = whole_run("MAKE", day, 1, ["WRITE B"]) + whole_run("PRINT", day, 2, ["WRITE REPORT.A"])
+    _ = send(edit state, night.join("\n"))
+  }
+
+  expect send(edit state, "FINAL REPORT.*\nWAIVE STC 2T00:00\nGAPS") == "OK 0"
+  expect send(edit state, "UNUSED")
+    == "OK 2\n1 STC watched=9d last_run=2T00:00\n2 MAKE watched=9d last_run=11T01:00"
+  _ = send(edit state, "WRITE STC 2T00:00 2 11T05:00 REPORT.B")
+  state
+}
+
+test "a read that's lost after a waiver holds up UNUSED until it arrives" {
+  var state = state_with_late_hole()
+  expect send(edit state, "GAPS") == "OK 1\nSTC/2T00:00 skipped=1 last_seen=11T05:00"
+  expect send(edit state, "UNUSED") == "OK 0"
+
+  expect send(edit state, "READ STC 2T00:00 1 11T04:00 B\nGAPS") == "OK 0"
+  expect send(edit state, "UNUSED") == "OK 0"
+  expect send(edit state, "JOBS").lines().has("MAKE needed watched=9d last_run=11T01:00 feeds=STC")
+}
+
+test "waiving again covers the new hole, and not the next one" {
+  var state = state_with_late_hole()
+  expect send(edit state, "WAIVE STC 2T00:00\nGAPS") == "OK 0"
+  expect send(edit state, "UNUSED") == "OK 1\n1 MAKE watched=9d last_run=11T01:00"
+  expect send(edit state, "READ STC 2T00:00 3 11T05:01 PARMS\nGAPS") == "OK 0"
+  expect send(edit state, "READ STC 2T00:00 5 11T05:03 PARMS\nGAPS")
+    == "OK 1\nSTC/2T00:00 skipped=2 last_seen=11T05:03"
+}
+
 // ## Brief ancestries
 
 // Three nights on which POST updates MASTER, and PRINT makes REPORT from it.
