@@ -1,3 +1,4 @@
+import ./examples { send, state_after, whole_run }
 import ./model { Plan }
 
 test "a run is complete just when none of its reports was lost" (
@@ -17,4 +18,49 @@ test "a run is complete just when none of its reports was lost" (
     expect run.is_complete() == (own.size == sent.count(report => report.run == id))
     expect run.last_seen == own.map(report => report.at).max()
   }
+}
+
+type Number = Int where 0 <= it <= 6
+type Happening = arrives(Number) | waiver
+
+// STC's reports arrive in any order, and the office waives it at any point. PRINT runs every day.
+test "a run is in GAPS, and stops the watch, just while it lacks a report that no waiver covers" (
+  happenings: List<Happening>,
+  end_step: Number?,
+) {
+  days = [2, 3, 4].flat_map(day => whole_run("PRINT", day, 1, ["WRITE REPORT"]))
+  var state = state_after("{days.join("\n")}\nFINAL REPORT")
+  var arrived = List<Int>(), covered_through: Int? = none
+  for happening in happenings {
+    match happening {
+      :arrives(step) => {
+        _ = send(edit state, report_at(step, end_step))
+        arrived.push_unique(step)
+      }
+      :waiver => {
+        if arrived.is_empty() { continue }
+        _ = send(edit state, "WAIVE STC 1T00:00")
+        covered_through = arrived.max()
+      }
+    }
+
+    highest = arrived.max() else continue
+    skipped = List.filled_by(highest, step => step).filter(step => not arrived.has(step))
+    has_gap = match covered_through {
+      some(covered) => skipped.any(step => step > covered)
+      none => not skipped.is_empty() or highest == 0 or end_step != highest
+    }
+
+    gaps = send(edit state, "GAPS")
+    expect gaps.starts_with(
+      if has_gap { "OK 1\nSTC/1T00:00 skipped={skipped.size} " } else { "OK 0" }
+    )
+    expect send(edit state, "JOBS").contains("PRINT needed watched={if has_gap { 0 } else { 2 }}d")
+  }
+}
+
+fn report_at(step: Number, end_step: Number?) -> Text {
+  if step == 0 { return "START STC 1T00:00" }
+  if end_step == step { return "END STC 1T00:00 {step} 5T00:00" }
+  "READ STC 1T00:00 {step} 5T00:00 PARMS"
 }
