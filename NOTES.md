@@ -17,10 +17,12 @@ The owner has decided the earlier ones, and the answers are at the end.
 6. Only the office can read the findings, or change what counts as a final output.
 7. A race within the window is left out only if a chain of waits, each borne out by the reports, puts
    its two runs in order.
-8. The same reports and lists give the same findings, whatever order they arrived in.
+8. The same reports and lists give the same findings, whatever order they arrived in. Only a waiver
+   depends on when it's given, since it covers the steps up to the highest that had arrived by then.
 9. Only the office can declare or see waits, and a list that got `OK` stays until it's replaced.
 10. Each read in a brief ancestry is one that the full ancestry has, with the same version. The same
     reports give the same brief ancestry, whatever order they arrived in.
+11. A run with a skipped step that no waiver covers is in GAPS.
 
 ## Other rules
 - Reports are ordered by their own times. In a tie, the run that started first comes first, then the
@@ -44,7 +46,10 @@ The owner has decided the earlier ones, and the answers are at the end.
   JOBS and UNUSED are refused until some job has delivered one.
 - A job has been watched for a cycle once one unbroken stretch after its first start is that long,
   by the reports' times. A long silence breaks a stretch, and so does any job's run with missing
-  reports, until they arrive or it's waived. Nothing counts after the start of a run with no END.
+  reports, until they arrive or a waiver covers them. Nothing counts after the start of such a run
+  if it has no END.
+- A waiver that was saved without a step, by an older build, covers everything until that run is
+  waived again.
 - A later gap doesn't undo a cycle that was fully watched, but a late report can change any answer.
 - JOBS, UNUSED and LUCKY take in every report that was confirmed before they were asked, and perhaps
   some that arrive while they run. A job that turns up meanwhile may have no `last_run`.

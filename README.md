@@ -58,7 +58,7 @@ Reports may come in any order, on any connection, without waiting for replies, b
 | `WAITS job` | The job's lists, latest time first: the time, then the names in byte order |
 | `LUCKY [SINCE time] [WITHIN minutes]` | The readers that won a race, closest call first, with that read and how many there were like it. WITHIN takes 0 to 1440, and adds the jobs that only the clock keeps apart |
 | `GAPS` | The runs with missing reports, oldest first. They hold up UNUSED, so look here if it stays empty |
-| `WAIVE job started` | Accepts that a run's missing reports will never come |
+| `WAIVE job started` | Accepts that a run's END, and its steps up to the highest that has arrived, may never come. While a step above that is skipped, the run counts as never waived, in GAPS and in the time watched. Waive it again to cover the new hole |
 
 A master file leads back through every earlier night. With BRIEF, only one run of each job is followed back: the one that's a `writer` at the least depth, and in a tie the one that started last. So however many nights POST has updated MASTER, `ANCESTRY REPORT BRIEF` gives:
 
@@ -94,7 +94,7 @@ The numbers are those of the rules in NOTES.md. Three limits apply to all of the
 **Verdicts (rules 2 and 3).** JOBS and UNUSED gather facts about each job, and then judge them. These parts are proved separately:
 - Judging. A job is `needed` just when it delivered a final output, or a chain of reads leads from it to a job that did. Any other job is `unused` just when it was watched for a cycle, and no chain of reads and renames leads from it to a job that wasn't. If late reports have left the facts `unsettled`, no job is called unused.
 - Who feeds whom. The history is read in batches. A batch misses no job that supplied one of its reads or renames, and none that delivered a final output in it.
-- Time watched. The time that counts for a job lies in one unbroken stretch. That stretch has no long silence, and overlaps no run with missing reports that hasn't been waived.
+- Time watched. The time that counts for a job lies in one unbroken stretch. That stretch has no long silence, and overlaps no run with missing reports that no waiver covers.
 
 Putting those parts together is only tested, so rules 2 and 3 aren't proved from end to end. That includes covering every batch and every final output, counting from each job's first run, and noticing that late reports have unsettled the facts. It's also only tested that no job is said to feed one that it doesn't, that a job gets all the time it's due, and that the chains are grouped rightly.
 
@@ -102,6 +102,8 @@ Putting those parts together is only tested, so rules 2 and 3 aren't proved from
 - A report only gets `OK` if it's among those being saved. A well-formed report is accepted unless it contradicts a saved one, and a repeat or a contradiction changes nothing.
 - A saved report is never altered or removed. That's also checked on every save.
 - The reads, writes and renames that queries go by are exactly those reported. A run counts as complete just when its last step is an END and all before it have arrived. This is proved for data that this server wrote from an empty start, and isn't checked as it runs. The other proofs rest on it.
+
+**Waivers (rule 11).** A waiver covers the steps up to the highest that had arrived. A waived run has a gap just when a step above that is skipped, and any other run just when it isn't complete. That GAPS lists each run with a gap is only tested, and so is reading an older build's waivers.
 
 **Ancestries (rules 5 and 10).** A read goes into a write if the same run made it at an earlier time or step.
 - Unless it says `more`, any ancestry names every file and every writing job that went into the file's version, however far back, and every such writer's run that has missing reports.

@@ -75,6 +75,8 @@ spec fn sums_up(record: Run?, events: Events, id: RunId) -> Bool {
   events.row((id, run.last_step)) is some(last)
     and run.has_ended == (last.action is :end)
     and run.report_count == steps_below(events, id, run.last_step + 1)
+    and run.reports_above_waiver
+      == run.report_count - steps_below(events, id, min(run.waived_through, run.last_step) + 1)
     and (every step: Step {
       if events.row((id, step)) is some(event) {
         step <= run.last_step and event.at <= run.last_seen
@@ -103,16 +105,30 @@ pub proof fn complete_means_none_missing(state: State, id: RunId, run: Run) {
       (state.events.row((id, step)) is not none) == (step <= run.last_step)
     })
 
-  claim run.has_gap() == not (run.is_complete() or run.is_waived)
-
-  full_count(state.events, id, run.last_step + 1)
+  full_count(state.events, id, 0, run.last_step + 1)
 }
 
-proof fn full_count(events: Events, id: RunId, end: Int) {
-  require end >= 0
-  claim (steps_below(events, id, end) == end) == every step in 0..end { has_step(events, id, step) }
+// A waived run has a gap just when a step above its waiver is skipped.
+pub proof fn gap_means_not_covered(state: State, id: RunId, run: Run) {
+  require state.is_valid(), state.runs.row(id) == run
+  claim run.has_gap()
+    == if run.is_waived {
+      any step in run.waived_through + 1..run.last_step { not has_step(state.events, id, step) }
+    } else {
+      not run.is_complete()
+    }
 
-  if end > 0 { full_count(events, id, end - 1) }
+  full_count(state.events, id, min(run.waived_through, run.last_step) + 1, run.last_step + 1)
+}
+
+proof fn full_count(events: Events, id: RunId, start: Int, end: Int) {
+  require 0 <= start <= end
+
+  spec count = steps_below(events, id, end) - steps_below(events, id, start)
+  claim count <= end - start
+  claim (count == end - start) == every step in start..end { has_step(events, id, step) }
+
+  if end > start { full_count(events, id, start, end - 1) }
 }
 
 proof fn count_after(before: Events, after: Events, key: (RunId, Step), id: RunId, end: Int) {
@@ -137,6 +153,7 @@ proof fn runs_agree_after(before: State, after: State, report: Report) {
   prove every id: RunId { sums_up(after.runs.row(id), after.events, id) } by {
     if after.runs.row(id) is some(run) {
       count_after(before.events, after.events, key, id, run.last_step + 1)
+      count_after(before.events, after.events, key, id, min(run.waived_through, run.last_step) + 1)
     }
   }
 }

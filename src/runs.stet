@@ -10,8 +10,11 @@ pub type Run {
   // The time of its latest report. It was running at least until then.
   pub readonly last_seen: Moment = Moment.epoch(),
 
-  // The office has accepted that its missing reports will never come.
+  // The office has accepted that its END, and its steps up to `waived_through`, may never come.
+  // A waiver that was saved without a step is read with the default, and so covers them all.
   pub readonly is_waived: Bool = false,
+  pub readonly waived_through: Step = 1_000_000_000,
+  pub readonly reports_above_waiver: Int = 0,
 }
 
 pub Run is store.Row
@@ -26,19 +29,27 @@ pub spec fn Run.follows(self, earlier: Run, report: Report) -> Bool {
       == if report.step == @last_step { report.action is :end } else { earlier.has_ended }
     and @last_seen == max(earlier.last_seen, report.at)
     and @is_waived == earlier.is_waived
+    and @waived_through == earlier.waived_through
+    and @reports_above_waiver
+      == earlier.reports_above_waiver + if report.step > @waived_through { 1 } else { 0 }
 }
 
 // Call this once for each step, in any order.
 pub fn Run.add(edit self, report: Report) {
   @report_count += 1
   @last_seen = max(@last_seen, report.at)
+  if report.step > @waived_through { @reports_above_waiver += 1 }
   if report.step >= @last_step {
     @last_step = report.step
     @has_ended = report.action is :end
   }
 }
 
-pub fn Run.waive(edit self) { @is_waived = true }
+pub fn Run.waive(edit self) {
+  @is_waived = true
+  @waived_through = @last_step
+  @reports_above_waiver = 0
+}
 
 // Counts the steps that are missing before the last one that has arrived.
 pub fn Run.skipped_steps(self) -> Int { @last_step + 1 - @report_count }
@@ -46,4 +57,6 @@ pub fn Run.skipped_steps(self) -> Int { @last_step + 1 - @report_count }
 pub fn Run.is_complete(self) -> Bool { @has_ended and @skipped_steps() == 0 }
 
 // Whether some of its reports are still expected.
-pub fn Run.has_gap(self) -> Bool { not @is_complete() and not @is_waived }
+pub fn Run.has_gap(self) -> Bool {
+  if @is_waived { @reports_above_waiver < @last_step - @waived_through } else { not @is_complete() }
+}

@@ -1,5 +1,7 @@
+import bytes
 import ./examples { send, state_after, whole_run }
 import ./model { Plan }
+import ./reports { RunId }
 
 test "a run is complete just when none of its reports was lost" (
   plans: List<Plan>,
@@ -63,4 +65,32 @@ fn report_at(step: Number, end_step: Number?) -> Text {
   if step == 0 { return "START STC 1T00:00" }
   if end_step == step { return "END STC 1T00:00 {step} 5T00:00" }
   "READ STC 1T00:00 {step} 5T00:00 PARMS"
+}
+
+// A Run as it was saved before a waiver had a step.
+data OldRun {
+  report_count: Int,
+  last_step: Step,
+  has_ended: Bool,
+  last_seen: Moment,
+  is_waived: Bool,
+}
+
+test "a waiver that was saved without a step covers everything, until the run is waived again" {
+  id = RunId { started: Moment.epoch(), job: "STC" }
+  is_waived = each(true, false)
+  var cell = List<u8>()
+  bytes.write_row(
+    OldRun { report_count: 1, last_step: 0, has_ended: false, last_seen: id.started, is_waived },
+    edit cell,
+  )
+
+  var run = bytes.read_row<Run>(cell) else panic("an old row can be read")
+  run.add(Report { run: id, step: 999_999_990, at: id.started, action: :read("B") })
+  expect run.has_gap() == not is_waived
+
+  run.waive()
+  expect not run.has_gap()
+  run.add(Report { run: id, step: 1_000_000_000, at: id.started, action: :read("B") })
+  expect run.has_gap()
 }

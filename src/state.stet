@@ -165,6 +165,15 @@ pub fn State.run_of(self, stamp: Stamp) -> Run {
 pub fn State.waive(edit self, id: RunId) {
   claim if (old self).is_valid() { @is_valid() }
 
+  // It covers the steps up to the highest that has arrived, and no others.
+  claim @runs.differs_only_at(old @runs, id)
+  claim if old @runs.row(id) is some(earlier) {
+    succeeds
+      and @runs.row(id) is some(run)
+      and run.is_waived
+      and run.waived_through == earlier.last_step
+  }
+
   if not @runs.update(id, run => run.waive()) { fail Rejection.missing }
 }
 
