@@ -387,3 +387,22 @@ test "a step that's lost after a waiver puts its run back in GAPS, even after a 
     expect send("after", "GAPS") == "OK 1\nPOST/2020-03-02T01:00:00Z skipped=1 last_seen={soon}"
   })
 }
+
+// Sends the lines with Latin-1's one byte for each pound sign.
+fn send_latin_1(connection: Str, lines: Str) -> (Text, Bool) {
+  reply = write_bytes(connection, "{lines}\n".bytes.replace("£", [0xA3]), 1s)
+  (reply.bytes().utf8_lossy().trim_end(), reply.is_closed())
+}
+
+test "a byte that isn't UTF-8 is a bad argument, and only closes the connection in a command" {
+  with_server(() => {
+    sign_in_reporter("job")
+    sign_in_office("office")
+    run = "2026-03-02T01:00:00Z"
+    expect send_latin_1("job", "READ A {run} 1 2026-03-02T01:00:01Z PAY£\nSTART B {run}")
+      == ("ERR bad\nOK", false)
+    expect send_latin_1("office", "ANCESTRY PAY£\nGAPS")
+      == ("ERR bad\nOK 1\nB/{run} skipped=0 last_seen={run}", false)
+    for name in ["job", "office"] { expect send_latin_1(name, "RE£D A") == ("ERR unknown", true) }
+  })
+}

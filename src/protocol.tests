@@ -74,3 +74,32 @@ test "BRIEF comes last, and not in place of a file, a time or a depth" {
     expect parse("ANCESTRY REPORT {rest}", now) fails :bad
   }
 }
+
+fn outcome(line: [u8]) -> Rejection? {
+  _ = parse(line, parse_time(one_am)) catch reason { return reason }
+  none
+}
+
+type HighByte = u8 where it >= 0x80
+type HighBytes = List<HighByte> where 1 <= it.size <= 4
+
+test "anywhere in any request, bytes that aren't ASCII get the error that a pound sign gets" (
+  odd: HighBytes,
+) {
+  for line in [
+    "START A {one_am}",
+    "READ A {one_am} 1 {one_am} F",
+    "RENAME A {one_am} 1 {one_am} F G",
+    "ANCESTRY F AT {one_am} DEPTH 1 BRIEF",
+    "LUCKY SINCE {one_am} WITHIN 5",
+    "WAIT A {one_am} B C",
+    "FINAL F*",
+    "GAPS ",
+  ] {
+    for at in 0..=line.size {
+      (before, after) = (line.bytes[..at], line.bytes[at..])
+      expected = outcome(concat([before, "£", after]))
+      expect expected is not none and outcome(concat([before, odd, after])) == expected
+    }
+  }
+}
