@@ -30,7 +30,9 @@ pub type Command =
   | declare_waits(job: Job, from: Moment, list: WaitList)
 
 pub fn parse(line: [u8], now: Moment) -> Request {
-  words = (line.utf8() else fail Rejection.unknown).words().list()
+  // A byte that isn't UTF-8 becomes a character that no command or argument may have.
+  text = line.utf8_lossy()
+  words = text.words().list()
   match words.first() else fail Rejection.unknown {
     "START" | "READ" | "WRITE" | "RENAME" | "END" => :report(parse_report(words, now))
     "VERSIONS" | "ANCESTRY" | "RUN" | "GAPS" | "FINALS" | "WAITS" | "LUCKY" | "JOBS" | "UNUSED" =>
