@@ -1,14 +1,19 @@
 """What the scripts share for driving the built server. They need PROGRAM and PORT set."""
 import os
 import random
+import shutil
 import socket
 import subprocess
 import time
+from collections import namedtuple
 from concurrent.futures import ThreadPoolExecutor
+from itertools import chain, islice
+from pathlib import Path
 
 PORT = int(os.environ["PORT"])
 TOKENS = {"reporter": "reporter-0123456789abcdef", "office": "office-0123456789abcdef"}
 FIRST_NIGHT = 1_577_840_400  # 2020-01-01T01:00:00Z
+NEW_YEAR = 1_735_689_600  # 2025-01-01T00:00:00Z
 DAY = 86_400
 
 
@@ -69,3 +74,40 @@ def send_reports(lines, connections=4):
 
     with ThreadPoolExecutor(connections) as pool:
         list(pool.map(send, [lines[i::connections] for i in range(connections)]))
+
+
+def load_history(runs, *commands):
+    """Replaces the data with these runs' reports, sent in order, and the office's commands."""
+    shutil.rmtree("data", ignore_errors=True)
+    server = start_server(7)
+    try:
+        reporter, lines = Client("reporter"), chain.from_iterable(runs)
+        while batch := list(islice(lines, 5000)):
+            reporter.command(*batch)
+        Client("office").command(*commands)
+    finally:
+        server.terminate()
+        server.wait()
+
+
+Answer = namedtuple("Answer", "heading rows seconds megabytes")
+
+
+def ask_fresh_server(line):
+    """Also gives the server's processor time, which other load barely changes, and peak memory."""
+    server = start_server(7)
+    try:
+        office, process = Client("office"), Path(f"/proc/{server.pid}")
+
+        def ticks():
+            return sum(map(int, (process / "stat").read_text().split()[13:15]))
+
+        before = ticks()
+        heading, rows = office.query(line)
+        seconds = (ticks() - before) / os.sysconf("SC_CLK_TCK")
+        megabytes = int((process / "status").read_text().split("VmHWM:")[1].split()[0]) // 1024
+        print(f"  {seconds:.1f} s of work, and {megabytes} MB")
+        return Answer(heading, rows, seconds, megabytes)
+    finally:
+        server.terminate()
+        server.wait()

@@ -1,0 +1,54 @@
+#!/usr/bin/env python3
+"""Asks about jobs that all take one lock by renaming it: locks.py [JOBS NIGHTS], with PROGRAM and
+PORT set. JOBS is a multiple of 50.
+"""
+import sys
+
+sys.dont_write_bytecode = True
+from driver import DAY, NEW_YEAR, ask_fresh_server, load_history, run, timestamp
+
+JOBS, NIGHTS = map(int, sys.argv[1:] or [150, 366])
+
+
+def runs_reading(inputs_of):
+    for night in range(NIGHTS):
+        for j in range(JOBS):
+            work = [("READ", file) for file in inputs_of(j)] + [("WRITE", f"OUT.{j}")]
+            take, free = ("RENAME", "LOCK.FREE", "LOCK.HELD"), ("RENAME", "LOCK.HELD", "LOCK.FREE")
+            yield run(f"J{j}", NEW_YEAR + night * DAY + 10 * j, [take, *work, free])
+
+
+def check(line, heading):
+    answer = ask_fresh_server(line)
+    assert answer.heading == heading
+    reply_megabytes = sum(len(word) + 1 for row in answer.rows for word in row) / 2**20
+    assert answer.megabytes < 500 + 2 * reply_megabytes, "it took too much memory"
+    assert answer.seconds < 30, "it took too long"
+    return answer.rows
+
+
+def check_jobs_that_read_the_lock():
+    load_history(runs_reading(lambda j: ["LOCK.HELD"]), "FINAL OUT.49")
+    everyone = [f"J{j}" for j in range(JOBS)]
+    check("UNUSED", "OK 0")
+
+    others = ",".join(everyone[1:])
+    assert check("JOBS", f"OK {JOBS}")[0][4:] == [f"feeds={others}", f"moved_by={others}"]
+
+    version = ["writer=outside", "as=LOCK.FREE", f"renamed_by={','.join(everyone)}"]
+    assert check("ANCESTRY OUT.49 BRIEF", "OK 2")[1][4:] == version
+    last_start = timestamp(NEW_YEAR + (NIGHTS - 1) * DAY + 490)
+    assert check(f"RUN J49 {last_start}", "OK 6")[2][4:] == version
+
+    changes = 2 * JOBS * NIGHTS
+    check("VERSIONS LOCK.FREE", "OK 100000 more" if changes > 100_000 else f"OK {changes}")
+
+
+def check_jobs_in_chains():
+    load_history(runs_reading(lambda j: [f"OUT.{j - 1}" if j % 50 else "CARDS"]), "FINAL OUT.49")
+    rows = check("UNUSED", f"OK {JOBS - 50}")
+    assert [row[1] for row in rows] == [f"J{j}" for j in range(50, JOBS)]
+
+
+check_jobs_that_read_the_lock()
+check_jobs_in_chains()
