@@ -10,11 +10,11 @@ from driver import DAY, NEW_YEAR, ask_fresh_server, load_history, run, timestamp
 JOBS, NIGHTS = map(int, sys.argv[1:] or [150, 366])
 
 
-def runs_reading(inputs_of):
+def runs_reading(inputs_of, held_as=lambda j: "LOCK.HELD"):
     for night in range(NIGHTS):
         for j in range(JOBS):
             work = [("READ", file) for file in inputs_of(j)] + [("WRITE", f"OUT.{j}")]
-            take, free = ("RENAME", "LOCK.FREE", "LOCK.HELD"), ("RENAME", "LOCK.HELD", "LOCK.FREE")
+            take, free = ("RENAME", "LOCK.FREE", held_as(j)), ("RENAME", held_as(j), "LOCK.FREE")
             yield run(f"J{j}", NEW_YEAR + night * DAY + 10 * j, [take, *work, free])
 
 
@@ -50,5 +50,20 @@ def check_jobs_in_chains():
     assert [row[1] for row in rows] == [f"J{j}" for j in range(50, JOBS)]
 
 
+def check_every_request():
+    """The lock is final, has a name for each job, and is behind each night of a master file."""
+    runs = runs_reading(lambda j: [f"LOCK.{j}", f"OUT.{(j - 1) % JOBS}"], lambda j: f"LOCK.{j}")
+    load_history(runs, "FINAL LOCK.*")
+    is_cut = 2 * JOBS * NIGHTS >= 100_000
+    check(f"ANCESTRY OUT.{JOBS - 1} BRIEF", f"OK {2 * JOBS + 1}" + " more" * is_cut)
+    check("ANCESTRY OUT.49 DEPTH 2", "OK 5 more")
+    check("VERSIONS LOCK.49", f"OK {2 * NIGHTS}")
+    check("JOBS", f"OK {JOBS}")
+    check("FINALS", "OK 1")
+    check("GAPS", "OK 0")
+    check("LUCKY", "OK 0")
+
+
 check_jobs_that_read_the_lock()
 check_jobs_in_chains()
+check_every_request()
