@@ -137,7 +137,7 @@ BRIEF doesn't read the runs that it leaves out, so on a year's report it took un
 - **main**, **access**, **talk** and **protocol** start the server, sign clients in and read their lines.
 - **reports**, **runs** and **state** are what's saved, and **commands** makes the office's changes.
 - **versions** finds what one read got, and **ancestry** follows that back. **links** walks all the reads, for **luck** and **survey**.
-- **survey** gathers each job's facts with **finals** and **watch**, **verdicts** judges them, and **chains** groups the unused.
+- **survey** gathers each job's facts with **finals**, **ties** and **watch**, **verdicts** judges them, and **chains** groups the unused.
 - **waits** works out which run waited for which, and **reach** follows the chains, for **luck**.
 - **history** reads the store in batches, and **queries** and **wording** write the replies.
 - **replay**, **agreement**, **feeding** and **waiting** define what the claims mean, **tracing** has the lemmas about ancestries, and **key_order** has what they assume of the tables' keys. Only proofs use them.

@@ -19,19 +19,20 @@ pub type Detail = full | brief
 
 // Returns the ancestry of `version`, which was found in `file`.
 pub fn ancestry_of(
-  state: State,
+  edit tracer: Tracer,
   file: File,
   version: Version,
   detail: Detail,
   max_depth: Int?,
   max_size: Size,
 ) -> Ancestry {
+  spec state = old tracer.state
   claim every it in result.inputs { is_right(state, it) }
 
   // Brief or not, it leaves out none of the sources without saying so.
   claim result.is_cut or shows_every_source(state, file, version, result.inputs)
 
-  found = trace_sources(state, version, detail, max_depth, max_size)
+  found = trace_sources(edit tracer, version, detail, max_depth, max_size)
   if found.is_cut { return found }
   if detail is :full {
     proof all_are_shown(state, file, version, found.inputs, found.inputs)
@@ -39,8 +40,8 @@ pub fn ancestry_of(
   }
 
   // Only the full ancestry can tell whether the runs that weren't followed were repeats.
-  full = trace_sources(state, version, :full, none, max_size)
-  if full.is_cut or not shows_all(state, full.inputs, file, version, found.inputs) {
+  full = trace_sources(edit tracer, version, :full, none, max_size)
+  if full.is_cut or not shows_all(tracer.state, full.inputs, file, version, found.inputs) {
     return Ancestry { ..found, is_cut: true }
   }
 
@@ -49,12 +50,14 @@ pub fn ancestry_of(
 }
 
 fn trace_sources(
-  state: State,
+  edit tracer: Tracer,
   version: Version,
   detail: Detail,
   max_depth: Int?,
   max_size: Size,
 ) -> Ancestry {
+  spec state = old tracer.state
+  claim identical(tracer.state, state)
   claim result.inputs.size <= max_size
   claim every it in result.inputs { is_right(state, it) }
   claim all_lead_to(version, result.inputs)
@@ -73,7 +76,7 @@ fn trace_sources(
   }
 
   // The list is also the queue of writes to trace, and `done` counts those taken from it.
-  var inputs = List<Input>(), tracer = Tracer(state), backlogs = Map<RunId, Backlog>()
+  var inputs = List<Input>(), backlogs = Map<RunId, Backlog>()
   var current = version.write, depth = 1, done: Size = 0
 
   // Each depth is listed in full before it's traced, so a job's choice is final when it's used.
@@ -105,7 +108,7 @@ fn trace_sources(
 
     if current is some(write) and (detail is :full or is_chosen(choices, write.run)) {
       spec before = inputs
-      reads = take_inputs(edit backlogs, state, write)
+      reads = take_inputs(edit backlogs, tracer.state, write)
       for i, found in reads {
         invariant identical(tracer.state, state) and inputs.size <= max_size
         invariant before.is_prefix_of(inputs)
@@ -122,7 +125,7 @@ fn trace_sources(
         }
 
         read = Stamp { at: found.at, run: write.run, step: found.step }
-        file = file_read_at(state, read)
+        file = file_read_at(tracer.state, read)
         input = Input { depth, file, read, version: tracer.version_before(file, read) }
         spec earlier = choices
         if detail is :brief {
@@ -279,7 +282,7 @@ pub proof fn brief_is_part_of_full(state: State, version: Version, brief: [Input
 
 spec fn has_same(inputs: [Input], input: Input) -> Bool {
   any it in inputs {
-    it.read == input.read and it.file == input.file and it.version == input.version
+    it.read == input.read and it.file == input.file and it.version.held() == input.version.held()
   }
 }
 

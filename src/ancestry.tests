@@ -43,9 +43,10 @@ test "an ancestry has each read that went into a file once, nearest first" (
   detail = each(Detail.all)
   ordered = model.in_time_order(model.reports_of(plans))
   state = model.shuffled_state(ordered, seed)
-  version = Tracer(state).version_before(file.name, Stamp.just_after(hour(10_000)))
+  var tracer = Tracer(state)
+  version = tracer.version_before(file.name, Stamp.just_after(hour(10_000)))
 
-  whole = trace_sources(state, version, detail, none, 100_000)
+  whole = trace_sources(edit tracer, version, detail, none, 100_000)
   found = whole.inputs.map(it => (it.read, it.depth))
   expect not whole.is_cut
   expect found.map(((_, depth)) => depth).is_sorted()
@@ -55,7 +56,7 @@ test "an ancestry has each read that went into a file once, nearest first" (
   // A limit keeps the nearest inputs, and it's only said to be cut if there were others.
   shallow = whole.inputs.filter(it => it.depth <= max_depth)
   kept = shallow.first_items(max_size)
-  expect trace_sources(state, version, detail, max_depth, max_size)
+  expect trace_sources(edit tracer, version, detail, max_depth, max_size)
     == Ancestry { inputs: kept, is_cut: kept.size < whole.inputs.size }
 }
 
@@ -76,6 +77,7 @@ test "a brief ancestry is part of the full one, whatever order the reports arriv
 }
 
 fn latest_inputs(state: State, file: FileName, detail: Detail) -> List<Input> {
-  version = Tracer(state).version_before(file.name, Stamp.just_after(hour(10_000)))
-  trace_sources(state, version, detail, none, 100_000).inputs
+  var tracer = Tracer(state)
+  version = tracer.version_before(file.name, Stamp.just_after(hour(10_000)))
+  trace_sources(edit tracer, version, detail, none, 100_000).inputs
 }

@@ -4,7 +4,7 @@ import ./key_order { is_sound }
 import ./replay { held_after }
 import ./reports { File, Job, Pattern }
 import ./state { FileKey, State }
-import ./versions { Tracer }
+import ./versions { moved_in, Rename, Tracer }
 
 // Returns the makers of each version that was put under a matching name, in up to `limit` changes
 // that follow `after`. It doesn't matter when the pattern was declared.
@@ -22,6 +22,7 @@ pub fn deliverers_after(
   }
 
   var found = Set<Job>(), tracer = Tracer(state), last_key: FileKey? = none
+  var seen = Set<Rename>()
 
   first = first_name(pattern)
   prove every file: File {
@@ -32,6 +33,12 @@ pub fn deliverers_after(
 
   for row in state.changes.all().from(first).after(after).limit(limit) {
     invariant identical(tracer.state, state)
+    invariant every rename in seen {
+      every job: Job {
+        if is_sound(state) and moved_in(state, rename).was_made_by(job) { found.has(job) }
+      }
+    }
+
     invariant last_key is not none or _rest.rows_allowed() > 0
     invariant every key: FileKey {
       if _rest.rows_left().has(key) { is_in_batch(key, last_key, none) }
@@ -54,11 +61,13 @@ pub fn deliverers_after(
       break
     }
 
-    found.extend(tracer.version_after(file, (stamp, row.value())).makers())
+    version = tracer.version_after(file, (stamp, row.value()))
+    is_repeat = version.last_joined() is some(rename) and not seen.add(rename)
+    if not is_repeat { found.extend(version.makers()) }
     last_key = (file, stamp)
   }
 
-  Batch { found, last_key }
+  Batch { found, last_key, repeated_rows: tracer.longest_chain }
 }
 
 spec fn covers(pattern: Pattern, file: File) -> Bool {

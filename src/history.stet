@@ -19,7 +19,14 @@ pub Saved is History {
 }
 
 // What was found in a batch, and the key of its last row, which is none if it had no rows.
-pub data Batch<T, Key> { found: T, last_key: Key? }
+pub data Batch<T, Key> {
+  found: T,
+  last_key: Key?,
+
+  // How many rows the next batch may have to look up again, as it has a fresh State. It takes at
+  // least as many new ones, so that the whole walk doesn't grow with the square of the history.
+  repeated_rows: Int = 0,
+}
 
 // Whether a batch that follows `after` and ends at `last` should have the row with this key. A
 // batch with no rows is the last one.
@@ -34,12 +41,12 @@ pub fn in_batches<T: Copy + Owned, Key: Copy + Owned>(
   read: pure fn(State, Key?, Int) -> Batch<T, Key> fails error.Error allowing marks.Rows,
   gather: fn(T),
 ) {
-  size = history.batch_size()
-  var after: Key? = none
+  var after: Key? = none, size = history.batch_size()
   loop {
     batch = store.read_state(history.latest(), state => read(state, after, size))
     if batch.last_key is none { return }
     gather(batch.found)
     after = batch.last_key
+    size = max(history.batch_size(), batch.repeated_rows)
   }
 }

@@ -44,7 +44,7 @@ pub fn lucky_reads(source: any History, since: Moment, window: Duration? = none)
   history.in_batches<Races, FileKey>(
     source,
     (state, after, limit) => {
-      Batch { found, last_key } = take races_after(state, after, limit, since, window)
+      Batch { found, last_key, .. } = take races_after(state, after, limit, since, window)
       Batch { found: if waits is some(known) { found.judged_by(known) } else { found }, last_key }
     },
     races => {

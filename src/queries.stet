@@ -58,10 +58,11 @@ fn list_ancestry(
   detail: Detail,
   max_depth: Int?,
 ) -> Listing {
-  version = Tracer(state).version_before(file, as_of)
-  if version.write is none and version.renamed_by.is_empty() { fail Rejection.missing }
+  var tracer = Tracer(state)
+  version = tracer.version_before(file, as_of)
+  if version.write is none and version.movers is :nobody { fail Rejection.missing }
 
-  found = ancestry.ancestry_of(state, file, version, detail, max_depth, max_lines - 1)
+  found = ancestry.ancestry_of(edit tracer, file, version, detail, max_depth, max_lines - 1)
   lines = found.inputs.map(input => {
     read = "reader={run_text(input.read.run)} read={time_text(input.read.at)}"
     "{input.depth} {input.file} {read} {ancestor_text(state, input.file, input.version)}"
@@ -151,7 +152,8 @@ fn list_jobs(found: Survey, waiters: Waiters) -> Listing {
   users = found.users()
   var lines = List<Text>()
   for i, facts in found.jobs {
-    lines.push("{facts.job} {found.verdicts[i].name} {facts_text(facts, users[i], waiters)}")
+    details = facts_text(found.jobs, i, users[i], waiters)
+    lines.push("{facts.job} {found.verdicts[i].name} {details}")
   }
 
   Listing { lines }
@@ -165,21 +167,26 @@ fn list_unused(found: Survey, waiters: Waiters) -> Listing {
   var lines = List<Text>()
   for number, chain in chains.dead_chains(found) {
     for i in chain {
-      lines.push("{number + 1} {found.jobs[i].job} {facts_text(found.jobs[i], users[i], waiters)}")
+      lines.push("{number + 1} {found.jobs[i].job} {facts_text(found.jobs, i, users[i], waiters)}")
     }
   }
 
   Listing { lines }
 }
 
-fn facts_text(facts: Facts, users: survey.Users, waiters: Waiters) -> Text {
+fn facts_text(jobs: [Facts], position: Int, users: survey.Users, waiters: Waiters) -> Text {
+  facts = jobs[position]
   var text = "watched={facts.watched.seconds() / 86_400}d"
   if facts.last_run is some(started) { text.add(" last_run={time_text(started)}") }
-  if not users.readers.is_empty() { text.add(" feeds={users.readers.join(",")}") }
-  if not users.movers.is_empty() { text.add(" moved_by={users.movers.join(",")}") }
+  if not users.readers.is_empty() { text.add(" feeds={names_text(jobs, users.readers)}") }
+  if not users.movers.is_empty() { text.add(" moved_by={names_text(jobs, users.movers)}") }
   if facts.delivers { text.add(" delivers") }
-  if waiters.get(facts.job) is some(jobs) { text.add(" awaited_by={jobs.join(",")}") }
+  if waiters.get(facts.job) is some(names) { text.add(" awaited_by={names.join(",")}") }
   text
+}
+
+fn names_text(jobs: [Facts], positions: [Size]) -> Text {
+  positions.map(it => jobs[it].job[..]).join(",")
 }
 
 fn finding_text(found: luck.Finding, shows_slack: Bool) -> Text {

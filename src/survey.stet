@@ -6,11 +6,12 @@ import ./history { is_in_batch, Batch, History }
 import ./key_order { is_sound }
 import ./links
 import ./rejection { Rejection }
-import ./replay { held_before, last_change_decides }
+import ./replay { held_before, last_change_decides, Held }
 import ./reports { Job, RunId }
-import ./state { FileKey, ReadKind, State }
+import ./state { FileKey, State }
+import ./ties { Ties, Use }
 import ./verdicts { Facts, Verdict }
-import ./versions { Tracer }
+import ./versions { moved_in, Rename, Tracer }
 import ./watch { Policy, Watch }
 
 // The jobs are in the order of their first runs.
@@ -50,14 +51,14 @@ fn with_uses(jobs: [Facts], uses: Uses) -> List<Facts> {
     roster.jobs[position].delivers = true
   }
 
-  for supply in uses.supplies {
-    maker = roster.position_of(supply.maker)
-    user = roster.position_of(supply.user)
-    match supply.kind {
-      :contents => roster.jobs[user].suppliers.push(maker)
-      :rename => roster.jobs[user].moves_for.push(maker)
+  uses.ties.each_use((makers, use) => {
+    sources = makers.map(it => roster.position_of(it))
+    user = roster.position_of(use.user)
+    match use.kind {
+      :contents => roster.jobs[user].suppliers = sources
+      :rename => roster.jobs[user].moves_for = sources
     }
-  }
+  })
 
   roster.jobs
 }
@@ -89,16 +90,16 @@ fn watched_jobs(state: State, max_quiet: Duration) -> List<Facts> {
   starts.map((job, it) => Facts { job, last_run: it.last, watched: watch.longest_since(it.first) })
 }
 
-data Uses { deliverers: Set<Job> = Set(), supplies: Set<Supply> = Set() }
+data Uses { deliverers: Set<Job> = Set(), ties: Ties = Ties() }
 
-fn Uses.size(self) -> Int { @deliverers.size + @supplies.size }
+fn Uses.size(self) -> Int { @deliverers.size + @ties.size() }
 
 fn Uses.gather(edit self, source: any History) {
   @deliverers.add_all(deliverers_of_finals(source))
 
   // Every job would be called unused, just because the office hasn't said yet what matters.
   if @deliverers.is_empty() { fail Rejection.no_finals }
-  @supplies.add_all(supplies(source))
+  history.in_batches<Ties, FileKey>(source, ties_after, found => @ties.add_all(found))
 }
 
 fn deliverers_of_finals(source: any History) -> Set<Job> {
@@ -114,74 +115,57 @@ fn deliverers_of_finals(source: any History) -> Set<Job> {
   deliverers
 }
 
-// One job has read or renamed another's output.
-data Supply { maker: Job, user: Job, kind: ReadKind }
-
-fn supplies(source: any History) -> Set<Supply> {
-  var all = Set<Supply>()
-  history.in_batches<Set<Supply>, FileKey>(source, supplies_after, found => all.add_all(found))
-  all
-}
-
-fn supplies_after(state: State, after: FileKey?, limit: Int) -> Batch<Set<Supply>, FileKey> {
+fn ties_after(state: State, after: FileKey?, limit: Int) -> Batch<Ties, FileKey> {
   claim every key: FileKey {
     if is_sound(state) and is_in_batch(key, after, result.last_key) {
       has_ties(result.found, state, key)
     }
   }
 
-  var found = Set<Supply>(), tracer = Tracer(state)
+  var found = Ties(), tracer = Tracer(state), seen = Set<(Rename, Use)>()
   batch = links.links_after(state, after, limit)
   for done, link in batch.found {
     invariant every i in 0..done {
       if is_sound(state) { has_ties(found, state, batch.found[i].key()) }
     }
 
+    invariant every (rename, use) in seen {
+      if is_sound(state) { has_makers(found, moved_in(state, rename), use) }
+    }
+
     proof if is_sound(state) {
       last_change_decides(state, link.file, link.read, link.last_change)
     }
 
-    makers = tracer.version_after(link.file, link.last_change).makers()
-    add_ties(edit found, makers, link.read.run.job, link.kind)
+    version = tracer.version_after(link.file, link.last_change)
+    use = Use { user: link.read.run.job, kind: link.kind }
+    is_repeat = version.last_joined() is some(rename) and not seen.add((rename, use))
+    if not is_repeat { found.add(version.makers(), use) }
   }
 
-  Batch { found, last_key: batch.last_key }
+  Batch { found, last_key: batch.last_key, repeated_rows: tracer.longest_chain }
 }
 
 // Whether a read with this key, if there is one, is tied to each other job that made what it got.
-spec fn has_ties(found: Set<Supply>, state: State, key: FileKey) -> Bool {
+spec fn has_ties(found: Ties, state: State, key: FileKey) -> Bool {
   kind = state.reads.row(key) else return true
-  user = key.1.run.job
+  has_makers(found, held_before(state, key.0, key.1), Use { user: key.1.run.job, kind })
+}
+
+spec fn has_makers(found: Ties, held: Held, use: Use) -> Bool {
   every maker: Job {
-    if held_before(state, key.0, key.1).was_made_by(maker) and maker != user {
-      found.has(Supply { maker, user, kind })
-    }
+    if held.was_made_by(maker) and maker != use.user { found.has(maker, use) }
   }
 }
 
-fn add_ties(edit found: Set<Supply>, makers: [Job], user: Job, kind: ReadKind) {
-  claim every supply: Supply {
-    found.has(supply)
-      == ((old found).has(supply)
-        or (supply.user == user
-          and supply.kind == kind
-          and supply.maker != user
-          and makers.has(supply.maker)))
-  }
-
-  for maker in makers {
-    if maker != user { found.add(Supply { maker, user, kind }) }
-  }
-}
-
-// The other jobs that have used one job's output.
-pub data Users { readers: List<Job> = [], movers: List<Job> = [] }
+// The other jobs that have used one job's output, by their positions.
+pub data Users { readers: List<Size> = [], movers: List<Size> = [] }
 
 pub fn Survey.users(self) -> List<Users> {
   var users = List.filled(@jobs.size, Users {})
-  for facts in @jobs {
-    for maker in facts.suppliers { users[maker].readers.push(facts.job) }
-    for maker in facts.moves_for { users[maker].movers.push(facts.job) }
+  for user, facts in @jobs {
+    for maker in facts.suppliers { users[maker].readers.push(user) }
+    for maker in facts.moves_for { users[maker].movers.push(user) }
   }
 
   users

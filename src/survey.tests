@@ -5,7 +5,10 @@ import ./growing { BatchCount, Growing }
 import ./model { Contents, FileName, Hour, Plan }
 import ./queries
 import ./reports { Report }
-import ./state { State }
+import ./state { ReadKind, State }
+
+// One job has read or renamed another's output.
+data Supply { maker: Job, user: Job, kind: ReadKind }
 
 fn model_makers(contents: Contents) -> List<Text> {
   (contents.renames + [contents.write].filter_map(it => it)).map(it => "{it.run.job}")
@@ -31,8 +34,13 @@ fn ties_in(found: Survey) -> List<Supply> {
   var ties = List<Supply>()
   for i, users in found.users() {
     maker = found.jobs[i].job
-    for user in users.readers { ties.push(Supply { maker, user, kind: :contents }) }
-    for user in users.movers { ties.push(Supply { maker, user, kind: :rename }) }
+    for it in users.readers {
+      ties.push(Supply { maker, user: found.jobs[it].job, kind: :contents })
+    }
+
+    for it in users.movers {
+      ties.push(Supply { maker, user: found.jobs[it].job, kind: :rename })
+    }
   }
 
   ties

@@ -8,33 +8,100 @@ import ./state { Change, FileKey, State }
 // The contents from one write, which keep their identity through renames.
 pub data Version {
   first_name: File,
-  write: Stamp?,               // None if the contents came from outside the reported jobs.
-  renamed_by: List<Job> = [],  // Each job that has moved it, once, earliest first.
+  write: Stamp?,  // None if the contents came from outside the reported jobs.
+  movers: Movers = :nobody,
+  rename_count: Int = 0,
+}
+
+// The name that a rename took a version from, and when.
+pub type Rename = FileKey
+
+// Each job's first rename of a version, latest first. The copies of a Version share this list,
+// since there's one for each rename, and hundreds of jobs may rename one file every night.
+pub type Movers = nobody | joined(first: Rename, earlier: Frozen<Movers>)
+
+pub spec fn Movers.jobs(self) -> [Job] {
+  :joined(rename, earlier) = self else return []
+  earlier.jobs() + [rename.1.run.job]
+}
+
+fn Movers.has(self, job: Job) -> Bool {
+  claim result == @jobs().has(job)
+
+  var rest: read Movers = self
+  while rest is :joined(rename, earlier) {
+    invariant @jobs().has(job) == rest.jobs().has(job)
+
+    if rename.1.run.job == job { return true }
+    rest = earlier.value
+  }
+
+  false
+}
+
+// Returns each job that has moved it, once, earliest first.
+pub fn Version.renamed_by(self) -> List<Job> {
+  claim result == @movers.jobs()
+
+  var jobs = List<Job>(), rest: read Movers = @movers
+  while rest is :joined(rename, earlier) {
+    invariant @movers.jobs() == rest.jobs() + jobs.reversed()
+
+    jobs.push(rename.1.run.job)
+    rest = earlier.value
+  }
+
+  jobs.reverse()
+  jobs
 }
 
 pub spec fn Version.held(self) -> Held {
-  Held { first_name: @first_name, write: @write, renamed_by: @renamed_by }
+  Held { first_name: @first_name, write: @write, renamed_by: @movers.jobs() }
 }
 
 // A version needs its writer, and every job that moved it to where it was found.
 pub fn Version.makers(self) -> List<Job> {
   claim every job: Job { result.has(job) == @held().was_made_by(job) }
 
-  if @write is some(write) { @renamed_by + [write.run.job] } else { @renamed_by }
+  if @write is some(write) { @renamed_by() + [write.run.job] } else { @renamed_by() }
+}
+
+// Returns the last rename that added to its makers. Versions with the same one have the same
+// makers, so a walk needn't go through them again.
+pub fn Version.last_joined(self) -> Rename? {
+  if @movers is :joined(rename, _) { rename } else { none }
+}
+
+// Whether it's just what that rename left.
+pub spec fn Version.is_as_last_joined(self, state: State) -> Bool {
+  if @movers is :joined(rename, _) { @held() == moved_in(state, rename) }
+}
+
+fn Version.add_rename(edit self, rename: Rename) {
+  claim @held() == (old self).held().moved_by(rename.1.run.job)
+  claim identical(@movers, old @movers) or (@movers is :joined(first, _) and first == rename)
+
+  @rename_count += 1
+  if not @movers.has(rename.1.run.job) { @movers = :joined(rename, Frozen.of(@movers)) }
 }
 
 // Looks up versions in one State. It remembers where chains of renames lead, because
 // a file that's moved aside and back every night would otherwise be traced through its whole past
 // for each read.
-pub type Tracer { pub readonly state: read State, after_rename: Map<Rename, Version> = Map() }
+pub type Tracer {
+  pub readonly state: read State,
+  after_rename: Map<Rename, Version> = Map(),
+
+  // The most renames that any version has been through. A new Tracer would follow them all again.
+  pub readonly longest_chain: Int = 0,
+}
   claim if is_sound(@state) {
-    every rename, version in @after_rename { version.held() == moved_in(@state, rename) }
+    every rename, version in @after_rename {
+      version.held() == moved_in(@state, rename) and version.is_as_last_joined(@state)
+    }
   }
 
-// The name that a rename took a version from, and when.
-type Rename = FileKey
-
-spec fn moved_in(state: State, rename: Rename) -> Held {
+pub spec fn moved_in(state: State, rename: Rename) -> Held {
   held_before(state, rename.0, rename.1).moved_by(rename.1.run.job)
 }
 
@@ -51,6 +118,7 @@ pub fn Tracer.version_before(edit self, file: File, stamp: Stamp) -> Version {
 // Returns the version that a change left in `file`, or that it held before any change.
 pub fn Tracer.version_after(edit self, file: File, change: (Stamp, Change)?) -> Version {
   claim if is_sound(@state) { result.held() == held_after(@state, file, change) }
+  claim if is_sound(@state) { result.is_as_last_joined(@state) }
   claim identical(@state, old @state)
 
   var renames = List<Rename>()
@@ -58,14 +126,16 @@ pub fn Tracer.version_after(edit self, file: File, change: (Stamp, Change)?) -> 
   for left, rename in reverse renames {
     invariant if is_sound(@state) {
       version.held() == held_along(@state, held_after(@state, file, change), renames, left)
+        and version.is_as_last_joined(@state)
     }
 
-    version.renamed_by.push_unique(rename.1.run.job)
+    version.add_rename(rename)
 
     // A lone rename is quick to follow again, and a history has millions of them.
     if renames.size > 1 { @after_rename[rename] = version }
   }
 
+  @longest_chain = max(@longest_chain, version.rename_count)
   version
 }
 
@@ -98,6 +168,7 @@ fn Tracer.trace_back(
   claim if is_sound(@state) {
     is_chain(@state, latest, renames)
       and result.held() == held_along(@state, latest, renames, renames.size)
+      and result.is_as_last_joined(@state)
   }
 
   var name = file, change = last_change

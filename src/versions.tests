@@ -1,10 +1,22 @@
 import ./model { Contents, FileName, Hour, Plan, hour }
 
-fn as_version(contents: Contents) -> Version {
-  Version {
+data Described { first_name: Text, write: Stamp?, renamed_by: List<Job>, rename_count: Int }
+
+fn Version.described(self) -> Described {
+  Described {
+    first_name: @first_name,
+    write: @write,
+    renamed_by: @renamed_by(),
+    rename_count: @rename_count,
+  }
+}
+
+fn as_version(contents: Contents) -> Described {
+  Described {
     first_name: contents.first_name,
     write: contents.write.map(report => report.stamp()),
     renamed_by: Set.of(contents.renames.reversed().map(report => report.run.job)).keys(),
+    rename_count: contents.renames.size,
   }
 }
 
@@ -17,7 +29,7 @@ test "a read gets the version that a replay gives it, in any order of arrival" (
   var tracer = Tracer(state)
   for done, report in ordered {
     :read(file) = report.action else continue
-    expect tracer.version_before(file, report.stamp())
+    expect tracer.version_before(file, report.stamp()).described()
       == as_version(model.contents_after(ordered[..done], file))
   }
 }
@@ -30,7 +42,7 @@ test "a file at a given time includes the changes at that very time" (
   ordered = model.in_time_order(model.reports_of(plans))
   state = model.shuffled_state(ordered, 0)
   so_far = ordered.filter(report => report.at <= hour(when))
-  expect Tracer(state).version_before(file.name, Stamp.just_after(hour(when)))
+  expect Tracer(state).version_before(file.name, Stamp.just_after(hour(when))).described()
     == as_version(model.contents_after(so_far, file.name))
 }
 

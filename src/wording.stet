@@ -34,7 +34,7 @@ pub fn version_text(file: File, version: Version) -> Text {
   }
 
   if version.first_name != file { text.add(" as={version.first_name}") }
-  if not version.renamed_by.is_empty() { text.add(" renamed_by={version.renamed_by.join(",")}") }
+  if version.movers is not :nobody { text.add(" renamed_by={version.renamed_by().join(",")}") }
 
   text
 }

@@ -7,7 +7,7 @@ import sys
 sys.dont_write_bytecode = True
 from driver import DAY, NEW_YEAR, ask_fresh_server, load_history, run, timestamp
 
-JOBS, NIGHTS = map(int, sys.argv[1:] or [150, 366])
+JOBS, NIGHTS = map(int, sys.argv[1:] or [400, 50])
 
 
 def runs_reading(inputs_of, held_as=lambda j: "LOCK.HELD"):
