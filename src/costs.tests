@@ -1,11 +1,14 @@
 // What a request costs mustn't grow with the square of the history. Batches of one row stand in for
 // years of batches of 20,000, so these tests take minutes if each batch goes back over the others.
+import ./examples
 import ./model { FileName }
 import ./protocol
 import ./queries
 import ./reports { Action, Report, RunId }
 import ./state { State }
 import ./watch { Policy }
+
+const policy = Policy { cycle: 1h, max_quiet: 1h }
 
 // Returns a history in which the jobs take turns, and each run does the same things.
 fn state_of(actions: [Action], runs: Int, jobs: Int) -> State {
@@ -25,7 +28,6 @@ fn expect_answers(take state: State, file: FileName) {
   for name in FileName.all { state.declare_final(name.name, Moment.epoch()) }
   last_run = state.runs.all().reversed().limit(1).keys()[0]
   source = model.fixed(state, 1)
-  policy = Policy { cycle: 1h, max_quiet: 1h }
   for line in [
     "JOBS",
     "LUCKY WITHIN 0",
@@ -56,4 +58,13 @@ test "every request stays quick however jobs pass a file around" (
   }
 
   expect_answers(state_of(actions, 4_000 / names.size, jobs), input)
+}
+
+test "UNUSED and LUCKY stay quick when one long run keeps updating a file" {
+  set_time_limit(30s)
+  var state = state_of([Action.read("LOG"), :write("LOG")].repeat(20_000), 1, 1)
+  _ = examples.send(edit state, examples.whole_run("P", 2, 1, ["READ LOG", "WRITE OUT"]).join("\n"))
+  state.declare_final("OUT", Moment.epoch())
+  query = each(protocol.Query.unused, :lucky(Moment.epoch(), none))
+  expect queries.answer(model.fixed(state, 1), policy, query).text() == "OK 0"
 }
