@@ -68,3 +68,21 @@ test "UNUSED and LUCKY stay quick when one long run keeps updating a file" {
   query = each(protocol.Query.unused, :lucky(Moment.epoch(), none))
   expect queries.answer(model.fixed(state, 1), policy, query).text() == "OK 0"
 }
+
+type Task = first | second
+
+// Two tasks stay up. The first keeps changing the file, and either or both keep reading it.
+test "every request stays quick whatever long runs keep doing to a file" {
+  set_time_limit(30s)
+  readers: List<Task> = each([Task.first], [Task.second], [Task.first, Task.second])
+  changes: List<Action> =
+    each([Action.write("x")], [Action.rename("x", "y"), Action.rename("y", "x")])
+  routine = readers.map(it => (it, Action.read("x"))) + changes.map(it => (Task.first, it))
+  var state = state_of([:write("OUT")], 1, 1)
+  for i, (task, action) in routine.repeat(20_000) {
+    run = RunId { started: model.hour(1), job: task.name }
+    state.record(Report { run, step: i + 1, at: run.started + 1s * i, action })
+  }
+
+  expect_answers(state, :x)
+}
