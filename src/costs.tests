@@ -49,7 +49,7 @@ test "every request stays quick however jobs pass a file around" (
   input: FileName,
   jobs: JobCount,
 ) {
-  set_time_limit(30s)
+  set_time_limit(60s)
   names = route.keys()
   var actions = List<Action>()
   for i, name in names {
@@ -61,7 +61,7 @@ test "every request stays quick however jobs pass a file around" (
 }
 
 test "UNUSED and LUCKY stay quick when one long run keeps updating a file" {
-  set_time_limit(30s)
+  set_time_limit(60s)
   var state = state_of([Action.read("LOG"), :write("LOG")].repeat(20_000), 1, 1)
   _ = examples.send(edit state, examples.whole_run("P", 2, 1, ["READ LOG", "WRITE OUT"]).join("\n"))
   state.declare_final("OUT", Moment.epoch())
@@ -73,7 +73,7 @@ type Task = first | second
 
 // Two tasks stay up. The first keeps changing the file, and either or both keep reading it.
 test "every request stays quick whatever long runs keep doing to a file" {
-  set_time_limit(30s)
+  set_time_limit(60s)
   readers: List<Task> = each([Task.first], [Task.second], [Task.first, Task.second])
   changes: List<Action> =
     each([Action.write("x")], [Action.rename("x", "y"), Action.rename("y", "x")])

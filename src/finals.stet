@@ -16,7 +16,7 @@ pub fn deliverers_after(
 ) -> Batch<Set<Job>, FileKey> {
   require limit > 0
   claim every key: FileKey {
-    if is_sound(state) and covers(pattern, key.0) and is_in_batch(key, after, result.last_key) {
+    if is_sound(state) and covers(pattern, key.0) and is_in_batch(key, after, result.last) {
       has_makers(result.found, state, key)
     }
   }
@@ -67,7 +67,7 @@ pub fn deliverers_after(
     last_key = (file, stamp)
   }
 
-  Batch { found, last_key, repeated_rows: tracer.longest_chain }
+  Batch { found, last: last_key, repeated_rows: tracer.longest_chain }
 }
 
 spec fn covers(pattern: Pattern, file: File) -> Bool {

@@ -18,10 +18,11 @@ pub Saved is History {
   fn batch_size(self) -> Int { 20_000 }
 }
 
-// What was found in a batch, and the key of its last row, which is none if it had no rows.
-pub data Batch<T, Key> {
+pub data Batch<T, Place> {
   found: T,
-  last_key: Key?,
+
+  // Its last row's key, with anything else that the next batch needs. It's none if it had no rows.
+  last: Place?,
 
   // How many rows the next batch may have to look up again, as it has a fresh State. It takes at
   // least as many new ones, so that the whole walk doesn't grow with the square of the history.
@@ -34,19 +35,19 @@ pub spec fn is_in_batch(key: FileKey, after: FileKey?, last: FileKey?) -> Bool {
   (if after is some(start) { start < key }) and if last is some(end) { key <= end }
 }
 
-// Calls `read` with the key to go on after and the most rows to take, until there are no more rows.
-// Passes what each call found to `gather`.
-pub fn in_batches<T: Copy + Owned, Key: Copy + Owned>(
+// Calls `read` with the place to go on after and the most rows to take, until there are no more
+// rows. Passes what each call found to `gather`.
+pub fn in_batches<T: Copy + Owned, Place: Copy + Owned>(
   history: any History,
-  read: pure fn(State, Key?, Int) -> Batch<T, Key> fails error.Error allowing marks.Rows,
+  read: pure fn(State, Place?, Int) -> Batch<T, Place> fails error.Error allowing marks.Rows,
   gather: fn(T),
 ) {
-  var after: Key? = none, size = history.batch_size()
+  var after: Place? = none, size = history.batch_size()
   loop {
     batch = store.read_state(history.latest(), state => read(state, after, size))
-    if batch.last_key is none { return }
+    if batch.last is none { return }
     gather(batch.found)
-    after = batch.last_key
+    after = batch.last
     size = max(history.batch_size(), batch.repeated_rows)
   }
 }

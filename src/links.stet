@@ -20,12 +20,18 @@ pub data Link {
 // The latest changes to one file, as a Link has them.
 data Recent { last_change: (Stamp, Change)? = none, displaced: Stamp? = none }
 
-// Looks up what a walk would have gathered by the time that it came to `key`.
-fn Recent.before(state: State, key: FileKey) -> Recent {
-  claim if bounds_keep_order() { is_last_change(state, key.0, key.1, result.last_change) }
+// Returns what the walk had gathered when it came to `link`, which it found in an earlier State.
+fn Recent.before(state: State, link: Link) -> Recent {
+  claim if bounds_keep_order() {
+    is_last_change(state, link.file, link.read, result.last_change)
+  }
 
-  (file, stamp) = key
-  last_change = versions.change_before(state, file, stamp)
+  file = link.file
+  last_change = versions.change_before(state, file, link.read)
+
+  // The search below may pass millions of one run's changes, so it's only made after a late report.
+  if last_change == link.last_change { return Recent { last_change, displaced: link.displaced } }
+
   (last, _) = last_change else return Recent {}
   earlier = state.changes.all().under(file).before((file, last)).reversed()
   displaced = (take earlier).first_where(row => row.key().1.run != last.run).map(row => row.key().1)
@@ -37,10 +43,10 @@ fn Recent.add(edit self, stamp: Stamp, change: Change) {
   @last_change = (stamp, change)
 }
 
-pub spec fn Link.key(self) -> FileKey { (@file, @read) }
+pub fn Link.key(self) -> FileKey { (@file, @read) }
 
-// Returns up to `limit` reads that follow `after`, by file and then by time.
-pub fn links_after(state: State, after: FileKey?, limit: Int) -> Batch<List<Link>, FileKey> {
+// Returns up to `limit` reads that follow the last batch's last, by file and then by time.
+pub fn links_after(state: State, previous: Link?, limit: Int) -> Batch<List<Link>, Link> {
   require limit > 0
   claim if bounds_keep_order() {
     every link in result.found { is_right(state, link) }
@@ -49,17 +55,18 @@ pub fn links_after(state: State, after: FileKey?, limit: Int) -> Batch<List<Link
   claim every key: FileKey {
     if bounds_keep_order()
         and state.reads.row(key) is not none
-        and is_in_batch(key, after, result.last_key) {
+        and is_in_batch(key, previous?.key(), result.last?.key()) {
       any link in result.found { link.key() == key }
     }
   }
 
+  after = previous?.key()
   var found = List<Link>(), last_key: FileKey? = none
-  var recent = if after is some(start) { Recent.before(state, start) } else { Recent {} }
+  var recent = if previous is some(link) { Recent.before(state, link) } else { Recent {} }
   var changes = Changes(state, after)
 
   for row in state.reads.all().after(after).limit(limit) {
-    invariant identical(changes.table, state.changes)
+    invariant identical(changes.table, state.changes) and last_key == found.last()?.key()
 
     // Each read has been found, or is still to come after the last one that was.
     invariant every key: FileKey {
@@ -124,7 +131,8 @@ pub fn links_after(state: State, after: FileKey?, limit: Int) -> Batch<List<Link
     last_key = key
   }
 
-  Batch { found, last_key }
+  last = copy found.last()
+  Batch { found, last }
 }
 
 spec fn is_right(state: State, link: Link) -> Bool {

@@ -5,7 +5,7 @@ import server/store
 import ./history { Batch, History }
 import ./links { Link }
 import ./reports { File, Job, RunId, Stamp }
-import ./state { FileKey, State }
+import ./state { State }
 import ./waits { has_chain, Waits }
 
 pub type Kind =
@@ -41,11 +41,11 @@ pub fn lucky_reads(source: any History, since: Moment, window: Duration? = none)
   }
 
   var findings = Findings {}, too_new = Races {}
-  history.in_batches<Races, FileKey>(
+  history.in_batches<Races, Place>(
     source,
     (state, after, limit) => {
-      Batch { found, last_key, .. } = take races_after(state, after, limit, since, window)
-      Batch { found: if waits is some(known) { found.judged_by(known) } else { found }, last_key }
+      Batch { found, last, .. } = take races_after(state, after, limit, since, window)
+      Batch { found: if waits is some(known) { found.judged_by(known) } else { found }, last }
     },
     races => {
       for found in races.counted { findings.add(found) }
@@ -91,15 +91,18 @@ fn Races.judged_by(take self, waits: Waits) -> Races {
   judged
 }
 
+// Where a batch ended. The next one takes over its search, which may have passed millions of rows.
+data Place { link: Link, last_search: Search? }
+
 fn races_after(
   state: State,
-  after: FileKey?,
+  after: Place?,
   limit: Int,
   since: Moment,
   window: Duration?,
-) -> Batch<Races, FileKey> {
-  var found = Races {}, last_search: Search? = none
-  batch = links.links_after(state, after, limit)
+) -> Batch<Races, Place> {
+  var found = Races {}, last_search = after?.last_search
+  batch = links.links_after(state, after?.link, limit)
   for link in batch.found {
     if link.read.at < since { continue }
     for race in races_of(link, next_rival(state, link, edit last_search)) {
@@ -114,7 +117,7 @@ fn races_after(
     }
   }
 
-  Batch { found, last_key: batch.last_key }
+  Batch { found, last: batch.last.map(link => Place { link, last_search }) }
 }
 
 // A search past a run's own changes to a file, and the first change by another run that it found.

@@ -4,7 +4,7 @@ import server/store
 import ./finals
 import ./history { is_in_batch, Batch, History }
 import ./key_order { is_sound }
-import ./links
+import ./links { Link }
 import ./rejection { Rejection }
 import ./replay { held_before, last_change_decides, Held }
 import ./reports { Job, RunId }
@@ -99,7 +99,7 @@ fn Uses.gather(edit self, source: any History) {
 
   // Every job would be called unused, just because the office hasn't said yet what matters.
   if @deliverers.is_empty() { fail Rejection.no_finals }
-  history.in_batches<Ties, FileKey>(source, ties_after, found => @ties.add_all(found))
+  history.in_batches<Ties, Link>(source, ties_after, found => @ties.add_all(found))
 }
 
 fn deliverers_of_finals(source: any History) -> Set<Job> {
@@ -115,9 +115,9 @@ fn deliverers_of_finals(source: any History) -> Set<Job> {
   deliverers
 }
 
-fn ties_after(state: State, after: FileKey?, limit: Int) -> Batch<Ties, FileKey> {
+fn ties_after(state: State, after: Link?, limit: Int) -> Batch<Ties, Link> {
   claim every key: FileKey {
-    if is_sound(state) and is_in_batch(key, after, result.last_key) {
+    if is_sound(state) and is_in_batch(key, after?.key(), result.last?.key()) {
       has_ties(result.found, state, key)
     }
   }
@@ -143,7 +143,7 @@ fn ties_after(state: State, after: FileKey?, limit: Int) -> Batch<Ties, FileKey>
     if not is_repeat { found.add(version.makers(), use) }
   }
 
-  Batch { found, last_key: batch.last_key, repeated_rows: tracer.longest_chain }
+  Batch { found, last: batch.last, repeated_rows: tracer.longest_chain }
 }
 
 // Whether a read with this key, if there is one, is tied to each other job that made what it got.
