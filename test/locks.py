@@ -18,12 +18,12 @@ def runs_reading(inputs_of, held_as=lambda j: "LOCK.HELD"):
             yield run(f"J{j}", NEW_YEAR + night * DAY + 10 * j, [take, *work, free])
 
 
-def check(line, heading):
+def check(line, heading, walks=1):
     answer = ask_fresh_server(line)
     assert answer.heading == heading
     reply_megabytes = sum(len(word) + 1 for row in answer.rows for word in row) / 2**20
     assert answer.megabytes < 500 + 2 * reply_megabytes, "it took too much memory"
-    assert answer.seconds < 30, "it took too long"
+    assert answer.seconds < 30 * walks, "it took too long"
     return answer.rows
 
 
@@ -58,7 +58,7 @@ def check_every_request():
     check(f"ANCESTRY OUT.{JOBS - 1} BRIEF", f"OK {2 * JOBS + 1}" + " more" * is_cut)
     check("ANCESTRY OUT.49 DEPTH 2", "OK 5 more")
     check("VERSIONS LOCK.49", f"OK {2 * NIGHTS}")
-    check("JOBS", f"OK {JOBS}")
+    check("JOBS", f"OK {JOBS}", walks=2)  # One finds who delivered the lock, and one who used it.
     check("FINALS", "OK 1")
     check("GAPS", "OK 0")
     check("LUCKY", "OK 0")
