@@ -4,7 +4,8 @@
 - Does a brief ancestry name a writing job if it only has that job in `renamed_by`? For now it
   doesn't, so the reply says `more`. Otherwise the office wouldn't learn that the job wrote a source.
 
-The owner has decided the earlier ones, and the answers are at the end.
+REVIEWS.md has the reviewers' questions. The owner has left those that weren't mended as they are,
+and README.md warns of each. The answers to earlier questions are at the end.
 
 ## Rules that must always hold
 1. A read is linked to the version that existed when it happened, whatever order the reports arrive
@@ -53,9 +54,10 @@ The owner has decided the earlier ones, and the answers are at the end.
 - A later gap doesn't undo a cycle that was fully watched, but a late report can change any answer.
 - JOBS, UNUSED and LUCKY take in every report that was confirmed before they were asked, and perhaps
   some that arrive while they run. A job that turns up meanwhile may have no `last_run`.
-- If a late write or rename takes over a read while JOBS or UNUSED is running, they go through the
-  history again. That answer may count both the old supplier and the new one. If it happens again
-  during a pass that finds nothing new, they give up as `unsettled`.
+- If a write or rename arrives while JOBS or UNUSED is running, and is dated before any saved read or
+  rename of that file, they go through the history again, whether or not it took over a read. That
+  answer may count both the old supplier and the new one. If it happens again during a pass that
+  finds nothing new, they give up as `unsettled`.
 - A run that starts at the very moment when another ends doesn't overlap it. Their slack is 0, so
   only WITHIN can list them. For LUCKY, a run ends at its latest report. Two uses by one run never
   race.
@@ -70,7 +72,6 @@ The owner has decided the earlier ones, and the answers are at the end.
   goes by the waits as they are at the end.
 - `awaited_by` goes by each job's list with the latest time, even if no run has followed it yet or
   the job has never reported. A wait changes no verdict, chain number or ancestry.
-- A connection that's silent for ten minutes is closed.
 
 ### Decided by the owner
 - A business cycle is 366 days unless the server is told otherwise, since banks have year-end jobs.

@@ -30,7 +30,7 @@ The office gets this:
 `--cycle-days` is 366 by default. `--max-quiet-days`, 4 by default, is the longest time with no new run that still counts as watching. Each variable is a list of `name:token` pairs, with commas between. Use random tokens of 16 bytes or more. There's no TLS, so keep the server on a trusted network.
 
 ## The protocol
-A request is one line of words. A connection begins with `AUTH reporter TOKEN` or `AUTH office TOKEN`. Times are RFC 3339, to the microsecond. A reply is `OK`, `ERR word`, or `OK n` and then n lines. `OK n more` means that the list was cut, at 100,000 lines or at the depth that was asked for, or that BRIEF left out a source.
+A request is one line of words. A connection begins with `AUTH reporter TOKEN` or `AUTH office TOKEN`. Times are RFC 3339, to the microsecond. A reply is `OK`, `ERR word`, or `OK n` and then n lines. `OK n more` means that the list was cut, at 100,000 lines or at the depth that was asked for, or that BRIEF left out a source. JOBS, UNUSED, LUCKY and FINALS are never cut, and with a date in each job's name they can be far longer.
 
 ### Reporters
 
@@ -52,7 +52,7 @@ Reports may come in any order, on any connection, without waiting for replies, b
 | `ANCESTRY file [AT time] [DEPTH n] [BRIEF]` | The file's version, and each read that went into it, by depth. `incomplete` marks a writer with missing reports. BRIEF follows back only one run of each job |
 | `VERSIONS file [AT time]` | The name's successive versions, latest first |
 | `RUN job started [step]` | A run's reports from that step on, with the version that each read got |
-| `UNUSED` | The unused jobs, each after its chain's number. It gives `ERR unsettled` if late reports kept it from being sure, as in a backfill, so ask again |
+| `UNUSED` | The unused jobs, each after its chain's number. It gives `ERR unsettled` if late writes or renames kept arriving, as in a backfill, even if they changed no read's version. Ask again once they stop |
 | `JOBS` | Every job, as `needed`, `unwatched`, `feeds_unwatched` or `unused`, and who reads or renames its output. Where UNUSED would be refused, it has `unsettled` for `unused` |
 | `WAIT job from [other ...]` | Gives the scheduler's dependencies: from that time on, the job waits for just those others, perhaps none. The same job and time again replaces that list. Jobs needn't have reported yet, and may wait for each other in a circle. Naming the job itself, or one name twice, is `ERR bad` |
 | `WAITS job` | The job's lists, latest time first: the time, then the names in byte order |
@@ -79,9 +79,38 @@ In LUCKY, the read got its version only because job `first` touched the file bef
 
 A race's slack is the start of the `then` run minus the end of the `first`. With WITHIN, a race also counts if its slack is at most that many minutes, unless a chain of waits leads from the `then` run back to the `first`. Each line then ends with `slack=`, the least among its races. A run waits for the last run of its own job, and of each job on its list, but only if the reports show that it had ended. NOTES.md has the exact rule.
 
-Check GAPS before retiring a job. One that was already watched for a cycle is listed as unused even if the read that makes it needed is among the missing reports. Removing a job can also stall those that wait for it, so its line in JOBS and UNUSED ends with `awaited_by=` and the jobs whose latest list names it, if there are any.
+Removing a job can stall those that wait for it, so its line in JOBS and UNUSED ends with `awaited_by=` and the jobs whose latest list names it, if there are any.
 
-src/rejection.stet explains the errors. The server also closes the connection after `denied` (no valid sign-in), `long` (a line over 4,096 bytes), `busy`, `down` (the disk failed, is full or was too slow) and `unknown`.
+src/rejection.stet explains the errors. The server also closes the connection after `denied` (no valid sign-in), `long` (a line over 4,096 bytes), `busy`, `down` (the disk failed, is full or was too slow) and `unknown`. It closes one with no reply after ten minutes of silence, or after 30 s in the middle of a line, so a reporter that buffers its output should flush whole lines.
+
+## Where the answers can mislead
+### UNUSED can list a job that the bank needs
+Check GAPS and FINALS before retiring a job:
+- **A missing read.** A job that was already watched for a cycle is listed even if the read that makes it needed is among the missing reports.
+- **A mistyped final output.** After `FINAL tax.return`, the job that writes TAX.RETURN is listed. Only FINALS shows that, as `unseen`.
+
+Neither of those requests warns of these:
+- **Two runs with the same name and start time.** If two systems each start COPY in the same second, the second's reports get `ERR conflict` and the run counts as complete. A job that only feeds the second is listed. Only the reporter hears of it, so give each system's jobs their own names.
+- **A job that moves a file out of the way.** If ASIDE renames LEDGER to a name that nobody reads, it's listed. Yet where a rename fails if its new name is taken, POST can't rename TMP to LEDGER without it. LUCKY WITHIN can show that the two depend on their order.
+- **A relative generation.** `LEDGER(+1)` and `LEDGER(0)` are accepted, as two different files, so the writer is listed.
+- **A revived job.** The time watched counts from a job's first run ever, even one that touched no file. A job that ran once years ago is listed as soon as it runs again, before anything could read its output.
+- **A job that only updates a database or sends a transmission.** Report that as a write to a name of its own, and declare it final.
+- **Two jobs that append to a file together.** The first to close it can be listed, unless they report as described above.
+- **A reader that was never heard from.** The server can't notice a run that sent nothing, or a system that was never connected, and a silence of up to `--max-quiet-days` counts as watching.
+- **A waived read.** A waiver gives up the reads that it covers, and a task's last reports can be lost unnoticed until a later step arrives. Waivers can't be listed or withdrawn. One that an older build saved covers every step, so waive those runs again.
+
+### UNUSED can stay empty
+If a job reads a name that the server refuses, such as `/u/my file`, each of its runs has a gap, and the time watched starts again after each, for every job. Waiving each run clears that, but gives up the read.
+
+The time watched is counted from one run's start to another's. So a gap ends a stretch at the start before its own, and may do that even if complete runs started at the same moment.
+
+### An ancestry can lack a source
+- While a write or a rename is missing, an ancestry names the writer before it, with no mark. GAPS lists the run, if its other reports show the gap.
+- A read with a write's very same time, and a later step, is taken not to have gone into it.
+
+### LUCKY can miss a race
+- A run ends at its latest report. So if it writes a file and then sticks, with no END, it doesn't overlap a reader that starts five seconds later.
+- A race with a long run is missed if a third run wrote the file in between.
 
 ## What's proved
 The numbers are those of the rules in NOTES.md. Three limits apply to all of them:
@@ -124,14 +153,22 @@ Putting those parts together is only tested, so rules 2 and 3 aren't proved from
 - Only tested: reading each role's tokens from its variable, and checking a token against them.
 
 ## What's tested
-Apart from dropping a close call, LUCKY is only tested, and so is rule 8. It, the waits, the links, the ancestries, the verdicts and the chains are compared with a plain replay, on generated histories that arrive shuffled and repeated, and whose times needn't rise with their steps. Those for LUCKY and the verdicts also lose reports. Those for LUCKY have lists that arrive among the reports, and those for the verdicts have waivers and silences. Of two runs that overlap, LUCKY has to list one whose input depends on which goes first. Simulations try crashes, power failures, a full disk and racing reporters. test/bank.py runs the built server through a kill, a backfill and the largest sizes, and test/chains.py through chains of waits 50 deep.
+Apart from dropping a close call, LUCKY is only tested, and so is rule 8. It, the waits, the links, the ancestries, the verdicts and the chains are compared with a plain replay, on generated histories that arrive shuffled and repeated, and whose times needn't rise with their steps. Those for LUCKY and the verdicts also lose reports. Those for LUCKY have lists that arrive among the reports, and those for the verdicts have waivers and silences. Waivers are also tried at any point among a run's reports, and a brief ancestry's `more` against what the full one names. Of two runs that overlap, LUCKY has to list one whose input depends on which goes first. Simulations try crashes, power failures, a full disk and racing reporters. test/bank.py runs the built server through a kill, a backfill and the largest sizes, and test/chains.py through chains of waits 50 deep. Time and memory are only tested: src/costs.tests makes each request on files that many jobs rename or one long run keeps changing, and test/locks.py measures the built server on the first of those.
 
 ## Size
 Reports are kept on disk forever. slow/year.sh loads a year of 2,000 nightly jobs, which is 3.5 million reports. On four cores that took about 160 s, with 300 MB of disk and 130 MB of memory, and an ancestry took 60 ms. UNUSED, JOBS and LUCKY read the whole history, which took about 15 s. Reports go on being saved meanwhile.
 
 It then loads a year of 2,000 jobs with three names on each list, in chains 50 deep. There `LUCKY WITHIN 120` took 14 to 24 s and 220 MB, and no report waited for more than 0.1 s. Lists are kept in memory.
 
-BRIEF doesn't read the runs that it leaves out, so on a year's report it took under 10 ms. A chain of 100,000 different jobs, which fills a reply, took 1.2 s with or without it.
+BRIEF also traces the full ancestry, so it takes about as long as that, or twice as long if it leaves nothing out. An ancestry that fills a reply took about 1 s. A reply is built in memory, which takes about three times its size, so 100,000 lines of the longest names took 900 MB.
+
+slow/costs.sh has 400 jobs take one lock by renaming it, every night for a year. UNUSED and JOBS took about 10 s and 250 MB, or twice as long if the lock is also a final output. An ANCESTRY or a RUN that meets the lock took 4 s and 190 MB. It then has one run update a file 2,000,000 times, where UNUSED and LUCKY each took under 3 s.
+
+Some histories cost much more:
+- A version is followed through every rename that it has had, in one read of the store. With 2,000 jobs on one lock for a year, UNUSED took 35 s and 1.2 GB. A read that takes over a minute, or over ten seconds while the store is compacting, gives `ERR down`, and that one did.
+- Jobs that rename one file are each tied to all the rest, so their ties, and their lines in JOBS, grow with the square of their number.
+- If many files are each moved every night to a name that starts with the date, and back, UNUSED and JOBS take minutes. For a year of 2,000 jobs UNUSED took 416 s and 510 MB, against 24 s with a name that doesn't change.
+- With six years of 2,000 jobs, `LUCKY WITHIN 120` took 120 s and 1.1 GB.
 
 ## The code
 - **main**, **access**, **talk** and **protocol** start the server, sign clients in and read their lines.

@@ -1,4 +1,6 @@
 # Reviews
+Each review is as it was written. These have since been mended: from the first review, bug 1 and
+question 2, and from the second, bugs 1 to 3 and question 2. README.md warns of the others.
 
 ## 2027-01-09, after BRIEF was added
 I found two bugs, both in what UNUSED and JOBS cost on files that are renamed every night. I found

@@ -19,8 +19,9 @@ pub data Survey { jobs: List<Facts>, verdicts: List<Verdict> }
 
 // Reports keep arriving during a pass over the history. A late write can take over a read after the
 // walk has passed the place of the writer's own reads, and then neither the old chain nor the new
-// one is found. So passes are made until one is settled, meaning that no read was taken over. They
-// also stop once one adds nothing, or a long backfill would never let them.
+// one is found. So passes are made until one is settled, meaning that no change arrived that could
+// have taken over a read. They also stop once one adds nothing, or a long backfill would never let
+// them.
 pub fn survey(source: any History, policy: Policy) -> Survey {
   var uses = Uses {}
   loop {
