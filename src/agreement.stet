@@ -118,6 +118,7 @@ pub proof fn gap_means_not_covered(state: State, id: RunId, run: Run) {
       not run.is_complete()
     }
 
+  // The count of reports above the waiver only falls short if one of those steps is missing.
   full_count(state.events, id, min(run.waived_through, run.last_step) + 1, run.last_step + 1)
 }
 

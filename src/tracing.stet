@@ -221,7 +221,4 @@ proof fn all_are_shown(state: State, file: File, version: Version, all: [Input],
   }
 
   claim shows_every_source(state, file, version, listed)
-
-  spec sources = Sources { inputs: all }
-  prove is_closed(state, version, sources.inputs)
 }

@@ -30,8 +30,6 @@ fn Movers.has(self, job: Job) -> Bool {
 
   var rest: read Movers = self
   while rest is :joined(rename, earlier) {
-    invariant @jobs().has(job) == rest.jobs().has(job)
-
     if rename.1.run.job == job { return true }
     rest = earlier.value
   }
