@@ -160,7 +160,7 @@ Reports are kept on disk forever. slow/year.sh loads a year of 2,000 nightly job
 
 It then loads a year of 2,000 jobs with three names on each list, in chains 50 deep. There `LUCKY WITHIN 120` took 14 to 24 s and 220 MB, and no report waited for more than 0.1 s. Lists are kept in memory.
 
-BRIEF also traces the full ancestry, so it takes about as long as that, or twice as long if it leaves nothing out. An ancestry that fills a reply took about 1 s. A reply is built in memory, which takes about three times its size, so 100,000 lines of the longest names took 900 MB.
+BRIEF also traces the full ancestry, so it takes about as long as that, or twice as long if it leaves nothing out. An ancestry that fills a reply took about 1 s. A reply is built in memory, which takes about three times its size. With 100,000 lines of the longest names, that was 900 MB.
 
 slow/costs.sh has 400 jobs take one lock by renaming it, every night for a year. UNUSED and JOBS took about 10 s and 250 MB, or twice as long if the lock is also a final output. An ANCESTRY or a RUN that meets the lock took 4 s and 190 MB. It then has one run update a file 2,000,000 times, where UNUSED and LUCKY each took under 3 s.
 

@@ -27,7 +27,16 @@ pub fn ancestry_of(
   max_size: Size,
 ) -> Ancestry {
   spec state = old tracer.state
+
+  // What's claimed of `trace_sources` still holds of the answer.
   claim every it in result.inputs { is_right(state, it) }
+  claim all_lead_to(version, result.inputs)
+  claim if detail is :full {
+    result.is_cut or is_closed(state, version, result.inputs)
+  } else {
+    (every it in result.inputs { is_first_choice(it.read.run, version, result.inputs) })
+      and (result.is_cut or is_briefly_closed(state, version, result.inputs))
+  }
 
   // Brief or not, it leaves out none of the sources without saying so.
   claim result.is_cut or shows_every_source(state, file, version, result.inputs)
