@@ -162,7 +162,7 @@ It then loads a year of 2,000 jobs with three names on each list, in chains 50 d
 
 BRIEF also traces the full ancestry, so it takes about as long as that, or twice as long if it leaves nothing out. An ancestry that fills a reply took about 1 s. A reply is built in memory, which takes about three times its size. With 100,000 lines of the longest names, that was 900 MB.
 
-slow/costs.sh has 400 jobs take one lock by renaming it, every night for a year. UNUSED and JOBS took about 10 s and 250 MB, or twice as long if the lock is also a final output. An ANCESTRY or a RUN that meets the lock took 4 s and 190 MB. It then has one run update a file 2,000,000 times, where UNUSED and LUCKY each took under 3 s.
+slow/costs.sh has 400 jobs take one lock by renaming it, every night for a year. UNUSED and JOBS took about 10 s and 250 MB, or up to 30 s if the lock is also a final output. An ANCESTRY or a RUN that meets the lock took 4 s and 190 MB. It then has one run update a file 2,000,000 times, where UNUSED and LUCKY each took under 3 s.
 
 Some histories cost much more:
 - A version is followed through every rename that it has had, in one read of the store. With 2,000 jobs on one lock for a year, UNUSED took 35 s and 1.2 GB. A read that takes over a minute, or over ten seconds while the store is compacting, gives `ERR down`, and that one did.
