@@ -27,7 +27,7 @@ The office gets this:
     OK 1
     PRINT early first=POST then=PRINT count=2 margin=120s file=LEDGER read=2026-03-02T01:32:00Z
 
-`--cycle-days` is 366 by default. `--max-quiet-days`, 4 by default, is the longest time with no new run that still counts as watching. Each variable is a list of `name:token` pairs, with commas between. Use random tokens of 16 bytes or more. There's no TLS, so keep the server on a trusted network.
+`--cycle-days` is 366 by default, since banks have year-end jobs. `--max-quiet-days`, 4 by default, is the longest time with no new run that still counts as watching. Each variable is a list of `name:token` pairs, with commas between. Use random tokens of 16 bytes or more. There's no TLS, so keep the server on a trusted network.
 
 ## The protocol
 A request is one line of words. A connection begins with `AUTH reporter TOKEN` or `AUTH office TOKEN`. Times are RFC 3339, to the microsecond. A reply is `OK`, `ERR word`, or `OK n` and then n lines. `OK n more` means that the list was cut, at 100,000 lines or at the depth that was asked for, or that BRIEF left out a source. JOBS, UNUSED, LUCKY and FINALS are never cut, and with a date in each job's name they can be far longer.
@@ -40,7 +40,7 @@ A request is one line of words. A connection begins with `AUTH reporter TOKEN` o
     RENAME job started step time from to
     END    job started step time
 
-A run is known by its job and the time that it started, and numbers its reports from 1 after START. Report a read as of when the file was opened, a write as of when it was closed, and an append or an update as both. If other jobs can write the file while it's open, report the read again, with the write's own time and the step before it, or what they added is taken as overwritten. An earlier time won't do: with those reads a second earlier, one of two jobs that closed together was called unused. Name a generation in full, and not as `(+1)`.
+A run is known by its job and the time that it started, and numbers its reports from 1 after START. Report a read as of when the file was opened, a write as of when it was closed, and an append or an update as both, since a write replaces the whole file. If other jobs can write the file while it's open, report the read again, with the write's own time and the step before it, or what they added is taken as overwritten. An earlier time won't do: with those reads a second earlier, one of two jobs that closed together was called unused. Name a generation in full, and not as `(+1)`.
 
 Reports may come in any order, on any connection, without waiting for replies, but read those as they come: once a few megabytes of them are unread, the server stops reading, and a minute later it resets the connection. `OK` means that the report is on disk. Send it again after `ERR down`, `ERR busy` or no reply, since a repeat is harmless.
 
@@ -84,6 +84,8 @@ Removing a job can stall those that wait for it, so its line in JOBS and UNUSED 
 src/rejection.stet explains the errors. The server also closes the connection after `denied` (no valid sign-in), `long` (a line over 4,096 bytes), `busy`, `down` (the disk failed, is full or was too slow) and `unknown`. It closes one with no reply after ten minutes of silence, or after 30 s in the middle of a line, so a reporter that buffers its output should flush whole lines.
 
 ## Where the answers can mislead
+The owner knows of each of these, and has chosen to leave it as it is.
+
 ### UNUSED can list a job that the bank needs
 Check GAPS and FINALS before retiring a job:
 - **A missing read.** A job that was already watched for a cycle is listed even if the read that makes it needed is among the missing reports.
@@ -106,7 +108,7 @@ The time watched is counted from one run's start to another's. So a gap ends a s
 
 ### An ancestry can lack a source
 - While a write or a rename is missing, an ancestry names the writer before it, with no mark. GAPS lists the run, if its other reports show the gap.
-- A read with a write's very same time, and a later step, is taken not to have gone into it.
+- A read with a write's very same time, and a later step, is taken not to have gone into it, since a job often reads back what it has just closed. A reporter that numbers files as they're closed should give times fine enough to tell the two apart.
 
 ### LUCKY can miss a race
 - A run ends at its latest report. So if it writes a file and then sticks, with no END, it doesn't overlap a reader that starts five seconds later.
@@ -118,23 +120,23 @@ The numbers are those of the rules in NOTES.md. Three limits apply to all of the
 - Parsing a request, asking about the right file and time, and printing the reply are only tested.
 - The proofs trust Stet's store to keep what's saved, and to look rows up in the order of their keys. Tests try that order, and that the data outlasts a crash, a power failure or a full disk.
 
-**Links (rule 1).** Looking up a file at any moment gives the version that it would hold if the saved reports were replayed in time order, through any renames. Two servers with the same reports give the same version, whatever order those arrived in.
+**Links (rules 1 and 2).** Looking up a file at any moment gives the version that it would hold if the saved reports were replayed in time order, through any renames. Two servers with the same reports give the same version, whatever order those arrived in.
 
-**Verdicts (rules 2 and 3).** JOBS and UNUSED gather facts about each job, and then judge them. These parts are proved separately:
+**Verdicts (rule 3).** JOBS and UNUSED gather facts about each job, and then judge them. These parts are proved separately:
 - Judging. A job is `needed` just when it delivered a final output, or a chain of reads leads from it to a job that did. Any other job is `unused` just when it was watched for a cycle, and no chain of reads and renames leads from it to a job that wasn't. If late reports have left the facts `unsettled`, no job is called unused.
 - Who feeds whom. The history is read in batches. A batch misses no job that supplied one of its reads or renames, and none that delivered a final output in it.
 - Time watched. The time that counts for a job lies in one unbroken stretch. That stretch has no long silence, and overlaps no run with missing reports that no waiver covers.
 
-Putting those parts together is only tested, so rules 2 and 3 aren't proved from end to end. That includes covering every batch and every final output, counting from each job's first run, and noticing that late reports have unsettled the facts. It's also only tested that no job is said to feed one that it doesn't, that a job gets all the time it's due, and that the chains are grouped rightly.
+Putting those parts together is only tested, so rule 3 isn't proved from end to end. That includes covering every batch and every final output, counting from each job's first run, and noticing that late reports have unsettled the facts. It's also only tested that no job is said to feed one that it doesn't, that a job gets all the time it's due, and that the chains are grouped rightly.
 
 **Saved reports (rule 4).**
 - A report only gets `OK` if it's among those being saved. A well-formed report is accepted unless it contradicts a saved one, and a repeat or a contradiction changes nothing.
 - A saved report is never altered or removed. That's also checked on every save.
 - The reads, writes and renames that queries go by are exactly those reported. A run counts as complete just when its last step is an END and all before it have arrived. This is proved for data that this server wrote from an empty start, and isn't checked as it runs. The other proofs rest on it.
 
-**Waivers (rule 11).** A waiver covers the steps up to the highest that had arrived. A waived run has a gap just when a step above that is skipped, and any other run just when it isn't complete. That GAPS lists each run with a gap is only tested, and so is reading an older build's waivers.
+**Waivers (rule 8).** A waiver covers the steps up to the highest that had arrived. A waived run has a gap just when a step above that is skipped, and any other run just when it isn't complete. That GAPS lists each run with a gap is only tested, and so is reading an older build's waivers.
 
-**Ancestries (rules 5 and 10).** A read goes into a write if the same run made it at an earlier time or step.
+**Ancestries (rule 5).** A read goes into a write if the same run made it at an earlier time or step.
 - Unless it says `more`, any ancestry names every file and every writing job that went into the file's version, however far back, and every such writer's run that has missing reports.
 - Unless it says `more`, an ancestry without BRIEF has every read that went into the file's version, and so on back. Any ancestry has only such reads, each with the right version. A listed writer with missing reports is marked `incomplete`.
 - Each read in a brief ancestry is in the full one too, with the same version, unless the full one says `more`.
@@ -145,15 +147,15 @@ Putting those parts together is only tested, so rules 2 and 3 aren't proved from
 - Once LUCKY has found a race within the window, it only drops it if a chain of waits leads from the `then` run back to the `first`. The reports bear out each wait in that chain, as they stood at one moment while LUCKY ran. That is, the awaited run was the latest earlier run of the same job or of one on its list, its END had arrived, and none of its reports was dated after the waiting run's start.
 - Only tested: finding the races and their slack, that every such chain does clear its race, judging the runs that report while LUCKY is running, and grouping the races into lines.
 
-**Lists of waits (rule 9).** A WAIT saves its list, and leaves those for other jobs or times as they were. Nothing else changes a list. No list is ever removed, and that's also checked on every save. WAITS and `awaited_by` are only tested.
+**Lists of waits (rule 4).** A WAIT saves its list, and leaves those for other jobs or times as they were. Nothing else changes a list. No list is ever removed, and that's also checked on every save. WAITS and `awaited_by` are only tested.
 
-**Access (rules 6 and 9).**
+**Access (rule 6).**
 - The office's requests are only carried out after a sign-in as the office, and a report only after one as a reporter. A role is only given once a token has been accepted from that role's list.
 - A reporter can't change the final outputs. Whether its report is accepted depends on nothing saved but the report at that same step, so the reply gives no finding away.
 - Only tested: reading each role's tokens from its variable, and checking a token against them.
 
 ## What's tested
-Apart from dropping a close call, LUCKY is only tested, and so is rule 8. It, the waits, the links, the ancestries, the verdicts and the chains are compared with a plain replay, on generated histories that arrive shuffled and repeated, and whose times needn't rise with their steps. Those for LUCKY and the verdicts also lose reports. Those for LUCKY have lists that arrive among the reports, and those for the verdicts have waivers and silences. Waivers are also tried at any point among a run's reports, and a brief ancestry's `more` against what the full one names. Of two runs that overlap, LUCKY has to list one whose input depends on which goes first. Simulations try crashes, power failures, a full disk and racing reporters. test/bank.py runs the built server through a kill, a backfill and the largest sizes, and test/chains.py through chains of waits 50 deep. Time and memory are only tested: src/costs.tests makes each request on files that many jobs rename or one long run keeps changing, and test/locks.py measures the built server on the first of those.
+Apart from dropping a close call, LUCKY is only tested, and so is the rest of rule 2. It, the waits, the links, the ancestries, the verdicts and the chains are compared with a plain replay, on generated histories that arrive shuffled and repeated, and whose times needn't rise with their steps. Those for LUCKY and the verdicts also lose reports. Those for LUCKY have lists that arrive among the reports, and those for the verdicts have waivers and silences. Waivers are also tried at any point among a run's reports, and a brief ancestry's `more` against what the full one names. Of two runs that overlap, LUCKY has to list one whose input depends on which goes first. Simulations try crashes, power failures, a full disk and racing reporters. test/bank.py runs the built server through a kill, a backfill and the largest sizes, and test/chains.py through chains of waits 50 deep. Time and memory are only tested: src/costs.tests makes each request on files that many jobs rename or one long run keeps changing, and test/locks.py measures the built server on the first of those.
 
 ## Size
 Reports are kept on disk forever. slow/year.sh loads a year of 2,000 nightly jobs, which is 3.5 million reports. On four cores that took about 160 s, with 300 MB of disk and 130 MB of memory, and an ancestry took 60 ms. UNUSED, JOBS and LUCKY read the whole history, which took about 15 s. Reports go on being saved meanwhile.
