@@ -1,22 +1,18 @@
-import ./examples { send, state_after }
+import ./examples { send, state_after, whole_run }
 import ./rejection { Rejection }
 import ./state { State }
 
-// Reports a whole run, in which each use is like "READ LEDGER".
-fn run_job(edit state: State, job: Str, started: Str, actions: [Str]) {
-  _ = send(edit state, "START {job} {started}\nEND {job} {started} {actions.size + 1} {started}")
-  for i, action in actions {
-    (verb, files) = action.cut(' ')
-    _ = send(edit state, "{verb} {job} {started} {i + 1} {started} {files else ""}")
-  }
+// A run's steps all have the time of its start, and they arrive last first.
+fn send_run(edit state: State, job: Str, started: Str, actions: [Text]) {
+  _ = send(edit state, whole_run(job, started, actions, pace: 0s).reversed().join("\n"))
 }
 
 fn run_night(edit state: State, day: Int) {
-  run_job(edit state, "POST", "{day}T01:00", ["READ CARDS", "WRITE LEDGER"])
-  run_job(edit state, "PRINT", "{day}T02:00", ["READ LEDGER", "WRITE REPORT.{day}"])
-  run_job(edit state, "EXTRACT", "{day}T03:00", ["READ LEDGER", "WRITE Y2K"])
-  run_job(edit state, "FICHE", "{day}T04:00", ["READ Y2K", "WRITE FILM"])
-  run_job(edit state, "TELEX", "{day}T05:00", ["READ WIRE", "WRITE WIRE"])
+  send_run(edit state, "POST", "{day}T01:00", ["READ CARDS", "WRITE LEDGER"])
+  send_run(edit state, "PRINT", "{day}T02:00", ["READ LEDGER", "WRITE REPORT.{day}"])
+  send_run(edit state, "EXTRACT", "{day}T03:00", ["READ LEDGER", "WRITE Y2K"])
+  send_run(edit state, "FICHE", "{day}T04:00", ["READ Y2K", "WRITE FILM"])
+  send_run(edit state, "TELEX", "{day}T05:00", ["READ WIRE", "WRITE WIRE"])
 }
 
 // The cycle in these tests is a week.
@@ -42,7 +38,7 @@ test "work that leads nowhere is listed in chains once it has been watched for a
 
 test "a new reader holds back its whole chain, and a final output saves it" {
   var state = state_after_nights(8)
-  run_job(edit state, "AUDIT", "8T06:00", ["READ FILM", "WRITE TMP", "RENAME TMP AUDITED"])
+  send_run(edit state, "AUDIT", "8T06:00", ["READ FILM", "WRITE TMP", "RENAME TMP AUDITED"])
   expect send(edit state, "JOBS") == """
     OK 6
     POST needed watched=7d last_run=8T01:00 feeds=PRINT,EXTRACT
@@ -57,10 +53,10 @@ test "a new reader holds back its whole chain, and a final output saves it" {
 
 test "a job that only renames an output joins its chain, or holds it back while it's new" {
   var state = state_after_nights(8)
-  run_job(edit state, "SHELVE", "8T06:00", ["RENAME WIRE WIRE.OLD"])
+  send_run(edit state, "SHELVE", "8T06:00", ["RENAME WIRE WIRE.OLD"])
   expect not send(edit state, "UNUSED").contains("TELEX")
 
-  run_job(edit state, "SHELVE", "1T00:30", [])
+  send_run(edit state, "SHELVE", "1T00:30", [])
   expect send(edit state, "UNUSED").starts_with("""
     OK 4
     1 SHELVE watched=7d last_run=8T06:00
@@ -68,7 +64,7 @@ test "a job that only renames an output joins its chain, or holds it back while 
     """)
 
   // Moving a final output as well makes it needed, but nobody reads what it took from TELEX.
-  run_job(edit state, "SHELVE", "8T07:00", ["RENAME REPORT.8 REPORT.LAST"])
+  send_run(edit state, "SHELVE", "8T07:00", ["RENAME REPORT.8 REPORT.LAST"])
   expect send(edit state, "UNUSED")
     .ends_with("\n2 TELEX watched=7d last_run=8T05:00 moved_by=SHELVE")
 }

@@ -63,7 +63,10 @@ test "every request stays quick however jobs pass a file around" (
 test "UNUSED and LUCKY stay quick when one long run keeps updating a file" {
   set_time_limit(60s)
   var state = state_of([Action.read("LOG"), :write("LOG")].repeat(20_000), 1, 1)
-  _ = examples.send(edit state, examples.whole_run("P", 2, 1, ["READ LOG", "WRITE OUT"]).join("\n"))
+  _ = examples.send(
+    edit state,
+    examples.whole_run("P", "2T01:00", ["READ LOG", "WRITE OUT"]).join("\n"),
+  )
   state.declare_final("OUT", Moment.epoch())
   query = each(protocol.Query.unused, :lucky(Moment.epoch(), none))
   expect queries.answer(model.fixed(state, 1), policy, query).text() == "OK 0"

@@ -1,10 +1,12 @@
 // Helpers for tests that are written in the protocol's own words, on a plain State.
+import time
 import ./commands
 import ./model
 import ./protocol
 import ./queries
 import ./state { State }
 import ./watch { Policy }
+import ./wording { time_text }
 
 const now = Moment.from_seconds(1_774_915_200)  // 2026-03-31
 const policy = Policy { cycle: 7 * 24h, max_quiet: 48h }
@@ -14,8 +16,8 @@ fn with_full_times(line: Str) -> Text {
   line.words()
     .map(word => {
       (day, clock) = word.cut('T')
-      if day.to_int() is some(number) and clock is some(time) {
-        "2026-03-{number.zero_pad(2)}T{time}:00Z"
+      if day.to_int() is some(number) and clock is some(minute) {
+        "2026-03-{number.zero_pad(2)}T{minute}:00Z"
       } else {
         "{word}"
       }
@@ -54,16 +56,31 @@ pub fn state_after(lines: Str) -> State {
   state
 }
 
-// Returns the reports of a run that starts on the hour, and takes a minute for each step. An action
+// ## Whole runs
+
+// Returns the reports of a run whose steps are evenly spaced, from its START to its END. An action
 // is a command and its files, as in "READ CARDS".
-pub fn whole_run(job: Str, day: Int, hour: Int, actions: [Text]) -> List<Text> {
-  clock = "{day}T{hour.zero_pad(2)}"
-  var lines: List<Text> = ["START {job} {clock}:00"]
-  for i, action in actions + ["END"] {
+pub fn whole_run(job: Str, started: Str, actions: [Text], pace: Duration = 1m) -> List<Text> {
+  steps = actions + ["END"]
+  timed_run(job, started, List.filled_by(steps.size, i => (pace * (i + 1), steps[i])))
+}
+
+// Returns the reports of a run's START and of these steps, each this long after the start.
+pub fn timed_run(job: Str, started: Str, steps: [(Duration, Text)]) -> List<Text> {
+  start = time.parse(with_full_times(started)) else panic("it's a time")
+  run = "{job} {time_text(start)}"
+  var lines: List<Text> = ["START {run}"]
+  for i, (delay, action) in steps {
     (command, files) = action.cut(' ')
-    line = "{command} {job} {clock}:00 {i + 1} {clock}:{(i + 1).zero_pad(2)} {files else ""}"
-    lines.push(line.trim_end())
+    lines.push("{command} {run} {i + 1} {time_text(start + delay)} {files else ""}".trim_end())
   }
 
   lines
+}
+
+// Returns the reports apart from one, which has to be among them.
+pub fn holding_back(lines: [Text], report: Str) -> List<Text> {
+  held = with_full_times(report)
+  expect lines.has(held)
+  lines.filter(it => it != held)
 }

@@ -1,6 +1,7 @@
 // These tests run the real main on a simulated network, disk and clock.
 import tasks
 import server/scenarios { power_loss, set_disk_fault, start, write_bytes }
+import ./examples { whole_run }
 
 with scenarios
 
@@ -26,6 +27,10 @@ fn with_server(scenario: fn()) {
 // there weren't any.
 fn send(connection: Str, lines: Str) -> Text {
   write_bytes(connection, "{lines}\n", 10s).bytes().utf8_lossy().trim_end()
+}
+
+fn send_accepted(connection: Str, lines: Str) {
+  expect send(connection, lines).lines() == lines.lines().map(_ => "OK")
 }
 
 fn sign_in_reporter(connection: Str) {
@@ -179,21 +184,16 @@ test "a rename is saved whole or not at all if its connection is reset during a 
   })
 }
 
+fn send_output_of(connection: Str, job: Str, started: Str) {
+  send_accepted(connection, whole_run(job, started, ["WRITE {job}.OUT"], pace: 0s).join("\n"))
+}
+
 test "a final output outlasts a power failure, and the cycle is the one that was set" {
   with_server(() => {
     sign_in_reporter("job")
     sign_in_office("before")
     for started in ["2020-03-01T01:00:00Z", "2020-03-03T01:00:00Z"] {
-      for job in ["PRINT", "TELEX"] {
-        expect send(
-          "job",
-          """
-            START {job} {started}
-            WRITE {job} {started} 1 {started} {job}.OUT
-            END {job} {started} 2 {started}
-            """,
-        ) == "OK\nOK\nOK"
-      }
+      for job in ["PRINT", "TELEX"] { send_output_of("job", job, started) }
     }
 
     expect send("before", "UNUSED\nFINAL PRINT.OUT") == "ERR no_finals\nOK"
@@ -205,16 +205,6 @@ test "a final output outlasts a power failure, and the cycle is the one that was
   })
 }
 
-// Reports a whole run that writes one file.
-fn report_run(connection: Str, job: Str, started: Moment) {
-  lines = """
-    START {job} {started}
-    WRITE {job} {started} 1 {started} {job}.OUT
-    END {job} {started} 2 {started}
-    """
-  expect send(connection, lines) == "OK\nOK\nOK"
-}
-
 test "by default a job is unused after 366 days with no silence over four, and not a moment sooner" {
   silence = each(4 * 24h, 4 * 24h + 1us)
   with_server(() => {
@@ -224,12 +214,15 @@ test "by default a job is unused after 366 days with no silence over four, and n
     expect send("office", "FINAL PRINT.OUT") == "OK"
 
     first = Moment.from_seconds(1_577_836_800)  // 2020-01-01
-    report_run("job", "TELEX", first)
-    for i in 0..91 { report_run("job", "PRINT", first + silence + 4 * 24h * i) }
-    report_run("job", "PRINT", first + 366 * 24h - 1us)
+    send_output_of("job", "TELEX", "{first}")
+    for i in 0..91 {
+      send_output_of("job", "PRINT", "{first + silence + 4 * 24h * i}")
+    }
+
+    send_output_of("job", "PRINT", "{first + 366 * 24h - 1us}")
     expect send("office", "UNUSED") == "OK 0"
 
-    report_run("job", "PRINT", first + 366 * 24h)
+    send_output_of("job", "PRINT", "{first + 366 * 24h}")
     listed = "OK 1\n1 TELEX watched=366d last_run=2020-01-01T00:00:00Z"
     expect send("office", "UNUSED") == if silence == 4 * 24h { listed } else { "OK 0" }
   })
@@ -316,10 +309,6 @@ fn night_of(day: Str) -> Text {
     WRITE PRINT {day}T02:00:00Z 2 {day}T02:08:00Z REPORT
     END PRINT {day}T02:00:00Z 3 {day}T02:10:00Z
     """
-}
-
-fn send_accepted(connection: Str, lines: Str) {
-  expect send(connection, lines).lines() == lines.lines().map(_ => "OK")
 }
 
 test "JOBS and UNUSED name the jobs whose latest list waits for a job" {

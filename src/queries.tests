@@ -1,4 +1,4 @@
-import ./examples { send, state_after, whole_run }
+import ./examples { holding_back, send, state_after, timed_run, whole_run }
 import ./model { FileName, JobName, Losses, Verb }
 import ./reports { Report }
 
@@ -187,7 +187,8 @@ test "a job that has never reported can wait for one, and gets no line in JOBS" 
 fn state_with_late_hole() -> State {
   var state = state_after("START STC 2T00:00")
   for day in 2..=11 {
-    night = whole_run("MAKE", day, 1, ["WRITE B"]) + whole_run("PRINT", day, 2, ["WRITE REPORT.A"])
+    night = whole_run("MAKE", "{day}T01:00", ["WRITE B"])
+      + whole_run("PRINT", "{day}T02:00", ["WRITE REPORT.A"])
     _ = send(edit state, night.join("\n"))
   }
 
@@ -219,25 +220,26 @@ test "waiving again covers the new hole, and not the next one" {
 
 // ## Brief ancestries
 
-// Three nights on which POST updates MASTER, and PRINT makes REPORT from it.
-fn three_nights(has_day_files: Bool = false) -> List<Text> {
+// Three nights on which POST reads its inputs and writes MASTER, and PRINT makes REPORT from that.
+fn three_nights(inputs_on: fn(Int) -> List<Text>, has_day_files: Bool = false) -> List<Text> {
   var lines = List<Text>()
   for day in 2..=4 {
-    var post: List<(Text, Text)> = [("READ", "01:01 CARDS")]
-    if day > 2 { post.push(("READ", "01:02 MASTER")) }
-    post.push(("WRITE", "01:28 MASTER"))
-    if has_day_files { post.push(("WRITE", "01:29 DAY.0{day}")) }
-    post.push(("END", "01:30"))
+    var post = List<(Duration, Text)>()
+    for i, file in inputs_on(day) { post.push((1m * (i + 1), "READ {file}")) }
+    post.push((28m, "WRITE MASTER"))
+    if has_day_files { post.push((29m, "WRITE DAY.0{day}")) }
+    post.push((30m, "END"))
 
-    lines.push("START POST {day}T01:00")
-    for i, (verb, rest) in post { lines.push("{verb} POST {day}T01:00 {i + 1} {day}T{rest}") }
-    lines.push("START PRINT {day}T02:00")
-    lines.push("READ PRINT {day}T02:00 1 {day}T02:02 MASTER")
-    lines.push("WRITE PRINT {day}T02:00 2 {day}T02:08 REPORT")
-    lines.push("END PRINT {day}T02:00 3 {day}T02:10")
+    print: List<(Duration, Text)> = [(2m, "READ MASTER"), (8m, "WRITE REPORT"), (10m, "END")]
+    lines += timed_run("POST", "{day}T01:00", post) + timed_run("PRINT", "{day}T02:00", print)
   }
 
   lines
+}
+
+// POST makes MASTER on the first night, and updates it on the others.
+fn usual_nights(has_day_files: Bool = false) -> List<Text> {
+  three_nights(day => if day == 2 { ["CARDS"] } else { ["CARDS", "MASTER"] }, has_day_files)
 }
 
 const brief_report = """
@@ -249,7 +251,7 @@ const brief_report = """
   """
 
 test "BRIEF lists an earlier night's write but not its reads, in either order of arrival" {
-  var state = state_after(each(three_nights(), three_nights().reversed()).join("\n"))
+  var state = state_after(each(usual_nights(), usual_nights().reversed()).join("\n"))
   expect send(edit state, "ANCESTRY REPORT BRIEF") == brief_report
   expect send(edit state, "ANCESTRY REPORT") == """
     {brief_report.replace("OK 4", "OK 7")}
@@ -260,7 +262,7 @@ test "BRIEF lists an earlier night's write but not its reads, in either order of
 }
 
 test "BRIEF starts from the version that AT names" {
-  var state = state_after(three_nights().join("\n"))
+  var state = state_after(usual_nights().join("\n"))
   expect send(edit state, "ANCESTRY REPORT AT 3T12:00 BRIEF")
     == brief_report.replace("3T", "2T").replace("4T", "3T")
 
@@ -270,7 +272,7 @@ test "BRIEF starts from the version that AT names" {
 }
 
 test "DEPTH only brings more if it cuts the brief list" {
-  var state = state_after(three_nights().join("\n"))
+  var state = state_after(usual_nights().join("\n"))
   expect send(edit state, "ANCESTRY REPORT DEPTH 1 BRIEF")
     == "OK 2 more\n{brief_report.lines()[1..3].join("\n")}"
   expect send(edit state, "ANCESTRY REPORT DEPTH 2 BRIEF") == brief_report
@@ -278,7 +280,7 @@ test "DEPTH only brings more if it cuts the brief list" {
 }
 
 test "BRIEF follows one run of each of two jobs that update a file in turn" {
-  var state = state_after(three_nights().join("\n"))
+  var state = state_after(usual_nights().join("\n"))
   for day in 2..=4 {
     fees = """
       START FEES {day}T01:40
@@ -302,7 +304,7 @@ test "BRIEF follows one run of each of two jobs that update a file in turn" {
 
 test "of two runs at one depth, BRIEF follows the one that started last" {
   var state = state_after("""
-    {three_nights(has_day_files: true).join("\n")}
+    {usual_nights(has_day_files: true).join("\n")}
     START TOTAL 4T03:00
     READ TOTAL 4T03:00 1 4T03:01 DAY.03
     READ TOTAL 4T03:00 2 4T03:02 DAY.04
@@ -348,19 +350,19 @@ test "BRIEF follows a nearer run over a later one, and from each of its writes t
 
 test "BRIEF marks a writer as incomplete until its END arrives" {
   last_end = "END POST 4T01:00 4 4T01:30"
-  var state = state_after(three_nights().filter(it => it != last_end).join("\n"))
+  var state = state_after(holding_back(usual_nights(), last_end).join("\n"))
   expect send(edit state, "ANCESTRY REPORT BRIEF")
     == brief_report.replace("written=4T01:28", "written=4T01:28 incomplete")
   expect send(edit state, "{last_end}\nANCESTRY REPORT BRIEF") == brief_report
 }
 
 test "a file may be named BRIEF, and is missing until it's written" {
-  var state = state_after(three_nights().join("\n"))
+  var state = state_after(usual_nights().join("\n"))
   for rest in ["NOTHING BRIEF", "BRIEF", "BRIEF BRIEF"] {
     expect send(edit state, "ANCESTRY {rest}") fails Rejection.missing
   }
 
-  state = state_after(three_nights().join("\n").replace("REPORT", "BRIEF"))
+  state = state_after(usual_nights().join("\n").replace("REPORT", "BRIEF"))
   expect send(edit state, "ANCESTRY BRIEF").starts_with("OK 7\n")
   expect send(edit state, "ANCESTRY BRIEF BRIEF") == brief_report.replace("REPORT", "BRIEF")
 }
@@ -368,11 +370,11 @@ test "a file may be named BRIEF, and is missing until it's written" {
 // ## What a brief ancestry leaves out
 
 test "BRIEF says more if a job's other run that night had other sources" {
-  night = whole_run("LOANS", 2, 1, ["READ LOAN.IN", "WRITE L"])
-    + whole_run("CARDS", 2, 1, ["READ CARD.IN", "WRITE C"])
-    + whole_run("COPY", 2, 2, ["READ L", "WRITE L.COPY"])
-    + whole_run("COPY", 2, 3, ["READ C", "WRITE C.COPY"])
-    + whole_run("PRINT", 2, 4, ["READ L.COPY", "READ C.COPY", "WRITE REPORT"])
+  night = whole_run("LOANS", "2T01:00", ["READ LOAN.IN", "WRITE L"])
+    + whole_run("CARDS", "2T01:00", ["READ CARD.IN", "WRITE C"])
+    + whole_run("COPY", "2T02:00", ["READ L", "WRITE L.COPY"])
+    + whole_run("COPY", "2T03:00", ["READ C", "WRITE C.COPY"])
+    + whole_run("PRINT", "2T04:00", ["READ L.COPY", "READ C.COPY", "WRITE REPORT"])
   var state = state_after(each(copy night, night.reversed()).join("\n"))
   expect send(edit state, "ANCESTRY REPORT").starts_with("OK 7\n")
   expect send(edit state, "ANCESTRY REPORT BRIEF") == """
@@ -385,19 +387,7 @@ test "BRIEF says more if a job's other run that night had other sources" {
     """
 }
 
-// Three nights on which POST reads its inputs and updates MASTER, and PRINT makes REPORT from it.
-fn nights_reading(inputs_on: fn(Int) -> List<Text>) -> List<Text> {
-  var lines = List<Text>()
-  for day in 2..=4 {
-    reads = inputs_on(day).map(file => "READ {file}")
-    lines += whole_run("POST", day, 1, reads + ["READ MASTER", "WRITE MASTER"])
-    lines += whole_run("PRINT", day, 2, ["READ MASTER", "WRITE REPORT"])
-  }
-
-  lines
-}
-
-// DEPTH 2 cuts nothing from the brief list of those nights, so it has to make no difference.
+// DEPTH 2 cuts nothing from the brief list of the three nights, so it has to make no difference.
 fn brief_heading(lines: [Text]) -> Text {
   var state = state_after(lines.join("\n"))
   reply = send(edit state, "ANCESTRY REPORT BRIEF")
@@ -406,44 +396,46 @@ fn brief_heading(lines: [Text]) -> Text {
 }
 
 test "BRIEF doesn't say more for repeated nights, though the first had its master from outside" {
-  expect brief_heading(nights_reading(_ => ["CARDS"])) == "OK 4"
+  expect brief_heading(three_nights(_ => ["CARDS", "MASTER"])) == "OK 4"
 }
 
 test "BRIEF says more for an input that only an earlier night had" {
-  adjust = whole_run("ADJUST", 2, 0, ["READ JOURNAL", "WRITE ADJ"])
-  nights = nights_reading(day => if day == 2 { ["CARDS", "ADJ"] } else { ["CARDS"] })
+  adjust = whole_run("ADJUST", "2T00:00", ["READ JOURNAL", "WRITE ADJ"])
+  nights =
+    three_nights(day => if day == 2 { ["CARDS", "ADJ", "MASTER"] } else { ["CARDS", "MASTER"] })
   expect brief_heading(adjust + nights) == "OK 4 more"
 }
 
 test "BRIEF says more for an earlier night with a missing report, until that arrives" {
   late = "READ POST 2T01:00 1 2T01:01 CARDS"
-  arrived = nights_reading(_ => ["CARDS"]).filter(it => it != late)
+  arrived = holding_back(three_nights(_ => ["CARDS", "MASTER"]), late)
   expect brief_heading(arrived) == "OK 4 more"
   expect brief_heading(arrived + ["WAIVE POST 2T01:00"]) == "OK 4 more"
   expect brief_heading(arrived + [late]) == "OK 4"
 }
 
 test "BRIEF says more for names with a date in them" {
-  expect brief_heading(nights_reading(day => ["CARDS.0{day}"])) == "OK 4 more"
+  expect brief_heading(three_nights(day => ["CARDS.0{day}", "MASTER"])) == "OK 4 more"
 }
 
 test "BRIEF says more for an earlier night's writer or first name, and not for its renamer" {
-  nights = nights_reading(_ => ["CARDS"])
-  punch = whole_run("PUNCH", 2, 0, ["WRITE CARDS"])
-  load = whole_run("LOAD", 4, 0, ["WRITE CARDS"])
+  nights = three_nights(_ => ["CARDS", "MASTER"])
+  punch = whole_run("PUNCH", "2T00:00", ["WRITE CARDS"])
+  load = whole_run("LOAD", "4T00:00", ["WRITE CARDS"])
   expect brief_heading(nights + punch + load) == "OK 4 more"
 
-  renamed = whole_run("LOAD", 2, 0, ["WRITE TMP", "RENAME TMP CARDS"])
+  renamed = whole_run("LOAD", "2T00:00", ["WRITE TMP", "RENAME TMP CARDS"])
   expect brief_heading(nights + renamed + load) == "OK 4 more"
 
-  moved = whole_run("SHELVE", 2, 0, ["RENAME CARDS TMP", "RENAME TMP CARDS"])
+  moved = whole_run("SHELVE", "2T00:00", ["RENAME CARDS TMP", "RENAME TMP CARDS"])
   expect brief_heading(nights + moved + load) == "OK 4"
 }
 
 test "BRIEF says more for an earlier night's writer that it only lists as a renamer" {
-  punch = whole_run("PUNCH", 2, 0, ["WRITE CARDS"]) + whole_run("LOAD", 3, 5, ["WRITE CARDS"])
-  moved = whole_run("PUNCH", 4, 0, ["RENAME CARDS TMP", "RENAME TMP CARDS"])
-  expect brief_heading(nights_reading(_ => ["CARDS"]) + punch + moved) == "OK 4 more"
+  punch =
+    whole_run("PUNCH", "2T00:00", ["WRITE CARDS"]) + whole_run("LOAD", "3T05:00", ["WRITE CARDS"])
+  moved = whole_run("PUNCH", "4T00:00", ["RENAME CARDS TMP", "RENAME TMP CARDS"])
+  expect brief_heading(three_nights(_ => ["CARDS", "MASTER"]) + punch + moved) == "OK 4 more"
 }
 
 // What the lines of an ancestry tell the office about the sources, apart from the times.

@@ -30,7 +30,7 @@ test "a run is in GAPS, and stops the watch, just while it lacks a report that n
   happenings: List<Happening>,
   end_step: Number?,
 ) {
-  days = [2, 3, 4].flat_map(day => whole_run("PRINT", day, 1, ["WRITE REPORT"]))
+  days = [2, 3, 4].flat_map(day => whole_run("PRINT", "{day}T01:00", ["WRITE REPORT"]))
   var state = state_after("{days.join("\n")}\nFINAL REPORT")
   var arrived = List<Int>(), covered_through: Int? = none
   for happening in happenings {
