@@ -2,7 +2,7 @@ import random
 import ./examples { send, state_after }
 import ./growing { Growing }
 import ./model { Declaration, Hour, Plan }
-import ./reports { Report, RunId }
+import ./reports { Report }
 
 test "a reader that didn't wait for its supplier is lucky, and one that waited isn't" {
   var state = state_after("""
@@ -251,17 +251,7 @@ fn expect_summary(findings: [Finding], races: [Finding]) {
 }
 
 test "runs that follow one another are never lucky" (plans: List<Plan>, seed: u64) {
-  var one_by_one = List<Report>(), free_at = Moment.epoch()
-  for plan in plans {
-    own = model.reports_of([Plan { ..plan, start: 0, last_pause: 1 }])
-    delay = free_at - Moment.epoch()
-    for report in own {
-      run = reports.RunId { ..report.run, started: report.run.started + delay }
-      one_by_one.push(Report { ..report, run, at: report.at + delay })
-      free_at = max(free_at, report.at + delay)
-    }
-  }
-
+  one_by_one = model.reports_in_turn(plans.map(it => Plan { ..it, start: 0, last_pause: 1 }))
   expect lucky_reads(model.fixed(model.shuffled_state(one_by_one, seed)), Moment.epoch()) == []
 }
 
@@ -305,22 +295,11 @@ data Turn { job: model.JobName, delay: Delay, verbs: List<model.Verb> }
 type Delay = Int where 0 <= it <= 1
 type Turns = List<Turn> where it.size <= 10
 
-// These runs never overlap, so the lists decide every race, and most waits are borne out.
-fn reports_in_turn(turns: [Turn]) -> List<Report> {
-  var all = List<Report>(), free_at = Moment.epoch()
-  for turn in turns {
-    run = RunId { started: free_at + 1h * turn.delay, job: turn.job.name }
-    plan = Plan { job: turn.job, start: 0, steps: turn.verbs.map(it => (0, it)), last_pause: 1 }
-    for report in model.reports_of([plan]) {
-      all.push(Report { ..report, run, at: run.started + (report.at - Moment.epoch()) })
-    }
-
-    free_at = run.started + 1h
-  }
-
-  all
+fn Turn.plan(self) -> Plan {
+  Plan { job: @job, start: @delay, steps: @verbs.map(it => (0, it)), last_pause: 1 }
 }
 
+// These runs never overlap, so the lists decide every race, and most waits are borne out.
 test "on nights with no overlap, the findings are a replay's, however reports and lists arrive" (
   turns: Turns,
   lost: model.Losses,
@@ -329,7 +308,7 @@ test "on nights with no overlap, the findings are a replay's, however reports an
   seed: u64,
   batch_size: model.BatchSize,
 ) {
-  ordered = model.without(reports_in_turn(turns), lost)
+  ordered = model.without(model.reports_in_turn(turns.map(it => it.plan())), lost)
   var rng = random.new(seed), arriving = model.standing(lists), state = State.new()
   rng.shuffle(edit arriving)
   var reports_left = copy ordered
@@ -353,7 +332,7 @@ test "waiting for every job clears every race, and leaving one job out clears no
   turns: Turns,
   loner: model.JobName,
 ) {
-  state = model.shuffled_state(reports_in_turn(turns), 0)
+  state = model.shuffled_state(model.reports_in_turn(turns.map(it => it.plan())), 0)
   all = Set.of(model.JobName.all)
   findings_when = [Set<model.JobName>(), all, all.filter(it => it != loner)].map(others => {
     lists = model.JobName.all.map(job => Declaration { job, from: 0, others })

@@ -43,6 +43,21 @@ pub fn reports_of(plans: [Plan]) -> List<Report> {
   all
 }
 
+// Returns every report of runs that follow one another. Here a plan's `start` counts from the
+// latest report of the runs before it, so that none overlap.
+pub fn reports_in_turn(plans: [Plan]) -> List<Report> {
+  var all = List<Report>()
+  for plan in plans {
+    delay = (all.map(it => it.at).max() else Moment.epoch()) - Moment.epoch()
+    for report in reports_of([plan]) {
+      run = RunId { ..report.run, started: report.run.started + delay }
+      all.push(Report { ..report, run, at: report.at + delay })
+    }
+  }
+
+  all
+}
+
 // The positions of a few reports that never arrive. They wrap around, so that each is in range.
 pub type Losses = List<u8> where it.size <= 3
 

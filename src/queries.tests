@@ -1,6 +1,5 @@
 import ./examples { holding_back, send, state_after, timed_run, whole_run }
-import ./model { FileName, JobName, Losses, Verb }
-import ./reports { Report }
+import ./model { FileName, JobName, Losses, Plan, Verb }
 
 test "a write that's reported late takes over just the reads that it supplied" {
   var state = state_after("""
@@ -457,34 +456,26 @@ fn sources_named(listing: Listing) -> Set<Text> {
 }
 
 // A run that reads a few files and then writes one, which it may rename.
-data Turn { job: JobName, reads: Reads, output: FileName, renamed_to: FileName? }
+data Recipe { job: JobName, reads: Reads, output: FileName, renamed_to: FileName? }
 
 type Reads = List<FileName> where 1 <= it.size <= 2
-type Turns = List<Turn> where 4 <= it.size <= 10
+type Recipes = List<Recipe> where 4 <= it.size <= 10
 
-// The runs follow one another, so that an ancestry often meets a job more than once.
-fn reports_in_turn(turns: [Turn]) -> List<Report> {
-  var all = List<Report>()
-  for i, turn in turns {
-    var verbs = turn.reads.map(it => Verb.read(it)) + [Verb.write(turn.output)]
-    if turn.renamed_to is some(name) { verbs.push(:rename(turn.output, name)) }
-    plan = model.Plan { job: turn.job, start: 0, steps: verbs.map(it => (0, it)), last_pause: 0 }
-    for report in model.reports_of([plan]) {
-      at = model.hour(i)
-      all.push(Report { ..report, run: RunId { ..report.run, started: at }, at })
-    }
-  }
-
-  all
+fn Recipe.plan(self) -> Plan {
+  var verbs = @reads.map(it => Verb.read(it)) + [Verb.write(@output)]
+  if @renamed_to is some(name) { verbs.push(:rename(@output, name)) }
+  Plan { job: @job, start: 1, steps: verbs.map(it => (0, it)), last_pause: 0 }
 }
 
 test "a brief ancestry says more just when the full one names a source that it doesn't" (
-  turns: Turns,
+  recipes: Recipes,
   lost: Losses,
   seed: u64,
 ) {
-  state = model.shuffled_state(model.without(reports_in_turn(turns), lost), seed)
-  for when in 0..turns.size {
+  // The runs are an hour apart, so that an ancestry often meets a job more than once.
+  sent = model.reports_in_turn(recipes.map(it => it.plan()))
+  state = model.shuffled_state(model.without(sent, lost), seed)
+  for when in 1..=recipes.size {
     as_of = Stamp.just_after(model.hour(when))
     for file in FileName.all {
       full = list_ancestry(state, file.name, as_of, :full, none) catch :missing { continue }
