@@ -1,5 +1,65 @@
+import ./examples { send, state_after }
 import ./model { FileName, Losses, Plan, hour }
+import ./rejection { Rejection }
 import ./reports { Report }
+
+test "an ancestry leads back through earlier nights to the files that came from outside" {
+  var state = state_after("""
+    START POST 1T01:00
+    READ POST 1T01:00 1 1T01:01 CARDS
+    WRITE POST 1T01:00 2 1T01:10 LEDGER
+    END POST 1T01:00 3 1T01:10
+    READ POST 2T01:00 1 2T01:01 LEDGER
+    WRITE POST 2T01:00 2 2T01:10 LEDGER
+    START PRINT 2T03:00
+    READ PRINT 2T03:00 1 2T03:01 LEDGER
+    WRITE PRINT 2T03:00 2 2T03:02 REPORT
+    READ PRINT 2T03:00 3 2T03:03 UNRELATED
+    END PRINT 2T03:00 4 2T03:04
+    """)
+  expect send(edit state, "ANCESTRY REPORT") == """
+    OK 4
+    0 REPORT writer=PRINT/2T03:00 written=2T03:02
+    1 LEDGER reader=PRINT/2T03:00 read=2T03:01 writer=POST/2T01:00 written=2T01:10 incomplete
+    2 LEDGER reader=POST/2T01:00 read=2T01:01 writer=POST/1T01:00 written=1T01:10
+    3 CARDS reader=POST/1T01:00 read=1T01:01 writer=outside
+    """
+  expect send(edit state, "ANCESTRY REPORT DEPTH 2").starts_with("OK 3 more\n")
+  expect send(edit state, "ANCESTRY REPORT DEPTH 3").starts_with("OK 4\n")
+  expect send(edit state, "ANCESTRY LEDGER AT 1T23:00 DEPTH 0")
+    == "OK 1 more\n0 LEDGER writer=POST/1T01:00 written=1T01:10"
+  expect send(edit state, "ANCESTRY REPORT AT 2T03:01") fails Rejection.missing
+  expect send(edit state, "ANCESTRY REPORT 2T03:01") fails Rejection.args
+}
+
+test "an ancestry has a file that was opened before the write, though it was numbered after it" {
+  var state = state_after("""
+    START P 2T01:00
+    WRITE P 2T01:00 1 2T01:30 REPORT
+    READ P 2T01:00 2 2T01:31 UNRELATED
+    READ P 2T01:00 3 2T01:01 LEDGER
+    END P 2T01:00 4 2T01:40
+    """)
+  expect send(edit state, "ANCESTRY REPORT") == """
+    OK 2
+    0 REPORT writer=P/2T01:00 written=2T01:30
+    1 LEDGER reader=P/2T01:00 read=2T01:01 writer=outside
+    """
+}
+
+test "an ancestry ends even if a run's clock went back, so that a write seems to feed itself" {
+  var state = state_after("""
+    READ P 2T01:00 1 2T01:20 LEDGER
+    WRITE P 2T01:00 2 2T01:10 LEDGER
+    """)
+  expect send(edit state, "ANCESTRY LEDGER") == """
+    OK 2
+    0 LEDGER writer=P/2T01:00 written=2T01:10 incomplete
+    1 LEDGER reader=P/2T01:00 read=2T01:20 writer=P/2T01:00 written=2T01:10 incomplete
+    """
+}
+
+// ## Against a replay
 
 // Returns the reads that went into a write, each with its least depth.
 fn model_inputs(ordered: [Report], write: Report?, detail: Detail) -> List<(Stamp, Int)> {

@@ -9,7 +9,7 @@ import ./watch { Policy }
 import ./wording { time_text }
 
 const now = Moment.from_seconds(1_774_915_200)  // 2026-03-31
-const policy = Policy { cycle: 7 * 24h, max_quiet: 48h }
+pub const policy = Policy { cycle: 7 * 24h, max_quiet: 48h }
 
 // To keep the tests short, "2T01:05" stands for 2026-03-02T01:05:00Z in requests and replies.
 fn with_full_times(line: Str) -> Text {

@@ -1,6 +1,36 @@
 import ./examples { send, state_after }
 import ./model { Declaration, Plan }
 
+test "a job's lists are given latest first, and the same time again replaces one" {
+  var state = state_after("""
+    WAIT PRINT 2T00:00 SORT
+    WAIT PRINT 3T00:00
+    WAIT PRINT 1T00:00 LOAD
+    WAIT PRINT 2T00:00 fees SORT POST
+    WAIT PRINT2 1T00:00 LOAD
+    WAIT SORT 1T00:00 PRINT
+    """)
+  expect send(edit state, "WAITS PRINT") == "OK 3\n3T00:00\n2T00:00 POST SORT fees\n1T00:00 LOAD"
+  expect send(edit state, "WAITS SORT") == "OK 1\n1T00:00 PRINT"
+  expect send(edit state, "WAITS POST") == "OK 0"
+}
+
+test "a job that has never reported can wait for one, and gets no line in JOBS" {
+  var state = state_after("""
+    WRITE PRINT 2T03:00 1 2T03:02 REPORT
+    FINAL REPORT
+    WAIT mail 1T00:00 PRINT
+    WAIT TELEX 2T00:00 GHOST PRINT
+    WAIT TELEX 1T00:00
+    WAIT FICHE 2T00:00
+    WAIT FICHE 1T00:00 PRINT
+    """)
+  expect send(edit state, "JOBS")
+    == "OK 1\nPRINT needed watched=0d last_run=2T03:00 delivers awaited_by=TELEX,mail"
+}
+
+// ## Which run waited for which
+
 // Returns the jobs and the hours of the runs that the last run to start waited for.
 fn last_waited_for(state: State) -> List<Text> {
   waits = Waits(state)
