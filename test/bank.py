@@ -8,7 +8,7 @@ import time
 from concurrent.futures import ThreadPoolExecutor
 
 sys.dont_write_bytecode = True
-from driver import DAY, FIRST_NIGHT, Client, run, send_reports, start_server, timestamp
+from driver import DAY, FIRST_NIGHT, Client, check_after_kill, run, send_reports, timestamp
 
 CHAINS, NIGHTS = map(int, sys.argv[1:] or [50, 40])
 KINDS = ["POST", "SWAP", "SORT", "PRINT"]
@@ -36,6 +36,7 @@ def load_bank():
         send_reports(lines)
         count += len(lines)
     print(f"{count} reports in {time.monotonic() - began:.1f} s")
+    Client("office").command("FINAL REPORT.*")
 
 
 def check_findings(office):
@@ -129,24 +130,8 @@ def check_extremes(office):
     assert [(row[1], row[4]) for row in rows if row[0] == "SHUTTLE"] == [("overwritten", "count=40000")]
 
 
-def main():
-    server = start_server(NIGHTS - 1)
-    try:
-        load_bank()
-        Client("office").command("FINAL REPORT.*")
-        server.kill()
-        server.wait()
-
-        server = start_server(NIGHTS - 1)
-        office = Client("office")
-        check_findings(office)
-        check_survey_while_reports_arrive(office)
-        check_survey_during_backfill(office)
-        check_extremes(office)
-        server.terminate()
-        assert server.wait(30) == 0, "the server didn't stop cleanly"
-    finally:
-        server.kill()
-
-
-main()
+check_after_kill(
+    NIGHTS - 1,
+    load_bank,
+    [check_findings, check_survey_while_reports_arrive, check_survey_during_backfill, check_extremes],
+)

@@ -9,7 +9,7 @@ import time
 from concurrent.futures import ThreadPoolExecutor
 
 sys.dont_write_bytecode = True
-from driver import DAY, FIRST_NIGHT, Client, run, send_reports, start_server, timestamp
+from driver import DAY, FIRST_NIGHT, Client, check_after_kill, run, send_reports, timestamp
 
 CHAINS, NIGHTS = map(int, sys.argv[1:] or [40, 10])
 DEPTH = 50
@@ -35,10 +35,11 @@ def runs_of(night):
         yield run(job(c, depth), t + 120 * (depth + 1), reads + [("WRITE", job(c, depth))])
 
 
-def load_nights():
+def load_nights_and_waits():
     for first in range(0, NIGHTS, 10):
         nights = range(first, min(first + 10, NIGHTS))
         send_reports([line for night in nights for lines in runs_of(night) for line in lines])
+    declare_waits(Client("office"))
 
 
 def check_findings(office):
@@ -81,23 +82,8 @@ def check_longest_list(office):
     assert office.query("WAITS LAST")[1] == [[timestamp(FIRST_NIGHT), *names]]
 
 
-def main():
-    server = start_server(NIGHTS - 1)
-    try:
-        load_nights()
-        declare_waits(Client("office"))
-        server.kill()
-        server.wait()
-
-        server = start_server(NIGHTS - 1)
-        office = Client("office")
-        check_findings(office)
-        check_while_reports_arrive(office)
-        check_longest_list(office)
-        server.terminate()
-        assert server.wait(30) == 0, "the server didn't stop cleanly"
-    finally:
-        server.kill()
-
-
-main()
+check_after_kill(
+    NIGHTS - 1,
+    load_nights_and_waits,
+    [check_findings, check_while_reports_arrive, check_longest_list],
+)

@@ -76,6 +76,24 @@ def send_reports(lines, connections=4):
         list(pool.map(send, [lines[i::connections] for i in range(connections)]))
 
 
+def check_after_kill(cycle_days, load, checks):
+    """Calls `load` and kills the server. Then makes each check on a new one, and stops that."""
+    server = start_server(cycle_days)
+    try:
+        load()
+        server.kill()
+        server.wait()
+
+        server = start_server(cycle_days)
+        office = Client("office")
+        for check in checks:
+            check(office)
+        server.terminate()
+        assert server.wait(30) == 0, "the server didn't stop cleanly"
+    finally:
+        server.kill()
+
+
 def load_history(runs, *commands):
     """Replaces the data with these runs' reports, sent in order, and the office's commands."""
     shutil.rmtree("data", ignore_errors=True)
