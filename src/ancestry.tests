@@ -1,4 +1,4 @@
-import ./examples { send, state_after }
+import ./examples { send, state_after, whole_run }
 import ./model { FileName, Losses, Plan, hour }
 import ./rejection { Rejection }
 import ./reports { Report }
@@ -57,6 +57,14 @@ test "an ancestry ends even if a run's clock went back, so that a write seems to
     0 LEDGER writer=P/2T01:00 written=2T01:10 incomplete
     1 LEDGER reader=P/2T01:00 read=2T01:20 writer=P/2T01:00 written=2T01:10 incomplete
     """
+}
+
+test "a file that was only renamed has an ancestry under its new name, and none under its old" {
+  var state = state_after(whole_run("LOAD", "2T01:00", ["RENAME TAPE CARDS"]).join("\n"))
+  expect send(edit state, "ANCESTRY TAPE") fails Rejection.missing
+  expect send(edit state, "RUN LOAD 2T01:00 3") == "OK 0"
+  expect send(edit state, each("ANCESTRY CARDS", "ANCESTRY CARDS BRIEF"))
+    == "OK 1\n0 CARDS writer=outside as=TAPE renamed_by=LOAD"
 }
 
 // ## Against a replay

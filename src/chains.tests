@@ -69,6 +69,20 @@ test "a job that only renames an output joins its chain, or holds it back while 
     .ends_with("\n2 TELEX watched=7d last_run=8T05:00 moved_by=SHELVE")
 }
 
+// README.md warns of this.
+test "a job that only moves a file out of the way is unused, until the new name is final" {
+  var state = state_after("FINAL REPORT")
+  for day in 2..=11 {
+    night = whole_run("ASIDE", "{day}T00:00", ["RENAME LEDGER OLD.{day}"])
+      + whole_run("POST", "{day}T01:00", ["WRITE TMP", "RENAME TMP LEDGER"])
+      + whole_run("PRINT", "{day}T02:00", ["READ LEDGER", "WRITE REPORT"])
+    _ = send(edit state, night.join("\n"))
+  }
+
+  expect send(edit state, "UNUSED") == "OK 1\n1 ASIDE watched=9d last_run=11T00:00"
+  expect send(edit state, "FINAL OLD.*\nUNUSED") == "OK 0"
+}
+
 test "nothing is called unused while a report that might need it is missing" {
   var state = state_after_nights(8)
   _ = send(edit state, """

@@ -1,5 +1,5 @@
 import random
-import ./examples { send, state_after }
+import ./examples { send, state_after, whole_run }
 import ./growing { Growing }
 import ./model { Declaration, Hour, Plan }
 import ./reports { Report }
@@ -80,6 +80,17 @@ test "a reader is lucky if it didn't wait for the job that moved the old version
     """)
   expect send(edit state, "LUCKY")
     == "OK 1\nPOST early first=SHELVE then=POST count=1 margin=120s file=CARDS read=1T01:12"
+}
+
+test "a writer with no END only overlaps a later reader once its END arrives" {
+  var state = state_after("""
+    START W 2T01:00
+    WRITE W 2T01:00 1 2T01:01 F
+    {whole_run("R", "2T02:00", ["READ F"]).join("\n")}
+    """)
+  expect send(edit state, "LUCKY") == "OK 0"
+  expect send(edit state, "END W 2T01:00 2 2T03:00\nLUCKY")
+    == "OK 1\nR early first=W then=R count=1 margin=3600s file=F read=2T02:01"
 }
 
 // POST supplies PRINT, which starts half an hour after it has ended.

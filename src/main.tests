@@ -1,5 +1,6 @@
 // These tests run the real main on a simulated network, disk and clock.
 import tasks
+import time
 import server/scenarios { power_loss, set_disk_fault, start, write_bytes }
 import ./examples { whole_run }
 
@@ -7,18 +8,13 @@ with scenarios
 
 const reporter_token = "reporter-0123456789abcdef"
 const office_token = "office-0123456789abcdef"
+const reporter_setting = "REPORTER_TOKENS=mainframe:" + reporter_token
+const office_setting = "OFFICE_TOKENS=ann:" + office_token
 
 fn with_server(scenario: fn()) {
   scenarios.run(
     main,
-    settings: [
-      "--listen",
-      "127.0.0.1:8090",
-      "--cycle-days",
-      "2",
-      "REPORTER_TOKENS=mainframe:{reporter_token}",
-      "OFFICE_TOKENS=ann:{office_token}",
-    ],
+    settings: ["--listen", "127.0.0.1:8090", "--cycle-days", "2", reporter_setting, office_setting],
     scenario,
   )
 }
@@ -228,6 +224,91 @@ test "by default a job is unused after 366 days with no silence over four, and n
   })
 }
 
+test "a week between runs only counts as watching if --max-quiet-days allows it" {
+  days = each(7, 6)
+  with_server(() => {
+    start(["--listen", "127.0.0.1:8090", "--cycle-days", "7", "--max-quiet-days", "{days}"])
+    sign_in_reporter("job")
+    sign_in_office("office")
+    for started in ["2T01:00", "9T01:00"] {
+      night =
+        whole_run("PRINT", started, ["WRITE REPORT"]) + whole_run("TELEX", started, ["WRITE WIRE"])
+      send_accepted("job", night.join("\n"))
+    }
+
+    send_accepted("office", "FINAL REPORT")
+    listed = "OK 1\n1 TELEX watched=7d last_run=2026-03-09T01:00:00Z"
+    expect send("office", "UNUSED") == if days == 7 { listed } else { "OK 0" }
+  })
+}
+
+test "the server won't start with --max-quiet-days 0" {
+  scenarios.run(main, autostart: false, settings: [reporter_setting, office_setting], () => {
+    outcome = scenarios.run_command("--listen 127.0.0.1:8090 --cycle-days 7 --max-quiet-days 0")
+    expect outcome.exit_code == 2 and outcome.stderr.contains("--max-quiet-days")
+  })
+}
+
+// Declares REPORT final an hour from now, and returns the time that FINALS then gives for it.
+fn declared_in_an_hour(connection: Str) -> Moment {
+  scenarios.wait(1h)
+  sign_in_office(connection)
+  send_accepted(connection, "FINAL REPORT")
+  ["OK", "1", "REPORT", declared, "unseen"] = send(connection, "FINALS").words().list() else {
+    panic("REPORT is the only final output")
+  }
+
+  time.parse(declared.trim_prefix("declared=")) else panic("it's a time")
+}
+
+test "a final output keeps the time when it was first declared, until it's withdrawn" {
+  with_server(() => {
+    first = declared_in_an_hour("first")
+    expect Clock.now() - 1s < first <= Clock.now()
+    expect declared_in_an_hour("again") == first
+
+    send_accepted("again", "UNFINAL REPORT")
+    renewed = declared_in_an_hour("anew")
+    expect Clock.now() - 1s < renewed <= Clock.now()
+  })
+}
+
+test "times may have an offset and a fraction of a second, and are given back in UTC" {
+  with_server(() => {
+    sign_in_reporter("job")
+    sign_in_office("office")
+    send_accepted(
+      "job",
+      """
+        WRITE POST 2026-03-01T20:00:00-05:00 1 2026-03-01T20:10:00.25-05:00 LEDGER
+        READ PRINT 2026-03-02T01:10:00Z 1 2026-03-02T01:10:00.750001Z LEDGER
+        """,
+    )
+    expect send("office", "VERSIONS LEDGER\nLUCKY WITHIN 0") == """
+      OK 1
+      2026-03-02T01:10:00.250Z writer=POST/2026-03-02T01:00:00Z written=2026-03-02T01:10:00.250Z
+      OK 1
+      PRINT early first=POST then=PRINT count=1 margin=0.500001s file=LEDGER read=2026-03-02T01:10:00.750001Z slack=-0.25s
+      """
+  })
+}
+
+test "a line may end with CR and LF, and one that never ends is dropped after 30 s" {
+  with_server(() => {
+    sign_in_reporter("job")
+    run = "2026-03-02T01:00:00Z"
+    expect write_bytes("job", "START A {run}\r\nSTART B {run}", 1s).bytes() == "OK\n"
+
+    waiting = write_bytes("job", "", 29s)
+    expect waiting.bytes().is_empty() and not waiting.is_closed()
+    ending = write_bytes("job", "", 2s)
+    expect ending.bytes().is_empty() and ending.is_closed()
+
+    sign_in_office("office")
+    expect send("office", "GAPS") == "OK 1\nA/{run} skipped=0 last_seen={run}"
+  })
+}
+
 test "a report from a clock that's a little ahead shows at once, and one from the future is refused" {
   with_server(() => {
     sign_in_reporter("job")
@@ -239,9 +320,8 @@ test "a report from a clock that's a little ahead shows at once, and one from th
 }
 
 test "the server won't start if a reporter's token would let it in as the office" {
-  reporters = "REPORTER_TOKENS=mainframe:{reporter_token}"
   office = "OFFICE_TOKENS=ann:{reporter_token}"
-  scenarios.run(main, autostart: false, settings: [reporters, office], () => {
+  scenarios.run(main, autostart: false, settings: [reporter_setting, office], () => {
     outcome = scenarios.run_command("--listen 127.0.0.1:8090")
     expect outcome.exit_code == 2 and outcome.stderr.contains("have a token in common")
   })
