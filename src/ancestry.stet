@@ -2,6 +2,7 @@
 // then, and on nothing that it read later.
 part tracing
 
+import ./backlog { file_read_at, Backlogs }
 import ./key_order { is_sound }
 import ./replay { held_before }
 import ./reports { File, Job, RunId, Stamp, Step }
@@ -85,7 +86,7 @@ fn trace_sources(
   }
 
   // The list is also the queue of writes to trace, and `done` counts those taken from it.
-  var inputs = List<Input>(), backlogs = Map<RunId, Backlog>()
+  var inputs = List<Input>(), backlogs = Backlogs(tracer.state)
   var current = version.write, depth = 1, done: Size = 0
 
   // Each depth is listed in full before it's traced, so a job's choice is final when it's used.
@@ -99,9 +100,9 @@ fn trace_sources(
     invariant identical(tracer.state, state) and done <= inputs.size <= max_size
     invariant every it in inputs { is_right(state, it) }
     invariant all_lead_to(version, inputs)
-    invariant every run, backlog in backlogs { is_backlog_of(backlog, state, run) }
-    invariant every run, backlog in backlogs {
-      every step in backlog.taken { has_read(inputs, run, step) }
+    invariant identical(backlogs.state, state)
+    invariant every run: RunId, step: Step {
+      if backlogs.is_taken(run, step) { has_read(inputs, run, step) }
     }
 
     invariant current == if done == 0 { version.write } else { inputs[done - 1].version.write }
@@ -117,7 +118,7 @@ fn trace_sources(
 
     if current is some(write) and (detail is :full or is_chosen(choices, write.run)) {
       spec before = inputs
-      reads = take_inputs(edit backlogs, tracer.state, write)
+      reads = backlogs.take_inputs(write)
       for i, found in reads {
         invariant identical(tracer.state, state) and inputs.size <= max_size
         invariant before.is_prefix_of(inputs)
@@ -363,132 +364,4 @@ spec fn has_inputs_of(state: State, made_by: Stamp?, inputs: [Input]) -> Bool {
 
 spec fn has_read(inputs: [Input], run: RunId, step: Step) -> Bool {
   any it in inputs { it.read.run == run and it.read.step == step }
-}
-
-// ## A run's reads
-
-// One of a run's reads. A run may have millions, so the file's name is left on disk.
-data Read { step: Step, at: Moment }
-
-spec fn is_saved(read: Read, state: State, run: RunId) -> Bool {
-  state.events.row((run, read.step)) is some(event)
-    and event.action is :read(_)
-    and event.at == read.at
-}
-
-spec fn is_backlog_of(backlog: Backlog, state: State, run: RunId) -> Bool {
-  every read: Read { backlog.reads.has(read) == is_saved(read, state, run) }
-}
-
-spec fn is_taken(backlogs: Map<RunId, Backlog>, run: RunId, step: Step) -> Bool {
-  backlogs.get(run) is some(backlog) and backlog.taken.has(step)
-}
-
-fn take_inputs(edit backlogs: Map<RunId, Backlog>, state: State, write: Stamp) -> List<Read> {
-  proved require every run, backlog in backlogs { is_backlog_of(backlog, state, run) }
-  claim every run, backlog in backlogs { is_backlog_of(backlog, state, run) }
-  claim every it in result { is_saved(it, state, write.run) }
-  claim every it in result { it.at < write.at or it.step < write.step }
-  claim every step: Step {
-    if state.events.row((write.run, step)) is some(event) and event.action is :read(_) {
-      if event.at < write.at or step < write.step { is_taken(backlogs, write.run, step) }
-    }
-  }
-
-  claim every run, backlog in backlogs {
-    every step in backlog.taken {
-      is_taken(old backlogs, run, step)
-        or (run == write.run and any it in result { it.step == step })
-    }
-  }
-
-  edit backlog = backlogs.get_or_insert_by(write.run, () => Backlog(reads_of(state, write.run)))
-  inputs = backlog.take_before(write)
-  prove every step: Step {
-    if state.events.row((write.run, step)) is some(event) and event.action is :read(_) {
-      backlog.reads.has(Read { step, at: event.at })
-    }
-  }
-
-  inputs
-}
-
-fn reads_of(state: State, run: RunId) -> List<Read> {
-  claim every read: Read { result.has(read) == is_saved(read, state, run) }
-
-  var reads = List<Read>()
-  for row in state.events.all().under(run) {
-    invariant every read: Read {
-      reads.has(read)
-        == (is_saved(read, state, run) and not _rest.rows_left().has((run, read.step)))
-    }
-
-    event = row.value()
-    if event.action is :read(_) { reads.push(Read { step: row.key().1, at: event.at }) }
-  }
-
-  reads
-}
-
-fn file_read_at(state: State, read: Stamp) -> File {
-  some(:read(file)) = state.events.get((read.run, read.step))?.action else panic("it's a read")
-  file
-}
-
-// A run's reads, for handing each to the first write that it went into. They're kept in two orders
-// because a reporter may number a file when it's closed, and report the time when it was opened.
-type Backlog {
-  by_step: List<Read>,  // Both lists have the latest first.
-  by_time: List<Read>,
-  taken: Set<Step> = Set(),
-  reads: ProofOnly<List<Read>>,
-}
-  claim every j in 0..@by_step.size {
-    every i in 0..j { @by_step[j].step <= @by_step[i].step }
-  }
-  claim every j in 0..@by_time.size {
-    every i in 0..j { @by_time[j].at <= @by_time[i].at }
-  }
-  claim every it in @reads {
-    @taken.has(it.step) or (@by_step.has(it) and @by_time.has(it))
-  }
-  claim (every it in @by_step { @reads.has(it) }) and every it in @by_time { @reads.has(it) }
-
-fn Backlog.new(reads: [Read]) -> Backlog {
-  claim result.reads == reads and result.taken.is_empty()
-
-  Backlog {
-    by_step: reads.sorted_by(it => it.step).reversed(),
-    by_time: reads.sorted_by(it => it.at).reversed(),
-    reads: proof_only(reads),
-  }
-}
-
-// Returns the reads that are before `write` in either order, apart from those taken already.
-fn Backlog.take_before(edit self, write: Stamp) -> List<Read> {
-  claim @reads == old @reads
-  claim every it in result {
-    @reads.has(it) and (it.step < write.step or it.at < write.at)
-  }
-
-  claim every it in @reads {
-    if it.step < write.step or it.at < write.at { @taken.has(it.step) }
-  }
-
-  claim every step in @taken {
-    (old @taken).has(step) or any it in result { it.step == step }
-  }
-
-  var inputs = List<Read>()
-  while @by_step.last() is some(read) and read.step < write.step {
-    if @taken.add(read.step) { inputs.push(read) }
-    _ = @by_step.pop()
-  }
-
-  while @by_time.last() is some(read) and read.at < write.at {
-    if @taken.add(read.step) { inputs.push(read) }
-    _ = @by_time.pop()
-  }
-
-  inputs
 }
