@@ -116,7 +116,7 @@ test "an ancestry has each read that went into a file once, nearest first" (
 
   whole = trace_sources(edit tracer, version, detail, none, 100_000)
   found = whole.inputs.map(it => (it.read, it.depth))
-  expect not whole.is_cut
+  expect not whole.has_more
   expect found.map(((_, depth)) => depth).is_sorted()
   expect found.sorted()
     == model_inputs(ordered, model.contents_after(ordered, file.name).write, detail).sorted()
@@ -125,7 +125,7 @@ test "an ancestry has each read that went into a file once, nearest first" (
   shallow = whole.inputs.filter(it => it.depth <= max_depth)
   kept = shallow.first_items(max_size)
   expect trace_sources(edit tracer, version, detail, max_depth, max_size)
-    == Ancestry { inputs: kept, is_cut: kept.size < whole.inputs.size }
+    == Ancestry { inputs: kept, has_more: kept.size < whole.inputs.size }
 }
 
 test "a brief ancestry is part of the full one, whatever order the reports arrived in" (

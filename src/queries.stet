@@ -70,7 +70,7 @@ fn list_ancestry(
 
   Listing {
     lines: ["0 {file} {ancestor_text(state, file, version)}"] + lines,
-    has_more: found.is_cut,
+    has_more: found.has_more,
   }
 }
 

@@ -1,62 +1,7 @@
-// What holds while an ancestry is traced, and why each step keeps it so. Only proofs use this.
+// The lemmas about ancestries, in the terms that lineage.stet defines. Only proofs use this.
 part of ancestry
 
 // ## The choices
-
-// Whether the run is chosen, and no writer at `depth` or beyond can replace it.
-spec fn is_settled(choices: Choices, run: RunId, depth: Int) -> Bool {
-  choices.get(run.job) is some(chosen) and chosen.depth < depth and chosen.run == run
-}
-
-// Whether that's so of another run of the write's job.
-spec fn is_passed_over(choices: Choices, made_by: Stamp?, depth: Int) -> Bool {
-  write = made_by else return false
-  choices.get(write.run.job) is some(chosen) and chosen.depth < depth and chosen.run != write.run
-}
-
-spec fn keeps_settled(before: Choices, after: Choices, depth: Int) -> Bool {
-  every job, chosen in before {
-    if chosen.depth < depth { after.get(job) == chosen }
-  }
-}
-
-spec fn has_considered(before: Choices, after: Choices, version: Version, depth: Int) -> Bool {
-  every job: Job {
-    if version.write is some(write) and write.run.job == job {
-      writer = Writer { run: write.run, depth }
-      if before.get(job) is some(chosen) and not writer.outranks(chosen) {
-        after.get(job) == chosen
-      } else {
-        after.get(job) == writer
-      }
-    } else {
-      after.get(job) == before.get(job)
-    }
-  }
-}
-
-// Whether each listed job's choice ranks first, and only those runs' reads are listed, by depth.
-spec fn follows_choices(choices: Choices, version: Version, inputs: [Input], depth: Int) -> Bool {
-  opaque
-
-  claim if result {
-    every it in inputs { is_first_choice(it.read.run, version, inputs) }
-  }
-
-  (every job, chosen in choices {
-    chosen.run.job == job and ranks_first(chosen, version, inputs)
-  })
-    and (every writer: Writer {
-      if is_listed(writer, version, inputs) { choices.has(writer.run.job) }
-    })
-    and depth >= 1
-    and (every it in inputs {
-      1 <= it.depth <= depth and is_settled(choices, it.read.run, depth)
-    })
-    and every j in 0..inputs.size {
-      every i in 0..j { inputs[i].depth <= inputs[j].depth }
-    }
-}
 
 proof fn follows_at_first(choices: Choices, version: Version) {
   require has_considered(Choices(), choices, version, 0)
@@ -77,8 +22,8 @@ proof fn follows_with_input(
   claim follows_choices(after, version, inputs + [input], input.depth)
 
   prove every writer: Writer {
-    is_listed(writer, version, inputs + [input])
-      == (is_listed(writer, version, inputs)
+    is_writer_at_its_depth(writer, version, inputs + [input])
+      == (is_writer_at_its_depth(writer, version, inputs)
         or (writer.depth == input.depth and input.version.write?.run == writer.run))
   }
 }
@@ -100,26 +45,11 @@ proof fn current_is_decided(
 
   if current is some(write) {
     spec listed_at = if done == 0 { 0 } else { inputs[done - 1].depth }
-    prove is_listed(Writer { run: write.run, depth: listed_at }, version, inputs)
+    prove is_writer_at_its_depth(Writer { run: write.run, depth: listed_at }, version, inputs)
   }
 }
 
 // ## The writes that have been traced
-
-// Whether the first `count` inputs have what went into them, unless their writer was passed over.
-spec fn are_traced(
-  state: State,
-  inputs: [Input],
-  count: Int,
-  choices: Choices,
-  depth: Int,
-) -> Bool {
-  opaque
-  count <= inputs.size and every i in 0..count {
-    has_inputs_of(state, inputs[i].version.write, inputs)
-      or is_passed_over(choices, inputs[i].version.write, depth)
-  }
-}
 
 proof fn inputs_stay(state: State, write: Stamp?, before: [Input], after: [Input]) {
   require before.is_prefix_of(after)
@@ -192,6 +122,17 @@ proof fn leads_with_input(version: Version, inputs: [Input], done: Int, input: I
   claim all_lead_to(version, inputs + [input])
 }
 
+// Each read in a brief ancestry is in an uncut full one too, with the same version. A claim can't
+// call `trace_sources`, which reads the disk, so this starts from what that claims of each result.
+pub proof fn brief_is_part_of_full(state: State, version: Version, brief: [Input], full: [Input]) {
+  require is_sound(state)
+  require all_lead_to(version, brief), every it in brief { is_right(state, it) }
+  require is_closed(state, version, full), every it in full { is_right(state, it) }
+  claim every it in brief { has_same(full, it) }
+
+  closed_has_all(state, version, brief, full, brief.size)
+}
+
 proof fn closed_has_all(
   state: State,
   version: Version,
@@ -214,11 +155,11 @@ proof fn closed_has_all(
 
 // ## No source is hidden
 
-proof fn all_are_shown(state: State, file: File, version: Version, all: [Input], listed: [Input]) {
+proof fn none_is_hidden(state: State, file: File, version: Version, all: [Input], listed: [Input]) {
   require is_closed(state, version, all)
   require every it in all {
-    is_right(state, it) and is_shown(state, it, file, version, listed)
+    is_right(state, it) and adds_no_source(state, it, file, version, listed)
   }
 
-  claim shows_every_source(state, file, version, listed)
+  claim names_every_source(state, file, version, listed)
 }
