@@ -1,8 +1,8 @@
 // Traces a version back to its sources. A write may depend on anything that its run had read by
 // then, and on nothing that it read later.
-part choices, hidden_sources, lineage, tracing
+part choices, hidden_sources, lineage, tracing, worklist
 
-import ./backlog { file_read_at, Backlogs }
+import ./backlog { file_read_at, is_saved, Backlogs, Read }
 import ./key_order { is_sound }
 import ./replay { held_before }
 import ./reports { File, Job, RunId, Stamp, Step }
@@ -31,15 +31,9 @@ pub fn ancestry_of(
 ) -> Ancestry {
   spec state = old tracer.state
 
-  // What's claimed of `trace_sources` still holds of the answer.
-  claim every it in result.inputs { is_right(state, it) }
-  claim all_lead_to(version, result.inputs)
-  claim if detail is :full {
-    result.has_more or is_closed(state, version, result.inputs)
-  } else {
-    (every it in result.inputs { is_first_choice(it.read.run, version, result.inputs) })
-      and (result.has_more or is_briefly_closed(state, version, result.inputs))
-  }
+  // It lists only what belongs in an ancestry of this detail, and all of that unless it says more.
+  claim lists_only_due(state, version, detail, result.inputs)
+  claim result.has_more or lists_all_due(state, version, detail, result.inputs)
 
   // Brief or not, it leaves out none of the sources without saying so.
   claim result.has_more or names_every_source(state, file, version, result.inputs)
@@ -71,99 +65,28 @@ fn trace_sources(
   spec state = old tracer.state
   claim identical(tracer.state, state)
   claim result.inputs.size <= max_size
-  claim every it in result.inputs { is_right(state, it) }
-  claim all_lead_to(version, result.inputs)
-
-  // Unless it says that it was cut, it has what went into the version, and into each of those.
-  claim if detail is :full { result.has_more or is_closed(state, version, result.inputs) }
+  claim lists_only_due(state, version, detail, result.inputs)
+  claim result.has_more or lists_all_due(state, version, detail, result.inputs)
   claim if result.has_more and max_depth is none { result.inputs.size == max_size }
 
-  // A brief one has only the reads of each job's first choice, and misses none of those.
-  claim if detail is :brief {
-    every it in result.inputs { is_first_choice(it.read.run, version, result.inputs) }
-  }
-
-  claim if detail is :brief {
-    result.has_more or is_briefly_closed(state, version, result.inputs)
-  }
-
-  // The list is also the queue of writes to trace, and `done` counts those taken from it.
-  var inputs = List<Input>(), backlogs = Backlogs(tracer.state)
-  var current = version.write, depth = 1, done: Size = 0
-
-  // Each depth is listed in full before it's traced, so a job's choice is final when it's used.
-  var choices = Choices()
-  if detail is :brief {
-    consider_writer(edit choices, version, 0)
-    proof follows_at_first(choices, version)
-  }
-
+  var list = Worklist(tracer.state, version, detail), backlogs = Backlogs(tracer.state)
   loop {
-    invariant identical(tracer.state, state) and done <= inputs.size <= max_size
-    invariant every it in inputs { is_right(state, it) }
-    invariant all_lead_to(version, inputs)
-    invariant identical(backlogs.state, state)
-    invariant every run: RunId, step: Step {
-      if backlogs.is_taken(run, step) { has_read(inputs, run, step) }
-    }
+    invariant identical(tracer.state, state) and identical(backlogs.state, state)
+    invariant list.is_about(state, version, detail) and list.inputs.size <= max_size
+    invariant has_all_taken(list.inputs, backlogs)
 
-    invariant current == if done == 0 { version.write } else { inputs[done - 1].version.write }
-    invariant done == 0 or has_inputs_of(state, version.write, inputs)
-    invariant depth == if done == 0 { 1 } else { inputs[done - 1].depth + 1 }
-    invariant are_traced(state, inputs, done - 1, choices, depth)
-    invariant if detail is :full { choices.is_empty() }
-    invariant if detail is :brief { follows_choices(choices, version, inputs, depth) }
-
-    if detail is :brief {
-      proof current_is_decided(choices, version, inputs, done, depth)
-    }
-
-    if current is some(write) and (detail is :full or is_chosen(choices, write.run)) {
-      spec before = inputs
+    if list.write_to_follow() is some(write) {
       reads = backlogs.take_inputs(write)
-      for i, found in reads {
-        invariant identical(tracer.state, state) and inputs.size <= max_size
-        invariant before.is_prefix_of(inputs)
-        invariant every it in inputs { is_right(state, it) }
-        invariant all_lead_to(version, inputs)
-        invariant every k in 0..i { has_read(inputs, write.run, reads[k].step) }
-        invariant are_traced(state, inputs, done - 1, choices, depth)
-        invariant if detail is :full { choices.is_empty() }
-        invariant if detail is :brief { follows_choices(choices, version, inputs, depth) }
-        invariant if detail is :brief { is_settled(choices, write.run, depth) }
-
-        if inputs.size == max_size or (max_depth is some(limit) and depth > limit) {
-          return Ancestry { inputs, has_more: true }
-        }
-
-        read = Stamp { at: found.at, run: write.run, step: found.step }
-        file = file_read_at(tracer.state, read)
-        input = Input { depth, file, read, version: tracer.version_before(file, read) }
-        spec earlier = choices
-        if detail is :brief {
-          consider_writer(edit choices, input.version, depth)
-          proof follows_with_input(earlier, choices, version, inputs, input)
-        }
-
-        proof traced_with_input(state, inputs, done - 1, earlier, choices, input)
-        proof leads_with_input(version, inputs, done, input)
-        inputs.push(input)
+      room = if max_depth is some(limit) and list.depth > limit {
+        0
+      } else {
+        max_size - list.inputs.size
       }
 
-      // Without these two, the proof about the first write needs the long search.
-      prove has_inputs_of(state, write, inputs)
-      proof inputs_stay(state, version.write, before, inputs)
+      list.add_reads(edit tracer, write, reads.first_items(room))
+      if reads.size > room { return list.into_ancestry(has_more: true) }
     }
 
-    proof traced_one_more(state, inputs, done, choices, depth)
-    if done == inputs.size {
-      proof closed_when_traced(state, version, inputs, choices, depth)
-      return Ancestry { inputs, has_more: false }
-    }
-
-    proof at_next_depth(state, version, inputs, done, choices, depth)
-    current = inputs[done].version.write
-    depth = inputs[done].depth + 1
-    done += 1
+    if not list.advance() { return list.into_ancestry(has_more: false) }
   }
 }

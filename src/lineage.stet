@@ -1,6 +1,24 @@
 // What the claims about an ancestry mean, and what holds while one is traced. Only proofs use this.
 part of ancestry
 
+// Whether each input is right and leads to the version, and with BRIEF is a read by its job's first
+// choice.
+spec fn lists_only_due(state: State, version: Version, detail: Detail, inputs: [Input]) -> Bool {
+  (every it in inputs { is_right(state, it) })
+    and all_lead_to(version, inputs)
+    and if detail is :brief {
+      every it in inputs { is_first_choice(it.read.run, version, inputs) }
+    }
+}
+
+// Whether it has what went into the version and so on back, or with BRIEF into the first choices.
+spec fn lists_all_due(state: State, version: Version, detail: Detail, inputs: [Input]) -> Bool {
+  match detail {
+    :full => is_closed(state, version, inputs)
+    :brief => is_briefly_closed(state, version, inputs)
+  }
+}
+
 // ## What went into a version
 
 // Whether each read went into the version, or into one that's listed before it.
@@ -131,51 +149,75 @@ spec fn names_writing_run(run: RunId, version: Version, listed: [Input]) -> Bool
 
 // ## While an ancestry is traced
 
-// Whether the run is chosen, and no writer at `depth` or beyond can replace it.
-spec fn is_settled(choices: Choices, run: RunId, depth: Int) -> Bool {
-  choices.get(run.job) is some(chosen) and chosen.depth < depth and chosen.run == run
+spec fn Worklist.is_about(self, state: State, version: Version, detail: Detail) -> Bool {
+  identical(@state, state) and identical(@version, version) and @choices.detail == detail
 }
 
-// Whether that's so of another run of the write's job.
+// Whether this is `earlier` with `count` more inputs, and is following the same write.
+spec fn Worklist.extends(self, earlier: Worklist, count: Int) -> Bool {
+  @is_about(earlier.state, earlier.version, earlier.choices.detail)
+    and @write_to_follow() == earlier.write_to_follow()
+    and earlier.inputs.is_prefix_of(@inputs)
+    and @inputs.size == earlier.inputs.size + count
+}
+
+spec fn has_all_taken(inputs: [Input], backlogs: Backlogs) -> Bool {
+  every run: RunId, step: Step {
+    if backlogs.is_taken(run, step) { has_read(inputs, run, step) }
+  }
+}
+
+// Whether the run is followed, and no writer at `depth` or beyond can replace it.
+spec fn is_settled(choices: Choices, run: RunId, depth: Int) -> Bool {
+  choices.detail is :full
+    or (choices.by_job.get(run.job) is some(chosen) and chosen.depth < depth and chosen.run == run)
+}
+
+// Whether BRIEF has settled on another run of the write's job.
 spec fn is_passed_over(choices: Choices, made_by: Stamp?, depth: Int) -> Bool {
   write = made_by else return false
-  choices.get(write.run.job) is some(chosen) and chosen.depth < depth and chosen.run != write.run
+  choices.detail is :brief
+    and choices.by_job.get(write.run.job) is some(chosen)
+    and chosen.depth < depth
+    and chosen.run != write.run
 }
 
 spec fn keeps_settled(before: Choices, after: Choices, depth: Int) -> Bool {
-  every job, chosen in before {
-    if chosen.depth < depth { after.get(job) == chosen }
+  after.detail == before.detail and every job, chosen in before.by_job {
+    if chosen.depth < depth { after.by_job.get(job) == chosen }
   }
 }
 
 spec fn has_considered(before: Choices, after: Choices, version: Version, depth: Int) -> Bool {
-  every job: Job {
-    if version.write is some(write) and write.run.job == job {
+  after.detail == before.detail and every job: Job {
+    if before.detail is :brief and version.write is some(write) and write.run.job == job {
       writer = Writer { run: write.run, depth }
-      if before.get(job) is some(chosen) and not writer.outranks(chosen) {
-        after.get(job) == chosen
+      if before.by_job.get(job) is some(chosen) and not writer.outranks(chosen) {
+        after.by_job.get(job) == chosen
       } else {
-        after.get(job) == writer
+        after.by_job.get(job) == writer
       }
     } else {
-      after.get(job) == before.get(job)
+      after.by_job.get(job) == before.by_job.get(job)
     }
   }
 }
 
-// Whether each listed job's choice ranks first, and only those runs' reads are listed, by depth.
+// Whether BRIEF's choice for each listed job ranks first, and only those runs' reads are listed, by
+// depth.
 spec fn follows_choices(choices: Choices, version: Version, inputs: [Input], depth: Int) -> Bool {
   opaque
 
-  claim if result {
+  claim if result and choices.detail is :brief {
     every it in inputs { is_first_choice(it.read.run, version, inputs) }
   }
 
-  (every job, chosen in choices {
+  if choices.detail is :full { return true }
+  (every job, chosen in choices.by_job {
     chosen.run.job == job and ranks_first(chosen, version, inputs)
   })
     and (every writer: Writer {
-      if is_writer_at_its_depth(writer, version, inputs) { choices.has(writer.run.job) }
+      if is_writer_at_its_depth(writer, version, inputs) { choices.by_job.has(writer.run.job) }
     })
     and depth >= 1
     and (every it in inputs {

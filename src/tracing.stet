@@ -4,7 +4,7 @@ part of ancestry
 // ## The choices
 
 proof fn follows_at_first(choices: Choices, version: Version) {
-  require has_considered(Choices(), choices, version, 0)
+  require has_considered(Choices { detail: choices.detail }, choices, version, 0)
   claim follows_choices(choices, version, [], 1)
 }
 
@@ -32,19 +32,19 @@ proof fn current_is_decided(
   choices: Choices,
   version: Version,
   inputs: [Input],
-  done: Int,
+  taken: Int,
   depth: Int,
 ) {
-  require follows_choices(choices, version, inputs, depth), 0 <= done <= inputs.size
-  require depth == if done == 0 { 1 } else { inputs[done - 1].depth + 1 }
+  require follows_choices(choices, version, inputs, depth), 0 <= taken <= inputs.size
+  require depth == if taken == 0 { 1 } else { inputs[taken - 1].depth + 1 }
 
-  spec current = if done == 0 { version.write } else { inputs[done - 1].version.write }
+  spec current = if taken == 0 { version.write } else { inputs[taken - 1].version.write }
   claim if current is some(write) {
-    is_settled(choices, write.run, depth) or (done > 0 and is_passed_over(choices, write, depth))
+    is_settled(choices, write.run, depth) or (taken > 0 and is_passed_over(choices, write, depth))
   }
 
   if current is some(write) {
-    spec listed_at = if done == 0 { 0 } else { inputs[done - 1].depth }
+    spec listed_at = if taken == 0 { 0 } else { inputs[taken - 1].depth }
     prove is_writer_at_its_depth(Writer { run: write.run, depth: listed_at }, version, inputs)
   }
 }
@@ -69,31 +69,29 @@ proof fn traced_with_input(
   claim are_traced(state, inputs + [input], count, after, input.depth)
 }
 
-proof fn traced_one_more(state: State, inputs: [Input], done: Int, choices: Choices, depth: Int) {
-  require are_traced(state, inputs, done - 1, choices, depth), done <= inputs.size
-  require if done > 0 {
-    has_inputs_of(state, inputs[done - 1].version.write, inputs)
-      or is_passed_over(choices, inputs[done - 1].version.write, depth)
+proof fn traced_one_more(state: State, inputs: [Input], taken: Int, choices: Choices, depth: Int) {
+  require are_traced(state, inputs, taken - 1, choices, depth), taken <= inputs.size
+  require if taken > 0 {
+    has_inputs_of(state, inputs[taken - 1].version.write, inputs)
+      or is_passed_over(choices, inputs[taken - 1].version.write, depth)
   }
 
-  claim are_traced(state, inputs, done, choices, depth)
+  claim are_traced(state, inputs, taken, choices, depth)
 }
 
 proof fn at_next_depth(
   state: State,
   version: Version,
   inputs: [Input],
-  done: Int,
+  taken: Int,
   choices: Choices,
   depth: Int,
 ) {
-  require are_traced(state, inputs, done, choices, depth), 0 <= done < inputs.size
-  require depth == if done == 0 { 1 } else { inputs[done - 1].depth + 1 }
-  require choices.is_empty() or follows_choices(choices, version, inputs, depth)
-  claim are_traced(state, inputs, done, choices, inputs[done].depth + 1)
-  claim if follows_choices(choices, version, inputs, depth) {
-    follows_choices(choices, version, inputs, inputs[done].depth + 1)
-  }
+  require are_traced(state, inputs, taken, choices, depth), 0 <= taken < inputs.size
+  require depth == if taken == 0 { 1 } else { inputs[taken - 1].depth + 1 }
+  require follows_choices(choices, version, inputs, depth)
+  claim are_traced(state, inputs, taken, choices, inputs[taken].depth + 1)
+  claim follows_choices(choices, version, inputs, inputs[taken].depth + 1)
 }
 
 proof fn closed_when_traced(
@@ -105,19 +103,17 @@ proof fn closed_when_traced(
 ) {
   require has_inputs_of(state, version.write, inputs)
   require are_traced(state, inputs, inputs.size, choices, depth)
-  claim if choices.is_empty() { is_closed(state, version, inputs) }
-  claim if follows_choices(choices, version, inputs, depth) {
-    is_briefly_closed(state, version, inputs)
-  }
+  require follows_choices(choices, version, inputs, depth)
+  claim lists_all_due(state, version, choices.detail, inputs)
 }
 
 // ## Nothing else is listed
 
-proof fn leads_with_input(version: Version, inputs: [Input], done: Int, input: Input) {
-  require all_lead_to(version, inputs), 0 <= done <= inputs.size
+proof fn leads_with_input(version: Version, inputs: [Input], taken: Int, input: Input) {
+  require all_lead_to(version, inputs), 0 <= taken <= inputs.size
   require went_into(
     input.read,
-    if done == 0 { version.write } else { inputs[done - 1].version.write },
+    if taken == 0 { version.write } else { inputs[taken - 1].version.write },
   )
   claim all_lead_to(version, inputs + [input])
 }
