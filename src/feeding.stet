@@ -8,7 +8,11 @@ spec fn feeds_final(jobs: [Facts], job: Int) -> Bool {
 
 // Whether it's unwatched, or a chain of reads and renames leads from it to a job that is.
 spec fn feeds_unwatched(jobs: [Facts], cycle: Duration, job: Int) -> Bool {
-  leads_to(jobs.map(it => it.suppliers + it.moves_for), jobs.map(it => it.watched < cycle), job)
+  leads_to(
+    jobs.map(it => it.suppliers + it.rename_suppliers),
+    jobs.map(it => it.watched < cycle),
+    job,
+  )
 }
 
 spec data Way { jobs: List<Int> }
@@ -93,7 +97,7 @@ pub proof fn no_feeder_is_unused(jobs: [Facts], cycle: Duration, is_settled: Boo
   }
 
   require every facts in jobs {
-    every it in facts.moves_for { it < jobs.size }
+    every it in facts.rename_suppliers { it < jobs.size }
   }
 
   spec last = jobs[path[path.size - 1]]
@@ -114,7 +118,9 @@ pub proof fn dead_end_is_unused(jobs: [Facts], cycle: Duration, is_member: [Bool
 
   require every i in 0..jobs.size {
     (every it in jobs[i].suppliers { it < jobs.size and (is_member[i] or not is_member[it]) })
-      and every it in jobs[i].moves_for { it < jobs.size and (is_member[i] or not is_member[it]) }
+      and every it in jobs[i].rename_suppliers {
+        it < jobs.size and (is_member[i] or not is_member[it])
+      }
   }
 
   claim judge(jobs, cycle, is_settled: true)[job] is :unused
@@ -122,7 +128,7 @@ pub proof fn dead_end_is_unused(jobs: [Facts], cycle: Duration, is_member: [Bool
   is_outside = is_member.map(it => not it)
   marks_all_that_lead(jobs.map(it => it.suppliers), jobs.map(it => it.delivers), is_outside)
   marks_all_that_lead(
-    jobs.map(it => it.suppliers + it.moves_for),
+    jobs.map(it => it.suppliers + it.rename_suppliers),
     jobs.map(it => it.watched < cycle),
     is_outside,
   )

@@ -1,10 +1,11 @@
 // Finds what has been delivered to the declared final outputs.
 import ./history { is_in_batch, Batch }
 import ./key_order { is_sound }
-import ./replay { held_after }
+import ./renamers { Rename }
+import ./replay { held_after_rename, held_after }
 import ./reports { File, Job, Pattern }
 import ./state { FileKey, State }
-import ./versions { moved_in, Rename, Tracer }
+import ./versions { Tracer }
 
 // Returns the makers of each version that was put under a matching name, in up to `limit` changes
 // that follow `after`. It doesn't matter when the pattern was declared.
@@ -35,7 +36,7 @@ pub fn deliverers_after(
     invariant identical(tracer.state, state)
     invariant every rename in seen {
       every job: Job {
-        if is_sound(state) and moved_in(state, rename).was_made_by(job) { found.has(job) }
+        if is_sound(state) and held_after_rename(state, rename).was_made_by(job) { found.has(job) }
       }
     }
 
@@ -62,7 +63,7 @@ pub fn deliverers_after(
     }
 
     version = tracer.version_after(file, (stamp, row.value()))
-    is_repeat = version.last_joined() is some(rename) and not seen.add(rename)
+    is_repeat = version.makers_key() is some(rename) and not seen.add(rename)
     if not is_repeat { found.extend(version.makers()) }
     last_key = (file, stamp)
   }

@@ -60,7 +60,7 @@ fn list_ancestry(
 ) -> Listing {
   var tracer = Tracer(state)
   version = tracer.version_before(file, as_of)
-  if version.write is none and version.movers is :nobody { fail Rejection.missing }
+  if not version.is_reported() { fail Rejection.missing }
 
   found = ancestry.ancestry_of(edit tracer, file, version, detail, max_depth, max_lines - 1)
   lines = found.inputs.map(input => {
@@ -178,8 +178,8 @@ fn facts_text(jobs: [Facts], position: Int, users: survey.Users, waiters: Waiter
   facts = jobs[position]
   var text = "watched={facts.watched.seconds() / 86_400}d"
   if facts.last_run is some(started) { text.add(" last_run={time_text(started)}") }
-  if not users.readers.is_empty() { text.add(" feeds={names_text(jobs, users.readers)}") }
-  if not users.movers.is_empty() { text.add(" moved_by={names_text(jobs, users.movers)}") }
+  if not users.by_read.is_empty() { text.add(" feeds={names_text(jobs, users.by_read)}") }
+  if not users.by_rename.is_empty() { text.add(" moved_by={names_text(jobs, users.by_rename)}") }
   if facts.delivers { text.add(" delivers") }
   if waiters.get(facts.job) is some(names) { text.add(" awaited_by={names.join(",")}") }
   text

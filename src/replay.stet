@@ -1,23 +1,24 @@
 // What "the version that existed at the time" means: replay the reports in the order of their
 // stamps, and see what the file holds. Only proofs use this, and it reads nothing but the reports.
+import ./renamers { Rename }
 import ./reports { Action, File, Job, RunId, Stamp, Step }
 import ./state { change_made, Change, Event, State }
 
 pub spec data Happening { stamp: Stamp, action: Action }
 
 // What a name holds, in the terms of a Version.
-pub spec data Held { first_name: File, write: Stamp?, renamed_by: List<Job> }
+pub spec data Held { first_name: File, write: Stamp?, renamers: List<Job> }
 
 pub spec fn from_outside(file: File) -> Held {
-  Held { first_name: file, write: none, renamed_by: [] }
+  Held { first_name: file, write: none, renamers: [] }
 }
 
-pub spec fn Held.moved_by(self, job: Job) -> Held {
-  if @renamed_by.has(job) { self } else { Held { ..self, renamed_by: @renamed_by + [job] } }
+pub spec fn Held.with_renamer(self, job: Job) -> Held {
+  if @renamers.has(job) { self } else { Held { ..self, renamers: @renamers + [job] } }
 }
 
 pub spec fn Held.was_made_by(self, job: Job) -> Bool {
-  @renamed_by.has(job) or (@write is some(write) and write.run.job == job)
+  @renamers.has(job) or (@write is some(write) and write.run.job == job)
 }
 
 // Every saved report, earliest first.
@@ -55,10 +56,10 @@ spec fn replay(reports: [Happening], file: File, stamp: Stamp) -> Held {
   earlier = reports[..reports.size - 1]
   if last.stamp >= stamp { return replay(earlier, file, stamp) }
   match last.action {
-    :write(name) if name == file => Held { first_name: file, write: last.stamp, renamed_by: [] }
+    :write(name) if name == file => Held { first_name: file, write: last.stamp, renamers: [] }
     :rename(from, _) if from == file => from_outside(file)
     :rename(from, to) if to == file =>
-      replay(earlier, from, last.stamp).moved_by(last.stamp.run.job)
+      replay(earlier, from, last.stamp).with_renamer(last.stamp.run.job)
     else => replay(earlier, file, stamp)
   }
 }
@@ -73,11 +74,16 @@ pub spec fn held_before(state: State, file: File, stamp: Stamp) -> Held {
 // What a change left in `file`, or what it held before any change.
 pub spec fn held_after(state: State, file: File, change: (Stamp, Change)?) -> Held {
   match change {
-    some((stamp, :written)) => Held { first_name: file, write: stamp, renamed_by: [] }
+    some((stamp, :written)) => Held { first_name: file, write: stamp, renamers: [] }
     some((stamp, :renamed_from(source))) =>
-      held_before(state, source, stamp).moved_by(stamp.run.job)
+      held_before(state, source, stamp).with_renamer(stamp.run.job)
     some((_, :renamed_to(_))) | none => from_outside(file)
   }
+}
+
+// What a rename left under its new name.
+pub spec fn held_after_rename(state: State, rename: Rename) -> Held {
+  held_before(state, rename.0, rename.1).with_renamer(rename.1.run.job)
 }
 
 // Whether `found` is the latest change to `file` before `stamp`, or none if there wasn't one.

@@ -6,12 +6,13 @@ import ./history { is_in_batch, Batch, History }
 import ./key_order { is_sound }
 import ./links { Link }
 import ./rejection { Rejection }
-import ./replay { held_before, last_change_decides, Held }
+import ./renamers { Rename }
+import ./replay { held_after_rename, held_before, last_change_decides, Held }
 import ./reports { Job, RunId }
 import ./state { FileKey, State }
 import ./ties { Ties, Use }
 import ./verdicts { Facts, Verdict }
-import ./versions { moved_in, Rename, Tracer }
+import ./versions { Tracer }
 import ./watch { Policy, Watch }
 
 // The jobs are in the order of their first runs.
@@ -57,7 +58,7 @@ fn with_uses(jobs: [Facts], uses: Uses) -> List<Facts> {
     user = roster.position_of(use.user)
     match use.kind {
       :contents => roster.jobs[user].suppliers = sources
-      :rename => roster.jobs[user].moves_for = sources
+      :rename => roster.jobs[user].rename_suppliers = sources
     }
   })
 
@@ -131,7 +132,7 @@ fn ties_after(state: State, after: Link?, limit: Int) -> Batch<Ties, Link> {
     }
 
     invariant every (rename, use) in seen {
-      if is_sound(state) { has_makers(found, moved_in(state, rename), use) }
+      if is_sound(state) { has_makers(found, held_after_rename(state, rename), use) }
     }
 
     proof if is_sound(state) {
@@ -140,7 +141,7 @@ fn ties_after(state: State, after: Link?, limit: Int) -> Batch<Ties, Link> {
 
     version = tracer.version_after(link.file, link.last_change)
     use = Use { user: link.read.run.job, kind: link.kind }
-    is_repeat = version.last_joined() is some(rename) and not seen.add((rename, use))
+    is_repeat = version.makers_key() is some(rename) and not seen.add((rename, use))
     if not is_repeat { found.add(version.makers(), use) }
   }
 
@@ -159,14 +160,14 @@ spec fn has_makers(found: Ties, held: Held, use: Use) -> Bool {
   }
 }
 
-// The other jobs that have used one job's output, by their positions.
-pub data Users { readers: List<Size> = [], movers: List<Size> = [] }
+// The positions of the other jobs that have used one job's output, by reading or by renaming it.
+pub data Users { by_read: List<Size> = [], by_rename: List<Size> = [] }
 
 pub fn Survey.users(self) -> List<Users> {
   var users = List.filled(@jobs.size, Users {})
   for user, facts in @jobs {
-    for maker in facts.suppliers { users[maker].readers.push(user) }
-    for maker in facts.moves_for { users[maker].movers.push(user) }
+    for maker in facts.suppliers { users[maker].by_read.push(user) }
+    for maker in facts.rename_suppliers { users[maker].by_rename.push(user) }
   }
 
   users

@@ -34,11 +34,11 @@ fn ties_in(found: Survey) -> List<Supply> {
   var ties = List<Supply>()
   for i, users in found.users() {
     maker = found.jobs[i].job
-    for it in users.readers {
+    for it in users.by_read {
       ties.push(Supply { maker, user: found.jobs[it].job, kind: :contents })
     }
 
-    for it in users.movers {
+    for it in users.by_rename {
       ties.push(Supply { maker, user: found.jobs[it].job, kind: :rename })
     }
   }

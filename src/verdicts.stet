@@ -7,13 +7,13 @@ pub data Facts {
   job: Job,
   last_run: Moment?,  // None if its first report came in during the survey.
   watched: Duration,
-  delivers: Bool = false,      // It has written or renamed a version that became a final output.
+  delivers: Bool = false,  // It has written or renamed a version that became a final output.
   suppliers: List<Size> = [],  // The other jobs whose output it has read.
-  moves_for: List<Size> = [],  // The other jobs whose output it has renamed.
+  rename_suppliers: List<Size> = [],  // The other jobs whose output it has renamed.
 }
 
 // The jobs whose output it has read or renamed.
-pub fn Facts.sources(self) -> List<Size> { @suppliers + @moves_for }
+pub fn Facts.sources(self) -> List<Size> { @suppliers + @rename_suppliers }
 
 pub type Verdict =
   | needed           // It feeds a final output.
@@ -25,7 +25,7 @@ pub type Verdict =
 // `is_settled` says that no late report got behind the walks that found the facts.
 pub fn judge(jobs: [Facts], cycle: Duration, is_settled: Bool) -> List<Verdict> {
   require jobs.all(facts => facts.suppliers.all(it => it < jobs.size))
-  require jobs.all(facts => facts.moves_for.all(it => it < jobs.size))
+  require jobs.all(facts => facts.rename_suppliers.all(it => it < jobs.size))
   claim result.size == jobs.size
   claim every i in 0..jobs.size {
     if jobs[i].delivers { result[i] is :needed }

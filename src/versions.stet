@@ -1,7 +1,10 @@
 // Finds the version that a file's name held at any point in the history. A link is worked out when
 // it's asked for and never saved, so a late report has nothing to correct.
 import ./key_order { bounds_keep_order, is_sound }
-import ./replay { held_after, held_before, is_last_change, last_change_decides, Held }
+import ./replay {
+  held_after, held_after_rename, held_before, is_last_change, last_change_decides, Held,
+}
+import ./renamers { Rename, Renamers }
 import ./reports { File, Job, Stamp }
 import ./state { Change, FileKey, State }
 
@@ -9,78 +12,38 @@ import ./state { Change, FileKey, State }
 pub data Version {
   first_name: File,
   write: Stamp?,  // None if the contents came from outside the reported jobs.
-  movers: Movers = :nobody,
+  renamers: Renamers = Renamers(),
   rename_count: Int = 0,
 }
 
-// The name that a rename took a version from, and when.
-pub type Rename = FileKey
-
-// Each job's first rename of a version, latest first. The copies of a Version share this list,
-// since there's one for each rename, and hundreds of jobs may rename one file every night.
-pub type Movers = nobody | joined(first: Rename, earlier: Frozen<Movers>)
-
-pub spec fn Movers.jobs(self) -> [Job] {
-  :joined(rename, earlier) = self else return []
-  earlier.jobs() + [rename.1.run.job]
-}
-
-fn Movers.has(self, job: Job) -> Bool {
-  claim result == @jobs().has(job)
-
-  var rest: read Movers = self
-  while rest is :joined(rename, earlier) {
-    if rename.1.run.job == job { return true }
-    rest = earlier.value
-  }
-
-  false
-}
-
-// Returns each job that has moved it, once, earliest first.
-pub fn Version.renamed_by(self) -> List<Job> {
-  claim result == @movers.jobs()
-
-  var jobs = List<Job>(), rest: read Movers = @movers
-  while rest is :joined(rename, earlier) {
-    invariant @movers.jobs() == rest.jobs() + jobs.reversed()
-
-    jobs.push(rename.1.run.job)
-    rest = earlier.value
-  }
-
-  jobs.reverse()
-  jobs
-}
-
 pub spec fn Version.held(self) -> Held {
-  Held { first_name: @first_name, write: @write, renamed_by: @movers.jobs() }
+  Held { first_name: @first_name, write: @write, renamers: @renamers.jobs() }
 }
 
-// A version needs its writer, and every job that moved it to where it was found.
+// Whether any reported job has written or renamed it.
+pub fn Version.is_reported(self) -> Bool { @write is not none or not @renamers.is_empty() }
+
+// A version needs its makers: its writer, and every job that renamed it to where it was found.
 pub fn Version.makers(self) -> List<Job> {
   claim every job: Job { result.has(job) == @held().was_made_by(job) }
 
-  if @write is some(write) { @renamed_by() + [write.run.job] } else { @renamed_by() }
+  if @write is some(write) { @renamers.to_list() + [write.run.job] } else { @renamers.to_list() }
 }
 
-// Returns the last rename that added to its makers. Versions with the same one have the same
-// makers, so a walk needn't go through them again.
-pub fn Version.last_joined(self) -> Rename? {
-  if @movers is :joined(rename, _) { rename } else { none }
-}
+// Returns a key that stands for its makers, if it has been renamed. They can't have changed since
+// the rename that added the last of them, so versions with the same key have the same makers.
+pub fn Version.makers_key(self) -> Rename? { @renamers.last_added() }
 
-// Whether it's just what that rename left.
-pub spec fn Version.is_as_last_joined(self, state: State) -> Bool {
-  if @movers is :joined(rename, _) { @held() == moved_in(state, rename) }
+pub spec fn Version.fits_makers_key(self, state: State) -> Bool {
+  if @makers_key() is some(rename) { @held() == held_after_rename(state, rename) }
 }
 
 fn Version.add_rename(edit self, rename: Rename) {
-  claim @held() == (old self).held().moved_by(rename.1.run.job)
-  claim identical(@movers, old @movers) or (@movers is :joined(first, _) and first == rename)
+  claim @held() == (old self).held().with_renamer(rename.1.run.job)
+  claim identical(@renamers, old @renamers) or @makers_key() == rename
 
   @rename_count += 1
-  if not @movers.has(rename.1.run.job) { @movers = :joined(rename, Frozen.of(@movers)) }
+  @renamers.add(rename)
 }
 
 // Looks up versions in one State. It remembers where chains of renames lead, because
@@ -95,13 +58,9 @@ pub type Tracer {
 }
   claim if is_sound(@state) {
     every rename, version in @after_rename {
-      version.held() == moved_in(@state, rename) and version.is_as_last_joined(@state)
+      version.held() == held_after_rename(@state, rename) and version.fits_makers_key(@state)
     }
   }
-
-pub spec fn moved_in(state: State, rename: Rename) -> Held {
-  held_before(state, rename.0, rename.1).moved_by(rename.1.run.job)
-}
 
 pub fn Tracer.new(state: State) -> Tracer { Tracer { state } }
 
@@ -116,7 +75,7 @@ pub fn Tracer.version_before(edit self, file: File, stamp: Stamp) -> Version {
 // Returns the version that a change left in `file`, or that it held before any change.
 pub fn Tracer.version_after(edit self, file: File, change: (Stamp, Change)?) -> Version {
   claim if is_sound(@state) { result.held() == held_after(@state, file, change) }
-  claim if is_sound(@state) { result.is_as_last_joined(@state) }
+  claim if is_sound(@state) { result.fits_makers_key(@state) }
   claim identical(@state, old @state)
 
   var renames = List<Rename>()
@@ -124,7 +83,7 @@ pub fn Tracer.version_after(edit self, file: File, change: (Stamp, Change)?) -> 
   for left, rename in reverse renames {
     invariant if is_sound(@state) {
       version.held() == held_along(@state, held_after(@state, file, change), renames, left)
-        and version.is_as_last_joined(@state)
+        and version.fits_makers_key(@state)
     }
 
     version.add_rename(rename)
@@ -149,7 +108,7 @@ spec fn held_along(state: State, latest: Held, renames: [Rename], count: Int) ->
 // Whether each rename moved what the next one had left, and the first left `latest`.
 spec fn is_chain(state: State, latest: Held, renames: [Rename]) -> Bool {
   every i in 0..renames.size {
-    held_along(state, latest, renames, i) == moved_in(state, renames[i])
+    held_along(state, latest, renames, i) == held_after_rename(state, renames[i])
   }
 }
 
@@ -166,7 +125,7 @@ fn Tracer.trace_back(
   claim if is_sound(@state) {
     is_chain(@state, latest, renames)
       and result.held() == held_along(@state, latest, renames, renames.size)
-      and result.is_as_last_joined(@state)
+      and result.fits_makers_key(@state)
   }
 
   var name = file, change = last_change

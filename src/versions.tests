@@ -1,12 +1,12 @@
 import ./model { Contents, FileName, Hour, Plan, hour }
 
-data Described { first_name: Text, write: Stamp?, renamed_by: List<Job>, rename_count: Int }
+data Described { first_name: Text, write: Stamp?, renamers: List<Job>, rename_count: Int }
 
 fn Version.described(self) -> Described {
   Described {
     first_name: @first_name,
     write: @write,
-    renamed_by: @renamed_by(),
+    renamers: @renamers.to_list(),
     rename_count: @rename_count,
   }
 }
@@ -15,7 +15,7 @@ fn as_version(contents: Contents) -> Described {
   Described {
     first_name: contents.first_name,
     write: contents.write.map(report => report.stamp()),
-    renamed_by: Set.of(contents.renames.reversed().map(report => report.run.job)).keys(),
+    renamers: Set.of(contents.renames.reversed().map(report => report.run.job)).keys(),
     rename_count: contents.renames.size,
   }
 }

@@ -34,7 +34,9 @@ pub fn version_text(file: File, version: Version) -> Text {
   }
 
   if version.first_name != file { text.add(" as={version.first_name}") }
-  if version.movers is not :nobody { text.add(" renamed_by={version.renamed_by().join(",")}") }
+  if not version.renamers.is_empty() {
+    text.add(" renamed_by={version.renamers.to_list().join(",")}")
+  }
 
   text
 }
