@@ -1,11 +1,14 @@
 // Finds what has been delivered to the declared final outputs.
 import ./history { is_in_batch, Batch }
 import ./key_order { is_sound }
-import ./renamers { Rename }
-import ./replay { held_after_rename, held_after }
+import ./makers_seen { MakersSeen }
+import ./replay { held_after }
 import ./reports { File, Job, Pattern }
 import ./state { FileKey, State }
 import ./versions { Tracer }
+
+// The one purpose for which this walk wants makers.
+data Delivery {}
 
 // Returns the makers of each version that was put under a matching name, in up to `limit` changes
 // that follow `after`. It doesn't matter when the pattern was declared.
@@ -18,12 +21,12 @@ pub fn deliverers_after(
   require limit > 0
   claim every key: FileKey {
     if is_sound(state) and covers(pattern, key.0) and is_in_batch(key, after, result.last) {
-      has_makers(result.found, state, key)
+      has_deliverers(result.found, state, key)
     }
   }
 
   var found = Set<Job>(), tracer = Tracer(state), last_key: FileKey? = none
-  var seen = Set<Rename>()
+  var seen = MakersSeen<Delivery>(state)
 
   first = first_name(pattern)
   prove every file: File {
@@ -34,10 +37,8 @@ pub fn deliverers_after(
 
   for row in state.changes.all().from(first).after(after).limit(limit) {
     invariant identical(tracer.state, state)
-    invariant every rename in seen {
-      every job: Job {
-        if is_sound(state) and held_after_rename(state, rename).was_made_by(job) { found.has(job) }
-      }
+    invariant every job: Job {
+      if is_sound(state) and seen.has(job, Delivery {}) { found.has(job) }
     }
 
     invariant last_key is not none or _rest.rows_allowed() > 0
@@ -47,7 +48,7 @@ pub fn deliverers_after(
 
     invariant every key: FileKey {
       if is_sound(state) and covers(pattern, key.0) and is_in_batch(key, after, none) {
-        _rest.rows_left().has(key) or has_makers(found, state, key)
+        _rest.rows_left().has(key) or has_deliverers(found, state, key)
       }
     }
 
@@ -63,8 +64,7 @@ pub fn deliverers_after(
     }
 
     version = tracer.version_after(file, (stamp, row.value()))
-    is_repeat = version.makers_key() is some(rename) and not seen.add(rename)
-    if not is_repeat { found.extend(version.makers()) }
+    found.extend(seen.new_makers(version, Delivery {}))
     last_key = (file, stamp)
   }
 
@@ -80,7 +80,7 @@ spec fn covers(pattern: Pattern, file: File) -> Bool {
 }
 
 // Whether `found` has each job that made what a change with this key left, if there is one.
-spec fn has_makers(found: Set<Job>, state: State, key: FileKey) -> Bool {
+spec fn has_deliverers(found: Set<Job>, state: State, key: FileKey) -> Bool {
   change = state.changes.row(key) else return true
   every job: Job {
     if held_after(state, key.0, (key.1, change)).was_made_by(job) { found.has(job) }

@@ -5,9 +5,9 @@ import ./finals
 import ./history { is_in_batch, Batch, History }
 import ./key_order { is_sound }
 import ./links { Link }
+import ./makers_seen { MakersSeen }
 import ./rejection { Rejection }
-import ./renamers { Rename }
-import ./replay { held_after_rename, held_before, last_change_decides, Held }
+import ./replay { held_before, last_change_decides }
 import ./reports { Job, RunId }
 import ./state { FileKey, State }
 import ./ties { Ties, Use }
@@ -124,15 +124,15 @@ fn ties_after(state: State, after: Link?, limit: Int) -> Batch<Ties, Link> {
     }
   }
 
-  var found = Ties(), tracer = Tracer(state), seen = Set<(Rename, Use)>()
+  var found = Ties(), tracer = Tracer(state), seen = MakersSeen<Use>(state)
   batch = links.links_after(state, after, limit)
   for done, link in batch.found {
     invariant every i in 0..done {
       if is_sound(state) { has_ties(found, state, batch.found[i].key()) }
     }
 
-    invariant every (rename, use) in seen {
-      if is_sound(state) { has_makers(found, held_after_rename(state, rename), use) }
+    invariant every maker: Job, use: Use {
+      if is_sound(state) and seen.has(maker, use) and maker != use.user { found.has(maker, use) }
     }
 
     proof if is_sound(state) {
@@ -141,8 +141,7 @@ fn ties_after(state: State, after: Link?, limit: Int) -> Batch<Ties, Link> {
 
     version = tracer.version_after(link.file, link.last_change)
     use = Use { user: link.read.run.job, kind: link.kind }
-    is_repeat = version.makers_key() is some(rename) and not seen.add((rename, use))
-    if not is_repeat { found.add(version.makers(), use) }
+    found.add(seen.new_makers(version, use), use)
   }
 
   Batch { found, last: batch.last, repeated_rows: tracer.longest_chain }
@@ -151,12 +150,11 @@ fn ties_after(state: State, after: Link?, limit: Int) -> Batch<Ties, Link> {
 // Whether a read with this key, if there is one, is tied to each other job that made what it got.
 spec fn has_ties(found: Ties, state: State, key: FileKey) -> Bool {
   kind = state.reads.row(key) else return true
-  has_makers(found, held_before(state, key.0, key.1), Use { user: key.1.run.job, kind })
-}
-
-spec fn has_makers(found: Ties, held: Held, use: Use) -> Bool {
+  use = Use { user: key.1.run.job, kind }
   every maker: Job {
-    if held.was_made_by(maker) and maker != use.user { found.has(maker, use) }
+    if held_before(state, key.0, key.1).was_made_by(maker) and maker != use.user {
+      found.has(maker, use)
+    }
   }
 }
 
