@@ -1,4 +1,5 @@
 // Finds what has been delivered to the declared final outputs.
+import ./handover { Handover }
 import ./history { is_in_batch, Batch }
 import ./key_order { is_sound }
 import ./makers_seen { MakersSeen }
@@ -11,20 +12,23 @@ import ./versions { Tracer }
 data Delivery {}
 
 // Returns the makers of each version that was put under a matching name, in up to `limit` changes
-// that follow `after`. It doesn't matter when the pattern was declared.
+// that follow the last batch's. It doesn't matter when the pattern was declared.
 pub fn deliverers_after(
   state: State,
   pattern: Pattern,
-  after: FileKey?,
+  previous: Handover?,
   limit: Int,
-) -> Batch<Set<Job>, FileKey> {
+) -> Batch<Set<Job>> {
   require limit > 0
   claim every key: FileKey {
-    if is_sound(state) and covers(pattern, key.0) and is_in_batch(key, after, result.last) {
+    if is_sound(state)
+        and covers(pattern, key.0)
+        and is_in_batch(key, previous?.last_key, result.handover?.last_key) {
       has_deliverers(result.found, state, key)
     }
   }
 
+  after = previous?.last_key
   var found = Set<Job>(), tracer = Tracer(state), last_key: FileKey? = none
   var seen = MakersSeen<Delivery>(state)
 
@@ -68,7 +72,8 @@ pub fn deliverers_after(
     last_key = (file, stamp)
   }
 
-  Batch { found, last: last_key, repeated_rows: tracer.longest_chain }
+  max_rename_count = tracer.max_rename_count
+  Batch { found, handover: last_key.map(it => Handover { last_key: it, max_rename_count }) }
 }
 
 spec fn covers(pattern: Pattern, file: File) -> Bool {

@@ -4,6 +4,7 @@
 import error
 import server/marks
 import server/store
+import ./handover { Handover }
 import ./state { database, FileKey, State }
 
 pub trait History {
@@ -18,36 +19,27 @@ pub Saved is History {
   fn batch_size(self) -> Int { 20_000 }
 }
 
-pub data Batch<T, Place> {
-  found: T,
+// A batch with no rows has no handover, and ends the walk.
+pub data Batch<T> { found: T, handover: Handover? }
 
-  // Its last row's key, with anything else that the next batch needs. It's none if it had no rows.
-  last: Place?,
-
-  // How many rows the next batch may have to look up again, as it has a fresh State. It takes at
-  // least as many new ones, so that the whole walk doesn't grow with the square of the history.
-  repeated_rows: Int = 0,
-}
-
-// Whether a batch that follows `after` and ends at `last` should have the row with this key. A
-// batch with no rows is the last one.
+// Whether a batch that follows `after` and ends at `last` should have the row with this key.
 pub spec fn is_in_batch(key: FileKey, after: FileKey?, last: FileKey?) -> Bool {
   (if after is some(start) { start < key }) and if last is some(end) { key <= end }
 }
 
-// Calls `read` with the place to go on after and the most rows to take, until there are no more
+// Calls `read` with the last batch's handover and the most rows to take, until there are no more
 // rows. Passes what each call found to `gather`.
-pub fn in_batches<T: Copy + Owned, Place: Copy + Owned>(
+pub fn in_batches<T: Copy + Owned>(
   history: any History,
-  read: pure fn(State, Place?, Int) -> Batch<T, Place> fails error.Error allowing marks.Rows,
+  read: pure fn(State, Handover?, Int) -> Batch<T> fails error.Error allowing marks.Rows,
   gather: fn(T),
 ) {
-  var after: Place? = none, size = history.batch_size()
+  var previous: Handover? = none, size = history.batch_size()
   loop {
-    batch = store.read_state(history.latest(), state => read(state, after, size))
-    if batch.last is none { return }
+    batch = store.read_state(history.latest(), state => read(state, previous, size))
+    handover = batch.handover else return
     gather(batch.found)
-    after = batch.last
-    size = max(history.batch_size(), batch.repeated_rows)
+    size = handover.next_batch_size(history.batch_size())
+    previous = handover
   }
 }

@@ -1,12 +1,12 @@
 // Goes through the reads in the history, with the changes on either side of it. It walks the reads
 // and the changes side by side, which is many times faster than looking each read up.
 import server/store
+import ./handover { Handover, Recent }
 import ./history { is_in_batch, Batch }
 import ./key_order { bounds_keep_order }
 import ./replay { is_last_change }
 import ./reports { File, Stamp }
 import ./state { Change, FileKey, ReadKind, State }
-import ./versions
 
 pub data Link {
   file: File,
@@ -17,36 +17,14 @@ pub data Link {
   next_change: Stamp?,            // For a rename, the one after its own.
 }
 
-// The latest changes to one file, as a Link has them.
-data Recent { last_change: (Stamp, Change)? = none, displaced: Stamp? = none }
-
-// Returns what the walk had gathered when it came to `link`, which it found in an earlier State.
-fn Recent.before(state: State, link: Link) -> Recent {
-  claim if bounds_keep_order() {
-    is_last_change(state, link.file, link.read, result.last_change)
-  }
-
-  file = link.file
-  last_change = versions.change_before(state, file, link.read)
-
-  // The search below may pass millions of one run's changes, so it's only made after a late report.
-  if last_change == link.last_change { return Recent { last_change, displaced: link.displaced } }
-
-  (last, _) = last_change else return Recent {}
-  earlier = state.changes.all().under(file).before((file, last)).reversed()
-  displaced = (take earlier).first_where(row => row.key().1.run != last.run).map(row => row.key().1)
-  Recent { last_change, displaced }
-}
-
-fn Recent.add(edit self, stamp: Stamp, change: Change) {
-  if @last_change is some((earlier, _)) and earlier.run != stamp.run { @displaced = earlier }
-  @last_change = (stamp, change)
-}
-
 pub fn Link.key(self) -> FileKey { (@file, @read) }
 
+fn Link.handover(self) -> Handover {
+  Handover { last_key: @key(), recent: Recent { last_change: @last_change, displaced: @displaced } }
+}
+
 // Returns up to `limit` reads that follow the last batch's last, by file and then by time.
-pub fn links_after(state: State, previous: Link?, limit: Int) -> Batch<List<Link>, Link> {
+pub fn links_after(state: State, previous: Handover?, limit: Int) -> Batch<List<Link>> {
   require limit > 0
   claim if bounds_keep_order() {
     every link in result.found { is_right(state, link) }
@@ -55,18 +33,18 @@ pub fn links_after(state: State, previous: Link?, limit: Int) -> Batch<List<Link
   claim every key: FileKey {
     if bounds_keep_order()
         and state.reads.row(key) is not none
-        and is_in_batch(key, previous?.key(), result.last?.key()) {
+        and is_in_batch(key, previous?.last_key, result.handover?.last_key) {
       any link in result.found { link.key() == key }
     }
   }
 
-  after = previous?.key()
-  var found = List<Link>(), last_key: FileKey? = none
-  var recent = if previous is some(link) { Recent.before(state, link) } else { Recent {} }
+  after = previous?.last_key
+  var found = List<Link>()
+  var recent = if previous is some(it) { it.recent_in(state) } else { Recent {} }
   var changes = Changes(state, after)
 
   for row in state.reads.all().after(after).limit(limit) {
-    invariant identical(changes.table, state.changes) and last_key == found.last()?.key()
+    invariant identical(changes.table, state.changes)
 
     // Each read has been found, or is still to come after the last one that was.
     invariant every key: FileKey {
@@ -79,28 +57,26 @@ pub fn links_after(state: State, previous: Link?, limit: Int) -> Batch<List<Link
 
     invariant every key: FileKey {
       if bounds_keep_order() and _rest.rows_left().has(key) {
-        is_in_batch(key, after, none) and is_in_batch(key, last_key, none)
+        is_in_batch(key, after, none) and is_in_batch(key, last_read(found, after), none)
       }
     }
 
-    invariant last_key is not none or _rest.rows_allowed() > 0
+    invariant not found.is_empty() or _rest.rows_allowed() > 0
 
     // The walk over the changes never gets ahead of the reads, so a new file has none behind it.
     invariant every key: FileKey {
       if bounds_keep_order() and changes.has_passed(key) {
-        (last_key else after) is some(last) and key <= last
+        last_read(found, after) is some(last) and key <= last
       }
     }
 
-    invariant if bounds_keep_order() and (last_key else after) is some(last) {
+    invariant if bounds_keep_order() and last_read(found, after) is some(last) {
       changes.last_passed_is(last.0, recent.last_change)
     }
 
     key = row.key()
     (file, read) = key
-    if not ((last_key else after) is some((last_file, _)) and last_file == file) {
-      recent = Recent {}
-    }
+    if last_read(found, after)?.0 != file { recent = Recent {} }
 
     while changes.upcoming is some((change_key, change)) and change_key < key {
       invariant every passed: FileKey {
@@ -128,12 +104,14 @@ pub fn links_after(state: State, previous: Link?, limit: Int) -> Batch<List<Link
     }
 
     found.push(Link { file, read, kind: row.value(), last_change, displaced, next_change })
-    last_key = key
   }
 
-  last = copy found.last()
-  Batch { found, last }
+  handover = found.last().map(it => it.handover())
+  Batch { found, handover }
 }
+
+// The walk's place: the key of the last read that it found, in this batch or the one before.
+fn last_read(found: [Link], after: FileKey?) -> FileKey? { found.last()?.key() else after }
 
 spec fn is_right(state: State, link: Link) -> Bool {
   state.reads.row(link.key()) == link.kind

@@ -10,9 +10,9 @@ test "each read is visited once, between the right changes" (
   ordered = model.in_time_order(model.reports_of(plans))
   state = model.shuffled_state(ordered, seed)
   var links = List<Link>(), batch = links_after(state, none, limit)
-  while batch.last is some(last) {
+  while batch.handover is some(previous) {
     links.extend(batch.found)
-    batch = links_after(state, last, limit)
+    batch = links_after(state, previous, limit)
   }
 
   expect links.size == ordered.count(report => report.action is :read(_) | :rename(_, _))
@@ -36,7 +36,7 @@ test "a batch goes by a late write that lands just before the last batch's last 
     READ PRINT 1T03:00 1 1T03:01 LOG
     READ PRINT 1T03:00 2 1T03:02 LOG
     """)
-  previous = links_after(state, none, 1).last
+  previous = links_after(state, none, 1).handover
   _ = examples.send(edit state, "WRITE FIX 1T02:00 1 1T02:10 LOG")
   link = links_after(state, previous, 1).found[0]
   expect link.last_change?.0.run.job == "FIX" and link.displaced?.run.job == "POST"
@@ -53,7 +53,7 @@ test "the walk stays quick over a log that every run appends to" {
   }
 
   var count = 0
-  history.in_batches<List<Link>, Link>(model.fixed(state, 1), links_after, links => {
+  history.in_batches<List<Link>>(model.fixed(state, 1), links_after, links => {
     count += links.size
   })
 

@@ -2,6 +2,7 @@
 // until its predecessors have ended, so if two runs overlapped, nothing put them in order. If one
 // started soon after the other had ended, and didn't wait for it, only the clock did.
 import server/store
+import ./handover { Handover, Search }
 import ./history { Batch, History }
 import ./links { Link }
 import ./reports { File, Job, RunId, Stamp }
@@ -41,11 +42,12 @@ pub fn lucky_reads(source: any History, since: Moment, window: Duration? = none)
   }
 
   var findings = Findings {}, too_new = Races {}
-  history.in_batches<Races, Place>(
+  history.in_batches<Races>(
     source,
-    (state, after, limit) => {
-      Batch { found, last, .. } = take races_after(state, after, limit, since, window)
-      Batch { found: if waits is some(known) { found.judged_by(known) } else { found }, last }
+    (state, previous, limit) => {
+      var batch = races_after(state, previous, limit, since, window)
+      if waits is some(known) { batch.found = (take batch.found).judged_by(known) }
+      batch
     },
     races => {
       for found in races.counted { findings.add(found) }
@@ -91,18 +93,15 @@ fn Races.judged_by(take self, waits: Waits) -> Races {
   judged
 }
 
-// Where a batch ended. The next one takes over its search, which may have passed millions of rows.
-data Place { link: Link, last_search: Search? }
-
 fn races_after(
   state: State,
-  after: Place?,
+  previous: Handover?,
   limit: Int,
   since: Moment,
   window: Duration?,
-) -> Batch<Races, Place> {
-  var found = Races {}, last_search = after?.last_search
-  batch = links.links_after(state, after?.link, limit)
+) -> Batch<Races> {
+  var found = Races {}, last_search = previous?.last_search
+  batch = links.links_after(state, previous, limit)
   for link in batch.found {
     if link.read.at < since { continue }
     for race in races_of(link, next_rival(state, link, edit last_search)) {
@@ -117,24 +116,15 @@ fn races_after(
     }
   }
 
-  Batch { found, last: batch.last.map(link => Place { link, last_search }) }
+  Batch { found, handover: batch.handover.map(it => Handover { ..it, last_search }) }
 }
 
-// A search past a run's own changes to a file, and the first change by another run that it found.
-data Search { file: File, run: RunId, found: Stamp? }
-
-// Returns the first change to the file after the read, other than the reader's own. One run may
-// update a file many times over, so a search also serves the later reads that it passed.
+// Returns the first change to the file after the read, other than the reader's own.
 fn next_rival(state: State, link: Link, edit last_search: Search?) -> Stamp? {
   next = try link.next_change
   run = link.read.run
   if next.run != run { return next }
-  if last_search is some(search)
-      and search.file == link.file
-      and search.run == run
-      and not (search.found is some(passed) and passed < link.read) {
-    return search.found
-  }
+  if last_search is some(search) and search.serves(link.file, link.read) { return search.found }
 
   later = state.changes.all().under(link.file).after((link.file, next))
   found = (take later).first_where(row => row.key().1.run != run).map(row => row.key().1)

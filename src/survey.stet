@@ -2,9 +2,10 @@
 // since it's kept or retired as one: if any of its output is needed, so is all that it reads.
 import server/store
 import ./finals
+import ./handover { Handover }
 import ./history { is_in_batch, Batch, History }
 import ./key_order { is_sound }
-import ./links { Link }
+import ./links
 import ./makers_seen { MakersSeen }
 import ./rejection { Rejection }
 import ./replay { held_before, last_change_decides }
@@ -101,15 +102,15 @@ fn Uses.gather(edit self, source: any History) {
 
   // Every job would be called unused, just because the office hasn't said yet what matters.
   if @deliverers.is_empty() { fail Rejection.no_finals }
-  history.in_batches<Ties, Link>(source, ties_after, found => @ties.add_all(found))
+  history.in_batches<Ties>(source, ties_after, found => @ties.add_all(found))
 }
 
 fn deliverers_of_finals(source: any History) -> Set<Job> {
   var deliverers = Set<Job>()
   for pattern in source.latest().finals.all().keys() {
-    history.in_batches<Set<Job>, FileKey>(
+    history.in_batches<Set<Job>>(
       source,
-      (state, after, limit) => finals.deliverers_after(state, pattern, after, limit),
+      (state, previous, limit) => finals.deliverers_after(state, pattern, previous, limit),
       found => deliverers.add_all(found),
     )
   }
@@ -117,15 +118,15 @@ fn deliverers_of_finals(source: any History) -> Set<Job> {
   deliverers
 }
 
-fn ties_after(state: State, after: Link?, limit: Int) -> Batch<Ties, Link> {
+fn ties_after(state: State, previous: Handover?, limit: Int) -> Batch<Ties> {
   claim every key: FileKey {
-    if is_sound(state) and is_in_batch(key, after?.key(), result.last?.key()) {
+    if is_sound(state) and is_in_batch(key, previous?.last_key, result.handover?.last_key) {
       has_ties(result.found, state, key)
     }
   }
 
   var found = Ties(), tracer = Tracer(state), seen = MakersSeen<Use>(state)
-  batch = links.links_after(state, after, limit)
+  batch = links.links_after(state, previous, limit)
   for done, link in batch.found {
     invariant every i in 0..done {
       if is_sound(state) { has_ties(found, state, batch.found[i].key()) }
@@ -144,7 +145,8 @@ fn ties_after(state: State, after: Link?, limit: Int) -> Batch<Ties, Link> {
     found.add(seen.new_makers(version, use), use)
   }
 
-  Batch { found, last: batch.last, repeated_rows: tracer.longest_chain }
+  max_rename_count = tracer.max_rename_count
+  Batch { found, handover: batch.handover.map(it => Handover { ..it, max_rename_count }) }
 }
 
 // Whether a read with this key, if there is one, is tied to each other job that made what it got.

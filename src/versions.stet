@@ -52,9 +52,7 @@ fn Version.add_rename(edit self, rename: Rename) {
 pub type Tracer {
   pub readonly state: read State,
   after_rename: Map<Rename, Version> = Map(),
-
-  // The most renames that any version has been through. A new Tracer would follow them all again.
-  pub readonly longest_chain: Int = 0,
+  pub readonly max_rename_count: Int = 0,  // Of the versions that it has found, for a Handover.
 }
   claim if is_sound(@state) {
     every rename, version in @after_rename {
@@ -92,7 +90,7 @@ pub fn Tracer.version_after(edit self, file: File, change: (Stamp, Change)?) -> 
     if renames.size > 1 { @after_rename[rename] = version }
   }
 
-  @longest_chain = max(@longest_chain, version.rename_count)
+  @max_rename_count = max(@max_rename_count, version.rename_count)
   version
 }
 
