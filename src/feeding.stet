@@ -22,15 +22,26 @@ spec fn leads_to(sources: [List<Size>], is_chosen: [Bool], job: Int) -> Bool {
 }
 
 spec fn is_way(sources: [List<Size>], is_chosen: [Bool], job: Int, way: Way) -> Bool {
-  is_chain(sources, way.jobs)
+  is_feeding_chain(sources, way.jobs)
     and way.jobs[0] == job
     and is_chosen.get(way.jobs[way.jobs.size - 1]) == true
 }
 
 // Whether each job is a source of the next.
-spec fn is_chain(sources: [List<Size>], chain: [Int]) -> Bool {
+spec fn is_feeding_chain(sources: [List<Size>], chain: [Int]) -> Bool {
   chain.size > 0 and (every job in chain { 0 <= job < sources.size }) and every k in 1..chain.size {
     any source in sources[chain[k]] { source == chain[k - 1] }
+  }
+}
+
+// ## Lemmas about chains
+
+proof fn chosen_lead_there(sources: [List<Size>], is_chosen: [Bool]) {
+  require is_chosen.size == sources.size
+  claim every i in 0..sources.size {
+    if is_chosen[i] { leads_to(sources, is_chosen, i) }
+  } by {
+    prove is_way(sources, is_chosen, i, Way { jobs: [i] })
   }
 }
 
@@ -70,7 +81,9 @@ proof fn marks_all_that_lead(sources: [List<Size>], is_chosen: [Bool], is_marked
 }
 
 proof fn way_is_marked(sources: [List<Size>], is_marked: [Bool], chain: [Int]) {
-  require is_marked.size == sources.size, is_chain(sources, chain), is_marked[chain[chain.size - 1]]
+  require is_marked.size == sources.size,
+    is_feeding_chain(sources, chain),
+    is_marked[chain[chain.size - 1]]
   require every i in 0..sources.size {
     every source in sources[i] {
       source < sources.size and (is_marked[source] or not is_marked[i])
@@ -82,16 +95,11 @@ proof fn way_is_marked(sources: [List<Size>], is_marked: [Bool], chain: [Int]) {
   if chain.size > 1 { way_is_marked(sources, is_marked, chain[1..]) }
 }
 
-// Whether each job on the path supplies the next.
-spec fn is_path(jobs: [Facts], path: [Size]) -> Bool {
-  path.size > 0
-    and (every job in path { job < jobs.size })
-    and every k in 1..path.size { jobs[path[k]].suppliers.has(path[k - 1]) }
-}
+// ## What follows from `judge`'s claim
 
-// However long the path, a job that feeds a final output or an unwatched job isn't called unused.
-pub proof fn no_feeder_is_unused(jobs: [Facts], cycle: Duration, is_settled: Bool, path: [Size]) {
-  require is_path(jobs, path)
+// However long the chain, a job that feeds a final output or an unwatched job isn't called unused.
+pub proof fn no_feeder_is_unused(jobs: [Facts], cycle: Duration, is_settled: Bool, chain: [Int]) {
+  require is_feeding_chain(jobs.map(it => it.suppliers), chain)
   require every facts in jobs {
     every it in facts.suppliers { it < jobs.size }
   }
@@ -100,12 +108,18 @@ pub proof fn no_feeder_is_unused(jobs: [Facts], cycle: Duration, is_settled: Boo
     every it in facts.rename_suppliers { it < jobs.size }
   }
 
-  spec last = jobs[path[path.size - 1]]
+  spec last = jobs[chain[chain.size - 1]]
   claim if last.delivers or last.watched < cycle {
-    judge(jobs, cycle, is_settled)[path[0]] is not :unused
+    judge(jobs, cycle, is_settled)[chain[0]] is not :unused
   }
 
-  if path.size > 1 { no_feeder_is_unused(jobs, cycle, is_settled, path[1..]) }
+  way = Way { jobs: chain }
+  if last.delivers {
+    prove is_way(jobs.map(it => it.suppliers), jobs.map(it => it.delivers), chain[0], way)
+  } else if last.watched < cycle {
+    sources = jobs.map(it => it.suppliers + it.rename_suppliers)
+    prove is_way(sources, jobs.map(it => it.watched < cycle), chain[0], way)
+  }
 }
 
 // Work that leads nowhere is found. If a group of watched jobs delivers nothing, and no job outside

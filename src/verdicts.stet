@@ -27,23 +27,8 @@ pub fn judge(jobs: [Facts], cycle: Duration, is_settled: Bool) -> List<Verdict> 
   require jobs.all(facts => facts.suppliers.all(it => it < jobs.size))
   require jobs.all(facts => facts.rename_suppliers.all(it => it < jobs.size))
   claim result.size == jobs.size
-  claim every i in 0..jobs.size {
-    if jobs[i].delivers { result[i] is :needed }
-  }
 
-  claim every i in 0..jobs.size {
-    if result[i] is :unused { jobs[i].watched >= cycle and is_settled }
-  }
-
-  // What supplies a needed job is needed, and only unused jobs read an unused job's output.
-  claim every i in 0..jobs.size {
-    every supplier in jobs[i].suppliers {
-      (result[i] is not :needed or result[supplier] is :needed)
-        and (result[supplier] is not :unused or result[i] is :unused)
-    }
-  }
-
-  // Each verdict is given just when it's due, so every job that may be called unused is.
+  // Each verdict is given just when it's due. feeding.stet has the terms, and what follows.
   claim every i in 0..jobs.size {
     leads_nowhere = not (feeds_final(jobs, i) or feeds_unwatched(jobs, cycle, i))
     (result[i] is :needed) == feeds_final(jobs, i)
@@ -57,6 +42,7 @@ pub fn judge(jobs: [Facts], cycle: Duration, is_settled: Bool) -> List<Verdict> 
   is_needed = with_sources(jobs.map(it => it.suppliers), jobs.map(it => it.delivers))
   sources = jobs.map(it => it.sources())
   is_in_doubt = with_sources(sources, jobs.map(it => it.watched < cycle))
+  proof chosen_lead_there(sources, jobs.map(it => it.watched < cycle))
   List.filled_by(jobs.size, i => {
     if is_needed[i] {
       Verdict.needed
@@ -80,24 +66,9 @@ fn with_sources(sources: [List<Size>], is_chosen: [Bool]) -> List<Bool> {
   }
 
   claim result.size == sources.size
-  claim every i in 0..sources.size {
-    if is_chosen[i] { result[i] }
-  }
-
-  claim every i in 0..sources.size {
-    if result[i] {
-      every source in sources[i] { result[source] }
-    }
-  }
-
   claim every i in 0..sources.size { result[i] == leads_to(sources, is_chosen, i) }
 
-  prove every i in 0..sources.size {
-    if is_chosen[i] { leads_to(sources, is_chosen, i) }
-  } by {
-    prove is_way(sources, is_chosen, i, Way { jobs: [i] })
-  }
-
+  proof chosen_lead_there(sources, is_chosen)
   var is_marked = copy is_chosen, pending = List<Size>()
   for i, chosen in is_chosen {
     invariant every j in 0..i {

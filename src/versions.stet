@@ -104,7 +104,7 @@ spec fn held_along(state: State, latest: Held, renames: [Rename], count: Int) ->
 }
 
 // Whether each rename moved what the next one had left, and the first left `latest`.
-spec fn is_chain(state: State, latest: Held, renames: [Rename]) -> Bool {
+spec fn is_rename_chain(state: State, latest: Held, renames: [Rename]) -> Bool {
   every i in 0..renames.size {
     held_along(state, latest, renames, i) == held_after_rename(state, renames[i])
   }
@@ -121,7 +121,7 @@ fn Tracer.trace_back(
   proved require renames.is_empty()
   spec latest = held_after(@state, file, last_change)
   claim if is_sound(@state) {
-    is_chain(@state, latest, renames)
+    is_rename_chain(@state, latest, renames)
       and result.held() == held_along(@state, latest, renames, renames.size)
       and result.fits_makers_key(@state)
   }
@@ -129,7 +129,7 @@ fn Tracer.trace_back(
   var name = file, change = last_change
   loop {
     invariant if is_sound(@state) {
-      is_chain(@state, latest, renames)
+      is_rename_chain(@state, latest, renames)
         and held_after(@state, name, change) == held_along(@state, latest, renames, renames.size)
     }
 

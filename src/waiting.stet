@@ -4,12 +4,12 @@ part of waits
 // Whether a chain of waits, each borne out by the reports, leads from `then` back to `first`. It's
 // empty if they're one run.
 pub spec fn has_chain(state: State, then: RunId, first: RunId) -> Bool {
-  any chain: Chain { is_chain(state, then, first, chain) }
+  any chain: Chain { is_wait_chain(state, then, first, chain) }
 }
 
 spec data Chain { runs: List<RunId> }
 
-spec fn is_chain(state: State, then: RunId, first: RunId, chain: Chain) -> Bool {
+spec fn is_wait_chain(state: State, then: RunId, first: RunId, chain: Chain) -> Bool {
   chain.runs.size > 0
     and chain.runs[0] == then
     and chain.runs[chain.runs.size - 1] == first
@@ -97,7 +97,7 @@ proof fn chain_is_borne_out(
   decreases then
 
   if then == first {
-    prove is_chain(state, runs[then], runs[first], Chain { runs: [runs[then]] })
+    prove is_wait_chain(state, runs[then], runs[first], Chain { runs: [runs[then]] })
   } else {
     prove every next in waited_for[then] {
       if reach.leads_back(waited_for, next, first) { has_chain(state, runs[then], runs[first]) }
@@ -107,11 +107,13 @@ proof fn chain_is_borne_out(
       }
 
       prove every rest: Chain {
-        if is_chain(state, runs[next], runs[first], rest) {
+        if is_wait_chain(state, runs[next], runs[first], rest) {
           has_chain(state, runs[then], runs[first])
         }
       } by {
-        prove is_chain(state, runs[then], runs[first], Chain { runs: [runs[then]] + rest.runs })
+        prove is_wait_chain(state, runs[then], runs[first], Chain {
+          runs: [runs[then]] + rest.runs,
+        })
       }
     }
   }
