@@ -70,6 +70,7 @@ spec fn State.runs_agree(self) -> Bool {
   every id: RunId { sums_up(@runs.row(id), @events, id) }
 }
 
+// Its count of the reports above the waiver is how `has_gap` finds a hole without reading them.
 spec fn sums_up(record: Run?, events: Events, id: RunId) -> Bool {
   run = record else return every step: Step { events.row((id, step)) is none }
   events.row((id, run.last_step)) is some(last)
@@ -87,7 +88,7 @@ spec fn sums_up(record: Run?, events: Events, id: RunId) -> Bool {
 }
 
 spec fn has_step(events: Events, id: RunId, number: Int) -> Bool {
-  0 <= number <= 1_000_000_000 and events.row((id, number)) is not none
+  0 <= number <= max_step and events.row((id, number)) is not none
 }
 
 spec fn steps_below(events: Events, id: RunId, end: Int) -> Int {
@@ -112,8 +113,8 @@ pub proof fn complete_means_none_missing(state: State, id: RunId, run: Run) {
 pub proof fn gap_means_not_covered(state: State, id: RunId, run: Run) {
   require state.is_valid(), state.runs.row(id) == run
   claim run.has_gap()
-    == if run.is_waived {
-      any step in run.waived_through + 1..run.last_step { not has_step(state.events, id, step) }
+    == if run.waiver() is some(waiver) {
+      any step in waiver.through + 1..run.last_step { not has_step(state.events, id, step) }
     } else {
       not run.is_complete()
     }

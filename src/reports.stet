@@ -8,8 +8,10 @@ pub type File = Text where is_file_name(it)
 // A file's name, or the start of one followed by a star, which suits names with a date in them.
 pub type Pattern = Text where is_file_name(it.trim_suffix("*"))
 
+pub const max_step = 1_000_000_000
+
 // A run numbers its reports. Its start is step 0, and its end has the last number.
-pub type Step = Int where 0 <= it <= 1_000_000_000
+pub type Step = Int where 0 <= it <= max_step
 
 fn is_job_byte(c: u8) -> Bool {
   c is 'A'..='Z' | 'a'..='z' | '0'..='9' | '@' | '#' | '$' | '.' | '_' | '-'

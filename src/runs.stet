@@ -1,6 +1,6 @@
 // What's known about one run. Its steps are numbered, so a missing report can be noticed.
 import server/store
-import ./reports { Report, Step }
+import ./reports { max_step, Report, Step }
 
 pub type Run {
   pub readonly report_count: Int = 0,
@@ -10,16 +10,28 @@ pub type Run {
   // The time of its latest report. It was running at least until then.
   pub readonly last_seen: Moment = Moment.epoch(),
 
-  // The office has accepted that its END, and its steps up to `waived_through`, may never come.
-  // A waiver that was saved without a step is read with the default, and so covers them all.
-  pub readonly is_waived: Bool = false,
-  pub readonly waived_through: Step = 1_000_000_000,
+  // The saved form of `waiver()`, which is the one to use. The last two only count if `is_waived`.
+  // An older build didn't save those two, and its waivers covered every step, hence their defaults.
+  is_waived: Bool = false,
+  pub readonly waived_through: Step = max_step,
   pub readonly reports_above_waiver: Int = 0,
 }
 
 pub Run is store.Row
 
+// The office has accepted that a run's END, and its steps up to `through`, may never come. The
+// steps above that are still expected, so those that have arrived are counted.
+pub data Waiver { through: Step, reports_above: Int }
+
 pub fn Run.new() -> Run { Run {} }
+
+// Returns none if the run has never been waived.
+pub fn Run.waiver(self) -> Waiver? {
+  claim (result is not none) == @is_waived
+
+  if not @is_waived { return none }
+  Waiver { through: @waived_through, reports_above: @reports_above_waiver }
+}
 
 // Whether this is `earlier` with one more report.
 pub spec fn Run.follows(self, earlier: Run, report: Report) -> Bool {
@@ -45,6 +57,7 @@ pub fn Run.add(edit self, report: Report) {
   }
 }
 
+// Waives the steps up to the highest that has arrived, in place of any earlier waiver.
 pub fn Run.waive(edit self) {
   @is_waived = true
   @waived_through = @last_step
@@ -58,5 +71,9 @@ pub fn Run.is_complete(self) -> Bool { @has_ended and @skipped_steps() == 0 }
 
 // Whether some of its reports are still expected.
 pub fn Run.has_gap(self) -> Bool {
-  if @is_waived { @reports_above_waiver < @last_step - @waived_through } else { not @is_complete() }
+  waiver = @waiver() else return not @is_complete()
+
+  // Each step is counted once, so if there are fewer reports than steps, one has been skipped.
+  steps_above = @last_step - waiver.through
+  waiver.reports_above < steps_above
 }

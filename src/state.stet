@@ -6,7 +6,7 @@ import server/saved_state
 import server/store
 import ./key_order { bounds_keep_order }
 import ./rejection { Rejection }
-import ./reports { Action, File, Job, Pattern, Report, RunId, Stamp, Step }
+import ./reports { max_step, Action, File, Job, Pattern, Report, RunId, Stamp, Step }
 import ./runs { Run }
 
 pub data Event { at: Moment, action: Action }
@@ -168,10 +168,7 @@ pub fn State.waive(edit self, id: RunId) {
   // It covers the steps up to the highest that has arrived, and no others.
   claim @runs.differs_only_at(old @runs, id)
   claim if old @runs.row(id) is some(earlier) {
-    succeeds
-      and @runs.row(id) is some(run)
-      and run.is_waived
-      and run.waived_through == earlier.last_step
+    succeeds and @runs.row(id) is some(run) and run.waiver()?.through == earlier.last_step
   }
 
   if not @runs.update(id, run => run.waive()) { fail Rejection.missing }
