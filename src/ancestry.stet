@@ -71,7 +71,6 @@ fn trace_sources(
 
   var list = Worklist(tracer.state, version, detail), backlogs = Backlogs(tracer.state)
   loop {
-    invariant identical(tracer.state, state) and identical(backlogs.state, state)
     invariant list.is_about(state, version, detail) and list.inputs.size <= max_size
     invariant has_all_taken(list.inputs, backlogs)
 

@@ -113,6 +113,7 @@ pub proof fn no_feeder_is_unused(jobs: [Facts], cycle: Duration, is_settled: Boo
     judge(jobs, cycle, is_settled)[chain[0]] is not :unused
   }
 
+  // The chain is itself a way to a final output, or to an unwatched job.
   way = Way { jobs: chain }
   if last.delivers {
     prove is_way(jobs.map(it => it.suppliers), jobs.map(it => it.delivers), chain[0], way)

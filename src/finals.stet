@@ -58,6 +58,7 @@ pub fn deliverers_after(
 
     (file, stamp) = row.key()
     if not is_match(pattern, file) {
+      // The names that match come one after another, so no later one does.
       prove every later: File {
         if first <= file <= later { not covers(pattern, later) }
       } by {

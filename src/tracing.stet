@@ -3,11 +3,6 @@ part of ancestry
 
 // ## The choices
 
-proof fn follows_at_first(choices: Choices, version: Version) {
-  require has_considered(Choices { detail: choices.detail }, choices, version, 0)
-  claim follows_choices(choices, version, [], 1)
-}
-
 proof fn follows_with_input(
   before: Choices,
   after: Choices,
@@ -51,11 +46,6 @@ proof fn current_is_decided(
 
 // ## The writes that have been traced
 
-proof fn inputs_stay(state: State, write: Stamp?, before: [Input], after: [Input]) {
-  require before.is_prefix_of(after)
-  claim if has_inputs_of(state, write, before) { has_inputs_of(state, write, after) }
-}
-
 proof fn traced_with_input(
   state: State,
   inputs: [Input],
@@ -67,31 +57,6 @@ proof fn traced_with_input(
   require are_traced(state, inputs, count, before, input.depth)
   require keeps_settled(before, after, input.depth)
   claim are_traced(state, inputs + [input], count, after, input.depth)
-}
-
-proof fn traced_one_more(state: State, inputs: [Input], taken: Int, choices: Choices, depth: Int) {
-  require are_traced(state, inputs, taken - 1, choices, depth), taken <= inputs.size
-  require if taken > 0 {
-    has_inputs_of(state, inputs[taken - 1].version.write, inputs)
-      or is_passed_over(choices, inputs[taken - 1].version.write, depth)
-  }
-
-  claim are_traced(state, inputs, taken, choices, depth)
-}
-
-proof fn at_next_depth(
-  state: State,
-  version: Version,
-  inputs: [Input],
-  taken: Int,
-  choices: Choices,
-  depth: Int,
-) {
-  require are_traced(state, inputs, taken, choices, depth), 0 <= taken < inputs.size
-  require depth == if taken == 0 { 1 } else { inputs[taken - 1].depth + 1 }
-  require follows_choices(choices, version, inputs, depth)
-  claim are_traced(state, inputs, taken, choices, inputs[taken].depth + 1)
-  claim follows_choices(choices, version, inputs, inputs[taken].depth + 1)
 }
 
 proof fn closed_when_traced(
@@ -108,15 +73,6 @@ proof fn closed_when_traced(
 }
 
 // ## Nothing else is listed
-
-proof fn leads_with_input(version: Version, inputs: [Input], taken: Int, input: Input) {
-  require all_lead_to(version, inputs), 0 <= taken <= inputs.size
-  require went_into(
-    input.read,
-    if taken == 0 { version.write } else { inputs[taken - 1].version.write },
-  )
-  claim all_lead_to(version, inputs + [input])
-}
 
 // Each read in a brief ancestry is in an uncut full one too, with the same version. A claim can't
 // call `trace_sources`, which reads the disk, so this starts from what that claims of each result.

@@ -24,7 +24,6 @@ fn Worklist.new(state: State, version: Version, detail: Detail) -> Worklist {
 
   var choices = Choices { detail }
   choices.consider_writer(version, 0)
-  proof follows_at_first(choices, version)
   Worklist { state: proof_only(state), version: proof_only(version), choices, write: version.write }
 }
 
@@ -45,10 +44,7 @@ fn Worklist.add_reads(edit self, edit tracer: Tracer, write: Stamp, reads: [Read
   claim @extends(old self, reads.size)
   claim every it in reads { has_read(@inputs, write.run, it.step) }
 
-  for done, found in reads {
-    invariant identical(tracer.state, old tracer.state) and @extends(old self, done)
-    invariant every i in 0..done { has_read(@inputs, write.run, reads[i].step) }
-
+  for found in reads {
     read = Stamp { at: found.at, run: write.run, step: found.step }
     file = file_read_at(tracer.state, read)
     @add(Input { depth: @depth, file, read, version: tracer.version_before(file, read) })
@@ -64,8 +60,6 @@ fn Worklist.add(edit self, take input: Input) {
   @choices.consider_writer(input.version, @depth)
   proof follows_with_input(old @choices, @choices, @version, @inputs, input)
   proof traced_with_input(@state, @inputs, @taken - 1, old @choices, @choices, input)
-  proof leads_with_input(@version, @inputs, @taken, input)
-  proof inputs_stay(@state, @version.write, @inputs, @inputs + [input])
   @inputs.push(input)
 }
 
@@ -76,13 +70,11 @@ fn Worklist.advance(edit self) -> Bool {
   claim result or lists_all_due(@state, @version, @choices.detail, @inputs)
 
   proof current_is_decided(@choices, @version, @inputs, @taken, @depth)
-  proof traced_one_more(@state, @inputs, @taken, @choices, @depth)
   if @taken == @inputs.size {
     proof closed_when_traced(@state, @version, @inputs, @choices, @depth)
     return false
   }
 
-  proof at_next_depth(@state, @version, @inputs, @taken, @choices, @depth)
   @write = @inputs[@taken].version.write
   @depth = @inputs[@taken].depth + 1
   @taken += 1
