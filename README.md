@@ -1,19 +1,32 @@
 # Where the Nightly Files Go
 
-A server that collects batch jobs' starts, ends, reads, writes and renames over TCP, and links each read to the write that supplied it. The modernization office asks it where a report came from, which chains of work lead nowhere, and which jobs get their input by lucky timing.
+Nobody at a bank remembers why all of its overnight jobs exist. This server helps the bank's modernization office to find out. The jobs tell it over TCP when they start and end, and which files they read, write and rename, and it links each read to the write that supplied it. The office can then ask where a file came from, which jobs do work that nobody uses, and which only get the right input through lucky timing.
+
+## The words it uses
+- A **run** is one execution of a job. It sends a **report** for each of its numbered **steps**, and a program that sends reports is a **reporter**.
+- A **version** is what one write put in a file. It stays the same version when the file is renamed. Its **ancestry** is every read that went into it, and so on back.
+- A **final output** is a file that the office has declared to matter for its own sake, such as a statement for customers. A job **delivers** one by writing or renaming it. A job **feeds** another if that one reads its output, directly or through other jobs.
+- A run has a **gap** while some of its reports are missing. The office can **waive** the run, which accepts that those may never come.
+- A job is **watched** from its first run on, for as long as runs keep being reported and none has a gap.
+- A business **cycle** is the time in which every job should have run, including those at the year's end. A job is only called **unused** once it has been watched for a whole cycle, and feeds no final output.
+- Two runs **race** if a read would have got another version had they used a file in the other order. A **wait** is a dependency in the scheduler, which holds one job back until another has ended.
 
 ## Running it
-Build it with `stet build`, and start it. The cycle here is one day, to suit the demo.
+Build the server and start it. The cycle here is one day, to suit the demo.
 
+    stet build
     export REPORTER_TOKENS=mainframe:demo-reporter-token OFFICE_TOKENS=ann:demo-office-token
     tmp/main --listen 127.0.0.1:7400 --data data --cycle-days 1
 
-In another terminal, send two nights' reports, and ask about them:
+It warns that it's starting with no data and knows of no backup, which is fine for a demo. In another terminal, send it the reports of two nights. On each night POST turns CARDS into LEDGER, PRINT turns LEDGER into a dated REPORT file, EXTRACT copies LEDGER to Y2K, and FICHE puts Y2K on film. The server answers `OK` to each line.
 
     demo/send.py 7400 reporter demo-reporter-token < demo/two-nights.txt
+
+Now act as the office. Declare the REPORT files to be final outputs, and ask three questions:
+
     printf 'FINAL REPORT.*\nANCESTRY REPORT.D0303\nUNUSED\nLUCKY\n' | demo/send.py 7400 office demo-office-token
 
-The office gets this:
+The server replies:
 
     OK
     OK
@@ -27,12 +40,25 @@ The office gets this:
     OK 1
     PRINT early first=POST then=PRINT count=2 margin=120s file=LEDGER read=2026-03-02T01:32:00Z
 
-`--cycle-days` is 366 by default, since banks have year-end jobs. `--max-quiet-days`, 4 by default, is the longest time with no new run that still counts as watching. Each variable is a list of `name:token` pairs, with commas between. Use random tokens of 16 bytes or more. There's no TLS, so keep the server on a trusted network.
+The first two lines accept the sign-in and the final output. Each answer then begins with its number of lines.
+- **ANCESTRY** says that REPORT.D0303 was written by the run of PRINT that started at 01:25. One level back, that run read LEDGER, which POST had written as LEDGER.TMP and then renamed. Two levels back, POST read CARDS, which no reported job wrote.
+- **UNUSED** says that EXTRACT and FICHE make up chain 1 of the work that leads nowhere. EXTRACT only feeds FICHE, nobody reads what FICHE writes, and both have been watched for the one-day cycle.
+- **LUCKY** says that PRINT started while POST was still running, and only got that night's LEDGER because POST put it in place first. That happened twice. The closest call was the read on 2 March, with 120 seconds to spare.
+
+### Settings
+- `--listen` is the address that clients connect to, and `--data` is the folder that holds the reports.
+- `--cycle-days` is the length of the cycle. It's 366 by default, since banks have year-end jobs.
+- `--max-quiet-days` is the longest time with no new run that still counts as watching. It's 4 by default, which allows for a holiday.
+- `REPORTER_TOKENS` and `OFFICE_TOKENS` say who may sign in. Each is a list of `name:token` pairs, with commas between. Use random tokens of 16 bytes or more. There's no TLS, so keep the server on a trusted network.
 
 ## The protocol
-A request is one line of words. A connection begins with `AUTH reporter TOKEN` or `AUTH office TOKEN`. Times are RFC 3339, to the microsecond. A reply is `OK`, `ERR word`, or `OK n` and then n lines. `OK n more` means that the list was cut, at 100,000 lines or at the depth that was asked for, or that BRIEF left out a source. JOBS, UNUSED, LUCKY and FINALS are never cut, and with a date in each job's name they can be far longer.
+A request is one line of words. A connection begins with `AUTH reporter TOKEN` or `AUTH office TOKEN`. Times are in RFC 3339, to the microsecond.
 
-### Reporters
+A reply is `OK`, `ERR word`, or `OK n` and then n lines. `OK n more` means that the list was cut, at 100,000 lines or at the depth that was asked for, or that a brief ancestry left out a source. JOBS, UNUSED, LUCKY and FINALS are never cut, and with a date in each job's name they can be far longer.
+
+src/rejection.stet explains the errors that refuse one request. The server also closes the connection after `denied` (no valid sign-in), `long` (a line over 4,096 bytes), `busy`, `down` (the disk failed, is full or was too slow) and `unknown`. It closes one with no reply after ten minutes of silence, or after 30 s in the middle of a line, so a reporter that buffers its output should flush whole lines.
+
+### What a reporter sends
 
     START  job started
     READ   job started step time file
@@ -40,27 +66,32 @@ A request is one line of words. A connection begins with `AUTH reporter TOKEN` o
     RENAME job started step time from to
     END    job started step time
 
-A run is known by its job and the time that it started, and numbers its reports from 1 after START. Report a read as of when the file was opened, a write as of when it was closed, and an append or an update as both, since a write replaces the whole file. If other jobs can write the file while it's open, report the read again, with the write's own time and the step before it, or what they added is taken as overwritten. An earlier time won't do: with those reads a second earlier, one of two jobs that closed together was called unused. Name a generation in full, and not as `(+1)`.
+A run is known by its job and the time that it started, and numbers its steps from 1 after START. Report a read as of when the file was opened, and a write as of when it was closed. Name a generation of a file in full, and not as `(+1)`.
 
-Reports may come in any order, on any connection, without waiting for replies, but read those as they come: once a few megabytes of them are unread, the server stops reading, and a minute later it resets the connection. `OK` means that the report is on disk. Send it again after `ERR down`, `ERR busy` or no reply, since a repeat is harmless.
+A write replaces the whole file, so report an append or an update as both a read and a write. If other jobs can write the file while it's open, report the read again, with the write's own time and the step before it, or what they added is taken as overwritten. An earlier time won't do: with those reads a second earlier, one of two jobs that closed together was called unused.
 
-### The office
-| Request | Reply |
+Reports may come in any order, on any connection, without waiting for replies. Read the replies as they come, though. Once a few megabytes of them are unread, the server stops reading, and a minute later it resets the connection. `OK` means that the report is on disk. Send it again after `ERR down`, `ERR busy` or no reply, since a repeat is harmless.
+
+### What the office sends
+| Request | What it does |
 |-|-|
-| `FINAL name`, `UNFINAL name` | Declares or withdraws a final output. `REPORT.*` covers every name that starts with `REPORT.` |
-| `FINALS` | The final outputs. `unseen` marks one that no job has delivered, which may be mistyped |
-| `ANCESTRY file [AT time] [DEPTH n] [BRIEF]` | The file's version, and each read that went into it, by depth. `incomplete` marks a writer with missing reports. BRIEF follows back only one run of each job |
-| `VERSIONS file [AT time]` | The name's successive versions, latest first |
-| `RUN job started [step]` | A run's reports from that step on, with the version that each read got |
-| `UNUSED` | The unused jobs, each after its chain's number. It gives `ERR unsettled` if late writes or renames kept arriving, as in a backfill, even if they changed no read's version. Ask again once they stop |
-| `JOBS` | Every job, as `needed`, `unwatched`, `feeds_unwatched` or `unused`, and who reads or renames its output. Where UNUSED would be refused, it has `unsettled` for `unused` |
-| `WAIT job from [other ...]` | Gives the scheduler's dependencies: from that time on, the job waits for just those others, perhaps none. The same job and time again replaces that list. Jobs needn't have reported yet, and may wait for each other in a circle. Naming the job itself, or one name twice, is `ERR bad` |
-| `WAITS job` | The job's lists, latest time first: the time, then the names in byte order |
-| `LUCKY [SINCE time] [WITHIN minutes]` | The readers that won a race, closest call first, with that read and how many there were like it. WITHIN takes 0 to 1440, and adds the jobs that only the clock keeps apart |
-| `GAPS` | The runs with missing reports, oldest first. They hold up UNUSED, so look here if it stays empty |
-| `WAIVE job started` | Accepts that a run's END, and its steps up to the highest that has arrived, may never come. While a step above that is skipped, the run counts as never waived, in GAPS and in the time watched. Waive it again to cover the new hole |
+| `ANCESTRY file [AT time] [DEPTH n] [BRIEF]` | Traces the file back to its sources. |
+| `VERSIONS file [AT time]` | Lists the name's versions, latest first. |
+| `RUN job started [step]` | Lists a run's reports from that step on, with the version that each read got. |
+| `FINAL name`, `UNFINAL name` | Declares or withdraws a final output. |
+| `FINALS` | Lists the final outputs. |
+| `UNUSED` | Lists the unused jobs, each after its chain's number. |
+| `JOBS` | Lists every job, with its verdict. |
+| `GAPS` | Lists the runs with missing reports, oldest first. |
+| `WAIVE job started` | Accepts that a run's missing reports may never come. |
+| `LUCKY [SINCE time] [WITHIN minutes]` | Lists the readers that won a race, closest call first. |
+| `WAIT job from [other ...]` | Declares which jobs a job waits for. |
+| `WAITS job` | Lists those declarations, latest time first. |
 
-A master file leads back through every earlier night. With BRIEF, only one run of each job is followed back: the one that's a `writer` at the least depth, and in a tie the one that started last. So however many nights POST has updated MASTER, `ANCESTRY REPORT BRIEF` gives:
+#### Ancestries
+An ancestry gives the file's version, and then each read that went into it, by depth. The word `incomplete` marks a writer with missing reports.
+
+A master file leads back through every earlier night. With BRIEF, only one run of each job is followed back: the one that's a `writer` at the least depth, and in a tie the one that started last. So however many nights POST has updated MASTER, `ANCESTRY REPORT BRIEF` gives a reply like this:
 
     OK 4
     0 REPORT writer=PRINT/2026-03-04T02:00:00Z written=2026-03-04T02:08:00Z
@@ -75,19 +106,40 @@ The last line's writer is another run of POST, so its reads aren't listed. DEPTH
 
 Anything else is a repeat. After `more`, ask without BRIEF to see what was left out. Names are compared exactly, so a file or a job with a date in its name brings `more`, even if every night was alike.
 
-In LUCKY, the read got its version only because job `first` touched the file before job `then`, though their runs overlapped or, with WITHIN, nearly did. In `early` those are the supplier and the reader, in `overwritten` the reader and the next writer, and in `contested` two writers. A rename counts as a read of its old name, and as a write of both names.
+#### Final outputs and verdicts
+`FINAL REPORT.*` covers every name that starts with `REPORT.`. FINALS gives the time when each was declared, which declaring it again doesn't change. It marks one as `unseen` if no job has delivered it, since it may be mistyped.
 
-A race's slack is the start of the `then` run minus the end of the `first`. With WITHIN, a race also counts if its slack is at most that many minutes, unless a chain of waits leads from the `then` run back to the `first`. Each line then ends with `slack=`, the least among its races. A run waits for the last run of its own job, and of each job on its list, but only if the reports show that it had ended. NOTES.md has the exact rule.
+JOBS gives each job one of these verdicts:
 
-Removing a job can stall those that wait for it, so its line in JOBS and UNUSED ends with `awaited_by=` and the jobs whose latest list names it, if there are any.
+| Verdict | What it means |
+|-|-|
+| `needed` | It delivers a final output, or feeds a job that does. |
+| `unwatched` | It isn't known to be needed, but hasn't been watched for a cycle yet. |
+| `feeds_unwatched` | Its output reaches a job that hasn't been watched for a cycle yet. |
+| `unused` | None of those is true of it. |
+| `unsettled` | It looks unused, but late reports may have hidden what it feeds. |
 
-src/rejection.stet explains the errors. The server also closes the connection after `denied` (no valid sign-in), `long` (a line over 4,096 bytes), `busy`, `down` (the disk failed, is full or was too slow) and `unknown`. It closes one with no reply after ten minutes of silence, or after 30 s in the middle of a line, so a reporter that buffers its output should flush whole lines.
+A job's line names the jobs that read its output in `feeds=`, and those that rename it in `moved_by=`. Removing a job can stall those that wait for it, so its line in JOBS and UNUSED ends with `awaited_by=` and the jobs whose latest list of waits names it, if there are any.
+
+A job is `unsettled` if late writes or renames kept arriving while the server read the history, as in a backfill, even if they changed no read's version. UNUSED then gives `ERR unsettled`. Ask again once they stop.
+
+#### Gaps and waivers
+Gaps hold up UNUSED, so look at GAPS if it stays empty. WAIVE accepts that a run's END, and its steps up to the highest that has arrived, may never come. While a step above that is skipped, the run counts as never waived, both in GAPS and in the time watched. Waive it again to cover the new hole.
+
+#### Races and waits
+Each line of LUCKY gives a reader's closest call, and counts the races like it. The read got its version only because job `first` touched the file before job `then`, though their runs overlapped. In `early` those are the supplier and the reader, in `overwritten` the reader and the next writer, and in `contested` two writers. A rename counts as a read of its old name, and as a write of both names.
+
+WITHIN takes 0 to 1440 minutes, and adds the jobs that only the clock keeps apart. A race's slack is the start of the `then` run minus the end of the `first`. With WITHIN, a race also counts if its slack is at most that many minutes, unless a chain of waits leads from the `then` run back to the `first`. Each line then ends with `slack=`, the least among its races.
+
+WAIT gives the server the scheduler's dependencies. From that time on, the job waits for just those others, or for none if the list is empty. The same job and time again replaces that list. Jobs needn't have reported yet, and may wait for each other in a circle. Naming the job itself, or one name twice, gives `ERR bad`. Each line of WAITS has a list's time, and then its names in byte order.
+
+A run waits for the last run of its own job, and of each job on its list, but only if the reports show that it had ended. NOTES.md has the exact rule.
 
 ## Where the answers can mislead
 The owner knows of each of these, and has chosen to leave it as it is.
 
 ### UNUSED can list a job that the bank needs
-Check GAPS and FINALS before retiring a job:
+Check GAPS and FINALS before retiring a job, since they warn of these:
 - **A missing read.** A job that was already watched for a cycle is listed even if the read that makes it needed is among the missing reports.
 - **A mistyped final output.** After `FINAL tax.return`, the job that writes TAX.RETURN is listed. Only FINALS shows that, as `unseen`.
 
@@ -155,7 +207,13 @@ Putting those parts together is only tested, so rule 3 isn't proved from end to 
 - Only tested: reading each role's tokens from its variable, and checking a token against them.
 
 ## What's tested
-Apart from dropping a close call, LUCKY is only tested, and so is the rest of rule 2. It, the waits, the links, the ancestries, the verdicts and the chains are compared with a plain replay, on generated histories that arrive shuffled and repeated, and whose times needn't rise with their steps. Those for LUCKY and the verdicts also lose reports. Those for LUCKY have lists that arrive among the reports, and those for the verdicts have waivers and silences. Waivers are also tried at any point among a run's reports, and a brief ancestry's `more` against what the full one names. Of two runs that overlap, LUCKY has to list one whose input depends on which goes first. Simulations try crashes, power failures, a full disk and racing reporters. test/bank.py runs the built server through a kill, a backfill and the largest sizes, and test/chains.py through chains of waits 50 deep. Time and memory are only tested: src/costs.tests makes each request on files that many jobs rename or one long run keeps changing, and test/locks.py measures the built server on the first of those.
+Apart from dropping a close call, LUCKY is only tested. So are time and memory, and that the order of arrival changes no finding (rule 2). `stet prove` checks the proofs, and `stet test --scripts` runs these tests:
+- LUCKY, the waits, the links, the ancestries, the verdicts and the chains are compared with a plain replay. The generated histories arrive shuffled and repeated, and their times needn't rise with their steps.
+- The histories for LUCKY and the verdicts also lose reports. Those for LUCKY have lists of waits that arrive among the reports, and those for the verdicts have waivers and silences.
+- Waivers are tried at any point among a run's reports, and a brief ancestry's `more` is compared with what the full one names. Of two runs that overlap, LUCKY has to list one whose input depends on which goes first.
+- Simulations try crashes, power failures, a full disk and racing reporters.
+- test/bank.py runs the built server through a kill, a backfill and the largest sizes, and test/chains.py runs it through chains of waits 50 deep.
+- src/costs.tests makes each request on files that many jobs rename or one long run keeps changing, and test/locks.py measures the built server on the first of those.
 
 ## Size
 Reports are kept on disk forever. slow/year.sh loads a year of 2,000 nightly jobs, which is 3.5 million reports. On four cores that took about 160 s, with 300 MB of disk and 130 MB of memory, and an ancestry took 60 ms. UNUSED, JOBS and LUCKY read the whole history, which took about 15 s. Reports go on being saved meanwhile.
@@ -173,10 +231,15 @@ Some histories cost much more:
 - With six years of 2,000 jobs, `LUCKY WITHIN 120` took 120 s and 1.1 GB.
 
 ## The code
-- **main**, **access**, **talk** and **protocol** start the server, sign clients in and read their lines.
+The code is in src/, and each name below is a .stet file there.
+- **main**, **access**, **talk** and **protocol** start the server, sign clients in and read their lines. **rejection** lists the errors.
 - **reports**, **runs** and **state** are what's saved, and **commands** makes the office's changes.
-- **versions** finds what one read got, and **ancestry** follows that back. **links** walks all the reads, for **luck** and **survey**.
-- **survey** gathers each job's facts with **finals**, **ties** and **watch**, **verdicts** judges them, and **chains** groups the unused.
-- **waits** works out which run waited for which, and **reach** follows the chains, for **luck**.
-- **history** reads the store in batches, and **queries** and **wording** write the replies.
-- **replay**, **agreement**, **feeding** and **waiting** define what the claims mean, **tracing** has the lemmas about ancestries, and **key_order** has what they assume of the tables' keys. Only proofs use them.
+- **queries** answers the office's questions, and **wording** writes the replies.
+- **versions** finds what one read got, and **renamers** keeps the jobs that renamed it.
+- **ancestry** follows a version back, with a **worklist** of writes and a **backlog** of each run's reads. For BRIEF, **choices** picks the runs to follow, and **hidden_sources** tells whether that left a source out.
+- **history** reads the store in batches, and **handover** is what each batch leaves the next. **links** walks all the reads in that way, for **luck** and **survey**.
+- **survey** gathers each job's facts with **finals**, **ties** and **watch**, and **makers_seen** saves it from repeating itself. **verdicts** judges the jobs, and **chains** groups the unused.
+- **luck** finds the races. For that, **waits** works out which run waited for which, and **reach** follows the chains.
+- Only proofs use the rest. **replay**, **agreement**, **lineage**, **feeding** and **waiting** define what the claims mean, **tracing** has the lemmas about ancestries, and **key_order** has what the proofs assume of the tables' keys.
+
+A module's tests are in the .tests file beside it, and **brief**, **waivers** and **costs** have .tests files of their own. The tests share **examples** for writing requests and whole runs, **model** for generated histories and their replay, and **growing** for reports that arrive during a request.
