@@ -167,7 +167,7 @@ The time watched is counted from one run's start to another's. So a gap ends a s
 - A race with a long run is missed if a third run wrote the file in between.
 
 ## What's proved
-The numbers are those of the rules in NOTES.md. Three limits apply to all of them:
+A proved statement has been checked by the compiler for every input, and a tested one has only been tried on examples. The numbers are those of the rules in NOTES.md. Three limits apply to all the proofs:
 - The proofs are about the reports that have arrived. If a write or a rename is still missing, a read is linked as if it hadn't happened, and an ancestry can name the wrong writer with no mark. GAPS lists the runs that are known to have reports missing.
 - Parsing a request, asking about the right file and time, and printing the reply are only tested.
 - The proofs trust Stet's store to keep what's saved, and to look rows up in the order of their keys. Tests try that order, and that the data outlasts a crash, a power failure or a full disk.
@@ -175,9 +175,9 @@ The numbers are those of the rules in NOTES.md. Three limits apply to all of the
 **Links (rules 1 and 2).** Looking up a file at any moment gives the version that it would hold if the saved reports were replayed in time order, through any renames. Two servers with the same reports give the same version, whatever order those arrived in.
 
 **Verdicts (rule 3).** JOBS and UNUSED gather facts about each job, and then judge them. These parts are proved separately:
-- Judging. A job is `needed` just when it delivered a final output, or a chain of reads leads from it to a job that did. Any other job is `unused` just when it was watched for a cycle, and no chain of reads and renames leads from it to a job that wasn't. If late reports have left the facts `unsettled`, no job is called unused.
-- Who feeds whom. The history is read in batches. A batch misses no job that supplied one of its reads or renames, and none that delivered a final output in it.
-- Time watched. The time that counts for a job lies in one unbroken stretch. That stretch has no long silence, and overlaps no run with missing reports that no waiver covers.
+- A job is `needed` just when it delivered a final output, or a chain of reads leads from it to a job that did. Any other job is `unused` just when it was watched for a cycle, and no chain of reads and renames leads from it to a job that wasn't. If late reports have left the facts `unsettled`, no job is called unused.
+- To find who feeds whom, the history is read in batches. A batch misses no job that supplied one of its reads or renames, and none that delivered a final output in it.
+- The time that counts as watched for a job lies in one unbroken stretch. That stretch has no long silence, and overlaps no run with missing reports that no waiver covers.
 
 Putting those parts together is only tested, so rule 3 isn't proved from end to end. That includes covering every batch and every final output, counting from each job's first run, and noticing that late reports have unsettled the facts. It's also only tested that no job is said to feed one that it doesn't, that a job gets all the time it's due, and that the chains are grouped rightly.
 
@@ -193,18 +193,18 @@ Putting those parts together is only tested, so rule 3 isn't proved from end to 
 - Unless it says `more`, an ancestry without BRIEF has every read that went into the file's version, and so on back. Any ancestry has only such reads, each with the right version. A listed writer with missing reports is marked `incomplete`.
 - Each read in a brief ancestry is in the full one too, with the same version, unless the full one says `more`.
 - A brief ancestry has reads by only one run of each job: the one that it lists as a writer at the least depth, and in a tie the one that started last. Unless it says `more`, it has every read that went into that run's listed writes.
-- Only tested: that the depths are right, that no read is listed twice, that `more` only comes when it's due, and that the order of arrival doesn't change a brief ancestry.
+- It's only tested that the depths are right, that no read is listed twice, that `more` only comes when it's due, and that the order of arrival doesn't change a brief ancestry.
 
 **Close calls (rule 7).**
 - Once LUCKY has found a race within the window, it only drops it if a chain of waits leads from the `then` run back to the `first`. The reports bear out each wait in that chain, as they stood at one moment while LUCKY ran. That is, the awaited run was the latest earlier run of the same job or of one on its list, its END had arrived, and none of its reports was dated after the waiting run's start.
-- Only tested: finding the races and their slack, that every such chain does clear its race, judging the runs that report while LUCKY is running, and grouping the races into lines.
+- Finding the races and their slack, judging the runs that report while LUCKY is running, and grouping the races into lines are only tested. So is that every such chain does clear its race.
 
 **Lists of waits (rule 4).** A WAIT saves its list, and leaves those for other jobs or times as they were. Nothing else changes a list. No list is ever removed, and that's also checked on every save. WAITS and `awaited_by` are only tested.
 
 **Access (rule 6).**
 - The office's requests are only carried out after a sign-in as the office, and a report only after one as a reporter. A role is only given once a token has been accepted from that role's list.
 - A reporter can't change the final outputs. Whether its report is accepted depends on nothing saved but the report at that same step, so the reply gives no finding away.
-- Only tested: reading each role's tokens from its variable, and checking a token against them.
+- Reading each role's tokens from its variable, and checking a token against them, are only tested.
 
 ## What's tested
 Apart from dropping a close call, LUCKY is only tested. So are time and memory, and that the order of arrival changes no finding (rule 2). `stet prove` checks the proofs, and `stet test --scripts` runs these tests:
